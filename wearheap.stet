@@ -1,0 +1,3 @@
+// An allocator for memory with limited write endurance.
+
+pub module

@@ -1,0 +1,32 @@
+// Reads and writes runs of bytes. All of the package's writes go through `store`.
+
+import ../memory { Memory }
+
+pub fn load(address: Int, size: Size) -> List<u8> {
+  List.filled_by(size, index => Memory.read(address + index))
+}
+
+pub fn holds(address: Int, bytes: [u8]) -> Bool {
+  for index, byte in bytes {
+    if Memory.read(address + index) != byte { return false }
+  }
+
+  true
+}
+
+// `stuck` has the index of a byte that didn't take its value. The bytes after it weren't written.
+pub type Outcome = stored | stuck(Size)
+
+// Writes the bytes that differ from what's there, and reads each one back.
+pub fn store(address: Int, bytes: [u8]) -> Outcome {
+  // No byte is ever given the value that it already has.
+  claim before Memory.write(at, value) { last Memory.read(at) returned found and found != value }
+
+  for index, byte in bytes {
+    if Memory.read(address + index) == byte { continue }
+    Memory.write(address + index, byte)
+    if Memory.read(address + index) != byte { return :stuck(index) }
+  }
+
+  :stored
+}

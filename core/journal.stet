@@ -1,0 +1,162 @@
+// The rotating area. Frames are appended around a ring of bytes, so each lap wears each byte once.
+//
+//   snapshot: position (le64), payload size (varint), payload, CRC-32C
+//   record:   payload size (1 byte), payload, CRC-32C
+//
+// A position counts bytes from the start of the first lap, so the newest snapshot is the one with
+// the highest, and no fixed spot has to point to it. A record's checksum goes on from that of the
+// frame before it, which tells it from a torn record and from one that an earlier lap left.
+
+import crc { crc32c }
+import leb128
+import ./device { Outcome }
+import ./problem { Problem }
+
+const position_size = 8
+const checksum_size = 4
+
+pub data Ring { start: Size, size: Size, max_laps: Int }
+
+// The frames from `tail` to `head` are live: one snapshot, and the records since.
+pub type Journal {
+  ring: Ring,
+  tail: Int = 0,
+  head: Int = 0,
+  checksum: u32 = 0,
+  frame: List<u8> = [],  // Kept to save an allocation for each record.
+
+  // Whether the power failed during a frame. Only reading the ring again can tell if it counts.
+  pub readonly is_interrupted: Bool = false,
+}
+
+pub data Recovered { journal: Journal, snapshot: List<u8>, records: List<List<u8>> }
+
+// Live frames may fill half the ring, so a snapshot costs no more than the records that follow it.
+// The other half has room for two tries at the next snapshot, in case the first meets a stuck byte.
+pub fn ring_size(max_snapshot: Int, max_record: Int) -> Int {
+  snapshot_frame = position_size + leb128.max_size + max_snapshot + checksum_size
+  record_frame = 1 + max_record + checksum_size
+  4 * snapshot_frame + 2 * record_frame
+}
+
+pub fn Journal.create(ring: Ring, snapshot: [u8]) -> Journal {
+  var journal = Journal { ring }
+  journal.checkpoint(snapshot, from: 0)
+  journal
+}
+
+// How many laps have been started, which is about how often each byte has been written.
+pub fn Journal.laps(self) -> Int { @head.ceil_div(@ring.size) }
+
+// Appends a record. `snapshot` gives the state before it, and is called when a new one is due.
+pub fn Journal.append(edit self, record: [u8], snapshot: fn() -> List<u8>) {
+  require not @is_interrupted, 1 <= record.size <= 255
+
+  one_lap_on = @head + @ring.size
+  if @head + 1 + record.size + checksum_size - @tail > @ring.size / 2 {
+    @checkpoint(snapshot(), from: @head)
+  }
+
+  while @put_record(record) is :stuck(index) {
+    if @head >= one_lap_on { fail Problem.journal_worn_out }
+    @checkpoint(snapshot(), from: @head + index + 1)
+  }
+}
+
+fn Journal.put_record(edit self, record: [u8]) -> Outcome {
+  @frame.clear()
+  @frame.push(u8(record.size))
+  @frame.extend(record)
+  @put_frame(@head, seed: @checksum)
+}
+
+// Writes a snapshot at the first position that takes it. The older frames stay live until then.
+fn Journal.checkpoint(edit self, snapshot: [u8], from: Int) {
+  var position = from
+  while @put_snapshot(snapshot, position) is :stuck(index) { position += index + 1 }
+  @tail = position
+}
+
+fn Journal.put_snapshot(edit self, snapshot: [u8], position: Int) -> Outcome {
+  @frame.clear()
+  @frame.put_le64(u64(position))
+  leb128.put(edit @frame, u64(snapshot.size))
+  @frame.extend(snapshot)
+  @put_frame(position, seed: 0)
+}
+
+// Ends `frame` with its checksum, and writes it.
+fn Journal.put_frame(edit self, position: Int, seed: u32) -> Outcome {
+  checksum = crc32c(seed, @frame)
+  @frame.put_le32(checksum)
+  end = position + @frame.size
+  if end - @tail > @ring.size or end.ceil_div(@ring.size) > @ring.max_laps {
+    fail Problem.journal_worn_out
+  }
+
+  @is_interrupted = true
+  outcome = @ring.store(position, @frame)
+  @is_interrupted = false
+  if outcome is :stored { (@head, @checksum) = (end, checksum) }
+  outcome
+}
+
+fn Ring.store(self, position: Int, bytes: [u8]) -> Outcome {
+  offset = position % @size
+  wrap_at = min(bytes.size, @size - offset)
+  if device.store(@start + offset, bytes[..wrap_at]) is :stuck(index) { return :stuck(index) }
+  if device.store(@start, bytes[wrap_at..]) is :stuck(index) { return :stuck(wrap_at + index) }
+  :stored
+}
+
+// Finds the newest whole snapshot, and the whole records that follow it.
+pub fn recover(ring: Ring) -> Recovered? {
+  // With two copies of the ring, a frame that wraps around is in one piece.
+  bytes = device.load(ring.start, ring.size).repeat(2)
+  (tail, snapshot) = try newest_snapshot(ring, bytes)
+  live = bytes[tail % ring.size..][..ring.size]
+  var used = snapshot.size, checksum = snapshot.checksum, records = List<List<u8>>()
+  while parse_record(live[used..], checksum) is some(record) {
+    records.push(record.payload)
+    used += record.size
+    checksum = record.checksum
+  }
+
+  journal = Journal { ring, tail, head: tail + used, checksum }
+  Recovered { journal, snapshot: snapshot.payload, records }
+}
+
+type Frame { payload: [u8], size: Int, checksum: u32 }
+
+fn newest_snapshot(ring: Ring, bytes: [u8]) -> (Int, Frame)? {
+  var positions = List<Int>()
+  for offset in 0..ring.size {
+    position = bytes.le_i64(offset) else continue
+    if position >= 0 and position % ring.size == offset and position / ring.size < ring.max_laps {
+      positions.push(position)
+    }
+  }
+
+  positions.sort()
+  for position in reverse positions {
+    frame = parse_snapshot(bytes[position % ring.size..][..ring.size]) else continue
+    return (position, frame)
+  }
+
+  none
+}
+
+fn parse_snapshot(bytes: [u8]) -> Frame? {
+  var at = position_size
+  payload_size = try Size.of(try leb128.read(bytes, edit at))
+  parse_frame(bytes, at, payload_size, seed: 0)
+}
+
+fn parse_record(bytes: [u8], seed: u32) -> Frame? { parse_frame(bytes, 1, try bytes.first(), seed) }
+
+fn parse_frame(bytes: [u8], header_size: Int, payload_size: Size, seed: u32) -> Frame? {
+  end = header_size + payload_size
+  checksum = try bytes.le32(end)
+  if crc32c(seed, bytes[..end]) != checksum { return none }
+  Frame { payload: bytes[header_size..end], size: end + checksum_size, checksum }
+}

@@ -1,0 +1,152 @@
+// The bytes of a change and of a snapshot, as they go in the journal.
+//
+// A change is a tag byte and its fields, as varints. A snapshot is the cursor, and then a varint
+// for each line: its wear, a bit for being retired, and two bits of kind. A resting line goes on
+// with the rest that it has left (le16), and a block's first line with its id (le16) and size
+// (varint).
+
+import cursor { Cursor }
+import leb128
+import ./ledger { Block, BlockId, Change, Charge, Ledger, Line }
+import ./options { Options }
+import ./problem { Problem }
+
+// The cases' positions are stored, so keep their order. A block's later lines are `plain`.
+type Tag = place_often | place_rarely | free | charge | retire | release
+type Kind = plain | resting | starts_often | starts_rarely
+
+const max_size_bytes = 9  // The longest varint of a Size.
+
+pub const max_change_size = 1 + 3 + 2 * max_size_bytes
+
+pub fn max_snapshot_size(options: Options, line_count: Int) -> Int {
+  per_line = varint_size(u64(options.endurance) << 3) + 2 + varint_size(options.line_size)
+  max_size_bytes + line_count * per_line
+}
+
+fn varint_size(number: u64) -> Int { max(1, Int(number.bit_width()).ceil_div(7)) }
+
+pub fn put_change(edit out: List<u8>, change: Change) {
+  tested claim out.size <= old out.size + max_change_size
+
+  match change {
+    :place(id, block) => {
+      tag: Tag = if block.rewrites is :often { :place_often } else { :place_rarely }
+      put_fields(edit out, tag, [Int(id), block.first_line, block.size])
+    }
+    :free(id) => put_fields(edit out, :free, [Int(id)])
+    :charge(charge) =>
+      put_fields(edit out, :charge, [charge.first_line, charge.count, charge.writes])
+    :retire(line) => put_fields(edit out, :retire, [line])
+    :release => put_fields(edit out, :release, [])
+  }
+}
+
+fn put_fields(edit out: List<u8>, tag: Tag, fields: [Int]) {
+  out.push(u8(Int(tag)))
+  for field in fields { leb128.put(edit out, u64(field)) }
+}
+
+pub fn decode_change(bytes: [u8]) -> Change fails Problem {
+  var input = cursor.new(bytes)
+  change = read_change(edit input) catch cursor.Error(_) { fail :damaged }
+  if not input.is_at_end() { fail :damaged }
+  change
+}
+
+fn read_change(edit input: Cursor) -> Change {
+  tag = Tag.all.get(input.u8()) else fail Problem.damaged
+  match tag {
+    :place_often | :place_rarely => :place(read_u16(edit input), Block {
+      first_line: input.varint_size(),
+      size: input.varint_size(),
+      rewrites: if tag is :place_often { :often } else { :rarely },
+    })
+    :free => :free(read_u16(edit input))
+    :charge => :charge(Charge {
+      first_line: input.varint_size(),
+      count: input.varint_size(),
+      writes: read_u16(edit input),
+    })
+    :retire => :retire(input.varint_size())
+    :release => :release
+  }
+}
+
+fn read_u16(edit input: Cursor) -> u16 { u16.of(input.varint()) else fail Problem.damaged }
+
+pub fn encode_snapshot(ledger: Ledger) -> List<u8> {
+  var starts = List<(BlockId, Block)?>.filled(ledger.lines.size, none)
+  for id, block in ledger.blocks { starts[block.first_line] = (id, block) }
+
+  var out = List<u8>()
+  leb128.put(edit out, u64(ledger.cursor))
+  for index, line in ledger.lines {
+    if starts[index] is some((id, block)) {
+      put_line(
+        edit out,
+        line,
+        if block.rewrites is :often { :starts_often } else { :starts_rarely },
+      )
+      out.put_le16(id)
+      leb128.put(edit out, u64(block.size))
+    } else if line.usage is :resting(until) {
+      put_line(edit out, line, :resting)
+      out.put_le16(u16(until - ledger.clock))
+    } else {
+      put_line(edit out, line, :plain)
+    }
+  }
+
+  out
+}
+
+fn put_line(edit out: List<u8>, line: Line, kind: Kind) {
+  leb128.put(edit out, u64((Int(line.wear) << 3) | (Int(line.is_retired) << 2) | Int(kind)))
+}
+
+pub fn decode_snapshot(bytes: [u8], options: Options, line_count: Size) -> Ledger fails Problem {
+  var input = cursor.new(bytes)
+  ledger = read_snapshot(edit input, options, line_count) catch cursor.Error(_) { fail :damaged }
+  if not input.is_at_end() { fail :damaged }
+  ledger
+}
+
+fn read_snapshot(edit input: Cursor, options: Options, line_count: Size) -> Ledger {
+  next_line = input.varint_size()
+  var lines = List<Line>(), blocks = Map<BlockId, Block>(), held_until = 0
+  for index in 0..line_count {
+    var (line, kind) = read_line(edit input, options)
+    if index < held_until and kind is not :plain { fail Problem.damaged }
+    match kind {
+      :plain => {}
+      :resting => line.usage = :resting(read_rest(edit input, options))
+      :starts_often | :starts_rarely => {
+        id = input.le16()
+        size = input.varint_size()
+        if size == 0 or blocks.has(id) { fail Problem.damaged }
+        rewrites: ledger.Rewrites = if kind is :starts_often { :often } else { :rarely }
+        blocks[id] = Block { first_line: index, size, rewrites }
+        held_until = index + options.lines_for(size)
+      }
+    }
+
+    if index < held_until { line.usage = :held }
+    lines.push(line)
+  }
+
+  if held_until > line_count or next_line > line_count { fail Problem.damaged }
+  Ledger.of(options, lines, blocks, cursor: next_line)
+}
+
+fn read_line(edit input: Cursor, options: Options) -> (Line, Kind) {
+  word = input.varint_size()
+  if (word >> 3) > options.endurance { fail Problem.damaged }
+  (Line { wear: u32(word >> 3), is_retired: (word & 4) != 0 }, Kind.all[word & 3])
+}
+
+fn read_rest(edit input: Cursor, options: Options) -> Int {
+  rest = input.le16()
+  if not 1 <= rest <= options.rest { fail Problem.damaged }
+  rest
+}

@@ -1,0 +1,59 @@
+// Keeps the ledger and the journal in step. A change is in the memory before it takes effect.
+
+import ../memory { Memory }
+import ./device
+import ./encoding
+import ./journal { Journal }
+import ./layout { Layout }
+import ./ledger { Change, Ledger }
+import ./options { Options }
+import ./problem { Problem }
+
+pub type Books {
+  pub readonly ledger: Ledger,
+  pub readonly journal: Journal,
+  record: List<u8> = [],  // Kept to save an allocation for each change.
+}
+
+pub fn Books.format(options: Options) -> Books {
+  if layout.has_label() { fail Problem.already_formatted }
+  Layout { line_count, ring } = Layout.of(options, Memory.size()) else fail Problem.memory_too_small
+
+  // Frames from an earlier heap would pass for newer ones. A stuck byte is no obstacle here, since
+  // the journal steps over it.
+  for address in ring.start..ring.start + ring.size { _ = device.store(address, [0]) }
+
+  ledger = Ledger.new(options, line_count)
+  journal = Journal.create(ring, encoding.encode_snapshot(ledger))
+  layout.write_label(options)
+  Books { ledger, journal }
+}
+
+pub fn Books.open() -> Books {
+  options = layout.read_label()
+  Layout { line_count, ring } = Layout.of(options, Memory.size()) else fail Problem.damaged
+  found = journal.recover(ring) else fail Problem.damaged
+
+  var ledger = encoding.decode_snapshot(found.snapshot, options, line_count)
+  for record in found.records {
+    change = encoding.decode_change(record)
+    if not ledger.allows(change) { fail Problem.damaged }
+    ledger.apply(change)
+  }
+
+  Books { ledger, journal: found.journal }
+}
+
+// Fails if the ledger may be behind what's in the memory.
+pub fn Books.check_current(self) {
+  if @journal.is_interrupted { fail Problem.needs_reopening }
+}
+
+pub fn Books.commit(edit self, change: Change) {
+  require @ledger.allows(change)  // A record that can't be replayed would lose the whole heap.
+
+  @record.clear()
+  encoding.put_change(edit @record, change)
+  @journal.append(@record, () => encoding.encode_snapshot(@ledger))
+  @ledger.apply(change)
+}

@@ -1,0 +1,39 @@
+import ../memory { PowerLost, SimulatedMemory }
+
+const small = Options { endurance: 100, line_size: 4 }
+
+with Memory = SimulatedMemory.new(400, endurance: 100)
+
+test "a change outlives a restart, and formatting again is refused" {
+  var books = Books.format(small)
+  books.commit(:retire(2))
+  expect Books.format(small) fails :already_formatted
+  expect Books.open().ledger.lines[2].is_retired
+}
+
+test "a memory can be too small" with Memory = SimulatedMemory.new(each(0, 219), endurance: 100) {
+  expect Books.format(small) fails :memory_too_small
+  expect Books.open() fails :not_formatted
+}
+
+test "formatting that was cut short can be done again" {
+  Memory.cut_power_after(each(0..17))
+  expect Books.format(small) fails PowerLost {}
+  Memory.restore_power()
+  expect Books.open() fails :not_formatted
+  expect Books.format(small).ledger.lines == Books.open().ledger.lines
+}
+
+test "a new heap doesn't pick up the frames of one whose label was wiped" {
+  var books = Books.format(small)
+  for _ in 0..100 { books.commit(:retire(2)) }
+  Memory.write(399, 0)
+  _ = Books.format(small)
+  expect not Books.open().ledger.lines[2].is_retired
+}
+
+test "a whole record that makes no sense is damage" {
+  var books = Books.format(small)
+  books.journal.append([2, 7], () => [])  // This frees a block that isn't there.
+  expect Books.open() fails :damaged
+}

@@ -1,0 +1,65 @@
+// How a memory is divided. The lines begin at address 0, then comes the journal's ring, and at the
+// end there's a label with the options, which is only written once.
+
+import crc { crc32c }
+import ../memory { Memory }
+import ./device
+import ./encoding
+import ./journal { Ring }
+import ./options { Endurance, LineSize, Options, WearStep }
+import ./problem { Problem }
+
+// The label is the options, their CRC-32C and this mark. The mark is written last, so formatting
+// that was cut short leaves no heap.
+const mark = "WHP1"
+const options_size = 10
+const label_size = options_size + 4 + mark.size
+
+pub data Layout { line_count: Size, ring: Ring }
+
+// Fits in as many lines as leave the ring room for the largest snapshot of them. So bookkeeping
+// never runs out of space, however many blocks there are.
+pub fn Layout.of(options: Options, memory_size: Size) -> Layout? {
+  room = memory_size - label_size
+  fixed = ring_size_for(options, 0)
+  per_line = options.line_size + (ring_size_for(options, 1) - fixed)
+  line_count = (room - fixed) / per_line
+  if line_count < 1 { return none }
+
+  start = line_count * options.line_size
+  Layout { line_count, ring: Ring { start, size: room - start, max_laps: options.endurance } }
+}
+
+fn ring_size_for(options: Options, line_count: Int) -> Int {
+  journal.ring_size(encoding.max_snapshot_size(options, line_count), encoding.max_change_size)
+}
+
+pub fn has_label() -> Bool {
+  Memory.size() >= label_size and device.holds(Memory.size() - mark.size, mark)
+}
+
+pub fn write_label(options: Options) {
+  var label = List<u8>()
+  label.put_le32(options.endurance)
+  label.put_le16(options.line_size)
+  label.put_le16(options.wear_step)
+  label.put_le16(options.rest)
+  label.put_le32(crc32c(0, label))
+  label.extend(mark)
+  if device.store(Memory.size() - label_size, label) is :stuck(_) { fail Problem.journal_worn_out }
+}
+
+pub fn read_label() -> Options {
+  if not has_label() { fail Problem.not_formatted }
+  parse_label(device.load(Memory.size() - label_size, label_size)) else fail Problem.damaged
+}
+
+fn parse_label(label: [u8]) -> Options? {
+  if label.load_le32(options_size) != crc32c(0, label[..options_size]) { return none }
+  Options {
+    endurance: try Endurance.of(label.load_le32(0)),
+    line_size: try LineSize.of(label.load_le16(4)),
+    wear_step: try WearStep.of(label.load_le16(6)),
+    rest: label.load_le16(8),
+  }
+}

@@ -1,0 +1,31 @@
+import ../memory { SimulatedMemory }
+
+with Memory = SimulatedMemory.new(32, endurance: 9)
+
+test "the parts fill the memory, and no other line would fit" (settings: Options, size: Size) {
+  layout = Layout.of(settings, size)
+  one_more = (layout?.line_count else 0) + 1
+  expect one_more * settings.line_size + ring_size_for(settings, one_more) + label_size > size
+  if layout is some(Layout { line_count, ring }) {
+    expect ring.start == line_count * settings.line_size
+    expect ring.size >= ring_size_for(settings, line_count)
+    expect ring.start + ring.size + label_size == size
+  }
+}
+
+// The layout is worked out again when a heap is opened, so it mustn't change.
+expect Layout.of(Options { endurance: 100_000 }, 4096)
+  == Layout { line_count: 69, ring: Ring { start: 2208, size: 1870, max_laps: 100_000 } }
+
+test "a label reads back" (settings: Options) {
+  expect read_label() fails :not_formatted
+  write_label(settings)
+  expect read_label() == settings
+}
+
+test "a damaged label is noticed" {
+  write_label(Options { endurance: 9 })
+  address = Memory.size() - label_size + each(0..label_size - mark.size)
+  Memory.write(address, Memory.read(address) ^ 1)
+  expect read_label() fails :damaged
+}

@@ -1,0 +1,85 @@
+// Writes to lines, and records their wear without a record for each write.
+//
+// Wear is recorded in advance, and later writes draw on that credit. A restart forgets the credit,
+// so the record can be too high but never too low. A line's advance starts at one write and doubles
+// up to the wear step, so a controller that restarts often isn't charged a whole step each time.
+
+import ./books { Books }
+import ./device
+import ./ledger { Charge, Ledger }
+
+type Account { credit: u16 = 0, next_advance: u16 = 1 }
+
+pub type Meter {
+  accounts: List<Account>,
+  changed: List<Int> = [],  // The lines that the write in hand changes.
+}
+
+// Each has the line at fault. After `spent` nothing was written, and after `stuck` a part was.
+pub type Outcome = written | spent(Size) | stuck(Size)
+
+pub fn Meter.new(line_count: Size) -> Meter {
+  Meter { accounts: List.filled(line_count, Account {}) }
+}
+
+pub fn Meter.write(edit self, edit books: Books, address: Int, bytes: [u8]) -> Outcome {
+  line_size = Int(books.ledger.options.line_size)
+  @find_changed_lines(line_size, address, bytes)
+  if @changed.is_empty() { return :written }
+  for line in @changed {
+    if @is_spent(books.ledger, line) { return :spent(line) }
+  }
+
+  @pay_for_changed_lines(edit books)
+  match device.store(address, bytes) {
+    :stored => :written
+    :stuck(index) => :stuck((address + index) / line_size)
+  }
+}
+
+fn Meter.find_changed_lines(edit self, line_size: Int, address: Int, bytes: [u8]) {
+  @changed.clear()
+  var line = address / line_size, from = 0
+  while from < bytes.size {
+    to = min(bytes.size, (line + 1) * line_size - address)
+    if not device.holds(address + from, bytes[from..to]) { @changed.push(line) }
+    from = to
+    line += 1
+  }
+}
+
+fn Meter.is_spent(self, ledger: Ledger, line: Int) -> Bool {
+  ledger.lines[line].is_retired or (@accounts[line].credit == 0 and writes_left(ledger, line) == 0)
+}
+
+fn writes_left(ledger: Ledger, line: Int) -> u32 {
+  ledger.options.endurance - ledger.lines[line].wear
+}
+
+// Neighboring lines that need the same advance share a record.
+fn Meter.pay_for_changed_lines(edit self, edit books: Books) {
+  var pending: Charge? = none
+  for line in @changed {
+    if @accounts[line].credit > 0 { continue }
+    writes = u16(min(u32(@accounts[line].next_advance), writes_left(books.ledger, line)))
+    if edit pending is some(run) and run.first_line + run.count == line and run.writes == writes {
+      run.count += 1
+      continue
+    }
+
+    if pending is some(charge) { advance(edit @accounts, edit books, charge) }
+    pending = Charge { first_line: line, count: 1, writes }
+  }
+
+  if pending is some(charge) { advance(edit @accounts, edit books, charge) }
+  for line in @changed { @accounts[line].credit -= 1 }
+}
+
+fn advance(edit accounts: [Account], edit books: Books, charge: Charge) {
+  books.commit(:charge(charge))
+  next_advance = u16(min(2 * Int(charge.writes), Int(books.ledger.options.wear_step)))
+  accounts[charge.first_line..][..charge.count].fill(Account {
+    credit: charge.writes,
+    next_advance,
+  })
+}

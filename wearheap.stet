@@ -1,3 +1,115 @@
-// An allocator for memory with limited write endurance.
+// An allocator for memory with limited write endurance. It keeps frequently rewritten blocks on the
+// freshest lines, rests freed space, and appends its own bookkeeping through a rotating area.
+//
+// A heap lives in whatever provides the Memory port, so make all of its calls with the same one.
 
 pub module
+
+import ./core/books { Books }
+import ./core/device
+import ./core/ledger { Block }
+import ./core/meter { Meter }
+import ./core/options
+import ./core/problem
+import ./memory { Memory }
+
+pub type WearStep = options.WearStep
+
+pub type LineSize = options.LineSize
+
+pub type Endurance = options.Endurance
+
+pub type BlockId = ledger.BlockId
+pub type Options = options.Options
+pub type Problem = problem.Problem
+pub type Rewrites = ledger.Rewrites
+
+// It can't be copied, since two heaps in one memory would overwrite each other.
+pub unique type WearHeap { books: Books, meter: Meter }
+
+// Makes an empty heap that fills the memory. It refuses a memory that already holds one.
+pub fn WearHeap.format(options: Options) -> WearHeap fails memory.PowerLost | problem.Problem
+    uses memory.Memory {
+  WearHeap.of(Books.format(options))
+}
+
+// Opens the heap that the memory holds, after a restart or a power cut. There's nothing to close.
+pub fn WearHeap.open() -> WearHeap fails problem.Problem uses memory.Memory {
+  claim Memory.write never called
+
+  WearHeap.of(Books.open())
+}
+
+fn WearHeap.of(take books: Books) -> WearHeap {
+  WearHeap { meter: Meter.new(books.ledger.lines.size), books }
+}
+
+// Makes a block that holds `contents`. After a power cut, it's either whole or not there.
+pub fn WearHeap.allocate(edit self, id: BlockId, contents: [u8], rewrites: Rewrites)
+    fails memory.PowerLost | problem.Problem uses memory.Memory {
+  @books.check_current()
+  if @has(id) { fail Problem.id_in_use }
+  @place(id, contents, rewrites)
+}
+
+pub fn WearHeap.free(edit self, id: BlockId) fails memory.PowerLost | problem.Problem
+    uses memory.Memory {
+  _ = @block(id)
+  @books.commit(:free(id))
+}
+
+pub fn WearHeap.has(self, id: BlockId) -> Bool { @books.ledger.blocks.has(id) }
+
+pub fn WearHeap.read(self, id: BlockId) -> List<u8> fails problem.Problem uses memory.Memory {
+  claim Memory.write never called
+
+  block = @block(id)
+  device.load(@address_of(block), block.size)
+}
+
+// Fills `out` from a part of a block.
+pub fn WearHeap.read_into(self, id: BlockId, edit out: [u8], offset: Int = 0) fails problem.Problem
+    uses memory.Memory {
+  claim Memory.write never called
+
+  device.load_into(@address_in(@block(id), offset, out.size), edit out)
+}
+
+fn WearHeap.block(self, id: BlockId) -> Block {
+  @books.check_current()
+  @books.ledger.blocks.get(id) else fail Problem.unknown_block
+}
+
+fn WearHeap.address_of(self, block: Block) -> Int {
+  block.first_line * @books.ledger.options.line_size
+}
+
+fn WearHeap.address_in(self, block: Block, offset: Int, size: Size) -> Int {
+  if not 0 <= offset <= block.size - size { fail Problem.out_of_range }
+  @address_of(block) + offset
+}
+
+// Puts a block in a new hole. If the id is in use, its old lines are kept until that has worked.
+fn WearHeap.place(edit self, id: BlockId, contents: [u8], rewrites: Rewrites) {
+  if contents.is_empty() { fail Problem.empty_block }
+  loop {
+    if @books.ledger.hole_for(contents.size, rewrites) is some(first_line) {
+      if @try_hole(id, Block { first_line, size: contents.size, rewrites }, contents) { return }
+    } else if @books.ledger.has_resting_lines() {
+      @books.commit(:release)
+    } else {
+      fail Problem.no_space
+    }
+  }
+}
+
+// Returns false if one of the hole's lines turned out to be bad, and has been retired.
+fn WearHeap.try_hole(edit self, id: BlockId, block: Block, contents: [u8]) -> Bool {
+  outcome = @meter.write(edit @books, @address_of(block), contents)
+  @books.commit(match outcome {
+    :written => :place(id, block)
+    :spent(line) | :stuck(line) => :retire(line)
+  })
+
+  outcome is :written
+}

@@ -6,6 +6,10 @@ pub fn load(address: Int, size: Size) -> List<u8> {
   List.filled_by(size, index => Memory.read(address + index))
 }
 
+pub fn load_into(address: Int, edit out: [u8]) {
+  for index in 0..out.size { out[index] = Memory.read(address + index) }
+}
+
 pub fn holds(address: Int, bytes: [u8]) -> Bool {
   for index, byte in bytes {
     if Memory.read(address + index) != byte { return false }

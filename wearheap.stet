@@ -11,7 +11,7 @@ import ./core/ledger { Block }
 import ./core/meter { Meter }
 import ./core/options
 import ./core/problem
-import ./memory { Memory }
+import ./memory { Memory, PowerLost }
 
 pub type WearStep = options.WearStep
 
@@ -28,13 +28,12 @@ pub type Rewrites = ledger.Rewrites
 pub unique type WearHeap { books: Books, meter: Meter }
 
 // Makes an empty heap that fills the memory. It refuses a memory that already holds one.
-pub fn WearHeap.format(options: Options) -> WearHeap fails memory.PowerLost | problem.Problem
-    uses memory.Memory {
+pub fn WearHeap.format(options: Options) -> WearHeap fails PowerLost | Problem uses Memory {
   WearHeap.of(Books.format(options))
 }
 
 // Opens the heap that the memory holds, after a restart or a power cut. There's nothing to close.
-pub fn WearHeap.open() -> WearHeap fails problem.Problem uses memory.Memory {
+pub fn WearHeap.open() -> WearHeap fails Problem uses Memory {
   claim Memory.write never called
 
   WearHeap.of(Books.open())
@@ -46,21 +45,20 @@ fn WearHeap.of(take books: Books) -> WearHeap {
 
 // Makes a block that holds `contents`. After a power cut, it's either whole or not there.
 pub fn WearHeap.allocate(edit self, id: BlockId, contents: [u8], rewrites: Rewrites)
-    fails memory.PowerLost | problem.Problem uses memory.Memory {
+    fails PowerLost | Problem uses Memory {
   @books.check_current()
   if @has(id) { fail Problem.id_in_use }
   @place(id, contents, rewrites)
 }
 
-pub fn WearHeap.free(edit self, id: BlockId) fails memory.PowerLost | problem.Problem
-    uses memory.Memory {
+pub fn WearHeap.free(edit self, id: BlockId) fails PowerLost | Problem uses Memory {
   _ = @block(id)
   @books.commit(:free(id))
 }
 
 pub fn WearHeap.has(self, id: BlockId) -> Bool { @books.ledger.blocks.has(id) }
 
-pub fn WearHeap.read(self, id: BlockId) -> List<u8> fails problem.Problem uses memory.Memory {
+pub fn WearHeap.read(self, id: BlockId) -> List<u8> fails Problem uses Memory {
   claim Memory.write never called
 
   block = @block(id)
@@ -68,11 +66,50 @@ pub fn WearHeap.read(self, id: BlockId) -> List<u8> fails problem.Problem uses m
 }
 
 // Fills `out` from a part of a block.
-pub fn WearHeap.read_into(self, id: BlockId, edit out: [u8], offset: Int = 0) fails problem.Problem
-    uses memory.Memory {
+pub fn WearHeap.read_into(self, id: BlockId, edit out: [u8], offset: Int = 0) fails Problem
+    uses Memory {
   claim Memory.write never called
 
   device.load_into(@address_in(@block(id), offset, out.size), edit out)
+}
+
+// Changes a block, or a part of it, in place. Only the bytes that differ are written, and a power
+// cut can leave some of them new, some old and one garbled. If a line can't take the write, it's
+// retired and the block moves.
+pub fn WearHeap.write(edit self, id: BlockId, bytes: [u8], offset: Int = 0)
+    fails PowerLost | Problem uses Memory {
+  address = @address_in(@block(id), offset, bytes.size)
+  match @meter.write(edit @books, address, bytes) {
+    :written => {}
+    :spent(line) => @write_elsewhere(id, bytes, offset, bad_line: line)
+    :stuck(line) => @write_elsewhere(id, bytes, offset, bad_line: line) catch Problem(_) {
+      fail Problem.partly_written
+    }
+  }
+}
+
+// Gives a block new contents, of any size, in a new hole. After a power cut it has all of the old
+// ones or all of the new. That takes more bookkeeping than `write` does.
+pub fn WearHeap.replace(edit self, id: BlockId, contents: [u8]) fails PowerLost | Problem
+    uses Memory {
+  block = @block(id)
+  if contents.size == block.size and device.holds(@address_of(block), contents) { return }
+  @place(id, contents, block.rewrites)
+}
+
+// Stops a line from ever being written or allocated again. A block that's on it can still be read,
+// and moves when a write would change the line.
+pub fn WearHeap.retire(edit self, line: Int) fails PowerLost | Problem uses Memory {
+  @books.check_current()
+  if not 0 <= line < @books.ledger.lines.size { fail Problem.out_of_range }
+  if not @books.ledger.lines[line].is_retired { @books.commit(:retire(line)) }
+}
+
+fn WearHeap.write_elsewhere(edit self, id: BlockId, bytes: [u8], offset: Int, bad_line: Int) {
+  @retire(bad_line)
+  var contents = @read(id)
+  contents[offset..offset + bytes.size].copy_from(bytes)
+  @place(id, contents, @block(id).rewrites)
 }
 
 fn WearHeap.block(self, id: BlockId) -> Block {

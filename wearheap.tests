@@ -69,3 +69,73 @@ test "a heap has to be opened again if the power failed during bookkeeping" {
   expect heap.allocate(2, "beds", :often) fails :needs_reopening
   expect WearHeap.open().read(1) == "lawn"
 }
+
+test "a write that changes nothing causes no wear, even on a retired line" {
+  var heap = WearHeap.format(small)
+  heap.allocate(1, "lawn at six", :often)
+  if each(false, true) { heap.retire(0) }
+  before = Memory.wear
+  heap.write(1, "lawn at six")
+  heap.write(1, "at", offset: 5)
+  heap.write(1, "", offset: 11)
+  heap.replace(1, "lawn at six")
+  expect heap.write(1, "seven", offset: each(-1, 8)) fails :out_of_range
+  expect heap.retire(each(-1, 8)) fails :out_of_range
+  expect Memory.wear == before
+}
+
+test "a counter uses up every line before a write is refused" {
+  var heap = WearHeap.format(Options { ..small, wear_step: 16 })
+  heap.allocate(1, [0, 0], :often)
+  for count in 1..=8 * 160 { heap.write(1, u16(count).le_bytes()) }
+  expect heap.write(1, [9, 9]) fails :no_space
+  expect WearHeap.open().read(1) == u16(8 * 160).le_bytes()
+  expect Memory.wear.max() == 160
+}
+
+test "a block moves off a line that's faulty or retired" {
+  var heap = WearHeap.format(small)
+  heap.allocate(1, "lawn at six", :rarely)
+  if each(false, true) { Memory.weaken(9, endurance: 1) } else { heap.retire(2) }
+  heap.write(1, "ten", offset: 8)
+  expect heap.read(1) == "lawn at ten" and heap.line_of(1) == 3
+}
+
+test "a write that a faulty byte stops halfway says so, if the block can't move" {
+  var heap = WearHeap.format(small)
+  heap.allocate(1, [1; 20], :often)
+  Memory.weaken(1, endurance: 1)
+  expect heap.write(1, [2, 2, 2]) fails :partly_written
+  expect heap.write(1, [3, 3, 3]) fails :no_space
+  expect heap.read(1)[..3] == [2, 1, 1]
+}
+
+test "a power cut leaves a replaced block all old or all new" {
+  var heap = WearHeap.format(small)
+  heap.allocate(1, "lawn", :rarely)
+  Memory.cut_power_after(each(0..40))
+  finished = {
+    heap.replace(1, "lawn and beds")
+    true
+  } catch PowerLost(_) {
+    false
+  }
+
+  contents = WearHeap.open().read(1)
+  expect contents == "lawn and beds" or (contents == "lawn" and not finished)
+}
+
+test "blocks can still be read once the bookkeeping area is worn out" {
+  var heap = WearHeap.format(Options { ..small, endurance: 2 })
+  heap.allocate(1, "lawn", :rarely)
+  expect heap.churn(times: 50) fails :journal_worn_out
+  expect heap.write(1, "beds") fails :journal_worn_out
+  expect heap.read(1) == "lawn" and WearHeap.open().read(1) == "lawn"
+}
+
+fn WearHeap.churn(edit self, times: Int) {
+  for _ in 0..times {
+    @allocate(2, [0], :rarely)
+    @free(2)
+  }
+}

@@ -5,6 +5,7 @@
 
 pub module
 
+import ./core/advice
 import ./core/books { Books }
 import ./core/device
 import ./core/ledger { Block }
@@ -13,16 +14,13 @@ import ./core/options
 import ./core/problem
 import ./memory { Memory, PowerLost }
 
-pub type WearStep = options.WearStep
-
-pub type LineSize = options.LineSize
-
-pub type Endurance = options.Endurance
-
 pub type BlockId = ledger.BlockId
+pub type Endurance = options.Endurance
+pub type LineSize = options.LineSize
 pub type Options = options.Options
 pub type Problem = problem.Problem
 pub type Rewrites = ledger.Rewrites
+pub type WearStep = options.WearStep
 
 // It can't be copied, since two heaps in one memory would overwrite each other.
 pub unique type WearHeap { books: Books, meter: Meter }
@@ -103,6 +101,24 @@ pub fn WearHeap.retire(edit self, line: Int) fails PowerLost | Problem uses Memo
   @books.check_current()
   if not 0 <= line < @books.ledger.lines.size { fail Problem.out_of_range }
   if not @books.ledger.lines[line].is_retired { @books.commit(:retire(line)) }
+}
+
+// Moves a block if that's worthwhile now, and returns whether it did. After a power cut, the block
+// is whole in one place or the other.
+pub fn WearHeap.move(edit self, id: BlockId) -> ignorable Bool fails PowerLost | Problem
+    uses Memory {
+  block = @block(id)
+  while advice.advise(@books.ledger, block) is some(advised) {
+    contents = @read(id)
+    first_line = advised.first_line else {
+      @place(id, contents, block.rewrites)
+      return true
+    }
+
+    if @try_hole(id, Block { ..block, first_line }, contents) { return true }
+  }
+
+  false
 }
 
 fn WearHeap.write_elsewhere(edit self, id: BlockId, bytes: [u8], offset: Int, bad_line: Int) {

@@ -139,3 +139,27 @@ fn WearHeap.churn(edit self, times: Int) {
     @free(2)
   }
 }
+
+test "a busy block moves to fresh lines, and an idle one takes the worn ones" {
+  var heap = WearHeap.format(Options { ..small, rest: 0 })
+  heap.allocate(1, [0], :often)
+  heap.allocate(2, "lawn", :rarely)
+  expect not heap.move(1) and not heap.move(2)
+
+  for count in 1..=30 { heap.write(1, [u8(count)]) }
+  Memory.weaken(8, endurance: 0)
+  expect heap.move(1) and heap.move(2)
+  expect heap.line_of(1) == 3 and heap.read(1) == [30]
+  expect heap.line_of(2) == 0 and heap.read(2) == "lawn"
+  expect not heap.move(1) and not heap.move(2)
+}
+
+test "a block on a retired line moves even if that ends a rest" {
+  var heap = WearHeap.format(small)
+  heap.allocate(1, "lawn", :rarely)
+  heap.allocate(2, [2; 28], :rarely)
+  heap.retire(0)
+  expect heap.move(1) fails :no_space
+  heap.free(2)
+  expect heap.move(1) and heap.read(1) == "lawn"
+}

@@ -32,7 +32,8 @@ pub type Ledger {
   pub readonly clock: Int = 0,  // Counts the changes.
 
   // The rest are indexes of `lines`.
-  pub readonly by_wear: Holes,
+  by_wear: Holes,
+  by_writes_left: Holes,
   resting: Deque<Int>,  // The one that's due soonest comes first.
 }
 
@@ -54,12 +55,15 @@ pub fn Ledger.of(
 
   resting = Deque.of(due.sorted().map(((_, index)) => index))
   by_wear = Holes.new(lines.size)
-  var ledger = Ledger { options, lines, blocks, cursor, by_wear, resting }
+  by_writes_left = Holes.new(lines.size)
+  var ledger = Ledger { options, lines, blocks, cursor, by_wear, by_writes_left, resting }
   for line in 0..ledger.lines.size { ledger.reindex(line) }
   ledger
 }
 
 pub fn Line.is_available(self) -> Bool { @usage is :free and not @is_retired }
+
+pub fn Ledger.writes_left(self, line: Int) -> u32 { @options.endurance - @lines[line].wear }
 
 pub fn Ledger.has_resting_lines(self) -> Bool { not @resting.is_empty() }
 
@@ -69,9 +73,19 @@ pub fn Ledger.has_resting_lines(self) -> Bool { not @resting.is_empty() }
 pub fn Ledger.hole_for(self, size: Size, rewrites: Rewrites) -> Int? {
   count = @options.lines_for(size)
   match rewrites {
-    :often => @by_wear.cheapest(count)?.first
+    :often => @freshest_hole(count, max_wear: @options.endurance)
     :rarely => @by_wear.next(@cursor, count)
   }
+}
+
+// Returns the first line of the freshest hole in which no line has more than `max_wear`.
+pub fn Ledger.freshest_hole(self, count: Int, max_wear: Int) -> Int? {
+  @by_wear.cheapest(count, below: max_wear + 1)?.first
+}
+
+// Returns the first line of the most worn hole in which no line has less than `min_wear`.
+pub fn Ledger.most_worn_hole(self, count: Int, min_wear: Int) -> Int? {
+  @by_writes_left.cheapest(count, below: @options.endurance - min_wear + 1)?.first
 }
 
 // Whether a change makes sense now. Both new changes and those that are read back have to pass.
@@ -151,5 +165,11 @@ fn Ledger.wake(edit self, due_by: Int) {
 
 fn Ledger.reindex(edit self, index: Int) {
   line = @lines[index]
-  if line.is_available() { @by_wear.open(index, line.wear) } else { @by_wear.close(index) }
+  if line.is_available() {
+    @by_wear.open(index, line.wear)
+    @by_writes_left.open(index, @writes_left(index))
+  } else {
+    @by_wear.close(index)
+    @by_writes_left.close(index)
+  }
 }

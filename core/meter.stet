@@ -49,11 +49,7 @@ fn Meter.find_changed_lines(edit self, line_size: Int, address: Int, bytes: [u8]
 }
 
 fn Meter.is_spent(self, ledger: Ledger, line: Int) -> Bool {
-  ledger.lines[line].is_retired or (@accounts[line].credit == 0 and writes_left(ledger, line) == 0)
-}
-
-fn writes_left(ledger: Ledger, line: Int) -> u32 {
-  ledger.options.endurance - ledger.lines[line].wear
+  ledger.lines[line].is_retired or (@accounts[line].credit == 0 and ledger.writes_left(line) == 0)
 }
 
 // Neighboring lines that need the same advance share a record.
@@ -61,7 +57,7 @@ fn Meter.pay_for_changed_lines(edit self, edit books: Books) {
   var pending: Charge? = none
   for line in @changed {
     if @accounts[line].credit > 0 { continue }
-    writes = u16(min(u32(@accounts[line].next_advance), writes_left(books.ledger, line)))
+    writes = u16(min(u32(@accounts[line].next_advance), books.ledger.writes_left(line)))
     if edit pending is some(run) and run.first_line + run.count == line and run.writes == writes {
       run.count += 1
       continue

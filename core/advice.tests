@@ -1,0 +1,23 @@
+import ./ledger { Line, Rewrites }
+
+// Where a block on the first two lines should go. The gap is 10.
+fn destination(rewrites: Rewrites, wear: [u32]) -> Int? {
+  settings = Options { endurance: 160, line_size: 1, wear_step: 4 }
+  var ledger = Ledger.of(settings, wear.map(writes => Line { wear: writes }), Map(), cursor: 0)
+  block = Block { first_line: 0, size: 2, rewrites }
+  ledger.apply(:place(1, block))
+  advise(ledger, block)?.first_line
+}
+
+test destination {
+  :often, [0, 15, 5, 5]       => 2
+  :often, [0, 15, 0, 6]       => none
+  :often, [15, 0, 5, 4, 4]    => 3
+  :often, [5, 5, 99, 99]      => none
+  :rarely, [0, 5, 25, 25]     => 2
+  :rarely, [0, 5, 24, 99]     => none
+  :rarely, [5, 0, 25, 30, 30] => 3
+  :rarely, [99, 99, 0, 0]     => none
+}
+
+expect worthwhile_gap(Options { endurance: 160, wear_step: 64 }) == 128

@@ -8,17 +8,24 @@ pub module
 import ./core/advice
 import ./core/books { Books }
 import ./core/device
-import ./core/ledger { Block }
+import ./core/ledger
 import ./core/meter { Meter }
 import ./core/options
 import ./core/problem
+import ./core/report
 import ./memory { Memory, PowerLost }
 
+pub type Block = ledger.Block
 pub type BlockId = ledger.BlockId
 pub type Endurance = options.Endurance
+pub type LineReport = report.LineReport
 pub type LineSize = options.LineSize
+pub type LineState = report.LineState
+pub type Move = report.Move
 pub type Options = options.Options
 pub type Problem = problem.Problem
+pub type Reason = advice.Reason
+pub type Report = report.Report
 pub type Rewrites = ledger.Rewrites
 pub type WearStep = options.WearStep
 
@@ -102,6 +109,9 @@ pub fn WearHeap.retire(edit self, line: Int) fails PowerLost | Problem uses Memo
   if not 0 <= line < @books.ledger.lines.size { fail Problem.out_of_range }
   if not @books.ledger.lines[line].is_retired { @books.commit(:retire(line)) }
 }
+
+// Returns the wear map, and the blocks to pass to `move`. It can be printed.
+pub fn WearHeap.report(self) -> Report { report.of(@books) }
 
 // Moves a block if that's worthwhile now, and returns whether it did. After a power cut, the block
 // is whole in one place or the other.

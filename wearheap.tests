@@ -163,3 +163,28 @@ test "a block on a retired line moves even if that ends a rest" {
   heap.free(2)
   expect heap.move(1) and heap.read(1) == "lawn"
 }
+
+test "a report shows the wear map and what to move" {
+  var heap = WearHeap.format(Options { ..small, rest: 2 })
+  for id in 1..=5 {
+    heap.allocate(u16(id), [0], if id <= 2 { :often } else { :rarely })
+  }
+
+  for count in 1..=27 { heap.write(1, [u8(count)]) }
+  heap.free(1)
+  for count in 1..=11 { heap.write(2, [u8(count)]) }
+  heap.retire(3)
+  heap.free(5)
+
+  expect heap.report().lines[1] == LineReport { wear: 11, state: :held(2) }
+  expect "{heap.report()}" == """
+    8 lines of 4 bytes, rated for 160 writes
+    peak wear: 27 in the lines, 1 in the bookkeeping area
+          0  94000000
+             .Orx~...
+    0 unworn to 9 peak; O often, r rarely, . free, ~ resting, x retired
+    move block 4: it's on a retired line
+    move block 2: it's rewritten often, and fresher lines are free
+    move block 3: it's rarely rewritten, and holds fresh lines
+    """
+}

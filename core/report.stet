@@ -1,0 +1,84 @@
+// A picture of a heap's wear, with the blocks that should be moved.
+
+import ./advice { Reason }
+import ./books { Books }
+import ./ledger { Block, BlockId, Line }
+import ./options { Options }
+
+const lines_per_row = 64
+
+// A retired line counts as retired even while a block is still on it.
+pub type LineState = free | resting | retired | held(BlockId)
+
+pub data LineReport { wear: u32, state: LineState }
+
+pub data Move { id: BlockId, reason: Reason }
+
+pub data Report {
+  options: Options,
+  lines: List<LineReport>,
+  blocks: Map<BlockId, Block>,
+  journal_laps: Int,  // About how often each byte of the bookkeeping area has been written.
+
+  // The most urgent reason comes first. Each block is judged alone, so two may want the same hole.
+  moves: List<Move>,
+}
+
+pub fn of(books: Books) -> Report {
+  ledger = books.ledger
+  var lines = ledger.lines.map(line => LineReport { wear: line.wear, state: unheld_state(line) })
+  var moves = List<Move>()
+  for id, block in ledger.blocks {
+    for edit line in lines[block.first_line..ledger.end_of(block)] {
+      if line.state is not :retired { line.state = :held(id) }
+    }
+
+    if advice.advise(ledger, block) is some(advised) {
+      moves.push(Move { id, reason: advised.reason })
+    }
+  }
+
+  moves.sort_by(move => (Int(move.reason), move.id))
+  journal_laps = books.journal.laps()
+  Report { options: ledger.options, lines, blocks: ledger.blocks, journal_laps, moves }
+}
+
+fn unheld_state(line: Line) -> LineState {
+  if line.is_retired { :retired } else if line.usage is :resting(_) { :resting } else { :free }
+}
+
+// Draws each line as a digit for its wear, above a symbol for its state.
+pub Report is Shown {
+  fn text(self) -> Text {
+    peak = Int(@lines.max_by(line => line.wear)?.wear else 0)
+    var out = "{@lines.size.with_noun("line", "lines")} of {@options.line_size} bytes, "
+    out.add("rated for {Int(@options.endurance).with_commas()} writes\n")
+    out.add("peak wear: {peak.with_commas()} in the lines, ")
+    out.add("{@journal_laps.with_commas()} in the bookkeeping area\n")
+    for first in 0..@lines.size by lines_per_row {
+      row = @lines[first..].first_items(lines_per_row)
+      out.add("{"{first}".pad_start(7)}  ")
+      for line in row { out.add_int(wear_digit(line.wear, peak)) }
+      out.add("\n{" ".repeat(9)}")
+      for line in row { out.add(@symbol(line.state)) }
+      out.add("\n")
+    }
+
+    out.add("0 unworn to 9 peak; O often, r rarely, . free, ~ resting, x retired")
+    for move in @moves { out.add("\nmove block {move.id}: {move.reason.explanation}") }
+    out
+  }
+}
+
+fn wear_digit(wear: Int, peak: Int) -> Int {
+  if wear == 0 { 0 } else { (9 * wear).ceil_div(peak) }
+}
+
+fn Report.symbol(self, state: LineState) -> Str {
+  match state {
+    :free => "."
+    :resting => "~"
+    :retired => "x"
+    :held(id) => if @blocks.get(id)?.rewrites == :often { "O" } else { "r" }
+  }
+}

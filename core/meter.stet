@@ -23,6 +23,8 @@ pub fn Meter.new(line_count: Size) -> Meter {
 }
 
 pub fn Meter.write(edit self, edit books: Books, address: Int, bytes: [u8]) -> Outcome {
+  require 0 <= address <= @accounts.size * books.ledger.options.line_size - bytes.size
+
   line_size = Int(books.ledger.options.line_size)
   @find_changed_lines(line_size, address, bytes)
   if @changed.is_empty() { return :written }

@@ -37,3 +37,15 @@ test "a whole record that makes no sense is damage" {
   books.journal.append([2, 7], () => [])  // This frees a block that isn't there.
   expect Books.open() fails :damaged
 }
+
+test "a label with no journal is damage" {
+  _ = Books.format(small)
+  for address in 0..300 { Memory.write(address, 0) }
+  expect Books.open() fails :damaged
+}
+
+test "a label that doesn't take leaves no heap" {
+  Memory.weaken(399, endurance: 0)
+  expect Books.format(small) fails :journal_worn_out
+  expect Books.open() fails :not_formatted
+}

@@ -1,0 +1,46 @@
+// Measures the real wear that typical loads cause, against what the caller asked to write.
+
+import wearheap { Options, Rewrites, WearHeap }
+import ../memory { Memory, SimulatedMemory }
+
+const defaults = Options { endurance: 10_000 }
+
+with Memory = SimulatedMemory.new(2048, endurance: 10_000)
+
+test "a counter's wear is spread over the lines, for under a quarter more writes" {
+  var heap = WearHeap.format(defaults)
+  heap.allocate(0, [0], :often)
+  for id in 1..=12 { heap.allocate(u16(id), [u8(id); 64], :rarely) }  // These hold 24 of 33 lines.
+  for count in 1..=100_000 {
+    heap.write(0, [u8.wrap(count)])
+    if count % 100 != 0 { continue }
+    for move in heap.report().moves { heap.move(move.id) }
+  }
+
+  expect Memory.wear.sum() < 125_000
+  expect Memory.wear.all(wear => wear < 5000)  // A perfect spread would be 3,030.
+}
+
+test "blocks that come and go leave no hot spot" {
+  var heap = WearHeap.format(defaults)
+  rewrites = each(Rewrites.all)
+  for count in 1..=3200 {
+    heap.allocate(0, [u8(count % 251)], rewrites)
+    heap.free(0)
+  }
+
+  // A perfect spread over the lines would be 97. The bookkeeping area is counted too.
+  expect Memory.wear.all(wear => wear < 150)
+}
+
+test "a restart after every write doesn't lose or inflate the recorded wear" {
+  var heap = WearHeap.format(defaults)
+  heap.allocate(0, [0], :often)
+  for count in 1..=200 {
+    heap.write(0, [u8(count)])
+    heap = WearHeap.open()
+  }
+
+  expect heap.report().lines[0].wear == 200 and Memory.wear[0] == 200
+  expect Memory.wear[1..].all(wear => wear <= 3)  // 200 nine-byte records just reach a third lap.
+}

@@ -169,6 +169,8 @@ fn WearHeap.place(edit self, id: BlockId, contents: [u8], rewrites: Rewrites) {
 // Returns false if one of the hole's lines turned out to be bad, and has been retired.
 fn WearHeap.try_hole(edit self, id: BlockId, block: Block, contents: [u8]) -> Bool {
   outcome = @meter.write(edit @books, @address_of(block), contents)
+
+  // allow(slow-guard): The check only reads the block's own lines.
   @books.commit(match outcome {
     :written => :place(id, block)
     :spent(line) | :stuck(line) => :retire(line)

@@ -74,6 +74,7 @@ fn Meter.pay_for_changed_lines(edit self, edit books: Books) {
 }
 
 fn advance(edit accounts: [Account], edit books: Books, charge: Charge) {
+  // allow(slow-guard): The check only reads the lines that are charged.
   books.commit(:charge(charge))
   next_advance = u16(min(2 * Int(charge.writes), Int(books.ledger.options.wear_step)))
   accounts[charge.first_line..][..charge.count].fill(Account {

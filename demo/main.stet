@@ -1,0 +1,89 @@
+// A year in an irrigation controller, which saves four flow counters every minute. It runs once
+// with a counter at a fixed address and once on a heap, which also goes through monthly power cuts.
+
+import wearheap { BlockId, Options, WearHeap }
+import ../memory { Memory, PowerLost, SimulatedMemory }
+
+const memory_size = 4096
+const endurance: u32 = 100_000
+const zones = 4
+const days = 365
+const minutes_per_day = 24 * 60
+
+fn counter_id(zone: Int) -> BlockId { u16(zone) }
+
+fn schedule_id(zone: Int) -> BlockId { u16(100 + zone) }
+
+fn schedule(zone: Int, week: Int) -> Text {
+  "zone {zone}: Monday, Wednesday and Saturday at 0{4 + zone}:30, for {10 + week % 20} minutes"
+}
+
+fn install() {
+  var heap = WearHeap.format(Options { endurance })
+  for zone in 0..zones {
+    heap.allocate(counter_id(zone), u32(0).le_bytes(), :often)
+    heap.allocate(schedule_id(zone), schedule(zone, week: 0), :rarely)
+  }
+}
+
+fn liters(heap: WearHeap, zone: Int) -> u32 { heap.read(counter_id(zone)).load_le32(0) }
+
+fn count_for_a_day(edit heap: WearHeap) {
+  for _ in 0..minutes_per_day {
+    for zone in 0..zones {
+      heap.write(counter_id(zone), (liters(heap, zone) + 1).le_bytes())
+    }
+  }
+}
+
+// Saving a schedule that hasn't changed costs nothing, so there's no need to check first.
+fn nightly_upkeep(edit heap: WearHeap, day: Int) {
+  heap.replace(schedule_id(0), schedule(0, week: day / 7))
+  for move in heap.report().moves { heap.move(move.id) }
+}
+
+fn run_on_heap() {
+  var chip = SimulatedMemory.new(memory_size, endurance), power_cuts = 0
+  with Memory = edit chip { install() }
+  for day in 1..=days {
+    var heap = with Memory = edit chip { WearHeap.open() }
+    with Memory = edit chip { count_for_a_day(edit heap) }
+
+    if day % 28 == 0 { chip.cut_power_after(day / 7) }
+    with Memory = edit chip {
+      nightly_upkeep(edit heap, day) catch PowerLost(_) { power_cuts += 1 }
+    }
+
+    chip.restore_power()
+  }
+
+  Console.print("On the heap, after {days} days and {power_cuts} power cuts:")
+  if chip.wear.max() is some(peak) {
+    Console.print("  the most worn byte has had {peak.with_commas()} writes")
+  }
+
+  with Memory = edit chip {
+    heap = WearHeap.open()
+    Console.print("  zone 0 has counted {Int(liters(heap, 0)).with_commas()} liters")
+    Console.print("\n{heap.report()}")
+  }
+}
+
+fn run_at_fixed_address() {
+  with Memory = SimulatedMemory.new(memory_size, endurance) {
+    for minute in 1..=days * minutes_per_day {
+      for address, byte in u32(minute).le_bytes() {
+        Memory.write(address, byte)
+        if Memory.read(address) == byte { continue }
+        day = minute.ceil_div(minutes_per_day)
+        Console.print("At a fixed address, a counter wears out on day {day}.")
+        return
+      }
+    }
+  }
+}
+
+fn main() {
+  run_at_fixed_address()
+  run_on_heap()
+}

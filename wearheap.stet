@@ -21,7 +21,7 @@ pub type Endurance = options.Endurance
 pub type LineReport = report.LineReport
 pub type LineSize = options.LineSize
 pub type LineState = report.LineState
-pub type Move = report.Move
+pub type Move = advice.Move
 pub type Options = options.Options
 pub type Problem = problem.Problem
 pub type Reason = advice.Reason
@@ -118,7 +118,7 @@ pub fn WearHeap.report(self) -> Report { report.of(@books) }
 pub fn WearHeap.move(edit self, id: BlockId) -> ignorable Bool fails PowerLost | Problem
     uses Memory {
   block = @block(id)
-  while advice.advise(@books.ledger, block) is some(advised) {
+  while advice.advise(@books.ledger, @books.ledger.space, block) is some(advised) {
     contents = @read(id)
     first_line = advised.first_line else {
       @place(id, contents, block.rewrites)

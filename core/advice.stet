@@ -1,8 +1,10 @@
 // Decides which blocks are worth moving.
 
-import ./ledger { Block, Ledger }
+import ./ledger { Block, BlockId, Ledger }
 import ./options { Options }
+import ./space { Space }
 
+// The most urgent comes first.
 pub table Reason      | explanation: Str {
   on_retired_line     | "it's on a retired line"
   wearing_its_lines   | "it's rewritten often, and fresher lines are free"
@@ -12,26 +14,55 @@ pub table Reason      | explanation: Str {
 // With no `first_line`, the block should go wherever a new one would.
 pub data Advice { reason: Reason, first_line: Int? }
 
-pub fn advise(ledger: Ledger, block: Block) -> Advice? {
-  var peak = 0
-  for line in ledger.lines[block.first_line..ledger.end_of(block)] {
-    if line.is_retired { return Advice { reason: :on_retired_line, first_line: none } }
-    peak = max(peak, Int(line.wear))
+pub data Move { id: BlockId, reason: Reason }
+
+// Lists the moves that are worthwhile, most urgent first. Each takes its hole out of the running,
+// or one worn hole would put every idle block on the list.
+pub fn plan(ledger: Ledger) -> List<Move> {
+  var wanted = ledger.blocks.filter_map((id, block) => {
+    (Move { id, reason: try advise(ledger, ledger.space, block)?.reason }, block)
+  })
+
+  wanted.sort_by(((move, block)) => {
+    peak = peak_wear(ledger, block)
+    (Int(move.reason), if move.reason is :holding_fresh_lines { peak } else { -peak }, move.id)
+  })
+
+  var space = copy ledger.space, moves = List<Move>()
+  for (move, block) in wanted {
+    advised = advise(ledger, space, block) else continue
+    moves.push(move)
+    first = advised.first_line else continue
+    for line in first..first + ledger.options.lines_for(block.size) { space.close(line) }
   }
 
+  moves
+}
+
+// Says whether a block should move to a hole in `space`.
+pub fn advise(ledger: Ledger, space: Space, block: Block) -> Advice? {
+  if ledger.lines_of(block).any(line => line.is_retired) {
+    return Advice { reason: :on_retired_line, first_line: none }
+  }
+
+  peak = peak_wear(ledger, block)
   count = ledger.options.lines_for(block.size)
   gap = worthwhile_gap(ledger.options)
   match block.rewrites {
     :often => Advice {
       reason: :wearing_its_lines,
-      first_line: try ledger.freshest_hole(count, max_wear: peak - gap),
+      first_line: try space.freshest(count, max_wear: peak - gap),
     }
     // This move only helps once a busy block follows it, so it has to gain enough for both.
     :rarely => Advice {
       reason: :holding_fresh_lines,
-      first_line: try ledger.most_worn_hole(count, min_wear: peak + 2 * gap),
+      first_line: try space.most_worn(count, min_wear: peak + 2 * gap),
     }
   }
+}
+
+fn peak_wear(ledger: Ledger, block: Block) -> Int {
+  ledger.lines_of(block).max_by(line => line.wear)?.wear else panic("a block has a line")
 }
 
 // The difference in wear that pays for a move. Moving can itself add a step to the new lines'

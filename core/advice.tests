@@ -6,7 +6,7 @@ fn destination(rewrites: Rewrites, wear: [u32]) -> Int? {
   var ledger = Ledger.of(settings, wear.map(writes => Line { wear: writes }), Map(), cursor: 0)
   block = Block { first_line: 0, size: 2, rewrites }
   ledger.apply(:place(1, block))
-  advise(ledger, block)?.first_line
+  advise(ledger, ledger.space, block)?.first_line
 }
 
 test destination {
@@ -18,6 +18,17 @@ test destination {
   :rarely, [0, 5, 24, 99]     => none
   :rarely, [5, 0, 25, 30, 30] => 3
   :rarely, [99, 99, 0, 0]     => none
+}
+
+test "a hole is planned for the block that gains most from it" {
+  settings = Options { endurance: 160, line_size: 1, wear_step: 4 }
+  lines = [u32(5), 2, 40, 50, 0, 99].map(wear => Line { wear })
+  var ledger = Ledger.of(settings, lines, Map(), cursor: 0)
+  for line, rewrites in [Rewrites.rarely, :rarely, :often, :often] {
+    ledger.apply(:place(u16(line), Block { first_line: line, size: 1, rewrites }))
+  }
+
+  expect plan(ledger).map(move => move.id) == [3, 1]
 }
 
 expect worthwhile_gap(Options { endurance: 160, wear_step: 64 }) == 128

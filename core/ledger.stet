@@ -1,8 +1,8 @@
 // Everything that a heap remembers across a restart. It changes only through `apply`, so replaying
 // the same changes rebuilds it exactly.
 
-import ./holes { Holes }
 import ./options { Options }
+import ./space { Space }
 
 // The caller's own name for a block. It stays the same when the block moves.
 pub type BlockId = u16
@@ -32,8 +32,7 @@ pub type Ledger {
   pub readonly clock: Int = 0,  // Counts the changes.
 
   // The rest are indexes of `lines`.
-  by_wear: Holes,
-  by_writes_left: Holes,
+  pub readonly space: Space,
   resting: Deque<Int>,  // The one that's due soonest comes first.
 }
 
@@ -54,9 +53,8 @@ pub fn Ledger.of(
   }
 
   resting = Deque.of(due.sorted().map(((_, index)) => index))
-  by_wear = Holes.new(lines.size)
-  by_writes_left = Holes.new(lines.size)
-  var ledger = Ledger { options, lines, blocks, cursor, by_wear, by_writes_left, resting }
+  space = Space.new(lines.size, options.endurance)
+  var ledger = Ledger { options, lines, blocks, cursor, space, resting }
   for line in 0..ledger.lines.size { ledger.reindex(line) }
   ledger
 }
@@ -73,19 +71,9 @@ pub fn Ledger.has_resting_lines(self) -> Bool { not @resting.is_empty() }
 pub fn Ledger.hole_for(self, size: Size, rewrites: Rewrites) -> Int? {
   count = @options.lines_for(size)
   match rewrites {
-    :often => @freshest_hole(count, max_wear: @options.endurance)
-    :rarely => @by_wear.next(@cursor, count)
+    :often => @space.freshest(count, max_wear: @options.endurance)
+    :rarely => @space.next(@cursor, count)
   }
-}
-
-// Returns the first line of the freshest hole in which no line has more than `max_wear`.
-pub fn Ledger.freshest_hole(self, count: Int, max_wear: Int) -> Int? {
-  @by_wear.cheapest(count, below: max_wear + 1)?.first
-}
-
-// Returns the first line of the most worn hole in which no line has less than `min_wear`.
-pub fn Ledger.most_worn_hole(self, count: Int, min_wear: Int) -> Int? {
-  @by_writes_left.cheapest(count, below: @options.endurance - min_wear + 1)?.first
 }
 
 // Whether a change makes sense now. Both new changes and those that are read back have to pass.
@@ -134,6 +122,8 @@ pub fn Ledger.end_of(self, block: Block) -> Int {
   block.first_line + @options.lines_for(block.size)
 }
 
+pub fn Ledger.lines_of(self, block: Block) -> [Line] { @lines[block.first_line..@end_of(block)] }
+
 fn Ledger.occupy(edit self, id: BlockId, block: Block) {
   @blocks[id] = block
   for line in block.first_line..@end_of(block) {
@@ -165,11 +155,5 @@ fn Ledger.wake(edit self, due_by: Int) {
 
 fn Ledger.reindex(edit self, index: Int) {
   line = @lines[index]
-  if line.is_available() {
-    @by_wear.open(index, line.wear)
-    @by_writes_left.open(index, @writes_left(index))
-  } else {
-    @by_wear.close(index)
-    @by_writes_left.close(index)
-  }
+  if line.is_available() { @space.open(index, line.wear) } else { @space.close(index) }
 }

@@ -1,6 +1,6 @@
 // A picture of a heap's wear, with the blocks that should be moved.
 
-import ./advice { Reason }
+import ./advice { Move }
 import ./books { Books }
 import ./ledger { Block, BlockId, Line }
 import ./options { Options }
@@ -12,33 +12,24 @@ pub type LineState = free | resting | retired | held(BlockId)
 
 pub data LineReport { wear: u32, state: LineState }
 
-pub data Move { id: BlockId, reason: Reason }
-
 pub data Report {
   options: Options,
   lines: List<LineReport>,
   blocks: Map<BlockId, Block>,
   journal_laps: Int,  // About how often each byte of the bookkeeping area has been written.
-
-  // The most urgent reason comes first. Each block is judged alone, so two may want the same hole.
-  moves: List<Move>,
+  moves: List<Move>,  // The most urgent comes first.
 }
 
 pub fn of(books: Books) -> Report {
   ledger = books.ledger
   var lines = ledger.lines.map(line => LineReport { wear: line.wear, state: unheld_state(line) })
-  var moves = List<Move>()
   for id, block in ledger.blocks {
     for edit line in lines[block.first_line..ledger.end_of(block)] {
       if line.state is not :retired { line.state = :held(id) }
     }
-
-    if advice.advise(ledger, block) is some(advised) {
-      moves.push(Move { id, reason: advised.reason })
-    }
   }
 
-  moves.sort_by(move => (Int(move.reason), move.id))
+  moves = advice.plan(ledger)
   journal_laps = books.journal.laps()
   Report { options: ledger.options, lines, blocks: ledger.blocks, journal_laps, moves }
 }

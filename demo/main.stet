@@ -49,7 +49,8 @@ fn run_on_heap() {
     var heap = with Memory = edit chip { WearHeap.open() }
     with Memory = edit chip { count_for_a_day(edit heap) }
 
-    if day % 28 == 0 { chip.cut_power_after(day / 7) }
+    // Every fourth week, the power fails while the new schedule is being saved.
+    if day % 28 == 0 { chip.cut_power_after(3) }
     with Memory = edit chip {
       nightly_upkeep(edit heap, day) catch PowerLost(_) { power_cuts += 1 }
     }

@@ -6,5 +6,5 @@ test "the heap lasts the year, and loses no count" {
   code = with Console = edit stdout, Log = FakeLog.new() { main() }
   expect code == 0
   expect stdout.out.contains("wears out on day 70")
-  expect stdout.out.contains("12 power cuts") and stdout.out.contains("counted 525,600 liters")
+  expect stdout.out.contains("13 power cuts") and stdout.out.contains("counted 525,600 liters")
 }

@@ -161,13 +161,12 @@ fn Trial.check_blocks(self) {
 
   report = @heap.report()
   var covered = List<Int>()
-  for id, block in report.blocks {
+  for _, block in report.blocks {
     for index in 0..plain.lines_for(report, block.size) { covered.push(block.first_line + index) }
-    expect report.moves.first_where(move => move.id == id)?.reason
-      == plain.reason_to_move(report, id)
   }
 
   expect Set.of(covered).size == covered.size
+  expect report.moves == plain.moves(report)
 }
 
 fn Trial.check_lines(self, before: Report) {

@@ -1,6 +1,6 @@
 // The placement rules, worked out from a report in the slow and obvious way.
 
-import wearheap { BlockId, LineState, Reason, Report }
+import wearheap { Block, LineState, Move, Report }
 
 pub data Hole { first: Int, least: Int, peak: Int }
 
@@ -27,17 +27,42 @@ pub fn candidates(report: Report, size: Int) -> List<Hole> {
   if free.is_empty() { holes(report, size, [:free, :resting]) } else { free }
 }
 
-pub fn reason_to_move(report: Report, id: BlockId) -> Reason? {
-  block = try report.blocks.get(id)
+fn peak_of(report: Report, block: Block) -> Int {
   lines = report.lines[block.first_line..][..lines_for(report, block.size)]
-  if lines.any(line => line.state is :retired) { return :on_retired_line }
+  lines.map(line => line.wear).sorted()[lines.size - 1]
+}
 
-  peak = Int(try lines.map(line => line.wear).max())
+pub fn moves(take report: Report) -> List<Move> {
   gap = max(Int(report.options.endurance) / 16, 2 * Int(report.options.wear_step))
-  for hole in holes(report, block.size, [:free]) {
-    if block.rewrites is :often and peak - hole.peak >= gap { return :wearing_its_lines }
-    if block.rewrites is :rarely and hole.least - peak >= 2 * gap { return :holding_fresh_lines }
+  blocks = report.blocks.map((id, block) => (id, block, peak_of(report, block)))
+  most_worn_first = blocks.sorted_by(((id, _, peak)) => (-peak, id))
+  freshest_first = blocks.sorted_by(((id, _, peak)) => (peak, id))
+  var found = List<Move>()
+  for (id, block, _) in most_worn_first {
+    if report.lines.count(line => line.state == :held(id)) < lines_for(report, block.size) {
+      found.push(Move { id, reason: :on_retired_line })
+    }
   }
 
-  none
+  for (id, block, peak) in most_worn_first {
+    if block.rewrites is :rarely or found.any(move => move.id == id) { continue }
+    hole = holes(report, block.size, [:free]).min_by(each => each.peak) else continue
+    if peak - hole.peak < gap { continue }
+    found.push(Move { id, reason: :wearing_its_lines })
+    for index in 0..lines_for(report, block.size) {
+      report.lines[hole.first + index].state = :held(id)
+    }
+  }
+
+  for (id, block, peak) in freshest_first {
+    if block.rewrites is :often or found.any(move => move.id == id) { continue }
+    hole = holes(report, block.size, [:free]).min_by(each => -each.least) else continue
+    if hole.least - peak < 2 * gap { continue }
+    found.push(Move { id, reason: :holding_fresh_lines })
+    for index in 0..lines_for(report, block.size) {
+      report.lines[hole.first + index].state = :held(id)
+    }
+  }
+
+  found
 }

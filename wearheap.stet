@@ -34,6 +34,8 @@ pub unique type WearHeap { books: Books, meter: Meter }
 
 // Makes an empty heap that fills the memory. It refuses a memory that already holds one.
 pub fn WearHeap.format(options: Options) -> WearHeap fails PowerLost | Problem uses Memory {
+  claim never uses Memory.write except [device.store]
+
   WearHeap.of(Books.format(options))
 }
 
@@ -51,12 +53,16 @@ fn WearHeap.of(take books: Books) -> WearHeap {
 // Makes a block that holds `contents`. After a power cut, it's either whole or not there.
 pub fn WearHeap.allocate(edit self, id: BlockId, contents: [u8], rewrites: Rewrites)
     fails PowerLost | Problem uses Memory {
+  claim never uses Memory.write except [device.store]
+
   @books.check_current()
   if @has(id) { fail Problem.id_in_use }
   @place(id, contents, rewrites)
 }
 
 pub fn WearHeap.free(edit self, id: BlockId) fails PowerLost | Problem uses Memory {
+  claim never uses Memory.write except [device.store]
+
   _ = @block(id)
   @books.commit(:free(id))
 }
@@ -83,6 +89,8 @@ pub fn WearHeap.read_into(self, id: BlockId, edit out: [u8], offset: Int = 0) fa
 // retired and the block moves.
 pub fn WearHeap.write(edit self, id: BlockId, bytes: [u8], offset: Int = 0)
     fails PowerLost | Problem uses Memory {
+  claim never uses Memory.write except [device.store]
+
   address = @address_in(@block(id), offset, bytes.size)
   match @meter.write(edit @books, address, bytes) {
     :written => {}
@@ -97,6 +105,8 @@ pub fn WearHeap.write(edit self, id: BlockId, bytes: [u8], offset: Int = 0)
 // ones or all of the new. That takes more bookkeeping than `write` does.
 pub fn WearHeap.replace(edit self, id: BlockId, contents: [u8]) fails PowerLost | Problem
     uses Memory {
+  claim never uses Memory.write except [device.store]
+
   block = @block(id)
   if contents.size == block.size and device.holds(@address_of(block), contents) { return }
   @place(id, contents, block.rewrites)
@@ -105,6 +115,8 @@ pub fn WearHeap.replace(edit self, id: BlockId, contents: [u8]) fails PowerLost 
 // Stops a line from ever being written or allocated again. A block that's on it can still be read,
 // and moves when a write would change the line.
 pub fn WearHeap.retire(edit self, line: Int) fails PowerLost | Problem uses Memory {
+  claim never uses Memory.write except [device.store]
+
   @books.check_current()
   if not 0 <= line < @books.ledger.lines.size { fail Problem.out_of_range }
   if not @books.ledger.lines[line].is_retired { @books.commit(:retire(line)) }
@@ -117,6 +129,8 @@ pub fn WearHeap.report(self) -> Report { report.of(@books) }
 // is whole in one place or the other.
 pub fn WearHeap.move(edit self, id: BlockId) -> ignorable Bool fails PowerLost | Problem
     uses Memory {
+  claim never uses Memory.write except [device.store]
+
   block = @block(id)
   while advice.advise(@books.ledger, @books.ledger.space, block) is some(advised) {
     contents = @read(id)

@@ -78,6 +78,10 @@ pub fn Ledger.hole_for(self, size: Size, rewrites: Rewrites) -> Int? {
 
 // Whether a change makes sense now. Both new changes and those that are read back have to pass.
 pub fn Ledger.allows(self, change: Change) -> Bool {
+  claim if result and change is :place(_, block) {
+    every line in @lines_of(block) { not line.is_retired and line.usage is :free }
+  }
+
   match change {
     :place(_, block) => {
       run = @lines.slice(block.first_line, @end_of(block)) else return false
@@ -95,6 +99,8 @@ pub fn Ledger.allows(self, change: Change) -> Bool {
 
 pub fn Ledger.apply(edit self, change: Change) {
   require @allows(change)
+
+  claim only_aged(old @lines, @lines)
 
   @clock += 1
   match change {
@@ -156,4 +162,11 @@ fn Ledger.wake(edit self, due_by: Int) {
 fn Ledger.reindex(edit self, index: Int) {
   line = @lines[index]
   if line.is_available() { @space.open(index, line.wear) } else { @space.close(index) }
+}
+
+// No line has lost recorded wear, or come back from being retired.
+spec fn only_aged(before: [Line], after: [Line]) -> Bool {
+  after.size == before.size and every index, line in before {
+    after[index].wear >= line.wear and (after[index].is_retired or not line.is_retired)
+  }
 }

@@ -3,6 +3,8 @@
 ## Open questions
 - **What is a hole's peak wear, when the hole is larger than the block?** It's taken over the lines that the block would cover, at the best position inside the hole. Taken over the whole hole, one worn line would hide any number of fresh ones beside it.
 - **Does the heap have to outlive a restart?** The spec doesn't say, but bookkeeping in the memory has no other use. So it does, even when the power fails in the middle of a call.
+- **How finely does a request say how often it will be rewritten?** As `:often` or `:rarely`, and it's taken at its word. A block that says `:rarely` and is rewritten all the time stays put until it wears a line out.
+- **Can stored bytes change by themselves?** It's assumed that they only fail while they're being written. Blocks have no checksums, and a bookkeeping record that decayed would look like one that was torn, so the heap would open as it was before that record.
 
 ## Rules that must always hold
 1. A retired line is never allocated again, even after a restart.
@@ -12,3 +14,17 @@
 5. A block holds what I last wrote to it, whatever is moved, retired or restarted. A power cut can only affect the bytes that I was writing.
 6. A line's recorded wear is never less than its real wear, so my data is never on a byte that's past its endurance.
 7. Extra writes stay few, and the bookkeeping has no hot spot.
+
+## Other rules
+- Ids run from 0 to 65,535, and a block has at least one byte.
+- A block's lines are adjacent, and blocks aren't moved to make room. So a request can be refused while scattered lines are free.
+- Among holes with the same peak wear, the lowest address wins. A rarely rewritten block gets the next hole after the last such block, going round the memory.
+- If no free hole fits, all resting space is released at once, even if the request is then refused. A move that's merely worthwhile waits for rests to end.
+- A line's wear goes up by one for each write that changes any of its bytes. It's recorded in advance, so each restart can leave it too high, by less than a wear step and less than the writes since the restart before.
+- A line is retired when a byte fails to take a write, or when its recorded wear has reached the endurance and it's freed or asked for more. The block moves by itself.
+- If that block has nowhere to go, the write fails. It's `no_space` with the block unchanged, or `partly_written` if a byte failed partway.
+- `replace` and every move need room for the new copy beside the old one.
+- The gap is a sixteenth of the endurance, and at least two wear steps. A frequently rewritten block should move if that lowers its peak wear by a gap. A rarely rewritten one should move if every line of a hole is two gaps more worn than its peak, and goes to the most worn hole.
+- A report lists blocks on retired lines first, then the most worn busy blocks, then the freshest idle ones. The last two kinds are only listed while there's a hole for each.
+- The bookkeeping area steps over a stuck byte. Once it has been round as often as the endurance, or stuck bytes leave it no room, calls that need a record fail with `journal_worn_out`. Blocks can still be read.
+- A memory that holds a heap can't be formatted again, since that would forget its wear.

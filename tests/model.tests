@@ -1,27 +1,22 @@
 // Runs random calls, faults and restarts until much of a small memory has worn out, and checks the
-// rules in NOTES.md after each step.
+// rules in NOTES.md after each step. Each call also has to do just what a plain heap does.
 
 import random { Rng }
 import wearheap { BlockId, Options, Problem, Report, Rewrites, WearHeap }
 import ../memory { Memory, PowerLost, SimulatedMemory }
 import ./plain
+import ./plain_heap { Call, Forecast, State }
 
 // The heap is told of a lower endurance than this, so that a write past it would be seen.
 with Memory = SimulatedMemory.new(800, endurance: 1000)
-
-type Call =
-  | allocate(BlockId, List<u8>, Rewrites)
-  | write(BlockId, List<u8>, Int)
-  | replace(BlockId, List<u8>)
-  | free(BlockId)
-  | move(BlockId)
-  | retire(Int)
 
 type Contents = Map<BlockId, List<u8>>
 
 type Trial {
   heap: WearHeap,
+  model: State,
   contents: Contents = Map(),
+  stuck: Set<Int> = Set(),   // The addresses of the bytes that were given a fault.
   doomed: Set<Int> = Set(),  // Lines that were given a fault, or retired by a call.
 }
 
@@ -52,15 +47,18 @@ fn contents_after(take contents: Contents, call: Call) -> Contents {
   contents
 }
 
-fn perform(edit heap: WearHeap, call: Call) {
+// Returns whether the call was a `move` that moved its block.
+fn perform(edit heap: WearHeap, call: Call) -> Bool {
   match call {
     :allocate(id, bytes, rewrites) => heap.allocate(id, bytes, rewrites)
     :write(id, bytes, offset) => heap.write(id, bytes, offset)
     :replace(id, bytes) => heap.replace(id, bytes)
     :free(id) => heap.free(id)
-    :move(id) => heap.move(id)
+    :move(id) => return heap.move(id)
     :retire(line) => heap.retire(line)
   }
+
+  false
 }
 
 fn read_all(heap: WearHeap) -> Contents {
@@ -71,19 +69,22 @@ fn Trial.run(edit self, call: Call) {
   before = @heap.report()
   real_wear = Memory.wear
   intended = contents_after(@contents, call)
+  line_bytes = before.lines.size * before.options.line_size
+  forecast = Forecast.of(@model, Memory.bytes[..line_bytes], @stuck, call)
   if call is :retire(line) { @doomed.add(line) }
 
-  perform(edit @heap, call) catch e {
+  has_moved = perform(edit @heap, call) catch e {
     match e {
       PowerLost(_) => {
         @heap = WearHeap.open()
+        @stop_at_one_of(forecast.before_records + [forecast.state])
+        @model.restart()
         @accept_interrupted(call, intended)
       }
-      Problem(:partly_written) => @accept_interrupted(call, intended)
-      Problem(:no_space) => check_refusal(@heap.report(), call, intended)
-      Problem(other) => {
-        expect other is :journal_worn_out
-        expect @heap.report().journal_laps == before.options.endurance
+      Problem(problem) => {
+        @check_failure(problem, forecast)
+        if problem is :partly_written { @accept_interrupted(call, intended) }
+        if problem is :no_space { check_refusal(@heap.report(), call, intended) }
       }
     }
 
@@ -94,12 +95,34 @@ fn Trial.run(edit self, call: Call) {
     expect Memory.wear == real_wear
   }
 
-  after = @heap.report()
-  check_placement(
-    if call is :write(_, _, _) { with_rests_ended(before, after) } else { before },
-    after,
-  )
+  expect forecast.refusal is none and has_moved == forecast.has_moved
+  expect Memory.bytes[..line_bytes] == forecast.bytes
+  if forecast.before_records.is_empty() {
+    expect Memory.wear[line_bytes..] == real_wear[line_bytes..]
+  }
+
+  @stop_at_one_of([forecast.state])
   @contents = intended
+}
+
+// A call fails as forecast, unless the journal wears out at one of its records.
+fn Trial.check_failure(edit self, problem: Problem, forecast: Forecast) {
+  report = @heap.report()
+  if forecast.refusal == problem and forecast.state.matches(report) {
+    @model = forecast.state
+    return
+  }
+
+  expect problem is :journal_worn_out or (problem is :partly_written and forecast.met_stuck_byte)
+  expect report.journal_laps == report.options.endurance
+  @stop_at_one_of(forecast.before_records)
+}
+
+fn Trial.stop_at_one_of(edit self, states: [State]) {
+  report = @heap.report()
+  reached = states.first_where(state => state.matches(report))
+  expect reached is not none
+  if reached is some(state) { @model = state }
 }
 
 // A call happens wholly or not at all, except that the range of a write may hold anything.
@@ -119,41 +142,6 @@ fn check_refusal(report: Report, call: Call, intended: Contents) {
   expect call is :allocate(id, _, _) | :write(id, _, _) | :replace(id, _) | :move(id)
     and intended.get(id) is some(bytes)
     and plain.candidates(report, bytes.size).is_empty()
-}
-
-// A write retires a bad line before it moves the block, and that record can end some rests.
-// A report does not say when a rest ends, so the lines that the block took are presumed to be due.
-fn with_rests_ended(take before: Report, after: Report) -> Report {
-  for index, line in after.lines {
-    if before.lines[index].state is :resting and line.state is :held(_) {
-      before.lines[index].state = :free
-    }
-  }
-
-  before
-}
-
-fn check_placement(before: Report, after: Report) {
-  // Trying a bad hole changes the wear that the next one is chosen by.
-  var met_bad_hole = false
-  for index, line in before.lines {
-    if line.state is :free | :resting and after.lines[index].state is :retired {
-      met_bad_hole = true
-    }
-  }
-
-  for id, block in after.blocks {
-    if before.blocks.get(id) == block { continue }
-    lines = after.lines[block.first_line..][..plain.lines_for(after, block.size)]
-    expect lines.all(line => line.state == :held(id))
-    if met_bad_hole { continue }
-
-    holes = plain.candidates(before, block.size)
-    expect holes.any(hole => hole.first == block.first_line)
-    if block.rewrites is :often {
-      expect holes.min_by(hole => hole.peak)?.first == block.first_line
-    }
-  }
 }
 
 fn Trial.check_blocks(self) {
@@ -190,7 +178,8 @@ test "the rules hold through a heap's whole life" (seed: u32) {
     rest: u16(rng.below(12)),
   }
 
-  var trial = Trial { heap: WearHeap.format(options) }
+  heap = WearHeap.format(options)
+  var trial = Trial { model: State.new(options, heap.report().lines.size), heap }
   if rng.chance(0.5) { Memory.weaken(rng.between(400, 780), endurance: 0) }  // It's in the journal.
   for _ in 0..600 {
     before = trial.heap.report()
@@ -198,6 +187,7 @@ test "the rules hold through a heap's whole life" (seed: u32) {
     if rng.chance(0.01) {
       address = rng.below(before.lines.size * options.line_size)
       Memory.weaken(address, endurance: 0)
+      trial.stuck.add(address)
       trial.doomed.add(address / options.line_size)
     }
 
@@ -208,7 +198,10 @@ test "the rules hold through a heap's whole life" (seed: u32) {
     if rng.chance(0.1) {
       reopened = WearHeap.open()
       expect reopened.report() == trial.heap.report()
-      if rng.chance(0.2) { trial.heap = reopened }
+      if rng.chance(0.2) {
+        trial.heap = reopened
+        trial.model.restart()
+      }
     }
   }
 }

@@ -32,8 +32,18 @@ fn peak_of(report: Report, block: Block) -> Int {
   lines.map(line => line.wear).sorted()[lines.size - 1]
 }
 
-pub fn moves(take report: Report) -> List<Move> {
+// The free hole that a block would gain enough by moving to.
+pub fn better_hole(report: Report, block: Block) -> Int? {
   gap = max(Int(report.options.endurance) / 16, 2 * Int(report.options.wear_step))
+  free = holes(report, block.size, [:free])
+  peak = peak_of(report, block)
+  match block.rewrites {
+    :often => free.filter(hole => peak - hole.peak >= gap).min_by(hole => hole.peak)?.first
+    :rarely => free.filter(hole => hole.least - peak >= 2 * gap).min_by(hole => -hole.least)?.first
+  }
+}
+
+pub fn moves(take report: Report) -> List<Move> {
   blocks = report.blocks.map((id, block) => (id, block, peak_of(report, block)))
   most_worn_first = blocks.sorted_by(((id, _, peak)) => (-peak, id))
   freshest_first = blocks.sorted_by(((id, _, peak)) => (peak, id))
@@ -44,24 +54,18 @@ pub fn moves(take report: Report) -> List<Move> {
     }
   }
 
-  for (id, block, peak) in most_worn_first {
+  for (id, block, _) in most_worn_first {
     if block.rewrites is :rarely or found.any(move => move.id == id) { continue }
-    hole = holes(report, block.size, [:free]).min_by(each => each.peak) else continue
-    if peak - hole.peak < gap { continue }
+    first = better_hole(report, block) else continue
     found.push(Move { id, reason: :wearing_its_lines })
-    for index in 0..lines_for(report, block.size) {
-      report.lines[hole.first + index].state = :held(id)
-    }
+    for index in 0..lines_for(report, block.size) { report.lines[first + index].state = :held(id) }
   }
 
-  for (id, block, peak) in freshest_first {
+  for (id, block, _) in freshest_first {
     if block.rewrites is :often or found.any(move => move.id == id) { continue }
-    hole = holes(report, block.size, [:free]).min_by(each => -each.least) else continue
-    if hole.least - peak < 2 * gap { continue }
+    first = better_hole(report, block) else continue
     found.push(Move { id, reason: :holding_fresh_lines })
-    for index in 0..lines_for(report, block.size) {
-      report.lines[hole.first + index].state = :held(id)
-    }
+    for index in 0..lines_for(report, block.size) { report.lines[first + index].state = :held(id) }
   }
 
   found

@@ -1,0 +1,222 @@
+// A slow and obvious heap, written from README.md and NOTES.md, that predicts each call exactly.
+// It shares no code with the real one, and has no journal or indexes.
+
+import wearheap { Block, BlockId, LineReport, Options, Problem, Report, Rewrites }
+import ./plain
+
+pub type Call =
+  | allocate(BlockId, List<u8>, Rewrites)
+  | write(BlockId, List<u8>, Int)
+  | replace(BlockId, List<u8>)
+  | free(BlockId)
+  | move(BlockId)
+  | retire(Int)
+
+data Line {
+  wear: Int = 0,
+  is_retired: Bool = false,
+  owner: BlockId? = none,
+  rest_left: Int = 0,  // In records.
+  credit: Int = 0,     // The writes that are recorded and not yet made.
+  next_advance: Int = 1,
+}
+
+pub type State {
+  options: Options,
+  lines: List<Line>,
+  blocks: Map<BlockId, Block> = Map(),
+  after_last_rare_block: Int = 0,
+}
+
+pub fn State.new(options: Options, line_count: Size) -> State {
+  State { options, lines: List.filled(line_count, Line {}) }
+}
+
+pub fn State.restart(edit self) {
+  for edit line in @lines { (line.credit, line.next_advance) = (0, 1) }
+}
+
+// Whether a real heap's report shows this state.
+pub fn State.matches(self, real: Report) -> Bool {
+  @report().lines == real.lines and @blocks == real.blocks
+}
+
+fn State.report(self) -> Report {
+  lines = @lines.map(line => LineReport {
+    wear: u32(line.wear),
+    state: if line.is_retired {
+      :retired
+    } else if line.owner is some(id) {
+      :held(id)
+    } else if line.rest_left > 0 {
+      :resting
+    } else {
+      :free
+    },
+  })
+
+  Report { options: @options, lines, blocks: @blocks, journal_laps: 0, moves: [] }
+}
+
+// What a call does if the power stays on and the journal has room.
+pub type Forecast {
+  pub readonly state: State,
+  pub readonly bytes: List<u8>,                   // What the lines hold.
+  pub readonly before_records: List<State> = [],  // The state just before each of its records.
+  pub readonly refusal: Problem? = none,
+  pub readonly has_moved: Bool = false,  // What `move` returns.
+  pub readonly met_stuck_byte: Bool = false,
+  stuck: Set<Int>,
+}
+
+pub fn Forecast.of(state: State, bytes: [u8], stuck: Set<Int>, call: Call) -> Forecast {
+  var forecast = Forecast { state, bytes, stuck }
+  forecast.perform(call) catch problem { forecast.refusal = problem }
+  forecast
+}
+
+fn Forecast.perform(edit self, call: Call) fails Problem {
+  match call {
+    :allocate(id, contents, rewrites) => @place(id, contents, rewrites)
+    :write(id, bytes, offset) => @write(id, bytes, offset)
+    :replace(id, contents) => if contents != @read(id) { @place(id, contents, @block(id).rewrites) }
+    :free(id) => {
+      @record()
+      @vacate(id)
+    }
+    :move(id) => @has_moved = @move(id)
+    :retire(line) => @retire(line)
+  }
+}
+
+fn Forecast.block(self, id: BlockId) -> Block { @state.blocks.get(id) else panic("no such block") }
+
+fn Forecast.read(self, id: BlockId) -> List<u8> {
+  @bytes[@block(id).first_line * @state.options.line_size..][..@block(id).size]
+}
+
+fn Forecast.record(edit self) {
+  @before_records.push(@state)
+  for edit line in @state.lines { line.rest_left = max(line.rest_left - 1, 0) }
+}
+
+fn Forecast.retire(edit self, line: Int) {
+  if @state.lines[line].is_retired { return }
+  @record()
+  @state.lines[line].is_retired = true
+}
+
+fn Forecast.vacate(edit self, id: BlockId) {
+  _ = @state.blocks.swap_remove(id)
+  Options { endurance, rest, .. } = @state.options
+  for edit line in @state.lines {
+    if line.owner != id { continue }
+    (line.owner, line.rest_left) = (none, rest)
+    if line.wear == endurance { line.is_retired = true }
+  }
+}
+
+fn Forecast.write(edit self, id: BlockId, bytes: [u8], offset: Int) fails Problem {
+  block = @block(id)
+  var contents = @read(id)
+  for index, byte in bytes { contents[offset + index] = byte }
+  match @store(block.first_line, contents) {
+    :stored => {}
+    :spent => @place(id, contents, block.rewrites)
+    :stuck => @place(id, contents, block.rewrites) catch _ { fail :partly_written }
+  }
+}
+
+fn Forecast.move(edit self, id: BlockId) -> Bool fails Problem {
+  block = @block(id)
+  if @state.lines.any(line => line.owner == id and line.is_retired) {
+    @place(id, @read(id), block.rewrites)
+    return true
+  }
+
+  while plain.better_hole(@state.report(), block) is some(first_line) {
+    if @try_hole(id, Block { ..block, first_line }, @read(id)) { return true }
+  }
+
+  false
+}
+
+fn Forecast.place(edit self, id: BlockId, contents: [u8], rewrites: Rewrites) fails Problem {
+  loop {
+    holes = plain.holes(@state.report(), contents.size, [:free])
+    chosen = match rewrites {
+      :often => holes.min_by(hole => (hole.peak, hole.first))
+      :rarely => holes.min_by(hole => (hole.first < @state.after_last_rare_block, hole.first))
+    }
+
+    if chosen is some(hole) {
+      block = Block { first_line: hole.first, size: contents.size, rewrites }
+      if @try_hole(id, block, contents) { return }
+    } else {
+      if @state.lines.all(line => line.rest_left == 0) { fail :no_space }
+      @record()
+      for edit line in @state.lines { line.rest_left = 0 }
+    }
+  }
+}
+
+fn Forecast.try_hole(edit self, id: BlockId, block: Block, contents: [u8]) -> Bool {
+  if @store(block.first_line, contents) is not :stored { return false }
+  @record()
+  @vacate(id)
+  @state.blocks[id] = block
+  end = block.first_line + plain.lines_for(@state.report(), block.size)
+  for edit line in @state.lines[block.first_line..end] { line.owner = id }
+  if block.rewrites is :rarely { @state.after_last_rare_block = end }
+  true
+}
+
+type Stored = stored | spent | stuck
+
+// Writes from the start of a line, and retires the first line that can't take it.
+fn Forecast.store(edit self, first_line: Int, contents: [u8]) -> Stored {
+  Options { endurance, line_size, .. } = @state.options
+  start = first_line * line_size
+  var changed = List<Int>()
+  for index, byte in contents {
+    if @bytes[start + index] != byte { changed.push_unique((start + index) / line_size) }
+  }
+
+  for index in changed {
+    line = @state.lines[index]
+    if line.is_retired or (line.wear == endurance and line.credit == 0) {
+      @retire(index)
+      return :spent
+    }
+  }
+
+  @pay_for(changed)
+  for index, byte in contents {
+    if @bytes[start + index] != byte and @stuck.has(start + index) {
+      @met_stuck_byte = true
+      @retire((start + index) / line_size)
+      return :stuck
+    }
+
+    @bytes[start + index] = byte
+  }
+
+  :stored
+}
+
+fn Forecast.pay_for(edit self, changed: [Int]) {
+  Options { endurance, wear_step, .. } = @state.options
+  var previous: (Int, Int)? = none
+  for index in changed {
+    line = @state.lines[index]
+    if line.credit > 0 { continue }
+    advance = min(line.next_advance, endurance - line.wear)
+    if previous != (index - 1, advance) { @record() }  // Or else it shares its neighbor's.
+    previous = (index, advance)
+    @state.lines[index].wear += advance
+    @state.lines[index].credit = advance
+    @state.lines[index].next_advance = min(2 * advance, Int(wear_step))
+  }
+
+  for index in changed { @state.lines[index].credit -= 1 }
+}

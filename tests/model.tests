@@ -7,32 +7,41 @@ import ../memory { Memory, PowerLost, SimulatedMemory }
 import ./plain
 import ./plain_heap { Call, Forecast, State }
 
+const label_size = 18  // The journal lies between the lines and these last bytes.
+
 // The heap is told of a lower endurance than this, so that a write past it would be seen.
-with Memory = SimulatedMemory.new(800, endurance: 1000)
+const real_endurance: u32 = 100_000
 
 type Contents = Map<BlockId, List<u8>>
 
 type Trial {
+  chip: SimulatedMemory,
   heap: WearHeap,
   model: State,
+  ids: List<BlockId>,
+  is_journal_crowded: Bool,
   contents: Contents = Map(),
   stuck: Set<Int> = Set(),   // The addresses of the bytes that were given a fault.
   doomed: Set<Int> = Set(),  // Lines that were given a fault, or retired by a call.
 }
 
-fn random_call(edit rng: Rng, contents: Contents, line_count: Int) -> Call {
-  id = u16(rng.below(6))
-  bytes = List.filled_by(1 + rng.below(1 + rng.below(20)), _ => u8(rng.below(3)))
-  held = contents.get(id) else return :allocate(id, bytes, Rewrites.all[rng.below(2)])
+fn Trial.random_call(self, edit rng: Rng, report: Report) -> Call {
+  id = @ids[rng.below(@ids.size)]
+  longest = max(20, 3 * Int(report.options.line_size))
+  bytes = List.filled_by(1 + rng.below(1 + rng.below(longest)), _ => random_byte(edit rng))
+  held = @contents.get(id) else return :allocate(id, bytes, Rewrites.all[rng.below(2)])
   offset = rng.below(held.size)
   match rng.below(500) {
-    0 => :retire(rng.below(line_count))
+    0 => :retire(rng.below(report.lines.size))
     1..=30 => :free(id)
     31..=45 => :replace(id, bytes)
     46..=100 => :move(id)
     else => :write(id, bytes.first_items(held.size - offset), offset)
   }
 }
+
+// There are few values, so that a write often finds some or all of its bytes there already.
+fn random_byte(edit rng: Rng) -> u8 { [u8(0), 1, 0xff][rng.below(3)] }
 
 fn contents_after(take contents: Contents, call: Call) -> Contents {
   match call {
@@ -61,22 +70,28 @@ fn perform(edit heap: WearHeap, call: Call) -> Bool {
   false
 }
 
-fn read_all(heap: WearHeap) -> Contents {
-  Map.of(heap.report().blocks.keys(), id => (id, heap.read(id)))
+fn Trial.read_all(edit self) -> Contents {
+  with Memory = edit @chip {
+    Map.of(@heap.report().blocks.keys(), id => (id, @heap.read(id)))
+  }
+}
+
+fn Trial.reopen(edit self) -> WearHeap {
+  with Memory = edit @chip { WearHeap.open() }
 }
 
 fn Trial.run(edit self, call: Call) {
   before = @heap.report()
-  real_wear = Memory.wear
+  real_wear = @chip.wear
   intended = contents_after(@contents, call)
   line_bytes = before.lines.size * before.options.line_size
-  forecast = Forecast.of(@model, Memory.bytes[..line_bytes], @stuck, call)
+  forecast = Forecast.of(@model, @chip.bytes[..line_bytes], @stuck, call)
   if call is :retire(line) { @doomed.add(line) }
 
-  has_moved = perform(edit @heap, call) catch e {
+  has_moved = with Memory = edit @chip { perform(edit @heap, call) } catch e {
     match e {
       PowerLost(_) => {
-        @heap = WearHeap.open()
+        @heap = @reopen()
         @stop_at_one_of(forecast.before_records + [forecast.state])
         @model.restart()
         @accept_interrupted(call, intended)
@@ -92,13 +107,13 @@ fn Trial.run(edit self, call: Call) {
   }
 
   if call is :write(_, _, _) | :replace(_, _) and intended == @contents {
-    expect Memory.wear == real_wear
+    expect @chip.wear == real_wear
   }
 
   expect forecast.refusal is none and has_moved == forecast.has_moved
-  expect Memory.bytes[..line_bytes] == forecast.bytes
+  expect @chip.bytes[..line_bytes] == forecast.bytes
   if forecast.before_records.is_empty() {
-    expect Memory.wear[line_bytes..] == real_wear[line_bytes..]
+    expect @chip.wear[line_bytes..] == real_wear[line_bytes..]
   }
 
   @stop_at_one_of([forecast.state])
@@ -114,7 +129,7 @@ fn Trial.check_failure(edit self, problem: Problem, forecast: Forecast) {
   }
 
   expect problem is :journal_worn_out or (problem is :partly_written and forecast.met_stuck_byte)
-  expect report.journal_laps == report.options.endurance
+  expect report.journal_laps == report.options.endurance or @is_journal_crowded
   @stop_at_one_of(forecast.before_records)
 }
 
@@ -127,7 +142,7 @@ fn Trial.stop_at_one_of(edit self, states: [State]) {
 
 // A call happens wholly or not at all, except that the range of a write may hold anything.
 fn Trial.accept_interrupted(edit self, call: Call, intended: Contents) {
-  found = read_all(@heap)
+  found = @read_all()
   if call is :write(_, _, _) {
     expect contents_after(found, call) == intended
   } else {
@@ -144,8 +159,8 @@ fn check_refusal(report: Report, call: Call, intended: Contents) {
     and plain.candidates(report, bytes.size).is_empty()
 }
 
-fn Trial.check_blocks(self) {
-  expect read_all(@heap) == @contents
+fn Trial.check_blocks(edit self) {
+  expect @read_all() == @contents
 
   report = @heap.report()
   var covered = List<Int>()
@@ -162,41 +177,65 @@ fn Trial.check_lines(self, before: Report) {
   Options { endurance, line_size, .. } = report.options
   for index, line in report.lines {
     expect before.lines[index].wear <= line.wear <= endurance
-    expect Memory.wear.chunk(index, line_size).all(real => real <= line.wear)
+
+    // See `used_chip`.
+    expect @chip.wear.chunk(index, line_size).all(real => real - 1 <= line.wear)
     if before.lines[index].state is :retired { expect line.state is :retired }
     if line.state is :retired { expect line.wear == endurance or @doomed.has(index) }
   }
 }
 
-test "the rules hold through a heap's whole life" (seed: u32) {
-  set_time_limit(120s)
-  var rng = random.new(seed)
-  options = Options {
-    endurance: u32(rng.between(20, 80)),
-    line_size: u16(rng.between(2, 8)),
-    wear_step: u16(rng.between(1, 8)),
-    rest: u16(rng.below(12)),
+// Gives every byte one write before the heap is made.
+fn used_chip(bytes: [u8]) -> SimulatedMemory {
+  var chip = SimulatedMemory.new(bytes.size, real_endurance)
+  with Memory = edit chip {
+    for address, byte in bytes { Memory.write(address, byte) }
   }
 
-  heap = WearHeap.format(options)
-  var trial = Trial { model: State.new(options, heap.report().lines.size), heap }
-  if rng.chance(0.5) { Memory.weaken(rng.between(400, 780), endurance: 0) }  // It's in the journal.
+  chip
+}
+
+// The journal has to step over stuck bytes that are a third of it apart. Closer ones may leave no
+// room for a snapshot.
+fn is_crowded(stuck: [Int], journal_size: Int) -> Bool {
+  stuck.any(a => stuck.any(b => a != b and (a - b).floor_mod(journal_size) < journal_size / 3))
+}
+
+// The memory starts out holding `found`. The journal's stuck bytes are given as offsets, which wrap
+// around it.
+fn live(edit rng: Rng, found: [u8], options: Options, ids: [BlockId], journal_faults: [Int]) {
+  var chip = used_chip(found)
+  heap = with Memory = edit chip { WearHeap.format(options) }
+  line_count = heap.report().lines.size
+  journal_start = line_count * options.line_size
+  journal_size = found.size - label_size - journal_start
+  offsets = journal_faults.map(offset => offset % journal_size)
+  for offset in offsets { chip.weaken(journal_start + offset, endurance: 0) }
+
+  var trial = Trial {
+    chip,
+    heap,
+    model: State.new(options, line_count),
+    ids,
+    is_journal_crowded: is_crowded(offsets, journal_size),
+  }
+
   for _ in 0..600 {
     before = trial.heap.report()
-    if rng.chance(0.15) { Memory.cut_power_after(rng.below(80)) }
+    if rng.chance(0.15) { trial.chip.cut_power_after(rng.below(80)) }
     if rng.chance(0.01) {
-      address = rng.below(before.lines.size * options.line_size)
-      Memory.weaken(address, endurance: 0)
+      address = rng.below(journal_start)
+      trial.chip.weaken(address, endurance: 0)
       trial.stuck.add(address)
       trial.doomed.add(address / options.line_size)
     }
 
-    trial.run(random_call(edit rng, trial.contents, before.lines.size))
-    Memory.restore_power()
+    trial.run(trial.random_call(edit rng, before))
+    trial.chip.restore_power()
     trial.check_blocks()
     trial.check_lines(before)
     if rng.chance(0.1) {
-      reopened = WearHeap.open()
+      reopened = trial.reopen()
       expect reopened.report() == trial.heap.report()
       if rng.chance(0.2) {
         trial.heap = reopened
@@ -204,4 +243,47 @@ test "the rules hold through a heap's whole life" (seed: u32) {
       }
     }
   }
+}
+
+fn short_lived(edit rng: Rng) -> Options {
+  Options {
+    endurance: u32(rng.between(20, 80)),
+    line_size: u16(rng.between(2, 8)),
+    wear_step: u16(rng.between(1, 8)),
+    rest: u16(rng.below(12)),
+  }
+}
+
+test "the rules hold through a heap's whole life" (seed: u32) {
+  set_time_limit(120s)
+  var rng = random.new(seed)
+  faults = List.filled_by(rng.below(2), _ => rng.below(1 << 20))
+  options = short_lived(edit rng)
+  live(edit rng, [0; 800], options, [0, 1, 2, 3, 4, 5], faults)
+}
+
+test "the rules hold on a used memory, with several stuck bytes in the journal" (seed: u32) {
+  set_time_limit(120s)
+  var rng = random.new(seed)
+  found = if rng.chance(0.5) { List.filled(800, u8(0xff)) } else { rng.bytes(800) }
+  faults = List.filled_by(rng.between(2, 6), _ => rng.below(1 << 20))
+  options = short_lived(edit rng)
+  live(edit rng, found, options, [0, 1, 2, 3, 4, 5], faults)
+}
+
+// The ids and the line sizes are on both sides of where a varint grows by a byte.
+test "the rules hold for ids and options at the ends of their ranges" (seed: u32) {
+  set_time_limit(120s)
+  var rng = random.new(seed)
+  options = Options {
+    endurance: [u32(1), 2, 15, 16, 300, 2048, real_endurance / 2][rng.below(7)],
+    line_size: [u16(1), 3, 32, 127, 128, 200][rng.below(6)],
+    wear_step: [u16(1), 2, 64, 0xffff][rng.below(4)],
+    rest: [u16(0), 1, 16, 300, 0xffff][rng.below(5)],
+  }
+
+  ids = [u16(0), 127, 128, 255, 256, 16_383, 16_384, 0xffff, u16(rng.below(0x1_0000))]
+  size = 300 + rng.between(1, 24) * (options.line_size + 24)
+  found = List.filled_by(size, _ => random_byte(edit rng))
+  live(edit rng, found, options, ids, [])
 }

@@ -7,7 +7,7 @@
 
 import cursor { Cursor }
 import leb128
-import ./ledger { Block, BlockId, Change, Charge, Ledger, Line }
+import ./ledger { Block, BlockId, Change, Charge, Ledger, Line, are_in_range }
 import ./options { Options }
 import ./problem { Problem }
 
@@ -76,13 +76,12 @@ fn read_change(edit input: Cursor) -> Change {
 fn read_u16(edit input: Cursor) -> u16 { u16.of(input.varint()) else fail Problem.damaged }
 
 pub fn encode_snapshot(ledger: Ledger) -> List<u8> {
-  var starts = List<(BlockId, Block)?>.filled(ledger.lines.size, none)
-  for id, block in ledger.blocks { starts[block.first_line] = (id, block) }
-
   var out = List<u8>()
   leb128.put(edit out, u64(ledger.cursor))
   for index, line in ledger.lines {
-    if starts[index] is some((id, block)) {
+    if line.usage is :held(id)
+        and ledger.blocks.get(id) is some(block)
+        and block.first_line == index {
       put_line(
         edit out,
         line,
@@ -114,24 +113,43 @@ pub fn decode_snapshot(bytes: [u8], options: Options, line_count: Size) -> Ledge
 
 fn read_snapshot(edit input: Cursor, options: Options, line_count: Size) -> Ledger {
   next_line = input.varint_size()
-  var lines = List<Line>(), blocks = Map<BlockId, Block>(), held_until = 0
+  var lines = List<Line>(), blocks = Map<BlockId, Block>()
+  var holder: BlockId = 0, held_until = 0  // The latest block, and where it ends.
   for index in 0..line_count {
+    invariant lines.size == index and are_in_range(lines, options, clock: 0)
+    invariant held_until <= index
+      or (blocks.get(holder) is some(block) and block.end(options) == held_until)
+    invariant every id, block in blocks {
+      block.size > 0
+        and block.first_line < index
+        and (block.end(options) <= index or (id == holder and block.end(options) == held_until))
+        and every held in block.first_line..min(block.end(options), index) {
+          lines[held].usage == :held(id)
+        }
+    }
+
+    invariant every held, line in lines {
+      if line.usage is :held(id) {
+        blocks.get(id) is some(block) and block.first_line <= held < block.end(options)
+      }
+    }
+
     var (line, kind) = read_line(edit input, options)
     if index < held_until and kind is not :plain { fail Problem.damaged }
     match kind {
       :plain => {}
       :resting => line.usage = :resting(read_rest(edit input, options))
       :starts_often | :starts_rarely => {
-        id = input.le16()
+        holder = input.le16()
         size = input.varint_size()
-        if size == 0 or blocks.has(id) { fail Problem.damaged }
+        if size == 0 or blocks.has(holder) { fail Problem.damaged }
         rewrites: ledger.Rewrites = if kind is :starts_often { :often } else { :rarely }
-        blocks[id] = Block { first_line: index, size, rewrites }
+        blocks[holder] = Block { first_line: index, size, rewrites }
         held_until = index + options.lines_for(size)
       }
     }
 
-    if index < held_until { line.usage = :held }
+    if index < held_until { line.usage = :held(holder) }
     lines.push(line)
   }
 

@@ -35,7 +35,7 @@ test "a snapshot keeps wear, blocks, rests and retired lines" {
 
   after = decode_snapshot(bytes, small, 5)
   expect after.blocks == before.blocks and encode_snapshot(after) == bytes
-  expect after.lines.map(line => line.usage) == [:held, :held, :resting(2), :held, :free]
+  expect after.lines.map(line => line.usage) == [:held(7), :held(7), :resting(2), :held(8), :free]
 }
 
 test "a snapshot that makes no sense is refused" {
@@ -61,7 +61,12 @@ test "the fullest snapshot is within its limit" (settings: Options) {
     blocks[u16(id)] = Block { first_line: id * settings.lines_for(size), size, rewrites: :rarely }
   }
 
-  lines = List.filled(40, Line { wear: settings.endurance, is_retired: true, usage: :held })
+  lines = List.filled_by(40, index => Line {
+    wear: settings.endurance,
+    is_retired: true,
+    usage: :held(u16(index / settings.lines_for(size))),
+  })
+
   bytes = encode_snapshot(Ledger.of(settings, lines, blocks, cursor: 40))
   expect bytes.size <= max_snapshot_size(settings, 40)
   expect decode_snapshot(bytes, settings, 40).lines == lines

@@ -1,6 +1,9 @@
 // Everything that a heap remembers across a restart. It changes only through `apply`, so replaying
 // the same changes rebuilds it exactly.
 
+part proofs/ledger
+
+import ./holes { closed }
 import ./options { Options }
 import ./space { Space }
 
@@ -13,7 +16,7 @@ pub type Rewrites = often | rarely
 pub data Block { first_line: Size, size: Size, rewrites: Rewrites }
 
 // A resting line has the value of the ledger's clock at which it becomes free.
-pub type Usage = free | resting(Int) | held
+pub type Usage = free | resting(Int) | held(BlockId)
 
 // A line can be retired while it's held, since its block may have nowhere else to go.
 pub data Line { wear: u32 = 0, is_retired: Bool = false, usage: Usage = :free }
@@ -33,42 +36,109 @@ pub type Ledger {
 
   // The rest are indexes of `lines`.
   pub readonly space: Space,
-  resting: Deque<Int>,  // The one that's due soonest comes first.
+  resting: Deque<Size>,  // The one that's due soonest comes first.
+}
+  claim @cursor <= @lines.size and @clock >= 0
+  claim are_in_range(@lines, @options, @clock)
+  claim hold_just(@lines, @blocks, @options)
+  claim @space.endurance == @options.endurance and is_index_of(@space, @lines)
+  claim is_queue_of(@resting.items(), @lines)
+
+// No line is past its endurance, or rests after it's due or for longer than a rest.
+pub spec fn are_in_range(lines: [Line], options: Options, clock: Int) -> Bool {
+  every line in lines {
+    line.wear <= options.endurance
+      and if line.usage is :resting(until) { clock < until <= clock + options.rest }
+  }
+}
+
+// Each block holds the lines that it covers, and no others. So no two blocks overlap.
+pub spec fn hold_just(lines: [Line], blocks: Map<BlockId, Block>, options: Options) -> Bool {
+  (every id, block in blocks {
+    block.size > 0
+      and block.end(options) <= lines.size
+      and every index in block.first_line..block.end(options) { lines[index].usage == :held(id) }
+  })
+    and every index, line in lines {
+      if line.usage is :held(id) {
+        blocks.get(id) is some(block) and block.first_line <= index < block.end(options)
+      }
+    }
 }
 
 pub fn Ledger.new(options: Options, line_count: Size) -> Ledger {
+  claim result.options == options and result.lines.size == line_count and result.clock == 0
+
   Ledger.of(options, List.filled(line_count, Line {}), Map(), cursor: 0)
 }
 
-// The held lines have to be those that the blocks cover. The clock starts at 0.
+// The clock starts at 0.
 pub fn Ledger.of(
   options: Options,
   take lines: List<Line>,
   take blocks: Map<BlockId, Block>,
   cursor: Size,
 ) -> Ledger {
-  var due = List<(Int, Int)>()
+  proved require cursor <= lines.size
+  proved require are_in_range(lines, options, clock: 0), hold_just(lines, blocks, options)
+
+  claim result.options == options and result.cursor == cursor and result.clock == 0
+  claim result.lines == old lines and identical(result.blocks, old blocks)
+
+  var space = Space.new(lines.size, options.endurance)
   for index, line in lines {
-    if line.usage is :resting(until) { due.push((until, index)) }
+    invariant space.endurance == options.endurance and space.wear().size == lines.size
+    invariant every done in 0..index { space.wear()[done] == cost_of(lines[done]) }
+
+    reindex(edit space, index, line)
   }
 
-  resting = Deque.of(due.sorted().map(((_, index)) => index))
-  space = Space.new(lines.size, options.endurance)
-  var ledger = Ledger { options, lines, blocks, cursor, space, resting }
-  for line in 0..ledger.lines.size { ledger.reindex(line) }
-  ledger
+  resting = Deque.of(resting_lines(lines))
+  Ledger { options, lines, blocks, cursor, space, resting }
+}
+
+fn resting_lines(lines: [Line]) -> List<Size> {
+  claim is_queue_of(result, lines)
+
+  var found = List<Size>()
+  for index, line in lines {
+    invariant every other in found { other < index and lines[other].usage is :resting(_) }
+    invariant every other in 0..index {
+      if lines[other].usage is :resting(_) { found.has(other) }
+    }
+
+    invariant has_no_repeats(found)
+
+    if line.usage is :resting(_) { found.push(index) }
+  }
+
+  found.sort_by(index => due_at(lines, index))
+  found
+}
+
+fn due_at(lines: [Line], index: Int) -> Int {
+  if lines.get(index)?.usage is some(:resting(until)) { until } else { 0 }
 }
 
 pub fn Line.is_available(self) -> Bool { @usage is :free and not @is_retired }
 
-pub fn Ledger.writes_left(self, line: Int) -> u32 { @options.endurance - @lines[line].wear }
+// The line after a block's last one.
+pub fn Block.end(self, options: Options) -> Int { @first_line + options.lines_for(@size) }
 
-pub fn Ledger.has_resting_lines(self) -> Bool { not @resting.is_empty() }
+pub fn Ledger.writes_left(self, line: Size) -> u32 { @options.endurance - @lines[line].wear }
+
+pub fn Ledger.has_resting_lines(self) -> Bool {
+  claim result == any line in @lines { line.usage is :resting(_) }
+
+  not @resting.is_empty()
+}
 
 // Returns the first line of the hole that a block should get. Rarely rewritten blocks go round the
 // memory in turn. Giving them the most worn lines would wear those out, if the blocks came and
 // went.
-pub fn Ledger.hole_for(self, size: Size, rewrites: Rewrites) -> Int? {
+pub fn Ledger.hole_for(self, size: Size, rewrites: Rewrites) -> Size? {
+  require size > 0
+
   count = @options.lines_for(size)
   match rewrites {
     :often => @space.freshest(count, max_wear: @options.endurance)
@@ -84,7 +154,7 @@ pub fn Ledger.allows(self, change: Change) -> Bool {
 
   match change {
     :place(_, block) => {
-      run = @lines.slice(block.first_line, @end_of(block)) else return false
+      run = @lines.slice(block.first_line, block.end(@options)) else return false
       block.size > 0 and run.all(line => line.is_available())
     }
     :free(id) => @blocks.has(id)
@@ -102,6 +172,7 @@ pub fn Ledger.apply(edit self, change: Change) {
 
   claim only_aged(old @lines, @lines)
 
+  @wake(due_by: if change is :release { Int.max_value() } else { @clock + 1 })
   @clock += 1
   match change {
     :place(id, block) => {
@@ -109,63 +180,157 @@ pub fn Ledger.apply(edit self, change: Change) {
       @occupy(id, block)
     }
     :free(id) => @vacate(id)
-    :charge(Charge { first_line, count, writes }) => for line in first_line..first_line + count {
-      @lines[line].wear += writes
-      @reindex(line)
-    }
+    :charge(charge) => @add_wear(charge)
     :retire(line) => {
       @lines[line].is_retired = true
-      @reindex(line)
+      @space.close(line)
     }
-    :release => @wake(due_by: Int.max_value())
+    :release => {}
   }
-
-  @wake(due_by: @clock)
 }
 
-// The line after a block's last one.
-pub fn Ledger.end_of(self, block: Block) -> Int {
-  block.first_line + @options.lines_for(block.size)
+pub fn Ledger.lines_of(self, block: Block) -> [Line] {
+  @lines[block.first_line..block.end(@options)]
 }
-
-pub fn Ledger.lines_of(self, block: Block) -> [Line] { @lines[block.first_line..@end_of(block)] }
 
 fn Ledger.occupy(edit self, id: BlockId, block: Block) {
-  @blocks[id] = block
-  for line in block.first_line..@end_of(block) {
-    @lines[line].usage = :held
-    @reindex(line)
+  spec end = block.end(old @options)
+
+  proved require not @blocks.has(id), block.size > 0, end <= @lines.size
+  proved require every index in block.first_line..end { @lines[index].usage is :free }
+
+  claim @lines.size == old @lines.size
+  claim every index, line in old @lines {
+    @lines[index]
+      == if block.first_line <= index < end { Line { ..line, usage: :held(id) } } else { line }
   }
 
-  if block.rewrites is :rarely { @cursor = @end_of(block) }
+  @blocks[id] = block
+  for done in block.first_line..block.end(@options) {
+    invariant @lines.size == old @lines.size
+    invariant every index, line in old @lines {
+      @lines[index]
+        == if block.first_line <= index < done { Line { ..line, usage: :held(id) } } else { line }
+    }
+
+    invariant @space.endurance == @options.endurance and is_index_of(@space, @lines)
+
+    @lines[done].usage = :held(id)
+    @space.close(done)
+  }
+
+  if block.rewrites is :rarely { @cursor = block.end(@options) }
 }
 
 fn Ledger.vacate(edit self, id: BlockId) {
+  claim @lines.size == old @lines.size
+  claim every index, line in old @lines {
+    @lines[index] == if line.usage == :held(id) { line.vacated(@options, @clock) } else { line }
+  }
+
+  claim every other: BlockId {
+    @blocks.get(other) == if other == id { none } else { (old @blocks).get(other) }
+  }
+
   block = @blocks.swap_remove(id) else return
-  for line in block.first_line..@end_of(block) {
-    if @lines[line].wear == @options.endurance { @lines[line].is_retired = true }
-    @lines[line].usage = :resting(@clock + @options.rest)
-    @resting.push_back(line)
+  for done in block.first_line..block.end(@options) {
+    invariant @lines.size == old @lines.size
+    invariant every index, line in old @lines {
+      @lines[index]
+        == if block.first_line <= index < done { line.vacated(@options, @clock) } else { line }
+    }
+
+    invariant @space.endurance == @options.endurance and is_index_of(@space, @lines)
+    invariant is_queue_of(@resting.items(), @lines)
+
+    @lines[done] = @lines[done].vacated(@options, @clock)
+    if @lines[done].usage is :free {
+      reindex(edit @space, done, @lines[done])
+    } else {
+      @resting.push_back(done)
+    }
+  }
+}
+
+fn Line.vacated(self, options: Options, clock: Int) -> Line {
+  Line {
+    wear: @wear,
+    is_retired: @is_retired or @wear == options.endurance,
+    usage: if options.rest == 0 { :free } else { :resting(clock + options.rest) },
+  }
+}
+
+fn Ledger.add_wear(edit self, charge: Charge) {
+  spec end = charge.first_line + charge.count
+
+  proved require @allows(:charge(charge))
+
+  claim @lines.size == old @lines.size
+  claim every index, line in old @lines {
+    @lines[index]
+      == if charge.first_line <= index < end {
+        Line { ..line, wear: line.wear + charge.writes }
+      } else {
+        line
+      }
+  }
+
+  for done in charge.first_line..charge.first_line + charge.count {
+    invariant @lines.size == old @lines.size
+    invariant every index, line in old @lines {
+      @lines[index]
+        == if charge.first_line <= index < done {
+          Line { ..line, wear: line.wear + charge.writes }
+        } else {
+          line
+        }
+    }
+
+    invariant @space.endurance == @options.endurance and is_index_of(@space, @lines)
+
+    @lines[done].wear += charge.writes
+    reindex(edit @space, done, @lines[done])
   }
 }
 
 fn Ledger.wake(edit self, due_by: Int) {
-  while @resting.first() is some(line)
-      and @lines[line].usage is :resting(until)
+  claim @lines.size == old @lines.size
+  claim every index, line in old @lines {
+    @lines[index] == if line.is_due(due_by) { Line { ..line, usage: :free } } else { line }
+  }
+
+  claim terminates
+
+  while @resting.first() is some(first)
+      and @lines[first].usage is :resting(until)
       and until <= due_by {
-    @lines[line].usage = :free
-    @reindex(line)
+    invariant @lines.size == old @lines.size
+    invariant every index, line in old @lines {
+      @lines[index] == line
+        or (line.is_due(due_by) and @lines[index] == Line { ..line, usage: :free })
+    }
+
+    invariant @space.endurance == @options.endurance and is_index_of(@space, @lines)
+    invariant is_queue_of(@resting.items(), @lines)
+    decreases @resting.size
+
+    @lines[first].usage = :free
+    reindex(edit @space, first, @lines[first])
     @resting.pop_front()
   }
 }
 
-fn Ledger.reindex(edit self, index: Int) {
-  line = @lines[index]
-  if line.is_available() { @space.open(index, line.wear) } else { @space.close(index) }
+fn reindex(edit space: Space, index: Size, line: Line) {
+  proved require index < space.wear().size, line.wear <= space.endurance
+
+  claim space.wear() == (old space).wear().with_item_at(index, cost_of(line))
+  claim space.endurance == old space.endurance
+
+  if line.is_available() { space.open(index, line.wear) } else { space.close(index) }
 }
 
 // No line has lost recorded wear, or come back from being retired.
-spec fn only_aged(before: [Line], after: [Line]) -> Bool {
+pub spec fn only_aged(before: [Line], after: [Line]) -> Bool {
   after.size == before.size and every index, line in before {
     after[index].wear >= line.wear and (after[index].is_retired or not line.is_retired)
   }

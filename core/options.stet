@@ -13,4 +13,9 @@ pub data Options {
 }
 
 // How many lines a block of this size covers.
-pub fn Options.lines_for(self, size: Int) -> Int { size.ceil_div(@line_size) }
+pub fn Options.lines_for(self, size: Size) -> Size {
+  claim (result - 1) * @line_size < size <= result * @line_size
+  claim (result > 0) == (size > 0)
+
+  size.ceil_div(@line_size)
+}

@@ -22,20 +22,19 @@ pub data Report {
 
 pub fn of(books: Books) -> Report {
   ledger = books.ledger
-  var lines = ledger.lines.map(line => LineReport { wear: line.wear, state: unheld_state(line) })
-  for id, block in ledger.blocks {
-    for edit line in lines[block.first_line..ledger.end_of(block)] {
-      if line.state is not :retired { line.state = :held(id) }
-    }
-  }
-
+  lines = ledger.lines.map(line => LineReport { wear: line.wear, state: state_of(line) })
   moves = advice.plan(ledger)
   journal_laps = books.journal.laps()
   Report { options: ledger.options, lines, blocks: ledger.blocks, journal_laps, moves }
 }
 
-fn unheld_state(line: Line) -> LineState {
-  if line.is_retired { :retired } else if line.usage is :resting(_) { :resting } else { :free }
+fn state_of(line: Line) -> LineState {
+  if line.is_retired { return :retired }
+  match line.usage {
+    :free => :free
+    :resting(_) => :resting
+    :held(id) => :held(id)
+  }
 }
 
 // Draws each line as a digit for its wear, above a symbol for its state.

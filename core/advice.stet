@@ -1,7 +1,8 @@
 // Decides which blocks are worth moving.
 
-import ./ledger { Block, BlockId, Ledger }
+import ./ledger { Block, BlockId, Ledger, index_shows_holes, is_index_of }
 import ./options { Options }
+import ./rules { is_well_placed }
 import ./space { Space }
 
 // The most urgent comes first.
@@ -12,7 +13,7 @@ pub table Reason      | explanation: Str {
 }
 
 // With no `first_line`, the block should go wherever a new one would.
-pub data Advice { reason: Reason, first_line: Int? }
+pub data Advice { reason: Reason, first_line: Size? }
 
 pub data Move { id: BlockId, reason: Reason }
 
@@ -41,6 +42,10 @@ pub fn plan(ledger: Ledger) -> List<Move> {
 
 // Says whether a block should move to a hole in `space`.
 pub fn advise(ledger: Ledger, space: Space, block: Block) -> Advice? {
+  claim if is_index_of(space, ledger.lines) and result?.first_line is some(first_line) {
+    is_well_placed(ledger.lines, ledger.options, Block { ..block, first_line })
+  }
+
   if ledger.lines_of(block).any(line => line.is_retired) {
     return Advice { reason: :on_retired_line, first_line: none }
   }
@@ -48,6 +53,10 @@ pub fn advise(ledger: Ledger, space: Space, block: Block) -> Advice? {
   peak = peak_wear(ledger, block)
   count = ledger.options.lines_for(block.size)
   gap = worthwhile_gap(ledger.options)
+  proof if is_index_of(space, ledger.lines) and count > 0 {
+    index_shows_holes(space, ledger.lines, count)
+  }
+
   match block.rewrites {
     :often => Advice {
       reason: :wearing_its_lines,

@@ -3,8 +3,9 @@
 
 part proofs/ledger
 
-import ./holes { closed }
+import ./holes { closed, fits }
 import ./options { Options }
+import ./rules { is_freshest_hole, is_hole, is_next_hole, only_aged, peak }
 import ./space { Space }
 
 // The caller's own name for a block. It stays the same when the block moves.
@@ -139,7 +140,16 @@ pub fn Ledger.has_resting_lines(self) -> Bool {
 pub fn Ledger.hole_for(self, size: Size, rewrites: Rewrites) -> Size? {
   require size > 0
 
+  spec needed = @options.lines_for(size)
+
+  claim match (result, rewrites) {
+    (some(first), :often) => is_freshest_hole(@lines, first, needed)
+    (some(first), :rarely) => is_next_hole(@lines, @cursor, first, needed)
+    (none, _) => every first in 0..@lines.size { not is_hole(@lines, first, needed) }
+  }
+
   count = @options.lines_for(size)
+  proof index_shows_holes(@space, @lines, count)
   match rewrites {
     :often => @space.freshest(count, max_wear: @options.endurance)
     :rarely => @space.next(@cursor, count)
@@ -327,11 +337,4 @@ fn reindex(edit space: Space, index: Size, line: Line) {
   claim space.endurance == old space.endurance
 
   if line.is_available() { space.open(index, line.wear) } else { space.close(index) }
-}
-
-// No line has lost recorded wear, or come back from being retired.
-pub spec fn only_aged(before: [Line], after: [Line]) -> Bool {
-  after.size == before.size and every index, line in before {
-    after[index].wear >= line.wear and (after[index].is_retired or not line.is_retired)
-  }
 }

@@ -11,6 +11,21 @@ pub spec fn is_index_of(space: Space, lines: [Line]) -> Bool {
     and every index, line in lines { space.wear()[index] == cost_of(line) }
 }
 
+// The index has a hole below a bound just where the lines have one that peaks below it.
+pub proof fn index_shows_holes(space: Space, lines: [Line], count: Int) {
+  require is_index_of(space, lines), count > 0
+  require every line in lines { line.wear < closed }
+
+  claim every first: Int {
+    every bound: Int {
+      if bound <= closed {
+        fits(space.wear(), first, count, bound)
+          == (is_hole(lines, first, count) and peak(lines, first, count) < bound)
+      }
+    }
+  }
+}
+
 // The queue has each resting line once, in the order that they're due.
 spec fn is_queue_of(queue: [Size], lines: [Line]) -> Bool {
   (every index in queue { index < lines.size and lines[index].usage is :resting(_) })

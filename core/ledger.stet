@@ -7,6 +7,7 @@ import ./holes { closed, fits }
 import ./options { Options }
 import ./rules { is_freshest_hole, is_hole, is_next_hole, only_aged, peak }
 import ./space { Space }
+import ./state { line_state, state_of }
 
 // The caller's own name for a block. It stays the same when the block moves.
 pub type BlockId = u16
@@ -180,6 +181,7 @@ pub fn Ledger.allows(self, change: Change) -> Bool {
 pub fn Ledger.apply(edit self, change: Change) {
   require @allows(change)
 
+  claim state_of(self) == state_of(old self).after(change)
   claim only_aged(old @lines, @lines)
 
   @wake(due_by: if change is :release { Int.max_value() } else { @clock + 1 })
@@ -197,6 +199,12 @@ pub fn Ledger.apply(edit self, change: Change) {
     }
     :release => {}
   }
+
+  prove @lines.size == old @lines.size and every index in 0..@lines.size {
+    line_state(self, index) == line_state(old self, index).after(change, index, @options)
+  } by {
+    cases change
+  }
 }
 
 pub fn Ledger.lines_of(self, block: Block) -> [Line] {
@@ -213,6 +221,10 @@ fn Ledger.occupy(edit self, id: BlockId, block: Block) {
   claim every index, line in old @lines {
     @lines[index]
       == if block.first_line <= index < end { Line { ..line, usage: :held(id) } } else { line }
+  }
+
+  claim every other: BlockId {
+    @blocks.get(other) == if other == id { block } else { (old @blocks).get(other) }
   }
 
   @blocks[id] = block

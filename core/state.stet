@@ -1,0 +1,91 @@
+// What a ledger means, without its clock or its indexes, and what each change does to that. Only
+// claims use these.
+
+import ./ledger { Block, BlockId, Change, Ledger }
+import ./options { Options }
+
+pub spec data LineState {
+  wear: Int,
+  is_retired: Bool,
+  holder: BlockId?,
+  begins: Block?,  // The holder's block, if this is its first line.
+  rest_left: Int,  // How many more changes it rests for.
+}
+
+pub spec data State { options: Options, lines: List<LineState>, cursor: Int }
+
+pub spec fn state_of(ledger: Ledger) -> State {
+  State {
+    options: ledger.options,
+    lines: range_list(0, ledger.lines.size).map(index => line_state(ledger, index)),
+    cursor: ledger.cursor,
+  }
+}
+
+pub spec fn line_state(ledger: Ledger, index: Int) -> LineState {
+  require 0 <= index < ledger.lines.size
+
+  line = ledger.lines[index]
+  LineState {
+    wear: line.wear,
+    is_retired: line.is_retired,
+    holder: if line.usage is :held(id) { id } else { none },
+    begins: if line.usage is :held(id)
+        and ledger.blocks.get(id) is some(block)
+        and block.first_line == index {
+      block
+    } else {
+      none
+    },
+    rest_left: if line.usage is :resting(until) { until - ledger.clock } else { 0 },
+  }
+}
+
+pub spec fn State.after(self, change: Change) -> State {
+  State {
+    options: @options,
+    lines: range_list(0, @lines.size).map(index => @lines[index].after(change, index, @options)),
+    cursor: if change is :place(_, block) and block.rewrites is :rarely {
+      block.end(@options)
+    } else {
+      @cursor
+    },
+  }
+}
+
+// A rest begins when a block leaves the line. It lasts for `options.rest` more changes, and only a
+// release ends it sooner.
+pub spec fn LineState.after(self, change: Change, index: Int, options: Options) -> LineState {
+  is_vacated = change is :place(id, _) | :free(id) and @holder == id
+  LineState {
+    wear: if change is :charge(charge) and 0 <= index - charge.first_line < charge.count {
+      @wear + charge.writes
+    } else {
+      @wear
+    },
+    is_retired: @is_retired
+      or (change is :retire(line) and line == index)
+      or (is_vacated and @wear == options.endurance),
+    holder: if change is :place(id, block) and block.first_line <= index < block.end(options) {
+      id
+    } else if is_vacated {
+      none
+    } else {
+      @holder
+    },
+    begins: if change is :place(_, block) and block.first_line == index {
+      block
+    } else if is_vacated {
+      none
+    } else {
+      @begins
+    },
+    rest_left: if is_vacated {
+      options.rest
+    } else if change is :release {
+      0
+    } else {
+      max(@rest_left - 1, 0)
+    },
+  }
+}

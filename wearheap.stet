@@ -8,11 +8,12 @@ pub module
 import ./core/advice
 import ./core/books { Books }
 import ./core/device
-import ./core/ledger
+import ./core/ledger { are_blocks_after }
 import ./core/meter { Meter }
 import ./core/options
 import ./core/problem
 import ./core/report
+import ./core/rules { is_full, is_well_placed, only_aged }
 import ./memory { Memory, PowerLost }
 
 pub type Block = ledger.Block
@@ -31,6 +32,22 @@ pub type WearStep = options.WearStep
 
 // It can't be copied, since two heaps in one memory would overwrite each other.
 pub unique type WearHeap { books: Books, meter: Meter }
+  claim @meter.line_count() == @books.ledger.lines.size
+  // No call lowers a line's recorded wear, or brings back a retired line.
+  claim every method { only_aged(old @books.ledger.lines, @books.ledger.lines) }
+  claim every method { @books.ledger.options == old @books.ledger.options }
+  // A block that's new or has moved isn't on a retired line.
+  claim every method { avoids_retired(old @books.ledger, @books.ledger) }
+  // A block is rewritten as often as it was first said to be, wherever it moves.
+  claim every pub method { keeps_rewrites(old @books.ledger, @books.ledger) }
+  // A block that's new or has moved was placed by `try_hole`, whose callers prove that they chose
+  // the right hole.
+  claim every pub method {
+    every placed, block in @books.ledger.blocks {
+      (old @books.ledger.blocks).get(placed) == block
+        or WearHeap.try_hole(_, placed, block, _) returned true
+    }
+  }
 
 // Makes an empty heap that fills the memory. It refuses a memory that already holds one.
 pub fn WearHeap.format(options: Options) -> WearHeap fails PowerLost | Problem uses Memory {
@@ -54,6 +71,8 @@ fn WearHeap.of(take books: Books) -> WearHeap {
 pub fn WearHeap.allocate(edit self, id: BlockId, contents: [u8], rewrites: Rewrites)
     fails PowerLost | Problem uses Memory {
   claim never uses Memory.write except [device.store]
+  claim if fails Problem.no_space { @is_full_for(contents.size) }
+  claim if succeeds { @has_block(id, contents.size, rewrites) }
 
   @books.check_current()
   if @has(id) { fail Problem.id_in_use }
@@ -90,6 +109,8 @@ pub fn WearHeap.read_into(self, id: BlockId, edit out: [u8], offset: Int = 0) fa
 pub fn WearHeap.write(edit self, id: BlockId, bytes: [u8], offset: Int = 0)
     fails PowerLost | Problem uses Memory {
   claim never uses Memory.write except [device.store]
+  claim if fails Problem.no_space { @is_full_for_block(id) }
+  claim if fails Problem.partly_written { @is_full_for_block(id) or Books.commit failed _ }
 
   address = @address_in(@block(id), offset, bytes.size)
   match @meter.write(edit @books, address, bytes) {
@@ -106,6 +127,7 @@ pub fn WearHeap.write(edit self, id: BlockId, bytes: [u8], offset: Int = 0)
 pub fn WearHeap.replace(edit self, id: BlockId, contents: [u8]) fails PowerLost | Problem
     uses Memory {
   claim never uses Memory.write except [device.store]
+  claim if fails Problem.no_space { @is_full_for(contents.size) }
 
   block = @block(id)
   if contents.size == block.size and device.holds(@address_of(block), contents) { return }
@@ -130,9 +152,12 @@ pub fn WearHeap.report(self) -> Report { report.of(@books) }
 pub fn WearHeap.move(edit self, id: BlockId) -> ignorable Bool fails PowerLost | Problem
     uses Memory {
   claim never uses Memory.write except [device.store]
+  claim if fails Problem.no_space { @is_full_for_block(id) }
 
   block = @block(id)
   while advice.advise(@books.ledger, @books.ledger.space, block) is some(advised) {
+    invariant @is_unmoved_since(old self)
+
     contents = @read(id)
     first_line = advised.first_line else {
       @place(id, contents, block.rewrites)
@@ -146,6 +171,14 @@ pub fn WearHeap.move(edit self, id: BlockId) -> ignorable Bool fails PowerLost |
 }
 
 fn WearHeap.write_elsewhere(edit self, id: BlockId, bytes: [u8], offset: Int, bad_line: Int) {
+  proved require @has(id), 0 <= bad_line < @books.ledger.lines.size
+  proved require not @books.journal.is_interrupted
+
+  claim keeps_rewrites(old @books.ledger, @books.ledger)
+  claim if fails Problem(problem) {
+    if problem is :no_space { @is_full_for_block(id) } else { Books.commit failed _ }
+  }
+
   @retire(bad_line)
   var contents = @read(id)
   contents[offset..offset + bytes.size].copy_from(bytes)
@@ -168,13 +201,32 @@ fn WearHeap.address_in(self, block: Block, offset: Int, size: Size) -> Int {
 
 // Puts a block in a new hole. If the id is in use, its old lines are kept until that has worked.
 fn WearHeap.place(edit self, id: BlockId, contents: [u8], rewrites: Rewrites) {
+  claim if fails Problem.no_space { @is_full_for(contents.size) }
+  claim if fails { identical(@books.ledger.blocks, old @books.ledger.blocks) }
+  claim if succeeds { @has_block(id, contents.size, rewrites) }
+  claim every other: BlockId {
+    other == id or @books.ledger.blocks.get(other) == (old @books.ledger.blocks).get(other)
+  }
+
+  claim if fails Problem(problem) {
+    problem is :no_space or contents.is_empty() or Books.commit failed _
+  }
+
+  claim every placed, block in @books.ledger.blocks {
+    (old @books.ledger.blocks).get(placed) == block
+      or WearHeap.try_hole(_, placed, block, _) returned true
+  }
+
   if contents.is_empty() { fail Problem.empty_block }
   loop {
+    invariant @is_unmoved_since(old self)
+
     if @books.ledger.hole_for(contents.size, rewrites) is some(first_line) {
       if @try_hole(id, Block { first_line, size: contents.size, rewrites }, contents) { return }
     } else if @books.ledger.has_resting_lines() {
       @books.commit(:release)
     } else {
+      prove is_full(@books.ledger.lines, @books.ledger.options.lines_for(contents.size))
       fail Problem.no_space
     }
   }
@@ -182,6 +234,18 @@ fn WearHeap.place(edit self, id: BlockId, contents: [u8], rewrites: Rewrites) {
 
 // Returns false if one of the hole's lines turned out to be bad, and has been retired.
 fn WearHeap.try_hole(edit self, id: BlockId, block: Block, contents: [u8]) -> Bool {
+  // This holds before any byte is written to the hole.
+  proved require is_well_placed(@books.ledger.lines, @books.ledger.options, block)
+  proved require contents.size == block.size
+
+  claim if succeeds and result {
+    are_blocks_after(:place(id, block), old @books.ledger.blocks, @books.ledger.blocks)
+  } else {
+    identical(@books.ledger.blocks, old @books.ledger.blocks)
+  }
+
+  claim if fails Problem(problem) { problem is :journal_worn_out and Books.commit failed _ }
+
   outcome = @meter.write(edit @books, @address_of(block), contents)
 
   // allow(slow-guard): The check only reads the block's own lines.
@@ -191,4 +255,36 @@ fn WearHeap.try_hole(edit self, id: BlockId, block: Block, contents: [u8]) -> Bo
   })
 
   outcome is :written
+}
+
+spec fn WearHeap.has_block(self, id: BlockId, size: Size, rewrites: Rewrites) -> Bool {
+  @books.ledger.blocks.get(id) is some(block) and block.size == size and block.rewrites == rewrites
+}
+
+spec fn WearHeap.is_full_for(self, size: Size) -> Bool {
+  is_full(@books.ledger.lines, @books.ledger.options.lines_for(size))
+}
+
+spec fn WearHeap.is_full_for_block(self, id: BlockId) -> Bool {
+  @books.ledger.blocks.get(id) is some(block) and @is_full_for(block.size)
+}
+
+spec fn WearHeap.is_unmoved_since(self, before: WearHeap) -> Bool {
+  @books.ledger.options == before.books.ledger.options
+    and identical(@books.ledger.blocks, before.books.ledger.blocks)
+    and only_aged(before.books.ledger.lines, @books.ledger.lines)
+}
+
+spec fn avoids_retired(before: ledger.Ledger, after: ledger.Ledger) -> Bool {
+  every id, block in after.blocks {
+    before.blocks.get(id) == block or every index in block.first_line..block.end(after.options) {
+      not after.lines[index].is_retired
+    }
+  }
+}
+
+spec fn keeps_rewrites(before: ledger.Ledger, after: ledger.Ledger) -> Bool {
+  every id, block in after.blocks {
+    if before.blocks.get(id) is some(earlier) { block.rewrites == earlier.rewrites }
+  }
 }

@@ -5,9 +5,11 @@ import ./device
 import ./encoding
 import ./journal { Journal }
 import ./layout { Layout }
-import ./ledger { Change, Ledger }
+import ./ledger { Change, Ledger, are_blocks_after }
 import ./options { Options }
 import ./problem { Problem }
+import ./rules { only_aged }
+import ./state { state_of }
 
 pub type Books {
   pub readonly ledger: Ledger,
@@ -51,6 +53,13 @@ pub fn Books.check_current(self) {
 
 pub fn Books.commit(edit self, change: Change) {
   require @ledger.allows(change)  // A record that can't be replayed would lose the whole heap.
+
+  claim if succeeds { state_of(@ledger) == state_of(old @ledger).after(change) }
+  claim if succeeds { are_blocks_after(change, old @ledger.blocks, @ledger.blocks) }
+  claim if succeeds { not @journal.is_interrupted }
+  claim if fails { identical(@ledger, old @ledger) }
+  claim @ledger.options == old @ledger.options and only_aged(old @ledger.lines, @ledger.lines)
+  claim if fails Problem(problem) { problem is :journal_worn_out }
 
   @record.clear()
   encoding.put_change(edit @record, change)

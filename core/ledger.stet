@@ -183,6 +183,7 @@ pub fn Ledger.apply(edit self, change: Change) {
 
   claim state_of(self) == state_of(old self).after(change)
   claim only_aged(old @lines, @lines)
+  claim are_blocks_after(change, old @blocks, @blocks)
 
   @wake(due_by: if change is :release { Int.max_value() } else { @clock + 1 })
   @clock += 1
@@ -204,6 +205,22 @@ pub fn Ledger.apply(edit self, change: Change) {
     line_state(self, index) == line_state(old self, index).after(change, index, @options)
   } by {
     cases change
+  }
+}
+
+pub spec fn are_blocks_after(
+  change: Change,
+  before: Map<BlockId, Block>,
+  after: Map<BlockId, Block>,
+) -> Bool {
+  match change {
+    :place(id, block) => every other: BlockId {
+      after.get(other) == if other == id { block } else { before.get(other) }
+    }
+    :free(id) => every other: BlockId {
+      after.get(other) == if other == id { none } else { before.get(other) }
+    }
+    else => identical(after, before)
   }
 }
 

@@ -7,6 +7,9 @@
 import ./books { Books }
 import ./device
 import ./ledger { Charge, Ledger }
+import ./problem { Problem }
+import ./rules { only_aged }
+import ./state { each_line_follows }
 
 type Account { credit: u16 = 0, next_advance: u16 = 1 }
 
@@ -18,12 +21,20 @@ pub type Meter {
 // Each has the line at fault. After `spent` nothing was written, and after `stuck` a part was.
 pub type Outcome = written | spent(Size) | stuck(Size)
 
+pub spec fn Meter.line_count(self) -> Int { @accounts.size }
+
 pub fn Meter.new(line_count: Size) -> Meter {
   Meter { accounts: List.filled(line_count, Account {}) }
 }
 
 pub fn Meter.write(edit self, edit books: Books, address: Int, bytes: [u8]) -> Outcome {
   require 0 <= address <= @accounts.size * books.ledger.options.line_size - bytes.size
+
+  claim only_charged(old books.ledger, books.ledger)
+  claim if fails Problem(problem) { problem is :journal_worn_out and Books.commit failed _ }
+  claim if succeeds and result is :spent(line) | :stuck(line) { line < @accounts.size }
+  claim if succeeds and books.journal.is_interrupted { old books.journal.is_interrupted }
+  claim @accounts.size == old @accounts.size
 
   line_size = Int(books.ledger.options.line_size)
   @find_changed_lines(line_size, address, bytes)
@@ -40,9 +51,17 @@ pub fn Meter.write(edit self, edit books: Books, address: Int, bytes: [u8]) -> O
 }
 
 fn Meter.find_changed_lines(edit self, line_size: Int, address: Int, bytes: [u8]) {
+  proved require address >= 0, line_size > 0
+
+  claim every line in @changed { 0 <= line and line * line_size < address + bytes.size }
+
   @changed.clear()
   var line = address / line_size, from = 0
   while from < bytes.size {
+    invariant 0 <= from and 0 <= line
+    invariant from >= bytes.size or line * line_size <= address + from < (line + 1) * line_size
+    invariant every found in @changed { 0 <= found and found * line_size < address + bytes.size }
+
     to = min(bytes.size, (line + 1) * line_size - address)
     if not device.holds(address + from, bytes[from..to]) { @changed.push(line) }
     from = to
@@ -56,8 +75,12 @@ fn Meter.is_spent(self, ledger: Ledger, line: Int) -> Bool {
 
 // Neighboring lines that need the same advance share a record.
 fn Meter.pay_for_changed_lines(edit self, edit books: Books) {
+  claim only_charged(old books.ledger, books.ledger)
+
   var pending: Charge? = none
   for line in @changed {
+    invariant only_charged(old books.ledger, books.ledger)
+
     if @accounts[line].credit > 0 { continue }
     writes = u16(min(u32(@accounts[line].next_advance), books.ledger.writes_left(line)))
     if edit pending is some(run) and run.first_line + run.count == line and run.writes == writes {
@@ -74,11 +97,26 @@ fn Meter.pay_for_changed_lines(edit self, edit books: Books) {
 }
 
 fn advance(edit accounts: [Account], edit books: Books, charge: Charge) {
+  claim only_charged(old books.ledger, books.ledger)
+
   // allow(slow-guard): The check only reads the lines that are charged.
   books.commit(:charge(charge))
+  proof each_line_follows(old books.ledger, books.ledger, :charge(charge))
   next_advance = u16(min(2 * Int(charge.writes), Int(books.ledger.options.wear_step)))
   accounts[charge.first_line..][..charge.count].fill(Account {
     credit: charge.writes,
     next_advance,
   })
+}
+
+// Wear may have been added and rests may have ended, but nothing else has changed.
+pub spec fn only_charged(before: Ledger, after: Ledger) -> Bool {
+  after.options == before.options
+    and identical(after.blocks, before.blocks)
+    and only_aged(before.lines, after.lines)
+    and every index, line in before.lines {
+      after.lines[index].is_retired == line.is_retired
+        and (after.lines[index].usage == line.usage
+          or (line.usage is :resting(_) and after.lines[index].usage is :free))
+    }
 }

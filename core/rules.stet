@@ -52,6 +52,8 @@ pub spec fn is_well_placed(lines: [Line], options: Options, block: Block) -> Boo
 
 // No line is resting, and every run of `count` lines has one that's in use or retired.
 pub spec fn is_full(lines: [Line], count: Int) -> Bool {
+  opaque
+
   (every line in lines { line.usage is not :resting(_) })
     and every first in 0..lines.size { not is_hole(lines, first, count) }
 }

@@ -89,3 +89,11 @@ pub spec fn LineState.after(self, change: Change, index: Int, options: Options) 
     },
   }
 }
+
+pub proof fn each_line_follows(before: Ledger, after: Ledger, change: Change) {
+  require state_of(after) == state_of(before).after(change)
+
+  claim after.lines.size == before.lines.size and every index in 0..before.lines.size {
+    line_state(after, index) == line_state(before, index).after(change, index, before.options)
+  }
+}

@@ -112,6 +112,10 @@ pub fn WearHeap.write(edit self, id: BlockId, bytes: [u8], offset: Int = 0)
   claim if fails Problem.no_space { @is_full_for_block(id) }
   claim if fails Problem.partly_written { @is_full_for_block(id) or Books.commit failed _ }
 
+  // Unless it finds a byte to change, it writes nothing and records no wear.
+  claim before Memory.write { (old self).found_change(id, offset, bytes) }
+  claim (old self).found_change(id, offset, bytes) or @is_untouched_since(old self)
+
   address = @address_in(@block(id), offset, bytes.size)
   match @meter.write(edit @books, address, bytes) {
     :written => {}
@@ -128,6 +132,10 @@ pub fn WearHeap.replace(edit self, id: BlockId, contents: [u8]) fails PowerLost 
     uses Memory {
   claim never uses Memory.write except [device.store]
   claim if fails Problem.no_space { @is_full_for(contents.size) }
+
+  // Given the contents that the block has, it writes nothing and records no wear.
+  claim before Memory.write { (old self).is_replaced_by(id, contents) }
+  claim (old self).is_replaced_by(id, contents) or @is_untouched_since(old self)
 
   block = @block(id)
   if contents.size == block.size and device.holds(@address_of(block), contents) { return }
@@ -267,6 +275,22 @@ spec fn WearHeap.is_full_for(self, size: Size) -> Bool {
 
 spec fn WearHeap.is_full_for_block(self, id: BlockId) -> Bool {
   @books.ledger.blocks.get(id) is some(block) and @is_full_for(block.size)
+}
+
+spec fn WearHeap.found_change(self, id: BlockId, offset: Int, bytes: [u8]) -> Bool {
+  @books.ledger.blocks.get(id) is some(block)
+    and device.found_a_difference(
+      block.first_line * @books.ledger.options.line_size + offset,
+      bytes,
+    )
+}
+
+spec fn WearHeap.is_replaced_by(self, id: BlockId, contents: [u8]) -> Bool {
+  @books.ledger.blocks.get(id)?.size != contents.size or @found_change(id, 0, contents)
+}
+
+spec fn WearHeap.is_untouched_since(self, before: WearHeap) -> Bool {
+  identical(@books, before.books) and @meter.has_credit_of(before.meter)
 }
 
 spec fn WearHeap.is_unmoved_since(self, before: WearHeap) -> Bool {

@@ -10,7 +10,16 @@ pub fn load_into(address: Int, edit out: [u8]) {
   for index in 0..out.size { out[index] = Memory.read(address + index) }
 }
 
+// One of the bytes from `address` on has been read, and it wasn't what `bytes` has there.
+pub spec fn found_a_difference(address: Int, bytes: [u8]) -> Bool {
+  any Memory.read(at) returned found {
+    0 <= at - address < bytes.size and found != bytes[at - address]
+  }
+}
+
 pub fn holds(address: Int, bytes: [u8]) -> Bool {
+  claim result or found_a_difference(address, bytes)
+
   for index, byte in bytes {
     if Memory.read(address + index) != byte { return false }
   }

@@ -4,8 +4,9 @@
 // so the record can be too high but never too low. A line's advance starts at one write and doubles
 // up to the wear step, so a controller that restarts often isn't charged a whole step each time.
 
+import ../memory { Memory }
 import ./books { Books }
-import ./device
+import ./device { found_a_difference }
 import ./ledger { Charge, Ledger }
 import ./problem { Problem }
 import ./rules { only_aged }
@@ -23,6 +24,8 @@ pub type Outcome = written | spent(Size) | stuck(Size)
 
 pub spec fn Meter.line_count(self) -> Int { @accounts.size }
 
+pub spec fn Meter.has_credit_of(self, other: Meter) -> Bool { @accounts == other.accounts }
+
 pub fn Meter.new(line_count: Size) -> Meter {
   Meter { accounts: List.filled(line_count, Account {}) }
 }
@@ -30,6 +33,12 @@ pub fn Meter.new(line_count: Size) -> Meter {
 pub fn Meter.write(edit self, edit books: Books, address: Int, bytes: [u8]) -> Outcome {
   require 0 <= address <= @accounts.size * books.ledger.options.line_size - bytes.size
 
+  claim before Memory.write { found_a_difference(address, bytes) }
+  claim found_a_difference(address, bytes)
+    or (succeeds
+      and result is :written
+      and identical(books, old books)
+      and @has_credit_of(old self))
   claim only_charged(old books.ledger, books.ledger)
   claim if fails Problem(problem) { problem is :journal_worn_out and Books.commit failed _ }
   claim if succeeds and result is :spent(line) | :stuck(line) { line < @accounts.size }
@@ -54,6 +63,7 @@ fn Meter.find_changed_lines(edit self, line_size: Int, address: Int, bytes: [u8]
   proved require address >= 0, line_size > 0
 
   claim every line in @changed { 0 <= line and line * line_size < address + bytes.size }
+  claim @changed.is_empty() or found_a_difference(address, bytes)
 
   @changed.clear()
   var line = address / line_size, from = 0
@@ -61,6 +71,7 @@ fn Meter.find_changed_lines(edit self, line_size: Int, address: Int, bytes: [u8]
     invariant 0 <= from and 0 <= line
     invariant from >= bytes.size or line * line_size <= address + from < (line + 1) * line_size
     invariant every found in @changed { 0 <= found and found * line_size < address + bytes.size }
+    invariant @changed.is_empty() or found_a_difference(address, bytes)
 
     to = min(bytes.size, (line + 1) * line_size - address)
     if not device.holds(address + from, bytes[from..to]) { @changed.push(line) }

@@ -5,6 +5,8 @@
 // with the rest that it has left (le16), and a block's first line with its id (le16) and size
 // (varint).
 
+part proofs/encoding
+
 import cursor { Cursor }
 import leb128
 import ./ledger { Block, BlockId, Change, Charge, Ledger, Line, are_in_range }
@@ -26,28 +28,64 @@ pub fn max_snapshot_size(options: Options, line_count: Int) -> Int {
 
 fn varint_size(number: u64) -> Int { max(1, Int(number.bit_width()).ceil_div(7)) }
 
-pub fn put_change(edit out: List<u8>, change: Change) {
-  tested claim out.size <= old out.size + max_change_size
-
+pub spec fn change_bytes(change: Change) -> List<u8> {
   match change {
-    :place(id, block) => {
-      tag: Tag = if block.rewrites is :often { :place_often } else { :place_rarely }
-      put_fields(edit out, tag, [Int(id), block.first_line, block.size])
-    }
-    :free(id) => put_fields(edit out, :free, [Int(id)])
+    :place(id, block) => [if block.rewrites is :often { u8(0) } else { 1 }]
+      + varint(id)
+      + varint(block.first_line)
+      + varint(block.size)
+    :free(id) => [u8(2)] + varint(id)
     :charge(charge) =>
-      put_fields(edit out, :charge, [charge.first_line, charge.count, charge.writes])
-    :retire(line) => put_fields(edit out, :retire, [line])
-    :release => put_fields(edit out, :release, [])
+      [u8(3)] + varint(charge.first_line) + varint(charge.count) + varint(charge.writes)
+    :retire(line) => [u8(4)] + varint(line)
+    :release => [u8(5)]
   }
 }
 
-fn put_fields(edit out: List<u8>, tag: Tag, fields: [Int]) {
-  out.push(u8(Int(tag)))
-  for field in fields { leb128.put(edit out, u64(field)) }
+pub fn put_change(edit out: List<u8>, change: Change) {
+  claim out == old out + change_bytes(change)
+  claim old out.size < out.size <= old out.size + max_change_size
+
+  match change {
+    :place(id, block) => {
+      put_tag(edit out, if block.rewrites is :often { :place_often } else { :place_rarely })
+      put_size(edit out, id)
+      put_size(edit out, block.first_line)
+      put_size(edit out, block.size)
+    }
+    :free(id) => {
+      put_tag(edit out, :free)
+      put_size(edit out, id)
+    }
+    :charge(charge) => {
+      put_tag(edit out, :charge)
+      put_size(edit out, charge.first_line)
+      put_size(edit out, charge.count)
+      put_size(edit out, charge.writes)
+    }
+    :retire(line) => {
+      put_tag(edit out, :retire)
+      put_size(edit out, line)
+    }
+    :release => put_tag(edit out, :release)
+  }
+}
+
+fn put_tag(edit out: List<u8>, tag: Tag) { out.push(u8(Int(tag))) }
+
+fn put_size(edit out: List<u8>, size: Size) {
+  claim out == old out + varint(size)
+  claim out.size <= old out.size + if size <= 0xffff { 3 } else { max_size_bytes }
+
+  proof varint_is_short(size)
+  leb128.put(edit out, u64(size))
 }
 
 pub fn decode_change(bytes: [u8]) -> Change fails Problem {
+  claim every change: Change {
+    if bytes == change_bytes(change) { succeeds and result == change }
+  }
+
   var input = cursor.new(bytes)
   change = read_change(edit input) catch cursor.Error(_) { fail :damaged }
   if not input.is_at_end() { fail :damaged }
@@ -55,25 +93,41 @@ pub fn decode_change(bytes: [u8]) -> Change fails Problem {
 }
 
 fn read_change(edit input: Cursor) -> Change {
+  claim every change: Change {
+    if old input.rest == change_bytes(change) {
+      succeeds and result == change and input.rest.is_empty()
+    }
+  }
+
   tag = Tag.all.get(input.u8()) else fail Problem.damaged
   match tag {
     :place_often | :place_rarely => :place(read_u16(edit input), Block {
-      first_line: input.varint_size(),
-      size: input.varint_size(),
+      first_line: read_size(edit input),
+      size: read_size(edit input),
       rewrites: if tag is :place_often { :often } else { :rarely },
     })
     :free => :free(read_u16(edit input))
     :charge => :charge(Charge {
-      first_line: input.varint_size(),
-      count: input.varint_size(),
+      first_line: read_size(edit input),
+      count: read_size(edit input),
       writes: read_u16(edit input),
     })
-    :retire => :retire(input.varint_size())
+    :retire => :retire(read_size(edit input))
     :release => :release
   }
 }
 
-fn read_u16(edit input: Cursor) -> u16 { u16.of(input.varint()) else fail Problem.damaged }
+fn read_size(edit input: Cursor) -> Size {
+  claim every size: Size {
+    if (old input.rest).starts_with(varint(size)) {
+      succeeds and result == size and old input.rest == varint(size) + input.rest
+    }
+  }
+
+  input.varint_size()
+}
+
+fn read_u16(edit input: Cursor) -> u16 { u16.of(read_size(edit input)) else fail Problem.damaged }
 
 pub fn encode_snapshot(ledger: Ledger) -> List<u8> {
   var out = List<u8>()

@@ -9,13 +9,18 @@ part proofs/encoding
 
 import cursor { Cursor }
 import leb128
-import ./ledger { Block, BlockId, Change, Charge, Ledger, Line, are_in_range }
+import ./ledger { Block, BlockId, Change, Charge, Ledger, Line, Rewrites, are_in_range }
 import ./options { Options }
 import ./problem { Problem }
+import ./state { LineState, State, line_state, state_of }
 
 // The cases' positions are stored, so keep their order. A block's later lines are `plain`.
 type Tag = place_often | place_rarely | free | charge | retire | release
 type Kind = plain | resting | starts_often | starts_rarely
+
+// What a snapshot says of one line.
+data Entry { wear: u32, is_retired: Bool, mark: Mark }
+type Mark = plain | resting(u16) | starts(BlockId, Size, Rewrites)
 
 const max_size_bytes = 9  // The longest varint of a Size.
 
@@ -129,77 +134,172 @@ fn read_size(edit input: Cursor) -> Size {
 
 fn read_u16(edit input: Cursor) -> u16 { u16.of(read_size(edit input)) else fail Problem.damaged }
 
+pub spec fn snapshot_bytes(ledger: Ledger) -> List<u8> {
+  varint(ledger.cursor) + entries_of(ledger).flat_map(entry_bytes)
+}
+
 pub fn encode_snapshot(ledger: Ledger) -> List<u8> {
+  claim result == snapshot_bytes(ledger)
+
   var out = List<u8>()
-  leb128.put(edit out, u64(ledger.cursor))
-  for index, line in ledger.lines {
-    if line.usage is :held(id)
-        and ledger.blocks.get(id) is some(block)
-        and block.first_line == index {
-      put_line(
-        edit out,
-        line,
-        if block.rewrites is :often { :starts_often } else { :starts_rarely },
-      )
-      out.put_le16(id)
-      leb128.put(edit out, u64(block.size))
-    } else if line.usage is :resting(until) {
-      put_line(edit out, line, :resting)
-      out.put_le16(u16(until - ledger.clock))
-    } else {
-      put_line(edit out, line, :plain)
-    }
+  put_size(edit out, ledger.cursor)
+  for index in 0..ledger.lines.size {
+    invariant out == varint(ledger.cursor) + entries_of(ledger)[..index].flat_map(entry_bytes)
+
+    put_entry(edit out, entry_of(ledger, index))
   }
 
   out
 }
 
-fn put_line(edit out: List<u8>, line: Line, kind: Kind) {
-  leb128.put(edit out, u64((Int(line.wear) << 3) | (Int(line.is_retired) << 2) | Int(kind)))
+fn entry_of(ledger: Ledger, index: Size) -> Entry {
+  require index < ledger.lines.size
+
+  Line { wear, is_retired, usage } = ledger.lines[index]
+  mark: Mark = if usage is :resting(until) {
+    :resting(u16(until - ledger.clock))
+  } else if usage is :held(id)
+      and ledger.blocks.get(id) is some(block)
+      and block.first_line == index {
+    :starts(id, block.size, block.rewrites)
+  } else {
+    :plain
+  }
+
+  Entry { wear, is_retired, mark }
+}
+
+fn put_entry(edit out: List<u8>, entry: Entry) {
+  claim out == old out + entry_bytes(entry)
+
+  put_size(edit out, 8 * Int(entry.wear) + 4 * Int(entry.is_retired) + Int(kind_of(entry.mark)))
+  match entry.mark {
+    :plain => {}
+    :resting(left) => out.put_le16(left)
+    :starts(id, size, _) => {
+      out.put_le16(id)
+      put_size(edit out, size)
+    }
+  }
+}
+
+fn kind_of(mark: Mark) -> Kind {
+  match mark {
+    :plain => :plain
+    :resting(_) => :resting
+    :starts(_, _, :often) => :starts_often
+    :starts(_, _, :rarely) => :starts_rarely
+  }
 }
 
 pub fn decode_snapshot(bytes: [u8], options: Options, line_count: Size) -> Ledger fails Problem {
+  claim every saved: Ledger {
+    if bytes == snapshot_bytes(saved)
+        and saved.options == options
+        and saved.lines.size == line_count {
+      succeeds and state_of(result) == state_of(saved)
+    }
+  }
+
+  claim if succeeds {
+    result.options == options and result.lines.size == line_count and result.clock == 0
+  }
+
   var input = cursor.new(bytes)
-  ledger = read_snapshot(edit input, options, line_count) catch cursor.Error(_) { fail :damaged }
+  next_line = read_size(edit input) catch cursor.Error(_) { fail :damaged }
+  entries = read_entries(edit input, line_count) catch cursor.Error(_) { fail :damaged }
   if not input.is_at_end() { fail :damaged }
-  ledger
+  rebuild(entries, options, next_line)
 }
 
-fn read_snapshot(edit input: Cursor, options: Options, line_count: Size) -> Ledger {
-  next_line = input.varint_size()
-  var lines = List<Line>(), blocks = Map<BlockId, Block>()
-  var holder: BlockId = 0, held_until = 0  // The latest block, and where it ends.
-  for index in 0..line_count {
-    invariant lines.size == index and are_in_range(lines, options, clock: 0)
-    invariant held_until <= index
-      or (blocks.get(holder) is some(block) and block.end(options) == held_until)
-    invariant every id, block in blocks {
-      block.size > 0
-        and block.first_line < index
-        and (block.end(options) <= index or (id == holder and block.end(options) == held_until))
-        and every held in block.first_line..min(block.end(options), index) {
-          lines[held].usage == :held(id)
-        }
+fn read_entries(edit input: Cursor, count: Size) -> List<Entry> {
+  claim every entries: List<Entry> {
+    if old input.rest == entries.flat_map(entry_bytes) and entries.size == count {
+      succeeds and result == entries and input.rest.is_empty()
     }
+  }
 
-    invariant every held, line in lines {
-      if line.usage is :held(id) {
-        blocks.get(id) is some(block) and block.first_line <= held < block.end(options)
+  claim if succeeds { result.size == count }
+
+  var found = List<Entry>()
+  for index in 0..count {
+    invariant found.size == index
+    invariant every entries: List<Entry> {
+      if old input.rest == entries.flat_map(entry_bytes) and entries.size == count {
+        found == entries[..index] and input.rest == entries[index..].flat_map(entry_bytes)
       }
     }
 
-    var (line, kind) = read_line(edit input, options)
-    if index < held_until and kind is not :plain { fail Problem.damaged }
-    match kind {
+    found.push(read_entry(edit input))
+  }
+
+  found
+}
+
+fn read_entry(edit input: Cursor) -> Entry {
+  claim every entry: Entry {
+    if (old input.rest).starts_with(entry_bytes(entry)) {
+      succeeds and result == entry and old input.rest == entry_bytes(entry) + input.rest
+    }
+  }
+
+  word = read_size(edit input)
+  wear = u32.of(word / 8) else fail Problem.damaged
+  mark: Mark = match Kind.all[word % 4] {
+    :plain => :plain
+    :resting => :resting(read_le16(edit input))
+    :starts_often => :starts(read_le16(edit input), read_size(edit input), :often)
+    :starts_rarely => :starts(read_le16(edit input), read_size(edit input), :rarely)
+  }
+
+  Entry { wear, is_retired: word % 8 >= 4, mark }
+}
+
+fn read_le16(edit input: Cursor) -> u16 {
+  claim every number: u16 {
+    if (old input.rest).starts_with(le16(number)) {
+      succeeds and result == number and old input.rest == le16(number) + input.rest
+    }
+  }
+
+  input.le16()
+}
+
+// Refuses entries that no ledger could have left.
+fn rebuild(entries: [Entry], options: Options, next_line: Size) -> Ledger {
+  claim every saved: Ledger {
+    if are_of(entries, saved) and saved.options == options and saved.cursor == next_line {
+      succeeds and state_of(result) == state_of(saved)
+    }
+  }
+
+  claim if succeeds {
+    result.options == options and result.lines.size == entries.size and result.clock == 0
+  }
+
+  var lines = List<Line>(), blocks = Map<BlockId, Block>()
+  var holder: BlockId = 0, held_until = 0  // The latest block, and where it ends.
+  for index, entry in entries {
+    invariant lines.size == index and are_in_range(lines, options, clock: 0)
+    invariant is_whole_up_to(lines, blocks, options, holder, held_until)
+    invariant every saved: Ledger {
+      if are_of(entries, saved) and saved.options == options { is_start_of(lines, blocks, saved) }
+    }
+
+    if entry.wear > options.endurance { fail Problem.damaged }
+    if index < held_until and entry.mark is not :plain { fail Problem.damaged }
+    var line = Line { wear: entry.wear, is_retired: entry.is_retired }
+    match entry.mark {
       :plain => {}
-      :resting => line.usage = :resting(read_rest(edit input, options))
-      :starts_often | :starts_rarely => {
-        holder = input.le16()
-        size = input.varint_size()
-        if size == 0 or blocks.has(holder) { fail Problem.damaged }
-        rewrites: ledger.Rewrites = if kind is :starts_often { :often } else { :rarely }
-        blocks[holder] = Block { first_line: index, size, rewrites }
-        held_until = index + options.lines_for(size)
+      :resting(left) => {
+        if not 1 <= left <= options.rest { fail Problem.damaged }
+        line.usage = :resting(left)
+      }
+      :starts(id, size, rewrites) => {
+        if size == 0 or blocks.has(id) { fail Problem.damaged }
+        block = Block { first_line: index, size, rewrites }
+        blocks[id] = block
+        (holder, held_until) = (id, block.end(options))
       }
     }
 
@@ -207,18 +307,6 @@ fn read_snapshot(edit input: Cursor, options: Options, line_count: Size) -> Ledg
     lines.push(line)
   }
 
-  if held_until > line_count or next_line > line_count { fail Problem.damaged }
+  if held_until > lines.size or next_line > lines.size { fail Problem.damaged }
   Ledger.of(options, lines, blocks, cursor: next_line)
-}
-
-fn read_line(edit input: Cursor, options: Options) -> (Line, Kind) {
-  word = input.varint_size()
-  if (word >> 3) > options.endurance { fail Problem.damaged }
-  (Line { wear: u32(word >> 3), is_retired: (word & 4) != 0 }, Kind.all[word & 3])
-}
-
-fn read_rest(edit input: Cursor, options: Options) -> Int {
-  rest = input.le16()
-  if not 1 <= rest <= options.rest { fail Problem.damaged }
-  rest
 }

@@ -2,7 +2,7 @@
 
 import ../memory { Memory }
 import ./device
-import ./encoding
+import ./encoding { change_bytes, snapshot_bytes }
 import ./journal { Journal }
 import ./layout { Layout }
 import ./ledger { Change, Ledger, are_blocks_after }
@@ -36,14 +36,52 @@ pub fn Books.open() -> Books {
   Layout { line_count, ring } = Layout.of(options, Memory.size()) else fail Problem.damaged
   found = journal.recover(ring) else fail Problem.damaged
 
-  var ledger = encoding.decode_snapshot(found.snapshot, options, line_count)
-  for record in found.records {
+  ledger = replay(found.snapshot, found.records, options, line_count)
+  Books { ledger, journal: found.journal }
+}
+
+fn replay(snapshot: [u8], records: [List<u8>], options: Options, line_count: Size) -> Ledger {
+  // Given the snapshot and the records that `commit` made, it gets to the state that they did.
+  claim every saved: Ledger {
+    every changes: List<Change> {
+      if saved.options == options
+          and saved.lines.size == line_count
+          and are_made_from(snapshot, records, saved, changes) {
+        succeeds and state_of(result) == state_of(saved).after_all(changes)
+      }
+    }
+  }
+
+  var ledger = encoding.decode_snapshot(snapshot, options, line_count)
+  for index, record in records {
+    invariant every saved: Ledger {
+      every changes: List<Change> {
+        if saved.options == options
+            and saved.lines.size == line_count
+            and are_made_from(snapshot, records, saved, changes) {
+          state_of(ledger) == state_of(saved).after_all(changes[..index])
+        }
+      }
+    }
+
     change = encoding.decode_change(record)
     if not ledger.allows(change) { fail Problem.damaged }
     ledger.apply(change)
   }
 
-  Books { ledger, journal: found.journal }
+  ledger
+}
+
+spec fn are_made_from(
+  snapshot: [u8],
+  records: [List<u8>],
+  saved: Ledger,
+  changes: [Change],
+) -> Bool {
+  snapshot == snapshot_bytes(saved)
+    and state_of(saved).allows_all(changes)
+    and records.size == changes.size
+    and every index, change in changes { records[index] == change_bytes(change) }
 }
 
 // Fails if the ledger may be behind what's in the memory.
@@ -53,6 +91,12 @@ pub fn Books.check_current(self) {
 
 pub fn Books.commit(edit self, change: Change) {
   require @ledger.allows(change)  // A record that can't be replayed would lose the whole heap.
+
+  // A change that takes effect has one record, and any snapshot is of the ledger just before it.
+  claim before Journal.put_record(_, record) { record == change_bytes(change) }
+  claim before Journal.checkpoint(_, snapshot, _) { snapshot == snapshot_bytes(old @ledger) }
+  claim Journal.append.calls.size <= 1
+  claim if succeeds { Journal.put_record returned :stored }
 
   claim if succeeds { state_of(@ledger) == state_of(old @ledger).after(change) }
   claim if succeeds { are_blocks_after(change, old @ledger.blocks, @ledger.blocks) }

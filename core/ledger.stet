@@ -163,12 +163,20 @@ pub fn Ledger.allows(self, change: Change) -> Bool {
     every line in @lines_of(block) { not line.is_retired and line.usage is :free }
   }
 
+  claim result == state_of(self).allows(change)
+
   match change {
     :place(_, block) => {
       run = @lines.slice(block.first_line, block.end(@options)) else return false
       block.size > 0 and run.all(line => line.is_available())
     }
-    :free(id) => @blocks.has(id)
+    :free(id) => {
+      prove if @blocks.get(id) is some(block) {
+        state_of(self).lines[block.first_line].holder == id
+      }
+
+      @blocks.has(id)
+    }
     :charge(Charge { first_line, count, writes }) => {
       run = @lines.slice(first_line, first_line + count) else return false
       run.all(line => Int(line.wear) + writes <= @options.endurance)

@@ -1,7 +1,7 @@
 // What a ledger means, without its clock or its indexes, and what each change does to that. Only
 // claims use these.
 
-import ./ledger { Block, BlockId, Change, Ledger }
+import ./ledger { Block, BlockId, Change, Charge, Ledger }
 import ./options { Options }
 
 pub spec data LineState {
@@ -39,6 +39,33 @@ pub spec fn line_state(ledger: Ledger, index: Int) -> LineState {
     },
     rest_left: if line.usage is :resting(until) { until - ledger.clock } else { 0 },
   }
+}
+
+pub spec fn State.allows(self, change: Change) -> Bool {
+  match change {
+    :place(_, block) => block.size > 0
+      and block.end(@options) <= @lines.size
+      and every index in block.first_line..block.end(@options) {
+        line = @lines[index]
+        line.holder is none and line.rest_left == 0 and not line.is_retired
+      }
+    :free(id) => any line in @lines { line.holder == id }
+    :charge(Charge { first_line, count, writes }) => first_line + count <= @lines.size
+      and every index in first_line..first_line + count {
+        @lines[index].wear + writes <= @options.endurance
+      }
+    :retire(line) => line < @lines.size
+    :release => true
+  }
+}
+
+pub spec fn State.allows_all(self, changes: [Change]) -> Bool {
+  every index, change in changes { @after_all(changes[..index]).allows(change) }
+}
+
+pub spec fn State.after_all(self, changes: [Change]) -> State {
+  last = changes.last() else return self
+  @after_all(changes[..changes.size - 1]).after(last)
 }
 
 pub spec fn State.after(self, change: Change) -> State {
@@ -95,5 +122,25 @@ pub proof fn each_line_follows(before: Ledger, after: Ledger, change: Change) {
 
   claim after.lines.size == before.lines.size and every index in 0..before.lines.size {
     line_state(after, index) == line_state(before, index).after(change, index, before.options)
+  }
+}
+
+// A state leaves out no block, and no line's wear or retirement.
+pub proof fn state_says_all(a: Ledger, b: Ledger) {
+  require state_of(a) == state_of(b)
+
+  claim a.lines.size == b.lines.size and every index, line in a.lines {
+    b.lines[index].wear == line.wear and b.lines[index].is_retired == line.is_retired
+  }
+
+  claim every id: BlockId { a.blocks.get(id) == b.blocks.get(id) }
+
+  prove every index in 0..a.lines.size { line_state(a, index) == line_state(b, index) }
+  prove every id, block in a.blocks { b.blocks.get(id) == block } by {
+    prove line_state(b, block.first_line).begins == block
+  }
+
+  prove every id, block in b.blocks { a.blocks.get(id) == block } by {
+    prove line_state(a, block.first_line).begins == block
   }
 }

@@ -40,13 +40,10 @@ pub unique type WearHeap { books: Books, meter: Meter }
   claim every method { avoids_retired(old @books.ledger, @books.ledger) }
   // A block is rewritten as often as it was first said to be, wherever it moves.
   claim every pub method { keeps_rewrites(old @books.ledger, @books.ledger) }
-  // A block that's new or has moved was placed by `try_hole`, whose callers prove that they chose
-  // the right hole.
+  // Blocks are only made or moved by `try_hole`, whose callers prove that they chose the right
+  // hole.
   claim every pub method {
-    every placed, block in @books.ledger.blocks {
-      (old @books.ledger.blocks).get(placed) == block
-        or WearHeap.try_hole(_, placed, block, _) returned true
-    }
+    WearHeap.try_hole returned true or places_nothing(old @books.ledger, @books.ledger)
   }
 
 // Makes an empty heap that fills the memory. It refuses a memory that already holds one.
@@ -59,6 +56,8 @@ pub fn WearHeap.format(options: Options) -> WearHeap fails PowerLost | Problem u
 // Opens the heap that the memory holds, after a restart or a power cut. There's nothing to close.
 pub fn WearHeap.open() -> WearHeap fails Problem uses Memory {
   claim Memory.write never called
+
+  // Whatever bytes the memory holds, it returns a heap or fails.
 
   WearHeap.of(Books.open())
 }
@@ -134,8 +133,9 @@ pub fn WearHeap.replace(edit self, id: BlockId, contents: [u8]) fails PowerLost 
   claim if fails Problem.no_space { @is_full_for(contents.size) }
 
   // Given the contents that the block has, it writes nothing and records no wear.
-  claim before Memory.write { (old self).is_replaced_by(id, contents) }
-  claim (old self).is_replaced_by(id, contents) or @is_untouched_since(old self)
+  claim never uses Memory.write except [WearHeap.place]
+  claim never uses Books.commit except [WearHeap.place]
+  claim before WearHeap.place { (old self).is_replaced_by(id, contents) }
 
   block = @block(id)
   if contents.size == block.size and device.holds(@address_of(block), contents) { return }
@@ -220,9 +220,8 @@ fn WearHeap.place(edit self, id: BlockId, contents: [u8], rewrites: Rewrites) {
     problem is :no_space or contents.is_empty() or Books.commit failed _
   }
 
-  claim every placed, block in @books.ledger.blocks {
-    (old @books.ledger.blocks).get(placed) == block
-      or WearHeap.try_hole(_, placed, block, _) returned true
+  claim if succeeds {
+    last WearHeap.try_hole(_, id, block, _) returned true and @books.ledger.blocks.get(id) == block
   }
 
   if contents.is_empty() { fail Problem.empty_block }
@@ -311,4 +310,8 @@ spec fn keeps_rewrites(before: ledger.Ledger, after: ledger.Ledger) -> Bool {
   every id, block in after.blocks {
     if before.blocks.get(id) is some(earlier) { block.rewrites == earlier.rewrites }
   }
+}
+
+spec fn places_nothing(before: ledger.Ledger, after: ledger.Ledger) -> Bool {
+  every id, block in after.blocks { before.blocks.get(id) == block }
 }

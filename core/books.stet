@@ -16,6 +16,10 @@ pub type Books {
   pub readonly journal: Journal,
   record: List<u8> = [],  // Kept to save an allocation for each change.
 }
+  // The lines end where the ring begins.
+  claim @ledger.lines.size * @ledger.options.line_size == @journal.ring.start
+  // Each change takes up some of the journal, so the clock can't overflow.
+  claim @ledger.clock <= @journal.head
 
 pub fn Books.format(options: Options) -> Books {
   if layout.has_label() { fail Problem.already_formatted }
@@ -52,8 +56,15 @@ fn replay(snapshot: [u8], records: [List<u8>], options: Options, line_count: Siz
     }
   }
 
+  claim if succeeds {
+    result.options == options and result.lines.size == line_count and result.clock == records.size
+  }
+
   var ledger = encoding.decode_snapshot(snapshot, options, line_count)
   for index, record in records {
+    invariant ledger.options == options
+      and ledger.lines.size == line_count
+      and ledger.clock == index
     invariant every saved: Ledger {
       every changes: List<Change> {
         if saved.options == options

@@ -1,4 +1,5 @@
 import ../memory { PowerLost, SimulatedMemory }
+import ./ledger { Line }
 
 const small = Options { endurance: 100, line_size: 4 }
 
@@ -48,4 +49,23 @@ test "a label that doesn't take leaves no heap" {
   Memory.weaken(399, endurance: 0)
   expect Books.format(small) fails :journal_worn_out
   expect Books.open() fails :not_formatted
+}
+
+test "a byte that decays is noticed, or else undoes only the latest changes" {
+  var books = Books.format(small)
+  var history: List<List<Line>> = [books.ledger.lines]
+  for line in 0..3 {
+    books.commit(:retire(line))
+    history.push(books.ledger.lines)
+  }
+
+  // The snapshot takes 22 bytes, and each record 7.
+  offset = each(0..50)
+  address = books.journal.ring.start + offset
+  Memory.write(address, Memory.read(address) ^ each(u8(1), 0x80))
+  if offset < 22 {
+    expect Books.open() fails :damaged
+  } else {
+    expect Books.open().ledger.lines == history[min((offset - 22) / 7, 3)]
+  }
 }

@@ -2,11 +2,13 @@
 
 import ../memory { Memory }
 
-pub fn load(address: Int, size: Size) -> List<u8> {
+pub fn load(address: Size, size: Size) -> List<u8> {
+  claim result.size == size
+
   List.filled_by(size, index => Memory.read(address + index))
 }
 
-pub fn load_into(address: Int, edit out: [u8]) {
+pub fn load_into(address: Size, edit out: [u8]) {
   for index in 0..out.size { out[index] = Memory.read(address + index) }
 }
 
@@ -17,7 +19,7 @@ pub spec fn found_a_difference(address: Int, bytes: [u8]) -> Bool {
   }
 }
 
-pub fn holds(address: Int, bytes: [u8]) -> Bool {
+pub fn holds(address: Size, bytes: [u8]) -> Bool {
   claim result or found_a_difference(address, bytes)
 
   for index, byte in bytes {
@@ -31,9 +33,10 @@ pub fn holds(address: Int, bytes: [u8]) -> Bool {
 pub type Outcome = stored | stuck(Size)
 
 // Writes the bytes that differ from what's there, and reads each one back.
-pub fn store(address: Int, bytes: [u8]) -> Outcome {
+pub fn store(address: Size, bytes: [u8]) -> Outcome {
   // No byte is ever given the value that it already has.
   claim before Memory.write(at, value) { last Memory.read(at) returned found and found != value }
+  claim if succeeds and result is :stuck(index) { index < bytes.size }
 
   for index, byte in bytes {
     if Memory.read(address + index) == byte { continue }

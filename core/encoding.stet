@@ -26,7 +26,7 @@ const max_size_bytes = 9  // The longest varint of a Size.
 
 pub const max_change_size = 1 + 3 + 2 * max_size_bytes
 
-pub fn max_snapshot_size(options: Options, line_count: Int) -> Int {
+pub fn max_snapshot_size(options: Options, line_count: Size) -> Int {
   per_line = varint_size(u64(options.endurance) << 3) + 2 + varint_size(options.line_size)
   max_size_bytes + line_count * per_line
 }

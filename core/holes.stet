@@ -228,4 +228,8 @@ fn Holes.next_line_below(self, from: Size, bound: Int) -> Size? {
   node - @first_leaf
 }
 
-fn Holes.cost(self, line: Size) -> Int { @tree[@first_leaf + line] }
+fn Holes.cost(self, line: Size) -> Int {
+  proved require line < @line_count
+
+  @tree[@first_leaf + line]
+}

@@ -15,31 +15,42 @@ import ./problem { Problem }
 const position_size = 8
 const checksum_size = 4
 
-pub data Ring { start: Size, size: Size, max_laps: Int }
+// No frame begins later, so that a position that's read back can't overflow. It would take a ring
+// of a gigabyte to get there.
+pub const max_position = 1 << 62
+
+type Position = Int where 0 <= it <= max_position
+
+pub data Ring { start: Size, size: Size, max_laps: Int } where size > 0 and start + size <= 1 << 56
 
 // The frames from `tail` to `head` are live: one snapshot, and the records since.
 pub type Journal {
-  ring: Ring,
-  tail: Int = 0,
-  head: Int = 0,
+  pub readonly ring: Ring,
+  tail: Position = 0,
+  pub readonly head: Int = 0,
   checksum: u32 = 0,
   frame: List<u8> = [],  // Kept to save an allocation for each record.
 
   // Whether the power failed during a frame. Only reading the ring again can tell if it counts.
   pub readonly is_interrupted: Bool = false,
 }
+  claim @tail <= @head <= max_position + @ring.size
 
 pub data Recovered { journal: Journal, snapshot: List<u8>, records: List<List<u8>> }
 
 // Live frames may fill half the ring, so a snapshot costs no more than the records that follow it.
 // The other half has room for two tries at the next snapshot, in case the first meets a stuck byte.
-pub fn ring_size(max_snapshot: Int, max_record: Int) -> Int {
+pub fn ring_size(max_snapshot: Int, max_record: u8) -> Int {
+  require 0 <= max_snapshot <= 1 << 60
+
   snapshot_frame = position_size + leb128.max_size + max_snapshot + checksum_size
-  record_frame = 1 + max_record + checksum_size
+  record_frame = 1 + Int(max_record) + checksum_size
   4 * snapshot_frame + 2 * record_frame
 }
 
 pub fn Journal.create(ring: Ring, snapshot: [u8]) -> Journal {
+  claim if succeeds { result.ring == ring and not result.is_interrupted }
+
   var journal = Journal { ring }
   journal.checkpoint(snapshot, from: 0)
   journal
@@ -52,18 +63,25 @@ pub fn Journal.laps(self) -> Int { @head.ceil_div(@ring.size) }
 pub fn Journal.append(edit self, record: [u8], snapshot: fn() -> List<u8>) {
   require not @is_interrupted, 1 <= record.size <= 255
 
+  claim @ring == old @ring and @head >= old @head
+  claim if succeeds { @head > old @head and not @is_interrupted }
+
   one_lap_on = @head + @ring.size
   if @head + 1 + record.size + checksum_size - @tail > @ring.size / 2 {
     @checkpoint(snapshot(), from: @head)
   }
 
   while @put_record(record) is :stuck(index) {
+    invariant @ring == old @ring and @head >= old @head
+
     if @head >= one_lap_on { fail Problem.journal_worn_out }
     @checkpoint(snapshot(), from: @head + index + 1)
   }
 }
 
 fn Journal.put_record(edit self, record: [u8]) -> Outcome {
+  require record.size <= 255
+
   @frame.clear()
   @frame.push(u8(record.size))
   @frame.extend(record)
@@ -72,12 +90,25 @@ fn Journal.put_record(edit self, record: [u8]) -> Outcome {
 
 // Writes a snapshot at the first position that takes it. The older frames stay live until then.
 fn Journal.checkpoint(edit self, snapshot: [u8], from: Int) {
+  require @head <= from <= max_position + 2 * @ring.size + 1
+
+  claim @ring == old @ring and @head >= old @head
+  claim if succeeds { not @is_interrupted }
+
   var position = from
-  while @put_snapshot(snapshot, position) is :stuck(index) { position += index + 1 }
+  while @put_snapshot(snapshot, position) is :stuck(index) {
+    invariant @ring == old @ring
+      and old @head == @head <= position <= max_position + 2 * @ring.size + 1
+
+    position += index + 1
+  }
+
   @tail = position
 }
 
 fn Journal.put_snapshot(edit self, snapshot: [u8], position: Int) -> Outcome {
+  require @head <= position <= max_position + 2 * @ring.size + 1
+
   @frame.clear()
   @frame.put_le64(u64(position))
   leb128.put(edit @frame, u64(snapshot.size))
@@ -87,10 +118,19 @@ fn Journal.put_snapshot(edit self, snapshot: [u8], position: Int) -> Outcome {
 
 // Ends `frame` with its checksum, and writes it.
 fn Journal.put_frame(edit self, position: Int, seed: u32) -> Outcome {
+  require @head <= position <= max_position + 2 * @ring.size + 1
+
+  claim @ring == old @ring and @tail == old @tail
+  claim if succeeds and result is :stored { @head > position } else { @head == old @head }
+  claim if succeeds { position <= max_position and not @is_interrupted }
+  claim if succeeds and result is :stuck(index) { index < @ring.size }
+
   checksum = crc32c(seed, @frame)
   @frame.put_le32(checksum)
   end = position + @frame.size
-  if end - @tail > @ring.size or end.ceil_div(@ring.size) > @ring.max_laps {
+  if end - @tail > @ring.size
+      or end.ceil_div(@ring.size) > @ring.max_laps
+      or position > max_position {
     fail Problem.journal_worn_out
   }
 
@@ -102,6 +142,10 @@ fn Journal.put_frame(edit self, position: Int, seed: u32) -> Outcome {
 }
 
 fn Ring.store(self, position: Int, bytes: [u8]) -> Outcome {
+  require position >= 0
+
+  claim if succeeds and result is :stuck(index) { index < bytes.size }
+
   offset = position % @size
   wrap_at = min(bytes.size, @size - offset)
   if device.store(@start + offset, bytes[..wrap_at]) is :stuck(index) { return :stuck(index) }
@@ -111,12 +155,21 @@ fn Ring.store(self, position: Int, bytes: [u8]) -> Outcome {
 
 // Finds the newest whole snapshot, and the whole records that follow it.
 pub fn recover(ring: Ring) -> Recovered? {
+  claim if result is some(found) {
+    found.journal.ring == ring
+      and not found.journal.is_interrupted
+      and found.records.size <= found.journal.head
+  }
+
   // With two copies of the ring, a frame that wraps around is in one piece.
   bytes = device.load(ring.start, ring.size).repeat(2)
   (tail, snapshot) = try newest_snapshot(ring, bytes)
   live = bytes[tail % ring.size..][..ring.size]
   var used = snapshot.size, checksum = snapshot.checksum, records = List<List<u8>>()
   while parse_record(live[used..], checksum) is some(record) {
+    invariant records.size <= used <= ring.size
+    decreases ring.size - used
+
     records.push(record.payload)
     used += record.size
     checksum = record.checksum
@@ -129,10 +182,16 @@ pub fn recover(ring: Ring) -> Recovered? {
 type Frame { payload: [u8], size: Int, checksum: u32 }
 
 fn newest_snapshot(ring: Ring, bytes: [u8]) -> (Int, Frame)? {
-  var positions = List<Int>()
+  require bytes.size == 2 * ring.size
+
+  claim if result is some((position, frame)) {
+    0 <= position <= max_position and 0 < frame.size <= ring.size
+  }
+
+  var positions = List<Position>()
   for offset in 0..ring.size {
-    position = bytes.le_i64(offset) else continue
-    if position >= 0 and position % ring.size == offset and position / ring.size < ring.max_laps {
+    position = Position.of(bytes.le_i64(offset) else continue) else continue
+    if position % ring.size == offset and position / ring.size < ring.max_laps {
       positions.push(position)
     }
   }
@@ -154,7 +213,7 @@ fn parse_snapshot(bytes: [u8]) -> Frame? {
 
 fn parse_record(bytes: [u8], seed: u32) -> Frame? { parse_frame(bytes, 1, try bytes.first(), seed) }
 
-fn parse_frame(bytes: [u8], header_size: Int, payload_size: Size, seed: u32) -> Frame? {
+fn parse_frame(bytes: [u8], header_size: Size, payload_size: Size, seed: u32) -> Frame? {
   end = header_size + payload_size
   checksum = try bytes.le32(end)
   if crc32c(seed, bytes[..end]) != checksum { return none }

@@ -75,3 +75,22 @@ test "a ring with many stuck bytes gives up, and keeps what it has" {
   expect count_up(edit journal, edit count, until: 99) fails :journal_worn_out
   expect count == 2 and recover_count().1 == 2
 }
+
+test "a snapshot at the last position is found, but nothing can follow it" {
+  endless = Ring { ..area, max_laps: Int.max_value() }
+  var journal = Journal { ring: endless, tail: max_position, head: max_position }, count: u32 = 7
+  journal.checkpoint(snapshot_of(count), from: max_position)
+  expect count_up(edit journal, edit count, until: 8) fails :journal_worn_out
+  expect recover(endless)?.snapshot == snapshot_of(7)
+}
+
+test "a whole snapshot that claims a position past the last one is ignored" {
+  endless = Ring { ..area, max_laps: Int.max_value() }
+  position = each(max_position + 1, Int.max_value())
+  var frame = List<u8>()
+  frame.put_le64(u64(position))
+  frame.push(0)
+  frame.put_le32(crc32c(0, frame))
+  expect endless.store(position, frame) == :stored
+  expect recover(endless) is none
+}

@@ -20,6 +20,8 @@ pub data Layout { line_count: Size, ring: Ring }
 // Fits in as many lines as leave the ring room for the largest snapshot of them. So bookkeeping
 // never runs out of space, however many blocks there are.
 pub fn Layout.of(options: Options, memory_size: Size) -> Layout? {
+  claim if result is some(layout) { layout.ring.start == layout.line_count * options.line_size }
+
   room = memory_size - label_size
   fixed = ring_size_for(options, 0)
   per_line = options.line_size + (ring_size_for(options, 1) - fixed)
@@ -30,12 +32,17 @@ pub fn Layout.of(options: Options, memory_size: Size) -> Layout? {
   Layout { line_count, ring: Ring { start, size: room - start, max_laps: options.endurance } }
 }
 
-fn ring_size_for(options: Options, line_count: Int) -> Int {
+fn ring_size_for(options: Options, line_count: Size) -> Int {
   journal.ring_size(encoding.max_snapshot_size(options, line_count), encoding.max_change_size)
 }
 
 pub fn has_label() -> Bool {
-  Memory.size() >= label_size and device.holds(Memory.size() - mark.size, mark)
+  size = Memory.size()
+  size >= label_size and device.holds(size - mark.size, mark)
+}
+
+fn label_address() -> Size {
+  Size.of(Memory.size() - label_size) else fail Problem.memory_too_small
 }
 
 pub fn write_label(options: Options) {
@@ -46,15 +53,17 @@ pub fn write_label(options: Options) {
   label.put_le16(options.rest)
   label.put_le32(crc32c(0, label))
   label.extend(mark)
-  if device.store(Memory.size() - label_size, label) is :stuck(_) { fail Problem.journal_worn_out }
+  if device.store(label_address(), label) is :stuck(_) { fail Problem.journal_worn_out }
 }
 
 pub fn read_label() -> Options {
   if not has_label() { fail Problem.not_formatted }
-  parse_label(device.load(Memory.size() - label_size, label_size)) else fail Problem.damaged
+  parse_label(device.load(label_address(), label_size)) else fail Problem.damaged
 }
 
 fn parse_label(label: [u8]) -> Options? {
+  require label.size == label_size
+
   if label.load_le32(options_size) != crc32c(0, label[..options_size]) { return none }
   Options {
     endurance: try Endurance.of(label.load_le32(0)),

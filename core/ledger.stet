@@ -29,6 +29,9 @@ pub data Charge { first_line: Size, count: Size, writes: u16 }
 // Placing a block that exists moves it, and `release` ends every rest.
 pub type Change = place(BlockId, Block) | free(BlockId) | charge(Charge) | retire(Size) | release
 
+// This leaves room to add a rest to the clock.
+const max_clock = Int.max_value() - 0xffff
+
 pub type Ledger {
   pub readonly options: Options,
   pub readonly lines: List<Line>,
@@ -40,7 +43,7 @@ pub type Ledger {
   pub readonly space: Space,
   resting: Deque<Size>,  // The one that's due soonest comes first.
 }
-  claim @cursor <= @lines.size and @clock >= 0
+  claim @cursor <= @lines.size and 0 <= @clock <= max_clock
   claim are_in_range(@lines, @options, @clock)
   claim hold_just(@lines, @blocks, @options)
   claim @space.endurance == @options.endurance and is_index_of(@space, @lines)
@@ -187,8 +190,9 @@ pub fn Ledger.allows(self, change: Change) -> Bool {
 }
 
 pub fn Ledger.apply(edit self, change: Change) {
-  require @allows(change)
+  require @allows(change), @clock < max_clock
 
+  claim @clock == old @clock + 1
   claim state_of(self) == state_of(old self).after(change)
   claim only_aged(old @lines, @lines)
   claim are_blocks_after(change, old @blocks, @blocks)
@@ -300,6 +304,8 @@ fn Ledger.vacate(edit self, id: BlockId) {
 }
 
 fn Line.vacated(self, options: Options, clock: Int) -> Line {
+  require clock <= max_clock
+
   Line {
     wear: @wear,
     is_retired: @is_retired or @wear == options.endurance,

@@ -23,7 +23,7 @@ pub type SimulatedMemory {
   pub readonly wear: List<Int>,  // How many writes each byte has been given.
   endurance: List<u32>,
   power: Power = :on,
-}
+} where wear.size == bytes.size and endurance.size == bytes.size
 
 type Power = on | fails_after(Size) | off
 
@@ -52,7 +52,7 @@ pub fn SimulatedMemory.restore_power(edit self) { @power = :on }
 pub SimulatedMemory is Memory {
   fn size(self) -> Size { @bytes.size }
 
-  fn read(self, address: Int) -> u8 { @bytes[address] }
+  fn read(self, address: Int) -> u8 { @bytes.get(address) else outside(address) }
 
   fn write(edit self, address: Int, value: u8) fails PowerLost {
     match @power {
@@ -71,6 +71,9 @@ pub SimulatedMemory is Memory {
 }
 
 fn SimulatedMemory.program(edit self, address: Int, value: u8) {
+  if not 0 <= address < @bytes.size { outside(address) }
   if @wear[address] < @endurance[address] { @bytes[address] = value }
   @wear[address] += 1
 }
+
+fn outside(address: Int) -> never { panic("address {address} is outside the memory") }

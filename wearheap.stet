@@ -5,6 +5,8 @@
 
 pub module
 
+must only panic explicitly
+
 import ./core/advice
 import ./core/books { Books }
 import ./core/device
@@ -111,8 +113,15 @@ pub fn WearHeap.write(edit self, id: BlockId, bytes: [u8], offset: Int = 0)
   claim if fails Problem.no_space { @is_full_for_block(id) }
   claim if fails Problem.partly_written { @is_full_for_block(id) or Books.commit failed _ }
 
-  // Unless it finds a byte to change, it writes nothing and records no wear.
-  claim before Memory.write { (old self).found_change(id, offset, bytes) }
+  // Unless it finds a byte to change, it writes nothing and records no wear. `Meter.write` claims
+  // the first of those for the bytes that it's given.
+  claim never uses Memory.write except [Meter.write, WearHeap.write_elsewhere]
+  claim before Meter.write(_, _, at, given) {
+    (old self).found_change(id, offset, bytes)
+      or ((old self).start_of(id) == at - offset and given == bytes)
+  }
+
+  claim before WearHeap.write_elsewhere { (old self).found_change(id, offset, bytes) }
   claim (old self).found_change(id, offset, bytes) or @is_untouched_since(old self)
 
   address = @address_in(@block(id), offset, bytes.size)
@@ -164,7 +173,7 @@ pub fn WearHeap.move(edit self, id: BlockId) -> ignorable Bool fails PowerLost |
 
   block = @block(id)
   while advice.advise(@books.ledger, @books.ledger.space, block) is some(advised) {
-    invariant @is_unmoved_since(old self)
+    invariant @is_unmoved_since(old self) and not @books.journal.is_interrupted
 
     contents = @read(id)
     first_line = advised.first_line else {
@@ -179,7 +188,9 @@ pub fn WearHeap.move(edit self, id: BlockId) -> ignorable Bool fails PowerLost |
 }
 
 fn WearHeap.write_elsewhere(edit self, id: BlockId, bytes: [u8], offset: Int, bad_line: Int) {
-  proved require @has(id), 0 <= bad_line < @books.ledger.lines.size
+  proved require 0 <= bad_line < @books.ledger.lines.size
+  proved require @books.ledger.blocks.get(id) is some(block)
+    and 0 <= offset <= block.size - bytes.size
   proved require not @books.journal.is_interrupted
 
   claim keeps_rewrites(old @books.ledger, @books.ledger)
@@ -198,17 +209,26 @@ fn WearHeap.block(self, id: BlockId) -> Block {
   @books.ledger.blocks.get(id) else fail Problem.unknown_block
 }
 
-fn WearHeap.address_of(self, block: Block) -> Int {
+fn WearHeap.address_of(self, block: Block) -> Size {
+  proved require @books.ledger.could_hold(block)
+
+  claim result == block.first_line * @books.ledger.options.line_size
+  claim result + block.size <= @books.journal.ring.start
+
   block.first_line * @books.ledger.options.line_size
 }
 
-fn WearHeap.address_in(self, block: Block, offset: Int, size: Size) -> Int {
+fn WearHeap.address_in(self, block: Block, offset: Int, size: Size) -> Size {
+  proved require @books.ledger.could_hold(block)
+
   if not 0 <= offset <= block.size - size { fail Problem.out_of_range }
   @address_of(block) + offset
 }
 
 // Puts a block in a new hole. If the id is in use, its old lines are kept until that has worked.
 fn WearHeap.place(edit self, id: BlockId, contents: [u8], rewrites: Rewrites) {
+  proved require not @books.journal.is_interrupted
+
   claim if fails Problem.no_space { @is_full_for(contents.size) }
   claim if fails { identical(@books.ledger.blocks, old @books.ledger.blocks) }
   claim if succeeds { @has_block(id, contents.size, rewrites) }
@@ -226,7 +246,7 @@ fn WearHeap.place(edit self, id: BlockId, contents: [u8], rewrites: Rewrites) {
 
   if contents.is_empty() { fail Problem.empty_block }
   loop {
-    invariant @is_unmoved_since(old self)
+    invariant @is_unmoved_since(old self) and not @books.journal.is_interrupted
 
     if @books.ledger.hole_for(contents.size, rewrites) is some(first_line) {
       if @try_hole(id, Block { first_line, size: contents.size, rewrites }, contents) { return }
@@ -243,8 +263,9 @@ fn WearHeap.place(edit self, id: BlockId, contents: [u8], rewrites: Rewrites) {
 fn WearHeap.try_hole(edit self, id: BlockId, block: Block, contents: [u8]) -> Bool {
   // This holds before any byte is written to the hole.
   proved require is_well_placed(@books.ledger.lines, @books.ledger.options, block)
-  proved require contents.size == block.size
+  proved require contents.size == block.size, not @books.journal.is_interrupted
 
+  claim if succeeds { not @books.journal.is_interrupted }
   claim if succeeds and result {
     are_blocks_after(:place(id, block), old @books.ledger.blocks, @books.ledger.blocks)
   } else {
@@ -276,12 +297,12 @@ spec fn WearHeap.is_full_for_block(self, id: BlockId) -> Bool {
   @books.ledger.blocks.get(id) is some(block) and @is_full_for(block.size)
 }
 
+spec fn WearHeap.start_of(self, id: BlockId) -> Int {
+  (@books.ledger.blocks.get(id)?.first_line else 0) * @books.ledger.options.line_size
+}
+
 spec fn WearHeap.found_change(self, id: BlockId, offset: Int, bytes: [u8]) -> Bool {
-  @books.ledger.blocks.get(id) is some(block)
-    and device.found_a_difference(
-      block.first_line * @books.ledger.options.line_size + offset,
-      bytes,
-    )
+  @books.ledger.blocks.has(id) and device.found_a_difference(@start_of(id) + offset, bytes)
 }
 
 spec fn WearHeap.is_replaced_by(self, id: BlockId, contents: [u8]) -> Bool {

@@ -20,21 +20,35 @@ pub data Move { id: BlockId, reason: Reason }
 // Lists the moves that are worthwhile, most urgent first. Each takes its hole out of the running,
 // or one worn hole would put every idle block on the list.
 pub fn plan(ledger: Ledger) -> List<Move> {
-  var wanted = ledger.blocks.filter_map((id, block) => {
-    (Move { id, reason: try advise(ledger, ledger.space, block)?.reason }, block)
-  })
+  var wanted = List<(Move, Block, u32)>()
+  for id, block in ledger.blocks {
+    invariant every found in wanted { ledger.could_hold(found.1) }
 
-  wanted.sort_by(((move, block)) => {
-    peak = peak_wear(ledger, block)
-    (Int(move.reason), if move.reason is :holding_fresh_lines { peak } else { -peak }, move.id)
+    advised = advise(ledger, ledger.space, block) else continue
+    wanted.push((Move { id, reason: advised.reason }, block, peak_wear(ledger, block)))
+  }
+
+  wanted.sort_by(((move, _, peak)) => {
+    (
+      Int(move.reason),
+      if move.reason is :holding_fresh_lines { Int(peak) } else { -Int(peak) },
+      move.id,
+    )
   })
 
   var space = copy ledger.space, moves = List<Move>()
-  for (move, block) in wanted {
+  for (move, block, _) in wanted {
+    invariant space.endurance == ledger.options.endurance and space.wear().size == ledger.lines.size
+
     advised = advise(ledger, space, block) else continue
     moves.push(move)
     first = advised.first_line else continue
-    for line in first..first + ledger.options.lines_for(block.size) { space.close(line) }
+    for line in first..first + ledger.options.lines_for(block.size) {
+      invariant space.endurance == ledger.options.endurance
+        and space.wear().size == ledger.lines.size
+
+      space.close(line)
+    }
   }
 
   moves
@@ -42,6 +56,14 @@ pub fn plan(ledger: Ledger) -> List<Move> {
 
 // Says whether a block should move to a hole in `space`.
 pub fn advise(ledger: Ledger, space: Space, block: Block) -> Advice? {
+  proved require ledger.could_hold(block)
+  proved require space.endurance == ledger.options.endurance
+    and space.wear().size == ledger.lines.size
+
+  claim if result?.first_line is some(first) {
+    first + ledger.options.lines_for(block.size) <= ledger.lines.size
+  }
+
   claim if is_index_of(space, ledger.lines) and result?.first_line is some(first_line) {
     is_well_placed(ledger.lines, ledger.options, Block { ..block, first_line })
   }
@@ -50,7 +72,7 @@ pub fn advise(ledger: Ledger, space: Space, block: Block) -> Advice? {
     return Advice { reason: :on_retired_line, first_line: none }
   }
 
-  peak = peak_wear(ledger, block)
+  peak = Int(peak_wear(ledger, block))
   count = ledger.options.lines_for(block.size)
   gap = worthwhile_gap(ledger.options)
   proof if is_index_of(space, ledger.lines) and count > 0 {
@@ -70,8 +92,12 @@ pub fn advise(ledger: Ledger, space: Space, block: Block) -> Advice? {
   }
 }
 
-fn peak_wear(ledger: Ledger, block: Block) -> Int {
-  ledger.lines_of(block).max_by(line => line.wear)?.wear else panic("a block has a line")
+fn peak_wear(ledger: Ledger, block: Block) -> u32 {
+  proved require ledger.could_hold(block)
+
+  claim result <= ledger.options.endurance
+
+  ledger.lines_of(block).max_by(line => line.wear)?.wear else never
 }
 
 // The difference in wear that pays for a move. Moving can itself add a step to the new lines'

@@ -102,6 +102,7 @@ pub fn Books.check_current(self) {
 
 pub fn Books.commit(edit self, change: Change) {
   require @ledger.allows(change)  // A record that can't be replayed would lose the whole heap.
+  proved require @ledger.allows(change), not @journal.is_interrupted
 
   // A change that takes effect has one record, and any snapshot is of the ledger just before it.
   claim before Journal.put_record(_, record) { record == change_bytes(change) }

@@ -7,7 +7,7 @@ import ./holes { closed, fits }
 import ./options { Options }
 import ./rules { is_freshest_hole, is_hole, is_next_hole, only_aged, peak }
 import ./space { Space }
-import ./state { line_state, state_of }
+import ./state { follows_line_by_line, line_state, state_of }
 
 // The caller's own name for a block. It stays the same when the block moves.
 pub type BlockId = u16
@@ -128,9 +128,17 @@ fn due_at(lines: [Line], index: Int) -> Int {
 pub fn Line.is_available(self) -> Bool { @usage is :free and not @is_retired }
 
 // The line after a block's last one.
-pub fn Block.end(self, options: Options) -> Int { @first_line + options.lines_for(@size) }
+pub fn Block.end(self, options: Options) -> Int {
+  claim 0 <= (result - @first_line) * options.line_size - @size < options.line_size
 
-pub fn Ledger.writes_left(self, line: Size) -> u32 { @options.endurance - @lines[line].wear }
+  @first_line + options.lines_for(@size)
+}
+
+pub fn Ledger.writes_left(self, line: Size) -> u32 {
+  proved require line < @lines.size
+
+  @options.endurance - @lines[line].wear
+}
 
 pub fn Ledger.has_resting_lines(self) -> Bool {
   claim result == any line in @lines { line.usage is :resting(_) }
@@ -236,7 +244,13 @@ pub spec fn are_blocks_after(
   }
 }
 
+pub spec fn Ledger.could_hold(self, block: Block) -> Bool {
+  block.size > 0 and block.end(@options) <= @lines.size
+}
+
 pub fn Ledger.lines_of(self, block: Block) -> [Line] {
+  proved require block.end(@options) <= @lines.size
+
   @lines[block.first_line..block.end(@options)]
 }
 

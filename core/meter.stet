@@ -4,19 +4,22 @@
 // so the record can be too high but never too low. A line's advance starts at one write and doubles
 // up to the wear step, so a controller that restarts often isn't charged a whole step each time.
 
+part proofs/meter
+
 import ../memory { Memory }
 import ./books { Books }
 import ./device { found_a_difference }
 import ./ledger { Charge, Ledger }
+import ./options { LineSize, WearStep }
 import ./problem { Problem }
 import ./rules { only_aged }
 import ./state { each_line_follows }
 
-type Account { credit: u16 = 0, next_advance: u16 = 1 }
+type Account { credit: u16 = 0, next_advance: WearStep = 1 }
 
 pub type Meter {
   accounts: List<Account>,
-  changed: List<Int> = [],  // The lines that the write in hand changes.
+  changed: List<Size> = [],  // The lines that the write in hand changes.
 }
 
 // Each has the line at fault. After `spent` nothing was written, and after `stuck` a part was.
@@ -30,8 +33,9 @@ pub fn Meter.new(line_count: Size) -> Meter {
   Meter { accounts: List.filled(line_count, Account {}) }
 }
 
-pub fn Meter.write(edit self, edit books: Books, address: Int, bytes: [u8]) -> Outcome {
-  require 0 <= address <= @accounts.size * books.ledger.options.line_size - bytes.size
+pub fn Meter.write(edit self, edit books: Books, address: Size, bytes: [u8]) -> Outcome {
+  require address + bytes.size <= books.journal.ring.start
+  proved require @line_count() == books.ledger.lines.size, not books.journal.is_interrupted
 
   claim before Memory.write { found_a_difference(address, bytes) }
   claim found_a_difference(address, bytes)
@@ -42,14 +46,16 @@ pub fn Meter.write(edit self, edit books: Books, address: Int, bytes: [u8]) -> O
   claim only_charged(old books.ledger, books.ledger)
   claim if fails Problem(problem) { problem is :journal_worn_out and Books.commit failed _ }
   claim if succeeds and result is :spent(line) | :stuck(line) { line < @accounts.size }
-  claim if succeeds and books.journal.is_interrupted { old books.journal.is_interrupted }
+  claim if succeeds { not books.journal.is_interrupted }
   claim @accounts.size == old @accounts.size
 
-  line_size = Int(books.ledger.options.line_size)
+  line_size = books.ledger.options.line_size
   @find_changed_lines(line_size, address, bytes)
   if @changed.is_empty() { return :written }
-  for line in @changed {
-    if @is_spent(books.ledger, line) { return :spent(line) }
+  for done, line in @changed {
+    invariant every earlier in 0..done { can_pay(@accounts, books.ledger, @changed[earlier]) }
+
+    if is_spent(@accounts[line], books.ledger, line) { return :spent(line) }
   }
 
   @pay_for_changed_lines(edit books)
@@ -59,10 +65,10 @@ pub fn Meter.write(edit self, edit books: Books, address: Int, bytes: [u8]) -> O
   }
 }
 
-fn Meter.find_changed_lines(edit self, line_size: Int, address: Int, bytes: [u8]) {
-  proved require address >= 0, line_size > 0
+fn Meter.find_changed_lines(edit self, line_size: LineSize, address: Size, bytes: [u8]) {
+  proved require address + bytes.size <= @accounts.size * line_size <= 1 << 56
 
-  claim every line in @changed { 0 <= line and line * line_size < address + bytes.size }
+  claim are_rising_below(@changed, @accounts.size)
   claim @changed.is_empty() or found_a_difference(address, bytes)
 
   @changed.clear()
@@ -70,7 +76,7 @@ fn Meter.find_changed_lines(edit self, line_size: Int, address: Int, bytes: [u8]
   while from < bytes.size {
     invariant 0 <= from and 0 <= line
     invariant from >= bytes.size or line * line_size <= address + from < (line + 1) * line_size
-    invariant every found in @changed { 0 <= found and found * line_size < address + bytes.size }
+    invariant are_rising_below(@changed, min(line, @accounts.size))
     invariant @changed.is_empty() or found_a_difference(address, bytes)
 
     to = min(bytes.size, (line + 1) * line_size - address)
@@ -80,17 +86,39 @@ fn Meter.find_changed_lines(edit self, line_size: Int, address: Int, bytes: [u8]
   }
 }
 
-fn Meter.is_spent(self, ledger: Ledger, line: Int) -> Bool {
-  ledger.lines[line].is_retired or (@accounts[line].credit == 0 and ledger.writes_left(line) == 0)
+fn is_spent(account: Account, ledger: Ledger, line: Size) -> Bool {
+  require line < ledger.lines.size
+
+  ledger.lines[line].is_retired or (account.credit == 0 and ledger.writes_left(line) == 0)
 }
 
 // Neighboring lines that need the same advance share a record.
 fn Meter.pay_for_changed_lines(edit self, edit books: Books) {
-  claim only_charged(old books.ledger, books.ledger)
+  proved require @accounts.size == books.ledger.lines.size, not books.journal.is_interrupted
+  proved require are_rising_below(@changed, @accounts.size)
+  proved require every line in @changed { can_pay(@accounts, books.ledger, line) }
+
+  claim only_charged(old books.ledger, books.ledger) and @accounts.size == old @accounts.size
+  claim if succeeds { not books.journal.is_interrupted }
 
   var pending: Charge? = none
-  for line in @changed {
-    invariant only_charged(old books.ledger, books.ledger)
+  for done, line in @changed {
+    invariant only_charged(old books.ledger, books.ledger) and not books.journal.is_interrupted
+    invariant @accounts.size == old @accounts.size
+    invariant if pending is some(run) {
+      run.writes > 0
+        and can_charge(books.ledger, run)
+        and every later in done..@changed.size { run.first_line + run.count <= @changed[later] }
+    }
+
+    invariant every earlier in 0..done {
+      @accounts[@changed[earlier]].credit > 0
+        or (pending is some(run) and covers(run, @changed[earlier]))
+    }
+
+    invariant every later in done..@changed.size {
+      can_pay(@accounts, books.ledger, @changed[later])
+    }
 
     if @accounts[line].credit > 0 { continue }
     writes = u16(min(u32(@accounts[line].next_advance), books.ledger.writes_left(line)))
@@ -104,11 +132,30 @@ fn Meter.pay_for_changed_lines(edit self, edit books: Books) {
   }
 
   if pending is some(charge) { advance(edit @accounts, edit books, charge) }
-  for line in @changed { @accounts[line].credit -= 1 }
+  for done, line in @changed {
+    invariant @accounts.size == old @accounts.size
+    invariant every later in done..@changed.size { @accounts[@changed[later]].credit > 0 }
+
+    @accounts[line].credit -= 1
+  }
 }
 
 fn advance(edit accounts: [Account], edit books: Books, charge: Charge) {
+  proved require accounts.size == books.ledger.lines.size, not books.journal.is_interrupted
+  proved require charge.writes > 0, can_charge(books.ledger, charge)
+
   claim only_charged(old books.ledger, books.ledger)
+  claim if succeeds { not books.journal.is_interrupted }
+  claim if succeeds {
+    every line in 0..accounts.size {
+      if covers(charge, line) {
+        accounts[line].credit == charge.writes
+      } else {
+        accounts[line] == (old accounts)[line]
+          and books.ledger.lines[line].wear == (old books.ledger.lines)[line].wear
+      }
+    }
+  }
 
   // allow(slow-guard): The check only reads the lines that are charged.
   books.commit(:charge(charge))

@@ -40,10 +40,10 @@ fn state_of(line: Line) -> LineState {
 // Draws each line as a digit for its wear, above a symbol for its state.
 pub Report is Shown {
   fn text(self) -> Text {
-    peak = Int(@lines.max_by(line => line.wear)?.wear else 0)
+    peak = @lines.max_by(line => line.wear)?.wear else 0
     var out = "{@lines.size.with_noun("line", "lines")} of {@options.line_size} bytes, "
     out.add("rated for {Int(@options.endurance).with_commas()} writes\n")
-    out.add("peak wear: {peak.with_commas()} in the lines, ")
+    out.add("peak wear: {Int(peak).with_commas()} in the lines, ")
     out.add("{@journal_laps.with_commas()} in the bookkeeping area\n")
     for first in 0..@lines.size by lines_per_row {
       row = @lines[first..].first_items(lines_per_row)
@@ -60,8 +60,8 @@ pub Report is Shown {
   }
 }
 
-fn wear_digit(wear: Int, peak: Int) -> Int {
-  if wear == 0 { 0 } else { (9 * wear).ceil_div(peak) }
+fn wear_digit(wear: u32, peak: u32) -> Int {
+  if peak == 0 { 0 } else { (9 * Int(wear)).ceil_div(peak) }
 }
 
 fn Report.symbol(self, state: LineState) -> Str {

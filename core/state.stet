@@ -125,6 +125,15 @@ pub proof fn each_line_follows(before: Ledger, after: Ledger, change: Change) {
   }
 }
 
+pub proof fn follows_line_by_line(before: Ledger, after: Ledger, change: Change) {
+  require after.options == before.options and after.cursor == state_of(before).after(change).cursor
+  require after.lines.size == before.lines.size and every index in 0..before.lines.size {
+    line_state(after, index) == line_state(before, index).after(change, index, before.options)
+  }
+
+  claim state_of(after) == state_of(before).after(change)
+}
+
 // A state leaves out no block, and no line's wear or retirement.
 pub proof fn state_says_all(a: Ledger, b: Ledger) {
   require state_of(a) == state_of(b)

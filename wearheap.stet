@@ -10,12 +10,13 @@ must only panic explicitly
 import ./core/advice
 import ./core/books { Books }
 import ./core/device
-import ./core/ledger { are_blocks_after }
+import ./core/ledger { Change, are_blocks_after }
 import ./core/meter { Meter }
 import ./core/options
 import ./core/problem
 import ./core/report
-import ./core/rules { is_full, is_well_placed, only_aged }
+import ./core/rules { is_full, is_well_placed, only_aged, retiring_uses_up_lines, unretired }
+import ./core/state { each_line_follows }
 import ./memory { Memory, PowerLost }
 
 pub type Block = ledger.Block
@@ -72,8 +73,14 @@ fn WearHeap.of(take books: Books) -> WearHeap {
 pub fn WearHeap.allocate(edit self, id: BlockId, contents: [u8], rewrites: Rewrites)
     fails PowerLost | Problem uses Memory {
   claim never uses Memory.write except [device.store]
+  claim terminates
   claim if fails Problem.no_space { @is_full_for(contents.size) }
   claim if succeeds { @has_block(id, contents.size, rewrites) }
+
+  // A sound request is refused for nothing but a lack of space or a failure of the journal.
+  claim if fails Problem(problem) and not (old self).has(id) and not contents.is_empty() {
+    problem is :no_space or old @books.journal.is_interrupted or Books.commit failed _
+  }
 
   @books.check_current()
   if @has(id) { fail Problem.id_in_use }
@@ -110,6 +117,7 @@ pub fn WearHeap.read_into(self, id: BlockId, edit out: [u8], offset: Int = 0) fa
 pub fn WearHeap.write(edit self, id: BlockId, bytes: [u8], offset: Int = 0)
     fails PowerLost | Problem uses Memory {
   claim never uses Memory.write except [device.store]
+  claim terminates
   claim if fails Problem.no_space { @is_full_for_block(id) }
   claim if fails Problem.partly_written { @is_full_for_block(id) or Books.commit failed _ }
 
@@ -139,6 +147,7 @@ pub fn WearHeap.write(edit self, id: BlockId, bytes: [u8], offset: Int = 0)
 pub fn WearHeap.replace(edit self, id: BlockId, contents: [u8]) fails PowerLost | Problem
     uses Memory {
   claim never uses Memory.write except [device.store]
+  claim terminates
   claim if fails Problem.no_space { @is_full_for(contents.size) }
 
   // Given the contents that the block has, it writes nothing and records no wear.
@@ -169,11 +178,13 @@ pub fn WearHeap.report(self) -> Report { report.of(@books) }
 pub fn WearHeap.move(edit self, id: BlockId) -> ignorable Bool fails PowerLost | Problem
     uses Memory {
   claim never uses Memory.write except [device.store]
+  claim terminates
   claim if fails Problem.no_space { @is_full_for_block(id) }
 
   block = @block(id)
   while advice.advise(@books.ledger, @books.ledger.space, block) is some(advised) {
     invariant @is_unmoved_since(old self) and not @books.journal.is_interrupted
+    decreases unretired(@books.ledger.lines)
 
     contents = @read(id)
     first_line = advised.first_line else {
@@ -247,11 +258,16 @@ fn WearHeap.place(edit self, id: BlockId, contents: [u8], rewrites: Rewrites) {
   if contents.is_empty() { fail Problem.empty_block }
   loop {
     invariant @is_unmoved_since(old self) and not @books.journal.is_interrupted
+    decreases (unretired(@books.ledger.lines), Int(@books.ledger.has_resting_lines()))
 
     if @books.ledger.hole_for(contents.size, rewrites) is some(first_line) {
       if @try_hole(id, Block { first_line, size: contents.size, rewrites }, contents) { return }
     } else if @books.ledger.has_resting_lines() {
+      spec resting = @books.ledger
       @books.commit(:release)
+      proof each_line_follows(resting, @books.ledger, :release)
+      proof retiring_uses_up_lines(resting.lines, @books.ledger.lines)
+      prove every line in @books.ledger.lines { line.usage is not :resting(_) }
     } else {
       prove is_full(@books.ledger.lines, @books.ledger.options.lines_for(contents.size))
       fail Problem.no_space
@@ -266,6 +282,10 @@ fn WearHeap.try_hole(edit self, id: BlockId, block: Block, contents: [u8]) -> Bo
   proved require contents.size == block.size, not @books.journal.is_interrupted
 
   claim if succeeds { not @books.journal.is_interrupted }
+  claim if succeeds and not result {
+    unretired(@books.ledger.lines) < unretired(old @books.ledger.lines)
+  }
+
   claim if succeeds and result {
     are_blocks_after(:place(id, block), old @books.ledger.blocks, @books.ledger.blocks)
   } else {
@@ -276,14 +296,26 @@ fn WearHeap.try_hole(edit self, id: BlockId, block: Block, contents: [u8]) -> Bo
 
   outcome = @meter.write(edit @books, @address_of(block), contents)
 
-  // allow(slow-guard): The check only reads the block's own lines.
-  @books.commit(match outcome {
+  change: Change = match outcome {
     :written => :place(id, block)
     :spent(line) | :stuck(line) => :retire(line)
-  })
+  }
 
+  spec charged = @books.ledger
+  prove if change is :retire(line) { block.first_line <= line < block.end(charged.options) }
+
+  // allow(slow-guard): The check only reads the block's own lines.
+  @books.commit(change)
+  proof each_line_follows(charged, @books.ledger, change)
+  prove if change is :retire(line) {
+    @books.ledger.lines[line].is_retired and not (old @books.ledger.lines)[line].is_retired
+  }
+
+  proof retiring_uses_up_lines(old @books.ledger.lines, @books.ledger.lines)
   outcome is :written
 }
+
+// The rest of this file is only for claims.
 
 spec fn WearHeap.has_block(self, id: BlockId, size: Size, rewrites: Rewrites) -> Bool {
   @books.ledger.blocks.get(id) is some(block) and block.size == size and block.rewrites == rewrites

@@ -73,6 +73,7 @@ pub fn Journal.append(edit self, record: [u8], snapshot: fn() -> List<u8>) {
 
   while @put_record(record) is :stuck(index) {
     invariant @ring == old @ring and @head >= old @head
+    decreases max_position + @ring.size - @head
 
     if @head >= one_lap_on { fail Problem.journal_worn_out }
     @checkpoint(snapshot(), from: @head + index + 1)
@@ -93,12 +94,13 @@ fn Journal.checkpoint(edit self, snapshot: [u8], from: Int) {
   require @head <= from <= max_position + 2 * @ring.size + 1
 
   claim @ring == old @ring and @head >= old @head
-  claim if succeeds { not @is_interrupted }
+  claim if succeeds { @head > from and not @is_interrupted }
 
   var position = from
   while @put_snapshot(snapshot, position) is :stuck(index) {
     invariant @ring == old @ring
       and old @head == @head <= position <= max_position + 2 * @ring.size + 1
+    decreases max_position + 2 * @ring.size + 1 - position
 
     position += index + 1
   }

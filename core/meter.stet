@@ -45,7 +45,10 @@ pub fn Meter.write(edit self, edit books: Books, address: Size, bytes: [u8]) -> 
       and @has_credit_of(old self))
   claim only_charged(old books.ledger, books.ledger)
   claim if fails Problem(problem) { problem is :journal_worn_out and Books.commit failed _ }
-  claim if succeeds and result is :spent(line) | :stuck(line) { line < @accounts.size }
+  claim if succeeds and result is :spent(line) | :stuck(line) {
+    line < @accounts.size and touches(line, books.ledger.options.line_size, address, bytes.size)
+  }
+
   claim if succeeds { not books.journal.is_interrupted }
   claim @accounts.size == old @accounts.size
 
@@ -69,6 +72,7 @@ fn Meter.find_changed_lines(edit self, line_size: LineSize, address: Size, bytes
   proved require address + bytes.size <= @accounts.size * line_size <= 1 << 56
 
   claim are_rising_below(@changed, @accounts.size)
+  claim every line in @changed { touches(line, line_size, address, bytes.size) }
   claim @changed.is_empty() or found_a_difference(address, bytes)
 
   @changed.clear()
@@ -77,7 +81,9 @@ fn Meter.find_changed_lines(edit self, line_size: LineSize, address: Size, bytes
     invariant 0 <= from and 0 <= line
     invariant from >= bytes.size or line * line_size <= address + from < (line + 1) * line_size
     invariant are_rising_below(@changed, min(line, @accounts.size))
+    invariant every found in @changed { touches(found, line_size, address, bytes.size) }
     invariant @changed.is_empty() or found_a_difference(address, bytes)
+    decreases bytes.size - from
 
     to = min(bytes.size, (line + 1) * line_size - address)
     if not device.holds(address + from, bytes[from..to]) { @changed.push(line) }

@@ -64,3 +64,15 @@ pub spec fn only_aged(before: [Line], after: [Line]) -> Bool {
     after[index].wear >= line.wear and (after[index].is_retired or not line.is_retired)
   }
 }
+
+pub spec fn unretired(lines: [Line]) -> Int { lines.count(line => not line.is_retired) }
+
+// Each bad hole uses up a line, so a search for a good one comes to an end.
+pub proof fn retiring_uses_up_lines(before: [Line], after: [Line]) {
+  require only_aged(before, after)
+
+  claim unretired(after) <= unretired(before)
+  claim if any index, line in before { after[index].is_retired and not line.is_retired } {
+    unretired(after) < unretired(before)
+  }
+}

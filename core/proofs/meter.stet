@@ -22,3 +22,7 @@ spec fn can_charge(ledger: Ledger, charge: Charge) -> Bool {
     ledger.lines[line].wear + charge.writes <= ledger.options.endurance
   }
 }
+
+pub spec fn touches(line: Int, line_size: Int, address: Int, size: Int) -> Bool {
+  address < (line + 1) * line_size and line * line_size < address + size
+}

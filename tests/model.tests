@@ -172,7 +172,7 @@ fn Trial.check_blocks(edit self) {
   expect report.moves == plain.moves(report)
 }
 
-fn Trial.check_lines(self, before: Report) {
+fn Trial.check_lines(self, before: Report, real_before: [Int]) {
   report = @heap.report()
   Options { endurance, line_size, .. } = report.options
   for index, line in report.lines {
@@ -180,7 +180,11 @@ fn Trial.check_lines(self, before: Report) {
 
     // See `used_chip`.
     expect @chip.wear.chunk(index, line_size).all(real => real - 1 <= line.wear)
-    if before.lines[index].state is :retired { expect line.state is :retired }
+    if before.lines[index].state is :retired {
+      expect line.state is :retired
+      expect @chip.wear.chunk(index, line_size) == real_before.chunk(index, line_size)
+    }
+
     if line.state is :retired { expect line.wear == endurance or @doomed.has(index) }
   }
 }
@@ -222,6 +226,7 @@ fn live(edit rng: Rng, found: [u8], options: Options, ids: [BlockId], journal_fa
 
   for _ in 0..600 {
     before = trial.heap.report()
+    real_before = trial.chip.wear
     if rng.chance(0.15) { trial.chip.cut_power_after(rng.below(80)) }
     if rng.chance(0.01) {
       address = rng.below(journal_start)
@@ -233,7 +238,7 @@ fn live(edit rng: Rng, found: [u8], options: Options, ids: [BlockId], journal_fa
     trial.run(trial.random_call(edit rng, before))
     trial.chip.restore_power()
     trial.check_blocks()
-    trial.check_lines(before)
+    trial.check_lines(before, real_before)
     if rng.chance(0.1) {
       reopened = trial.reopen()
       expect reopened.report() == trial.heap.report()

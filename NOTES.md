@@ -19,6 +19,7 @@
 - Ids run from 0 to 65,535, and a block has at least one byte.
 - A block's lines are adjacent, and blocks aren't moved to make room. So a request can be refused while scattered lines are free.
 - Among holes with the same peak wear, the lowest address wins. A rarely rewritten block gets the next hole after the last such block, going round the memory.
+- A rest is counted in records. There's one for each placing, free, retirement and release, and for each advance of wear, which neighboring lines share if it's the same for them.
 - If no free hole fits, all resting space is released at once, even if the request is then refused. A move that's merely worthwhile waits for rests to end.
 - A line's wear goes up by one for each write that changes any of its bytes. It's recorded in advance, so each restart can leave it too high, by less than a wear step and less than the writes since the restart before.
 - A line is retired when a byte fails to take a write, or when its recorded wear has reached the endurance and it's freed or asked for more. The block moves by itself.
@@ -26,5 +27,5 @@
 - `replace` and every move need room for the new copy beside the old one.
 - The gap is a sixteenth of the endurance, and at least two wear steps. A frequently rewritten block should move if that lowers its peak wear by a gap. A rarely rewritten one should move if every line of a hole is two gaps more worn than its peak, and goes to the most worn hole.
 - A report lists blocks on retired lines first, then the most worn busy blocks, then the freshest idle ones. The last two kinds are only listed while there's a hole for each.
-- The bookkeeping area steps over a stuck byte. Once it has been round as often as the endurance, or stuck bytes leave it no room, calls that need a record fail with `journal_worn_out`. Blocks can still be read.
+- The bookkeeping area steps over stuck bytes, and has room to while they're at least a third of it apart. Once it has been round as often as the endurance, or stuck bytes leave it no room, calls that need a record fail with `journal_worn_out`. Blocks can still be read.
 - A memory that holds a heap can't be formatted again, since that would forget its wear.

@@ -205,9 +205,8 @@ fn WearHeap.write_elsewhere(edit self, id: BlockId, bytes: [u8], offset: Int, ba
   proved require not @books.journal.is_interrupted
 
   claim keeps_rewrites(old @books.ledger, @books.ledger)
-  claim if fails Problem(problem) {
-    if problem is :no_space { @is_full_for_block(id) } else { Books.commit failed _ }
-  }
+  claim if fails Problem.no_space { @is_full_for_block(id) }
+  claim if fails Problem(problem) { problem is :no_space or Books.commit failed _ }
 
   @retire(bad_line)
   var contents = @read(id)
@@ -292,7 +291,8 @@ fn WearHeap.try_hole(edit self, id: BlockId, block: Block, contents: [u8]) -> Bo
     identical(@books.ledger.blocks, old @books.ledger.blocks)
   }
 
-  claim if fails Problem(problem) { problem is :journal_worn_out and Books.commit failed _ }
+  claim if fails Problem(problem) { problem is :journal_worn_out }
+  claim if fails Problem(_) { Books.commit failed _ }
 
   outcome = @meter.write(edit @books, @address_of(block), contents)
 

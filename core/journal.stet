@@ -65,6 +65,7 @@ pub fn Journal.append(edit self, record: [u8], snapshot: fn() -> List<u8>) {
 
   claim @ring == old @ring and @head >= old @head
   claim if succeeds { @head > old @head and not @is_interrupted }
+  claim if fails Problem(problem) { problem is :journal_worn_out }
 
   one_lap_on = @head + @ring.size
   if @head + 1 + record.size + checksum_size - @tail > @ring.size / 2 {
@@ -95,6 +96,7 @@ fn Journal.checkpoint(edit self, snapshot: [u8], from: Int) {
 
   claim @ring == old @ring and @head >= old @head
   claim if succeeds { @head > from and not @is_interrupted }
+  claim if fails Problem(problem) { problem is :journal_worn_out }
 
   var position = from
   while @put_snapshot(snapshot, position) is :stuck(index) {

@@ -44,7 +44,8 @@ pub fn Meter.write(edit self, edit books: Books, address: Size, bytes: [u8]) -> 
       and identical(books, old books)
       and @has_credit_of(old self))
   claim only_charged(old books.ledger, books.ledger)
-  claim if fails Problem(problem) { problem is :journal_worn_out and Books.commit failed _ }
+  claim if fails Problem(problem) { problem is :journal_worn_out }
+  claim if fails Problem(_) { Books.commit failed _ }
   claim if succeeds and result is :spent(line) | :stuck(line) {
     line < @accounts.size and touches(line, books.ledger.options.line_size, address, bytes.size)
   }
@@ -106,6 +107,7 @@ fn Meter.pay_for_changed_lines(edit self, edit books: Books) {
 
   claim only_charged(old books.ledger, books.ledger) and @accounts.size == old @accounts.size
   claim if succeeds { not books.journal.is_interrupted }
+  claim if fails Problem(problem) { problem is :journal_worn_out }
 
   var pending: Charge? = none
   for done, line in @changed {

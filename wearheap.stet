@@ -268,7 +268,6 @@ fn WearHeap.place(edit self, id: BlockId, contents: [u8], rewrites: Rewrites) {
       proof retiring_uses_up_lines(resting.lines, @books.ledger.lines)
       prove every line in @books.ledger.lines { line.usage is not :resting(_) }
     } else {
-      prove is_full(@books.ledger.lines, @books.ledger.options.lines_for(contents.size))
       fail Problem.no_space
     }
   }

@@ -1,6 +1,6 @@
 // Decides which blocks are worth moving.
 
-import ./ledger { Block, BlockId, Ledger, index_shows_holes, is_index_of }
+import ./ledger { Block, BlockId, Ledger, is_index_of }
 import ./options { Options }
 import ./rules { is_well_placed }
 import ./space { Space }
@@ -22,8 +22,6 @@ pub data Move { id: BlockId, reason: Reason }
 pub fn plan(ledger: Ledger) -> List<Move> {
   var wanted = List<(Move, Block, u32)>()
   for id, block in ledger.blocks {
-    invariant every found in wanted { ledger.could_hold(found.1) }
-
     advised = advise(ledger, ledger.space, block) else continue
     wanted.push((Move { id, reason: advised.reason }, block, peak_wear(ledger, block)))
   }
@@ -38,17 +36,10 @@ pub fn plan(ledger: Ledger) -> List<Move> {
 
   var space = copy ledger.space, moves = List<Move>()
   for (move, block, _) in wanted {
-    invariant space.endurance == ledger.options.endurance and space.wear().size == ledger.lines.size
-
     advised = advise(ledger, space, block) else continue
     moves.push(move)
     first = advised.first_line else continue
-    for line in first..first + ledger.options.lines_for(block.size) {
-      invariant space.endurance == ledger.options.endurance
-        and space.wear().size == ledger.lines.size
-
-      space.close(line)
-    }
+    for line in first..first + ledger.options.lines_for(block.size) { space.close(line) }
   }
 
   moves
@@ -75,9 +66,6 @@ pub fn advise(ledger: Ledger, space: Space, block: Block) -> Advice? {
   peak = Int(peak_wear(ledger, block))
   count = ledger.options.lines_for(block.size)
   gap = worthwhile_gap(ledger.options)
-  proof if is_index_of(space, ledger.lines) and count > 0 {
-    index_shows_holes(space, ledger.lines, count)
-  }
 
   match block.rewrites {
     :often => Advice {

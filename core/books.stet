@@ -62,9 +62,6 @@ fn replay(snapshot: [u8], records: [List<u8>], options: Options, line_count: Siz
 
   var ledger = encoding.decode_snapshot(snapshot, options, line_count)
   for index, record in records {
-    invariant ledger.options == options
-      and ledger.lines.size == line_count
-      and ledger.clock == index
     invariant every saved: Ledger {
       every changes: List<Change> {
         if saved.options == options

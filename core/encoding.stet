@@ -223,7 +223,6 @@ fn read_entries(edit input: Cursor, count: Size) -> List<Entry> {
 
   var found = List<Entry>()
   for index in 0..count {
-    invariant found.size == index
     invariant every entries: List<Entry> {
       if old input.rest == entries.flat_map(entry_bytes) and entries.size == count {
         found == entries[..index] and input.rest == entries[index..].flat_map(entry_bytes)

@@ -37,11 +37,7 @@ pub fn Holes.new(line_count: Size) -> Holes {
   claim result.line_count == line_count and every cost in result.costs() { cost == closed }
 
   var first_leaf = 1
-  while first_leaf < line_count {
-    invariant starts_level(first_leaf)
-
-    first_leaf *= 2
-  }
+  while first_leaf < line_count { first_leaf *= 2 }
 
   Holes { line_count, first_leaf, tree: List.filled(2 * first_leaf, closed) }
 }
@@ -70,11 +66,7 @@ fn Holes.set(edit self, line: Int, cost: u32) {
   var node = @first_leaf + line
   @tree[node] = cost
   while node > 1 {
-    invariant 1 <= node < @tree.size and @tree.size == old @tree.size
     invariant every other in 1..@first_leaf { other == node / 2 or has_lower_cost(@tree, other) }
-    invariant every leaf in @first_leaf..@tree.size {
-      @tree[leaf] == if leaf == @first_leaf + line { cost } else { (old @tree)[leaf] }
-    }
 
     node /= 2
     lowest = min(@tree[2 * node], @tree[2 * node + 1])
@@ -99,7 +91,6 @@ pub fn Holes.cheapest(self, count: Size, below: Int = closed) -> Hole? {
   proof root_is_a_line(self)
 
   while @first_below(from, count, bound) is some(first) {
-    invariant 0 <= from <= @line_count and bound <= first_bound
     invariant none_fits(@costs(), 0, from, count, bound)
     invariant if best is some(hole) {
       bound == hole.cost < below
@@ -175,7 +166,6 @@ fn Holes.first_below(self, from: Size, count: Size, bound: Int) -> Size? {
     // Looking from the far end finds the obstacle that rules out the most positions.
     var last = first + count - 1
     while last > first and @cost(last) < bound {
-      invariant first <= last < first + count
       invariant every line in last + 1..first + count { @costs()[line] < bound }
 
       last -= 1
@@ -202,10 +192,10 @@ fn Holes.next_line_below(self, from: Size, bound: Int) -> Size? {
   // Move right, through ever larger subtrees, until one has such a line.
   var node = @first_leaf + from
   while @tree[node] >= bound {
-    invariant 1 <= node < @tree.size and @first_leaf + from <= start_of(@first_leaf, node)
     invariant every leaf in @first_leaf + from..start_of(@first_leaf, node) { @tree[leaf] >= bound }
     decreases @tree.size - start_of(@first_leaf, node)
 
+    // No line under this node is cheap enough, and the next node's lines come right after them.
     proof subtree_costs(self, node)
     proof level_edges(@first_leaf, node)
     node += 1
@@ -220,7 +210,6 @@ fn Holes.next_line_below(self, from: Size, bound: Int) -> Size? {
     invariant @tree[node] < bound
     decreases @tree.size - node
 
-    proof subtree_costs(self, 2 * node)
     proof level_edges(@first_leaf, 2 * node)
     node = 2 * node + Int(@tree[2 * node] >= bound)
   }

@@ -91,12 +91,7 @@ pub fn Ledger.of(
   claim result.lines == old lines and identical(result.blocks, old blocks)
 
   var space = Space.new(lines.size, options.endurance)
-  for index, line in lines {
-    invariant space.endurance == options.endurance and space.wear().size == lines.size
-    invariant every done in 0..index { space.wear()[done] == cost_of(lines[done]) }
-
-    reindex(edit space, index, line)
-  }
+  for index, line in lines { reindex(edit space, index, line) }
 
   resting = Deque.of(resting_lines(lines))
   Ledger { options, lines, blocks, cursor, space, resting }
@@ -107,12 +102,9 @@ fn resting_lines(lines: [Line]) -> List<Size> {
 
   var found = List<Size>()
   for index, line in lines {
-    invariant every other in found { other < index and lines[other].usage is :resting(_) }
     invariant every other in 0..index {
       if lines[other].usage is :resting(_) { found.has(other) }
     }
-
-    invariant has_no_repeats(found)
 
     if line.usage is :resting(_) { found.push(index) }
   }
@@ -161,6 +153,8 @@ pub fn Ledger.hole_for(self, size: Size, rewrites: Rewrites) -> Size? {
   }
 
   count = @options.lines_for(size)
+
+  // This is what lets a search of the index stand for a search of the lines.
   proof index_shows_holes(@space, @lines, count)
   match rewrites {
     :often => @space.freshest(count, max_wear: @options.endurance)

@@ -79,11 +79,6 @@ fn Meter.find_changed_lines(edit self, line_size: LineSize, address: Size, bytes
   @changed.clear()
   var line = address / line_size, from = 0
   while from < bytes.size {
-    invariant 0 <= from and 0 <= line
-    invariant from >= bytes.size or line * line_size <= address + from < (line + 1) * line_size
-    invariant are_rising_below(@changed, min(line, @accounts.size))
-    invariant every found in @changed { touches(found, line_size, address, bytes.size) }
-    invariant @changed.is_empty() or found_a_difference(address, bytes)
     decreases bytes.size - from
 
     to = min(bytes.size, (line + 1) * line_size - address)
@@ -140,12 +135,7 @@ fn Meter.pay_for_changed_lines(edit self, edit books: Books) {
   }
 
   if pending is some(charge) { advance(edit @accounts, edit books, charge) }
-  for done, line in @changed {
-    invariant @accounts.size == old @accounts.size
-    invariant every later in done..@changed.size { @accounts[@changed[later]].credit > 0 }
-
-    @accounts[line].credit -= 1
-  }
+  for line in @changed { @accounts[line].credit -= 1 }
 }
 
 fn advance(edit accounts: [Account], edit books: Books, charge: Charge) {

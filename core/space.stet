@@ -52,7 +52,6 @@ pub fn Space.freshest(self, count: Size, max_wear: Int) -> Size? {
   }
 
   hole = try @by_wear.cheapest(count, below: max_wear + 1)
-  prove hole.cost >= @wear()[hole.first] and is_lowest(@wear(), hole.first, count, hole.cost)
   hole.first
 }
 

@@ -51,7 +51,6 @@ proof fn level_edges(first_leaf: Int, node: Int) {
     level_edges(first_leaf, 2 * node)
     level_edges(first_leaf, 2 * node + 1)
   } else {
-    if starts_level(node) and node > first_leaf { levels_double(first_leaf, node) }
     if starts_level(node + 1) { levels_double(first_leaf, node + 1) }
   }
 }

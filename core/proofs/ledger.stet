@@ -12,7 +12,7 @@ pub spec fn is_index_of(space: Space, lines: [Line]) -> Bool {
 }
 
 // The index has a hole below a bound just where the lines have one that peaks below it.
-pub proof fn index_shows_holes(space: Space, lines: [Line], count: Int) {
+proof fn index_shows_holes(space: Space, lines: [Line], count: Int) {
   require is_index_of(space, lines), count > 0
   require every line in lines { line.wear < closed }
 

@@ -34,7 +34,7 @@ pub fn Meter.new(line_count: Size) -> Meter {
 }
 
 pub fn Meter.write(edit self, edit books: Books, address: Size, bytes: [u8]) -> Outcome {
-  require address + bytes.size <= books.journal.ring.start
+  require address + bytes.size <= @accounts.size * books.ledger.options.line_size
   proved require @line_count() == books.ledger.lines.size, not books.journal.is_interrupted
 
   claim before Memory.write { found_a_difference(address, bytes) }

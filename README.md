@@ -77,7 +77,7 @@ core/rules.stet states the rules of placement, and core/state.stet what each cha
 - **Resting space.** A call only fails with `no_space` if no line is resting and no hole fits. An allocation with a new id and some contents isn't refused for anything else but the bookkeeping's failure or a power cut. A rest lasts for `rest` records, unless all resting space is released. That it's only released when no free hole fits is tested.
 - **A write that changes nothing.** Until `write` or `replace` has read a byte of the block that differs from yours, or is given a new size, it writes nothing at all and records no wear. The heap only writes a byte if it found a different value there when it last read it. Opening and reading write nothing.
 - **Restarts.** A change only takes effect once the journal has stored its record. Replaying a snapshot and the records since gives back every line's wear, retirement and remaining rest, and every block's place. That the journal finds those same bytes again is only tested.
-- **Damage.** Whatever bytes the memory holds, `open` returns a heap or fails, and never panics or hangs. No index, sum or contract in the library can fail, and allocating, writing, replacing and moving all come to an end.
+- **Damage.** Whatever bytes the memory holds, `open` returns a heap or fails, and never panics or hangs. No index, sum or contract in the heap's code can fail, and allocating, writing, replacing and moving all come to an end.
 
 The proofs take the memory's answers as they come, and assume that its operations return. They don't show that an address is inside the memory, and the simulated one panics if it isn't.
 

@@ -164,6 +164,18 @@ test "a block on a retired line moves even if that ends a rest" {
   expect heap.move(1) and heap.read(1) == "lawn"
 }
 
+test "a block with nowhere to go doesn't hold up the report's other moves" {
+  var heap = WearHeap.format(small)
+  heap.allocate(1, [0], :often)
+  heap.allocate(2, [2; 16], :rarely)
+  heap.retire(2)
+  for count in 1..=30 { heap.write(1, [u8(count)]) }
+
+  for move in heap.report().moves { heap.move(move.id) }
+  expect heap.line_of(1) == 5 and heap.read(2) == [2; 16]
+  expect heap.report().moves == [Move { id: 2, reason: :on_retired_line }]
+}
+
 test "a report shows the wear map and what to move" {
   var heap = WearHeap.format(Options { ..small, rest: 2 })
   for id in 1..=5 {

@@ -181,6 +181,11 @@ pub fn WearHeap.move(edit self, id: BlockId) -> ignorable Bool fails PowerLost |
   claim terminates
   claim if fails Problem.no_space { @is_full_for_block(id) }
 
+  // A block's move only fails for what would stop any other, so it can't hold up a report's list.
+  claim if fails Problem(problem) and (old self).has(id) {
+    problem is :needs_reopening | :journal_worn_out
+  }
+
   block = @block(id)
   while advice.advise(@books.ledger, @books.ledger.space, block) is some(advised) {
     invariant @is_unmoved_since(old self) and not @books.journal.is_interrupted

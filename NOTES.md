@@ -24,7 +24,7 @@
 - A line's wear goes up by one for each write that changes any of its bytes. It's recorded in advance, so each restart can leave it too high, by less than a wear step and less than the writes since the restart before.
 - A line is retired when a byte fails to take a write, or when its recorded wear has reached the endurance and it's freed or asked for more. The block moves by itself.
 - If that block has nowhere to go, the write fails. It's `no_space` with the block unchanged, or `partly_written` if a byte failed partway.
-- `replace` and every move need room for the new copy beside the old one.
+- `replace` and every move need room for the new copy beside the old one. Without it, `move` returns false, and a block that's on a retired line stays in the report.
 - The gap is a sixteenth of the endurance, and at least two wear steps. A frequently rewritten block should move if that lowers its peak wear by a gap. A rarely rewritten one should move if every line of a hole is two gaps more worn than its peak, and goes to the most worn hole.
 - A report lists blocks on retired lines first, then the most worn busy blocks, then the freshest idle ones. The last two kinds are only listed while there's a hole for each.
 - The bookkeeping area steps over stuck bytes, and has room to while they're at least a third of it apart. Once it has been round as often as the endurance, or stuck bytes leave it no room, calls that need a record fail with `journal_worn_out`. Blocks can still be read.

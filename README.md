@@ -49,7 +49,7 @@ move block 1: it's rewritten often, and fresher lines are free
 | `replace(id, contents)` | Changes a whole block, to any size. A power cut leaves it all old or all new. |
 | `free(id)` | Frees a block, whose lines then rest. |
 | `report()` | Returns each line's wear and state, the blocks, and which of them should move. |
-| `move(id)` | Moves a block, if that's still worthwhile. |
+| `move(id)` | Moves a block, if that's still worthwhile and there's a hole for it. Returns whether it did. |
 | `retire(line)` | Takes a line out of use. Lines that wear out or fail are retired for you. |
 
 A call fails with a `Problem`, such as `:no_space`, or with `PowerLost`, after which you open the heap again. Use one heap at a time on a memory. For a device of your own, provide the three operations of the `Memory` port in memory.stet.

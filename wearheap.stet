@@ -173,13 +173,13 @@ pub fn WearHeap.retire(edit self, line: Int) fails PowerLost | Problem uses Memo
 // Returns the wear map, and the blocks to pass to `move`. It can be printed.
 pub fn WearHeap.report(self) -> Report { report.of(@books) }
 
-// Moves a block if that's worthwhile now, and returns whether it did. After a power cut, the block
-// is whole in one place or the other.
+// Moves a block if that's worthwhile now and there's a hole for it, and returns whether it did.
+// After a power cut, the block is whole in one place or the other.
 pub fn WearHeap.move(edit self, id: BlockId) -> ignorable Bool fails PowerLost | Problem
     uses Memory {
   claim never uses Memory.write except [device.store]
   claim terminates
-  claim if fails Problem.no_space { @is_full_for_block(id) }
+  claim if succeeds and @is_on_retired_line(id) { not result and @is_full_for_block(id) }
 
   // A block's move only fails for what would stop any other, so it can't hold up a report's list.
   claim if fails Problem(problem) and (old self).has(id) {
@@ -193,7 +193,7 @@ pub fn WearHeap.move(edit self, id: BlockId) -> ignorable Bool fails PowerLost |
 
     contents = @read(id)
     first_line = advised.first_line else {
-      @place(id, contents, block.rewrites)
+      @place(id, contents, block.rewrites) catch Problem.no_space { return false }
       return true
     }
 
@@ -331,6 +331,11 @@ spec fn WearHeap.is_full_for(self, size: Size) -> Bool {
 
 spec fn WearHeap.is_full_for_block(self, id: BlockId) -> Bool {
   @books.ledger.blocks.get(id) is some(block) and @is_full_for(block.size)
+}
+
+spec fn WearHeap.is_on_retired_line(self, id: BlockId) -> Bool {
+  @books.ledger.blocks.get(id) is some(block)
+    and any line in @books.ledger.lines_of(block) { line.is_retired }
 }
 
 spec fn WearHeap.start_of(self, id: BlockId) -> Int {

@@ -159,7 +159,7 @@ test "a block on a retired line moves even if that ends a rest" {
   heap.allocate(1, "lawn", :rarely)
   heap.allocate(2, [2; 28], :rarely)
   heap.retire(0)
-  expect heap.move(1) fails :no_space
+  expect not heap.move(1)
   heap.free(2)
   expect heap.move(1) and heap.read(1) == "lawn"
 }

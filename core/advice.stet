@@ -51,6 +51,10 @@ pub fn advise(ledger: Ledger, space: Space, block: Block) -> Advice? {
   proved require space.endurance == ledger.options.endurance
     and space.wear().size == ledger.lines.size
 
+  claim if result is none {
+    every line in ledger.lines_of(block) { not line.is_retired }
+  }
+
   claim if result?.first_line is some(first) {
     first + ledger.options.lines_for(block.size) <= ledger.lines.size
   }

@@ -154,7 +154,7 @@ fn Trial.accept_interrupted(edit self, call: Call, intended: Contents) {
 
 fn check_refusal(report: Report, call: Call, intended: Contents) {
   expect report.lines.all(line => line.state is not :resting)
-  expect call is :allocate(id, _, _) | :write(id, _, _) | :replace(id, _) | :move(id)
+  expect call is :allocate(id, _, _) | :write(id, _, _) | :replace(id, _)
     and intended.get(id) is some(bytes)
     and plain.candidates(report, bytes.size).is_empty()
 }

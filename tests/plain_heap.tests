@@ -130,7 +130,7 @@ fn Forecast.write(edit self, id: BlockId, bytes: [u8], offset: Int) fails Proble
 fn Forecast.move(edit self, id: BlockId) -> Bool fails Problem {
   block = @block(id)
   if @state.lines.any(line => line.owner == id and line.is_retired) {
-    @place(id, @read(id), block.rewrites)
+    @place(id, @read(id), block.rewrites) catch :no_space { return false }
     return true
   }
 

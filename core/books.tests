@@ -33,6 +33,17 @@ test "a new heap doesn't pick up the frames of one whose label was wiped" {
   expect not Books.open().ledger.lines[2].is_retired
 }
 
+test "a new heap doesn't pick up an old snapshot whose bytes are stuck" {
+  var books = Books.format(small)
+  for _ in 0..25 { books.commit(:retire(2)) }
+  for address in 192..256 { Memory.weaken(address, endurance: 0) }  // These hold the second one.
+  Memory.write(399, 0)
+
+  books = Books.format(small)
+  books.commit(:retire(5))
+  expect Books.open().ledger.lines == books.ledger.lines
+}
+
 test "a whole record that makes no sense is damage" {
   var books = Books.format(small)
   books.journal.append([2, 7], () => [])  // This frees a block that isn't there.

@@ -1,5 +1,5 @@
 import ../memory { PowerLost, SimulatedMemory }
-import ./ledger { Line }
+import ./ledger { Charge, Line }
 
 const small = Options { endurance: 100, line_size: 4 }
 
@@ -42,6 +42,27 @@ test "a new heap doesn't pick up an old snapshot whose bytes are stuck" {
   books = Books.format(small)
   books.commit(:retire(5))
   expect Books.open().ledger.lines == books.ledger.lines
+}
+
+// Both heaps get the same changes, so an old record would follow on from the new frame before it.
+test "a new heap opens as itself, whichever run of an old one's bytes is stuck" {
+  set_time_limit(120s)
+  var books = Books.format(small)
+  change: Change = :charge(Charge { first_line: 0, count: 1, writes: 1 })
+  for _ in 0..each(5, 30, 90) { books.commit(change) }
+
+  ring = books.journal.ring
+  first = 4 * each(0..ring.size / 4)
+  for offset in first..first + each(12, 40) {
+    Memory.weaken(ring.start + offset % ring.size, endurance: 0)
+  }
+
+  Memory.write(399, 0)
+  books = Books.format(small)
+  for _ in 0..40 {
+    expect Books.open().ledger.lines == books.ledger.lines
+    books.commit(change)
+  }
 }
 
 test "a whole record that makes no sense is damage" {

@@ -28,4 +28,4 @@
 - The gap is a sixteenth of the endurance, and at least two wear steps. A frequently rewritten block should move if that lowers its peak wear by a gap. A rarely rewritten one should move if every line of a hole is two gaps more worn than its peak, and goes to the most worn hole.
 - A report lists blocks on retired lines first, then the most worn busy blocks, then the freshest idle ones. The last two kinds are only listed while there's a hole for each.
 - The bookkeeping area steps over stuck bytes, and has room to while they're at least a third of it apart. Once it has been round as often as the endurance, or stuck bytes leave it no room, calls that need a record fail with `journal_worn_out`. Blocks can still be read.
-- A memory that holds a heap can't be formatted again, since that would forget its wear.
+- A memory that holds a heap can't be formatted again, since that would forget its wear. Overwriting any of its last four bytes allows it, and the new heap then takes nothing from the old one, even where bytes are stuck.

@@ -1,7 +1,6 @@
 // Keeps the ledger and the journal in step. A change is in the memory before it takes effect.
 
 import ../memory { Memory }
-import ./device
 import ./encoding { change_bytes, snapshot_bytes }
 import ./journal { Journal }
 import ./layout { Layout }
@@ -24,10 +23,6 @@ pub type Books {
 pub fn Books.format(options: Options) -> Books {
   if layout.has_label() { fail Problem.already_formatted }
   Layout { line_count, ring } = Layout.of(options, Memory.size()) else fail Problem.memory_too_small
-
-  // Frames from an earlier heap would pass for newer ones. A stuck byte is no obstacle here, since
-  // the journal steps over it.
-  for address in ring.start..ring.start + ring.size { _ = device.store(address, [0]) }
 
   ledger = Ledger.new(options, line_count)
   journal = Journal.create(ring, encoding.encode_snapshot(ledger))

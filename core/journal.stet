@@ -51,9 +51,22 @@ pub fn ring_size(max_snapshot: Int, max_record: u8) -> Int {
 pub fn Journal.create(ring: Ring, snapshot: [u8]) -> Journal {
   claim if succeeds { result.ring == ring and not result.is_interrupted }
 
-  var journal = Journal { ring }
-  journal.checkpoint(snapshot, from: 0)
+  start = ring.wipe()
+  var journal = Journal { ring, tail: start, head: start }
+  journal.checkpoint(snapshot, from: start)
   journal
+}
+
+// Erases an earlier journal, whose frames would pass for newer ones. Stuck bytes can keep some of
+// them, so this returns a position that's past all that's left.
+fn Ring.wipe(self) -> Position {
+  var start = 0
+  for offset in 0..@size {
+    if @store(offset, [0]) is :stuck(_) { start = offset + 1 }
+  }
+
+  if recover(self) is some(left) { start = max(start, left.journal.head) }
+  Position.of(start) else fail Problem.journal_worn_out
 }
 
 // How many laps have been started, which is about how often each byte has been written.

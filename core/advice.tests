@@ -31,4 +31,16 @@ test "a hole is planned for the block that gains most from it" {
   expect plan(ledger).map(move => move.id) == [3, 1]
 }
 
+// A search for each block would take this far past a test's time limit.
+test "a plan is quick when many worn blocks are too long for many holes" {
+  settings = Options { endurance: 160, line_size: 1, wear_step: 4 }
+  lines = List.filled_by(3 * 65_000, index => Line { wear: if index % 3 == 2 { 0 } else { 50 } })
+  var ledger = Ledger.of(settings, lines, Map(), cursor: 0)
+  for id in 0..65_000 {
+    ledger.apply(:place(u16(id), Block { first_line: 3 * id, size: 2, rewrites: :often }))
+  }
+
+  expect plan(ledger).is_empty()
+}
+
 expect worthwhile_gap(Options { endurance: 160, wear_step: 64 }) == 128

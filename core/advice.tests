@@ -1,3 +1,4 @@
+import random
 import ./ledger { Line, Rewrites }
 
 // Where a block on the first two lines should go. The gap is 10.
@@ -32,14 +33,20 @@ test "a hole is planned for the block that gains most from it" {
 }
 
 // A search for each block would take this far past a test's time limit.
-test "a plan is quick when many worn blocks are too long for many holes" {
+test "a plan is quick when many blocks would move, but are too long for many holes" {
   settings = Options { endurance: 160, line_size: 1, wear_step: 4 }
-  lines = List.filled_by(3 * 65_000, index => Line { wear: if index % 3 == 2 { 0 } else { 50 } })
-  var ledger = Ledger.of(settings, lines, Map(), cursor: 0)
-  for id in 0..65_000 {
-    ledger.apply(:place(u16(id), Block { first_line: 3 * id, size: 2, rewrites: :often }))
+  rewrites = each(Rewrites.all)
+  (held_wear, free_wear) = if rewrites is :often { (100, 0) } else { (0, 100) }
+  var rng = random.new(1), lines = List<Line>(), blocks = List<Block>()
+  for _ in 0..65_000 {
+    size = rng.between(2, 4)
+    blocks.push(Block { first_line: lines.size, size, rewrites })
+    for _ in 0..size { lines.push(Line { wear: u32(held_wear + rng.below(50)) }) }
+    lines.push(Line { wear: u32(free_wear + rng.below(50)) })
   }
 
+  var ledger = Ledger.of(settings, lines, Map(), cursor: 0)
+  for id, block in blocks { ledger.apply(:place(u16(id), block)) }
   expect plan(ledger).is_empty()
 }
 

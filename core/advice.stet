@@ -13,20 +13,20 @@ pub table Reason      | explanation: Str {
 }
 
 // With no `first_line`, the block should go wherever a new one would.
-pub data Advice { reason: Reason, first_line: Size? }
+pub data Advice { first_line: Size? }
 
 pub data Move { id: BlockId, reason: Reason }
 
 // Lists the moves that are worthwhile, most urgent first. Each takes its hole out of the running,
 // or one worn hole would put every idle block on the list.
 pub fn plan(ledger: Ledger) -> List<Move> {
-  var wanted = List<(Move, Block, u32)>()
+  var candidates = List<(Move, Block, u32)>()
   for id, block in ledger.blocks {
-    advised = advise(ledger, ledger.space, block) else continue
-    wanted.push((Move { id, reason: advised.reason }, block, peak_wear(ledger, block)))
+    move = Move { id, reason: reason_for(ledger, block) }
+    candidates.push((move, block, peak_wear(ledger, block)))
   }
 
-  wanted.sort_by(((move, _, peak)) => {
+  candidates.sort_by(((move, _, peak)) => {
     (
       Int(move.reason),
       if move.reason is :holding_fresh_lines { Int(peak) } else { -Int(peak) },
@@ -35,11 +35,24 @@ pub fn plan(ledger: Ledger) -> List<Move> {
   })
 
   var space = copy ledger.space, moves = List<Move>()
-  for (move, block, _) in wanted {
-    advised = advise(ledger, space, block) else continue
+
+  // A block gains no more from a hole than those before it with the same reason. So once one finds
+  // no hole, only shorter ones are worth a search.
+  var last_miss: (Reason, Size)? = none
+  for (move, block, _) in candidates {
+    count = ledger.options.lines_for(block.size)
+    if last_miss is some((reason, missed)) and reason == move.reason and count >= missed {
+      continue
+    }
+
+    advised = advise(ledger, space, block) else {
+      last_miss = (move.reason, count)
+      continue
+    }
+
     moves.push(move)
     first = advised.first_line else continue
-    for line in first..first + ledger.options.lines_for(block.size) { space.close(line) }
+    for line in first..first + count { space.close(line) }
   }
 
   moves
@@ -63,25 +76,26 @@ pub fn advise(ledger: Ledger, space: Space, block: Block) -> Advice? {
     is_well_placed(ledger.lines, ledger.options, Block { ..block, first_line })
   }
 
-  if ledger.lines_of(block).any(line => line.is_retired) {
-    return Advice { reason: :on_retired_line, first_line: none }
-  }
-
   peak = Int(peak_wear(ledger, block))
   count = ledger.options.lines_for(block.size)
   gap = worthwhile_gap(ledger.options)
 
-  match block.rewrites {
-    :often => Advice {
-      reason: :wearing_its_lines,
-      first_line: try space.freshest(count, max_wear: peak - gap),
-    }
+  match reason_for(ledger, block) {
+    :on_retired_line => Advice { first_line: none }
+    :wearing_its_lines => Advice { first_line: try space.freshest(count, max_wear: peak - gap) }
     // This move only helps once a busy block follows it, so it has to gain enough for both.
-    :rarely => Advice {
-      reason: :holding_fresh_lines,
+    :holding_fresh_lines => Advice {
       first_line: try space.most_worn(count, min_wear: peak + 2 * gap),
     }
   }
+}
+
+// Why a block would move, given a good enough hole.
+fn reason_for(ledger: Ledger, block: Block) -> Reason {
+  proved require ledger.could_hold(block)
+
+  if ledger.lines_of(block).any(line => line.is_retired) { return :on_retired_line }
+  if block.rewrites is :often { :wearing_its_lines } else { :holding_fresh_lines }
 }
 
 fn peak_wear(ledger: Ledger, block: Block) -> u32 {

@@ -61,6 +61,8 @@ pub fn WearHeap.open() -> WearHeap fails Problem uses Memory {
   claim Memory.write never called
 
   // Whatever bytes the memory holds, it returns a heap or fails.
+  claim never panics except [memory.outside]
+  claim terminates
 
   WearHeap.of(Books.open())
 }

@@ -179,7 +179,8 @@ pub fn recover(ring: Ring) -> Recovered? {
   }
 
   // With two copies of the ring, a frame that wraps around is in one piece.
-  bytes = device.load(ring.start, ring.size).repeat(2)
+  lap = device.load(ring.start, ring.size)
+  bytes = lap + lap
   (tail, snapshot) = try newest_snapshot(ring, bytes)
   live = bytes[tail % ring.size..][..ring.size]
   var used = snapshot.size, checksum = snapshot.checksum, records = List<List<u8>>()

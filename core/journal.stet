@@ -137,6 +137,11 @@ fn Journal.put_snapshot(edit self, snapshot: [u8], position: Int) -> Outcome {
 fn Journal.put_frame(edit self, position: Int, seed: u32) -> Outcome {
   require @head <= position <= max_position + 2 * @ring.size + 1
 
+  // It never writes over a live frame, which a power cut would leave with nothing in its place.
+  claim before Ring.store(_, at, bytes) {
+    old @head <= at and at + bytes.size <= old @tail + old @ring.size
+  }
+
   claim @ring == old @ring and @tail == old @tail
   claim if succeeds and result is :stored { @head > position } else { @head == old @head }
   claim if succeeds { position <= max_position and not @is_interrupted }

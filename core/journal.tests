@@ -76,6 +76,20 @@ test "a ring with many stuck bytes gives up, and keeps what it has" {
   expect count == 2 and recover_count().1 == 2
 }
 
+test "a snapshot may reach the live one, but not overlap it" {
+  var journal = Journal.create(area, snapshot_of(0)), count: u32 = 0
+  live = Memory.bytes[area.start..][..journal.head]
+  room = live.size - each(0..3)
+  for offset in live.size..area.size - room {
+    Memory.write(area.start + offset, 0xee)
+    Memory.weaken(area.start + offset, endurance: 0)
+  }
+
+  count_up(edit journal, edit count, until: 1) catch Problem.journal_worn_out {}
+  expect recover_count().1 == count and count == u32(Int(room == live.size))
+  if count == 0 { expect Memory.bytes[area.start..].starts_with(live) }
+}
+
 test "a snapshot at the last position is found, but nothing can follow it" {
   endless = Ring { ..area, max_laps: Int.max_value() }
   var journal = Journal { ring: endless, tail: max_position, head: max_position }, count: u32 = 7

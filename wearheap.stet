@@ -91,6 +91,9 @@ pub fn WearHeap.allocate(edit self, id: BlockId, contents: [u8], rewrites: Rewri
 
 pub fn WearHeap.free(edit self, id: BlockId) fails PowerLost | Problem uses Memory {
   claim never uses Memory.write except [device.store]
+  claim if succeeds {
+    are_blocks_after(:free(id), old @books.ledger.blocks, @books.ledger.blocks)
+  }
 
   _ = @block(id)
   @books.commit(:free(id))
@@ -166,10 +169,14 @@ pub fn WearHeap.replace(edit self, id: BlockId, contents: [u8]) fails PowerLost 
 // and moves when a write would change the line.
 pub fn WearHeap.retire(edit self, line: Int) fails PowerLost | Problem uses Memory {
   claim never uses Memory.write except [device.store]
+  claim if succeeds { @books.ledger.lines.get(line)?.is_retired == true }
 
   @books.check_current()
   if not 0 <= line < @books.ledger.lines.size { fail Problem.out_of_range }
-  if not @books.ledger.lines[line].is_retired { @books.commit(:retire(line)) }
+  if not @books.ledger.lines[line].is_retired {
+    @books.commit(:retire(line))
+    proof each_line_follows(old @books.ledger, @books.ledger, :retire(line))
+  }
 }
 
 // Returns the wear map, and the blocks to pass to `move`. It can be printed.

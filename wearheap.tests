@@ -19,6 +19,16 @@ test "a block outlives a restart, until it's freed" {
   expect not heap.has(1) and not WearHeap.open().has(1)
 }
 
+test "any part of a block can be read" {
+  var heap = WearHeap.format(small)
+  heap.allocate(1, "beds", :rarely)
+  heap.allocate(2, "lawn at six", :rarely)
+  offset = each(0..=11)
+  var part = List.filled(each(0..=11 - offset), u8(0))
+  heap.read_into(2, edit part, offset)
+  expect part == "lawn at six".bytes[offset..][..part.size]
+}
+
 test "a bad request is refused, and writes nothing" {
   var heap = WearHeap.format(small), part = [u8(0); 2]
   heap.allocate(1, "lawn", :often)

@@ -19,8 +19,14 @@ pub spec fn found_a_difference(address: Int, bytes: [u8]) -> Bool {
   }
 }
 
+// Each of the bytes from `address` on has been read, and it was what `bytes` has there.
+spec fn found_all(address: Int, bytes: [u8]) -> Bool {
+  every index, byte in bytes { Memory.read(address + index) returned byte }
+}
+
 pub fn holds(address: Size, bytes: [u8]) -> Bool {
   claim result or found_a_difference(address, bytes)
+  claim if result { found_all(address, bytes) }
 
   for index, byte in bytes {
     if Memory.read(address + index) != byte { return false }
@@ -37,6 +43,7 @@ pub fn store(address: Size, bytes: [u8]) -> Outcome {
   // No byte is ever given the value that it already has.
   claim before Memory.write(at, value) { last Memory.read(at) returned found and found != value }
   claim if succeeds and result is :stuck(index) { index < bytes.size }
+  claim if succeeds and result is :stored { found_all(address, bytes) }
 
   for index, byte in bytes {
     if Memory.read(address + index) == byte { continue }

@@ -3,8 +3,9 @@
 ## Open questions
 - **What is a hole's peak wear, when the hole is larger than the block?** It's taken over the lines that the block would cover, at the best position inside the hole. Taken over the whole hole, one worn line would hide any number of fresh ones beside it.
 - **Does the heap have to outlive a restart?** The spec doesn't say, but bookkeeping in the memory has no other use. So it does, even when the power fails in the middle of a call.
-- **How finely does a request say how often it will be rewritten?** As `:often` or `:rarely`, and it's taken at its word. A block that says `:rarely` and is rewritten all the time stays put until it wears a line out.
-- **Can stored bytes change by themselves?** It's assumed that they only fail while they're being written. Blocks have no checksums, and a bookkeeping record that decayed would look like one that was torn, so the heap would open as it was before that record.
+- **How finely does a request say how often it will be rewritten?** As `:often` or `:rarely`, and it's taken at its word. A block that says `:rarely` and is rewritten all the time stays put until it wears a line out, and the report doesn't list it for that. The alternative is to advise moving any block whose lines are a gap more worn than when it came, which needs more stored state.
+- **Can stored bytes change by themselves?** It's assumed that they only fail while they're being written. Blocks have no checksums, and a bookkeeping record that decayed would look like one that was torn, so the heap would open as it was before that record. A block could then silently hold another's bytes, and a retired line could come back. A change in the memory's last four bytes gives `not_formatted`, so a caller would format over the heap. The alternative is to store the bookkeeping twice, or with error correction, for more writes and a new format.
+- **How many stuck bookkeeping bytes does the heap have to survive?** It steps over any that are at least a third of the area apart. But a snapshot needs an unbroken run of good bytes, so a few closer ones can end the bookkeeping for good, long before its endurance. That's likelier the more blocks there are. The alternative is a new format whose frames can skip a byte.
 
 ## Rules that must always hold
 1. A retired line is never allocated again, even after a restart.
@@ -26,6 +27,7 @@
 - If that block has nowhere to go, the write fails. It's `no_space` with the block unchanged, or `partly_written` if a byte failed partway.
 - `replace` and every move need room for the new copy beside the old one. Without it, `move` returns false, and a block that's on a retired line stays in the report.
 - The gap is a sixteenth of the endurance, and at least two wear steps. A frequently rewritten block should move if that lowers its peak wear by a gap. A rarely rewritten one should move if every line of a hole is two gaps more worn than its peak, and goes to the most worn hole.
-- A report lists blocks on retired lines first, then the most worn busy blocks, then the freshest idle ones. The last two kinds are only listed while there's a hole for each.
-- The bookkeeping area steps over stuck bytes, and has room to while they're at least a third of it apart. Once it has been round as often as the endurance, or stuck bytes leave it no room, calls that need a record fail with `journal_worn_out`. Blocks can still be read.
+- A report lists blocks on retired lines first, then the most worn busy blocks, then the freshest idle ones. The last two kinds are only listed while there's a hole for each of them. An earlier move may still take that hole, and then `move` can return false.
+- A record that a power cut tears is tried again in the same place. The report's bookkeeping wear counts laps, so it leaves out those tries, and the wipe when the heap is formatted.
+- Once the bookkeeping area has been round as often as the endurance, or stuck bytes leave it no room, calls that need a record fail with `journal_worn_out`. Blocks can still be read.
 - A memory that holds a heap can't be formatted again, since that would forget its wear. Overwriting any of its last four bytes allows it, and the new heap then takes nothing from the old one, even where bytes are stuck.

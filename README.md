@@ -64,7 +64,7 @@ A call fails with a `Problem`, such as `:no_space`, or with `PowerLost`, after w
 ## What it gains and costs
 demo/main.stet runs an irrigation controller with 4 KiB of memory. A counter at a fixed address wears out on day 70. On the heap, four of them run for a year, and no byte has used 40% of its endurance.
 
-Bookkeeping adds a record of about nine bytes for every 64 rewrites of a counter, and its snapshots at most double that. It's given a large area, so that it wears slowly and never fills up: about 24 bytes for each line, which leaves 69 lines (2,208 bytes) of 4 KiB for blocks. Longer lines leave more bytes, but fewer places to rotate through. Each allocation and free adds a record too, so a load that's mostly those wears the bookkeeping area about as fast as the lines, and can wear it out first.
+Bookkeeping adds a record of about nine bytes for every 64 rewrites of a counter, and its snapshots at most double that. A line's first write after a restart always needs a record, so a controller that restarts for each rewrite writes about 12 bytes each time, and not 1.2. Bookkeeping is given a large area, so that it wears slowly and never fills up: about 24 bytes for each line, which leaves 69 lines (2,208 bytes) of 4 KiB for blocks. Longer lines leave more bytes, but fewer places to rotate through. Each allocation and free adds a record too, so a load that's mostly those wears the bookkeeping area about as fast as the lines, and can wear it out first.
 
 bench/main.stet times memories from 4 KiB to 8 MiB. Rewriting a counter takes 25 to 45 ns, and a free with an allocation 0.5 to 2 µs.
 
@@ -72,19 +72,20 @@ bench/main.stet times memories from 4 KiB to 8 MiB. Rewriting a counter takes 25
 core/rules.stet states the rules of placement, and core/state.stet what each change does.
 
 **Proved:**
-- **Retired lines.** No call brings back a retired line or lowers a line's recorded wear. A block that's new or has moved is never on a retired line, and its hole is known to be free and unretired before any byte goes into it. No two blocks overlap.
+- **Retired lines.** If `retire` succeeds, its line is retired. No call brings back a retired line or lowers a line's recorded wear. A block that's new or has moved is never on a retired line, and its hole is known to be free and unretired before any byte goes into it. No two blocks overlap.
 - **The freshest hole.** Each hole that's tried for a frequently rewritten block has the lowest recorded peak wear of the free holes at that moment, and the lowest address among equals. That covers allocating, replacing and every kind of move.
 - **Resting space.** A call only fails with `no_space` if no line is resting and no hole fits. An allocation with a new id and some contents isn't refused for anything else but the bookkeeping's failure or a power cut. A rest lasts for `rest` records, unless all resting space is released. That it's only released when no free hole fits is tested.
 - **A write that changes nothing.** Until `write` or `replace` has read a byte of the block that differs from yours, or is given a new size, it writes nothing at all and records no wear. The heap only writes a byte if it found a different value there when it last read it. Opening and reading write nothing.
-- **Restarts.** A change only takes effect once the journal has stored its record. Replaying a snapshot and the records since gives back every line's wear, retirement and remaining rest, and every block's place. That the journal finds those same bytes again is only tested.
-- **Damage.** Whatever bytes the memory holds, `open` returns a heap or fails, and never panics or hangs. No index, sum or contract in the heap's code can fail, and allocating, writing, replacing and moving all come to an end.
+- **Restarts.** A change only takes effect once the journal has stored its record. Replaying a snapshot and the records since gives back every line's wear, retirement and remaining rest, and every block's place. The journal never stores a frame at a position that the latest snapshot or its records still need. That the journal finds those same bytes again is only tested.
+- **Damage.** Whatever bytes the memory holds, `open` returns a heap or fails, and never panics or loops forever. Forged bookkeeping can still slow it, to seconds on 4 MiB. No index, sum or contract in the heap's code can fail, and allocating, writing, replacing and moving all come to an end.
 
 The proofs take the memory's answers as they come, and assume that its operations return. They don't show that an address is inside the memory, and the simulated one panics if it isn't.
 
-**Checked on every call:** every byte that's written is read back. Bookkeeping that's read back has to pass its checksum and make sense. A record that has decayed since it was written passes for a torn one, so it's lost along with those after it, even if it retired a line.
+**Checked on every call:** every byte that's written is read back. Bookkeeping that's read back has to pass its checksum and make sense. A record that has decayed since it was written passes for a torn one, so it's lost along with those after it, even if it retired a line. A block may then hold another's bytes (see NOTES.md).
 
 **Only tested:**
 - tests/model.tests runs random calls, stuck bytes, power cuts and restarts, on blank and used memories and with extreme ids and options. Each call has to do exactly what the plain heap in tests/plain_heap.tests does. That's the only check that blocks keep their contents, that recorded wear is never too low, that only bad lines are retired and never written again, and that the report lists the right moves. It also follows a rarely rewritten block to its hole, where the proof stops at the ledger's choice.
 - tests/wear.tests measures extra writes and how evenly wear is spread.
 - core/journal.tests cuts the power at each byte of more than a lap of bookkeeping, and tries a stuck byte at each position.
+- core/books.tests formats over an old heap, with a run of stuck bytes all round its bookkeeping.
 - core/layout.tests and core/encoding.tests check that the options read back, and that the bookkeeping area has room for the largest snapshot.

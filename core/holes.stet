@@ -192,6 +192,7 @@ fn Holes.next_line_below(self, from: Size, bound: Int) -> Size? {
   // Move right, through ever larger subtrees, until one has such a line.
   var node = @first_leaf + from
   while @tree[node] >= bound {
+    // No line that's been passed is cheap enough.
     invariant every leaf in @first_leaf + from..start_of(@first_leaf, node) { @tree[leaf] >= bound }
     decreases @tree.size - start_of(@first_leaf, node)
 

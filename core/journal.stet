@@ -190,6 +190,7 @@ pub fn recover(ring: Ring) -> Recovered? {
   live = bytes[tail % ring.size..][..ring.size]
   var used = snapshot.size, checksum = snapshot.checksum, records = List<List<u8>>()
   while parse_record(live[used..], checksum) is some(record) {
+    // Each record takes up some of the ring.
     invariant records.size <= used <= ring.size
     decreases ring.size - used
 

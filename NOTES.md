@@ -1,9 +1,6 @@
 # Notes
 
 ## Open questions
-- **What is a hole's peak wear, when the hole is larger than the block?** It's taken over the lines that the block would cover, at the best position inside the hole. Taken over the whole hole, one worn line would hide any number of fresh ones beside it.
-- **Does the heap have to outlive a restart?** The spec doesn't say, but bookkeeping in the memory has no other use. So it does, even when the power fails in the middle of a call.
-- **How finely does a request say how often it will be rewritten?** As `:often` or `:rarely`, and it's taken at its word. A block that says `:rarely` and is rewritten all the time stays put until it wears a line out, and the report doesn't list it for that. The alternative is to advise moving any block whose lines are a gap more worn than when it came, which needs more stored state.
 - **Can stored bytes change by themselves?** It's assumed that they only fail while they're being written. Blocks have no checksums, and a bookkeeping record that decayed would look like one that was torn, so the heap would open as it was before that record. A block could then silently hold another's bytes, and a retired line could come back. A change in the memory's last four bytes gives `not_formatted`, so a caller would format over the heap. The alternative is to store the bookkeeping twice, or with error correction, for more writes and a new format.
 - **How many stuck bookkeeping bytes does the heap have to survive?** It steps over any that are at least a third of the area apart. But a snapshot needs an unbroken run of good bytes, so a few closer ones can end the bookkeeping for good, long before its endurance. That's likelier the more blocks there are. The alternative is a new format whose frames can skip a byte.
 
@@ -19,10 +16,14 @@
 ## Other rules
 - Ids run from 0 to 65,535, and a block has at least one byte.
 - A block's lines are adjacent, and blocks aren't moved to make room. So a request can be refused while scattered lines are free.
+- The heap outlives restarts, even when the power fails in the middle of a call.
+- A request says `:often` or `:rarely`, and is taken at its word. A block that says `:rarely` and is rewritten all the time stays put until it wears a line out, and the report doesn't list it for that.
+- A hole's peak wear is taken over the lines that the block would cover, at the best position inside the hole.
 - Among holes with the same peak wear, the lowest address wins. A rarely rewritten block gets the next hole after the last such block, going round the memory.
 - A rest is counted in records. There's one for each placing, free, retirement and release, and for each advance of wear, which neighboring lines share if it's the same for them.
 - If no free hole fits, all resting space is released at once, even if the request is then refused. A move that's merely worthwhile waits for rests to end.
 - A line's wear goes up by one for each write that changes any of its bytes. It's recorded in advance, so each restart can leave it too high, by less than a wear step and less than the writes since the restart before.
+- A line's first rewrite after a restart may cost about 12 byte writes, and `open` may be slow on forged bookkeeping.
 - A line is retired when a byte fails to take a write, or when its recorded wear has reached the endurance and it's freed or asked for more. The block moves by itself.
 - If that block has nowhere to go, the write fails. It's `no_space` with the block unchanged, or `partly_written` if a byte failed partway.
 - `replace` and every move need room for the new copy beside the old one. Without it, `move` returns false, and a block that's on a retired line stays in the report.

@@ -1,6 +1,6 @@
 import ../memory { SimulatedMemory }
 
-with Memory = SimulatedMemory.new(32, endurance: 9)
+with Memory = SimulatedMemory.new(32, endurance: 999)
 
 test "the parts fill the memory, and no other line would fit" (settings: Options, size: Size) {
   layout = Layout.of(settings, size)
@@ -23,9 +23,27 @@ test "a label reads back" (settings: Options) {
   expect read_label() == settings
 }
 
-test "a damaged label is noticed" {
+test "a label reads back with any one bit flipped" (settings: Options) {
+  write_label(settings)
+  for bit in 0..8 * label_size {
+    flip(bit)
+    expect has_label() and read_label() == settings
+    flip(bit)
+  }
+}
+
+test "two flipped bits in the options or their checksum are noticed" {
   write_label(Options { endurance: 9 })
-  address = Memory.size() - label_size + each(0..label_size - mark.size)
-  Memory.write(address, Memory.read(address) ^ 1)
-  expect read_label() fails :damaged
+  first = each(0..8 * (label_size - mark.size))
+  flip(first)
+  for second in 0..first {
+    flip(second)
+    expect read_label() fails :damaged
+    flip(second)
+  }
+}
+
+fn flip(bit: Int) {
+  address = Memory.size() - label_size + bit / 8
+  Memory.write(address, Memory.read(address) ^ (u8(1) << (bit % 8)))
 }

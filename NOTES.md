@@ -1,7 +1,7 @@
 # Notes
 
 ## Open questions
-- **Can stored bytes change by themselves?** It's assumed that they only fail while they're being written. Blocks have no checksums, and a bookkeeping record that decayed would look like one that was torn, so the heap would open as it was before that record. A block could then silently hold another's bytes, and a retired line could come back. A change in the memory's last four bytes gives `not_formatted`, so a caller would format over the heap. The alternative is to store the bookkeeping twice, or with error correction, for more writes and a new format.
+- **Can stored bytes change by themselves?** It's assumed that they only fail while they're being written. Blocks have no checksums, and a bookkeeping record that decayed would look like one that was torn, so the heap would open as it was before that record. A block could then silently hold another's bytes, and a retired line could come back. The alternative is to store the bookkeeping twice, or with error correction, for more writes and a new format.
 - **How many stuck bookkeeping bytes does the heap have to survive?** It steps over any that are at least a third of the area apart. But a snapshot needs an unbroken run of good bytes, so a few closer ones can end the bookkeeping for good, long before its endurance. That's likelier the more blocks there are. The alternative is a new format whose frames can skip a byte.
 
 ## Rules that must always hold
@@ -31,4 +31,4 @@
 - A report lists blocks on retired lines first, then the most worn busy blocks, then the freshest idle ones. The last two kinds are only listed while there's a hole for each of them. An earlier move may still take that hole, and then `move` can return false.
 - A record that a power cut tears is tried again in the same place. The report's bookkeeping wear counts laps, so it leaves out those tries, and the wipe when the heap is formatted.
 - Once the bookkeeping area has been round as often as the endurance, or stuck bytes leave it no room, calls that need a record fail with `journal_worn_out`. Blocks can still be read.
-- A memory that holds a heap can't be formatted again, since that would forget its wear. Overwriting any of its last four bytes allows it, and the new heap then takes nothing from the old one, even where bytes are stuck.
+- A memory that holds a heap can't be formatted again, since that would forget its wear. Zeroing all of its last four bytes allows it, and the new heap then takes nothing from the old one, even where bytes are stuck.

@@ -5,6 +5,10 @@ const small = Options { endurance: 100, line_size: 4 }
 
 with Memory = SimulatedMemory.new(400, endurance: 100)
 
+fn zero_the_mark() {
+  for address in 396..400 { Memory.write(address, 0) }
+}
+
 test "a change outlives a restart, and formatting again is refused" {
   var books = Books.format(small)
   books.commit(:retire(2))
@@ -28,7 +32,7 @@ test "formatting that was cut short can be done again" {
 test "a new heap doesn't pick up the frames of one whose label was wiped" {
   var books = Books.format(small)
   for _ in 0..100 { books.commit(:retire(2)) }
-  Memory.write(399, 0)
+  zero_the_mark()
   _ = Books.format(small)
   expect not Books.open().ledger.lines[2].is_retired
 }
@@ -37,7 +41,7 @@ test "a new heap doesn't pick up an old snapshot whose bytes are stuck" {
   var books = Books.format(small)
   for _ in 0..25 { books.commit(:retire(2)) }
   for address in 192..256 { Memory.weaken(address, endurance: 0) }  // These hold the second one.
-  Memory.write(399, 0)
+  zero_the_mark()
 
   books = Books.format(small)
   books.commit(:retire(5))
@@ -57,7 +61,7 @@ test "a new heap opens as itself, whichever run of an old one's bytes is stuck" 
     Memory.weaken(ring.start + offset % ring.size, endurance: 0)
   }
 
-  Memory.write(399, 0)
+  zero_the_mark()
   books = Books.format(small)
   for _ in 0..40 {
     expect Books.open().ledger.lines == books.ledger.lines
@@ -78,6 +82,7 @@ test "a label with no journal is damage" {
 }
 
 test "a label that doesn't take leaves no heap" {
+  Memory.write(399, each(u8(0), '1' ^ 1))
   Memory.weaken(399, endurance: 0)
   expect Books.format(small) fails :journal_worn_out
   expect Books.open() fails :not_formatted

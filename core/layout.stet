@@ -3,6 +3,7 @@
 
 import crc { crc32c }
 import ../memory { Memory }
+import ./checksum { bits_apart, checksum_size }
 import ./device
 import ./encoding
 import ./journal { Ring }
@@ -10,10 +11,11 @@ import ./options { Endurance, LineSize, Options, WearStep }
 import ./problem { Problem }
 
 // The label is the options, their CRC-32C and this mark. The mark is written last, so formatting
-// that was cut short leaves no heap.
+// that was cut short leaves no heap. A flipped bit is mended each time that the label is read, and
+// never in the memory, where a power cut could garble its whole byte.
 const mark = "WHP1"
 const options_size = 10
-const label_size = options_size + 4 + mark.size
+const label_size = options_size + checksum_size + mark.size
 
 pub data Layout { line_count: Size, ring: Ring }
 
@@ -38,7 +40,7 @@ fn ring_size_for(options: Options, line_count: Size) -> Int {
 
 pub fn has_label() -> Bool {
   size = Memory.size()
-  size >= label_size and device.holds(size - mark.size, mark)
+  size >= label_size and bits_apart(device.load(size - mark.size, mark.size), mark) <= 1
 }
 
 fn label_address() -> Size {
@@ -53,7 +55,12 @@ pub fn write_label(options: Options) {
   label.put_le16(options.rest)
   label.put_le32(crc32c(0, label))
   label.extend(mark)
-  if device.store(label_address(), label) is :stuck(_) { fail Problem.journal_worn_out }
+  address = label_address()
+  if device.store(address, label) is :stored { return }
+
+  // A mark with one bit stuck would pass for a heap, and have no flip to spare.
+  for index in label_size - mark.size..label_size { _ = device.store(address + index, [0]) }
+  fail Problem.journal_worn_out
 }
 
 pub fn read_label() -> Options {
@@ -61,10 +68,10 @@ pub fn read_label() -> Options {
   parse_label(device.load(label_address(), label_size)) else fail Problem.damaged
 }
 
-fn parse_label(label: [u8]) -> Options? {
-  require label.size == label_size
+fn parse_label(stored: [u8]) -> Options? {
+  require stored.size == label_size
 
-  if label.load_le32(options_size) != crc32c(0, label[..options_size]) { return none }
+  label = try checksum.mend(stored[..options_size + checksum_size], seed: 0)
   Options {
     endurance: try Endurance.of(label.load_le32(0)),
     line_size: try LineSize.of(label.load_le16(4)),

@@ -88,7 +88,7 @@ test "a label that doesn't take leaves no heap" {
   expect Books.open() fails :not_formatted
 }
 
-test "a byte that decays is noticed, or else undoes only the latest changes" {
+test "one flipped bit undoes nothing, and two are noticed or undo only the latest changes" {
   var books = Books.format(small)
   var history: List<List<Line>> = [books.ledger.lines]
   for line in 0..3 {
@@ -100,6 +100,9 @@ test "a byte that decays is noticed, or else undoes only the latest changes" {
   offset = each(0..50)
   address = books.journal.ring.start + offset
   Memory.write(address, Memory.read(address) ^ each(u8(1), 0x80))
+  expect Books.open().ledger.lines == books.ledger.lines
+
+  Memory.write(address, Memory.read(address) ^ 2)
   if offset < 22 {
     expect Books.open() fails :damaged
   } else {

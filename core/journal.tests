@@ -1,6 +1,8 @@
+import random { Rng }
 import ../memory { Memory, PowerLost, SimulatedMemory }
 
 // The state in these tests is a count. A snapshot has it ten times, and a record has the next one.
+// A record may leave off the zeros at its end.
 const area = Ring { start: 3, size: ring_size(max_snapshot: 40, max_record: 4), max_laps: 50 }
 
 with Memory = SimulatedMemory.new(area.size + 6, endurance: 50)
@@ -20,7 +22,7 @@ fn recover_count() -> (Journal, u32) {
   expect found.snapshot == snapshot_of(count)
   for record in found.records {
     count += 1
-    expect record == count.le_bytes()
+    expect concat([record, List.filled(4 - record.size, u8(0))]) == count.le_bytes()
   }
 
   (found.journal, count)
@@ -107,4 +109,61 @@ test "a whole snapshot that claims a position past the last one is ignored" {
   frame.put_le32(crc32c(0, frame))
   expect endless.store(position, frame) == :stored
   expect recover(endless) is none
+}
+
+fn flip(address: Int, bit: Int) { Memory.write(address, Memory.read(address) ^ (u8(1) << bit)) }
+
+// The bits are flipped in a copy of the memory, so that stuck ones can flip too.
+fn check_flips(addresses: [Int], least: u32, most: u32) {
+  bytes = Memory.bytes
+  with Memory = SimulatedMemory.new(bytes.size, endurance: 9999) {
+    for address, byte in bytes { Memory.write(address, byte) }
+    for address in addresses {
+      for bit in 0..8 {
+        flip(address, bit)
+        expect least <= recover_count().1 <= most
+        flip(address, bit)
+      }
+    }
+  }
+}
+
+// A torn or stuck byte can leave a frame a bit or two from whole, so flips are aimed at those.
+test "one flipped bit loses no record, whatever power cuts and stuck bytes came before" (
+  seed: u32,
+) {
+  set_time_limit(120s)
+  var rng = random.new(seed), suspects = List<Int>()
+  var journal = Journal.create(area, snapshot_of(0)), count: u32 = 0
+  var least: u32 = 0, most: u32 = 0  // These differ while an interrupted record may count or not.
+  for _ in 0..150 {
+    if rng.chance(0.03) {
+      first = journal.head + rng.between(-60, 20)
+      for position in first..first + [1, 1, 1, 5, 60][rng.below(5)] {
+        Memory.weaken(area.start + position.floor_mod(area.size), endurance: 0)
+      }
+    }
+
+    if rng.chance(0.5) { Memory.cut_power_after(rng.below([10, 70][rng.below(2)])) }
+    record = (count + 1).le_bytes()[..rng.between(1, 4)]
+    {
+      journal.append(record, () => snapshot_of(count))
+      count += 1
+      (least, most) = (count, count)
+    } catch e {
+      if e is PowerLost(_) {
+        if Memory.write.calls.last() is some(torn) { suspects.push(torn.args.address) }
+        most = count + 1
+        (journal, count) = recover_count()
+        expect most - 1 <= count <= most
+        if count == most { least = most - 1 }
+      }
+    }
+
+    Memory.restore_power()
+    expect recover_count().1 == count
+    anywhere = area.start + rng.below(area.size)
+    recent = area.start + (journal.head - rng.between(1, 70)).floor_mod(area.size)
+    check_flips(suspects.last_items(2) + [anywhere, recent], least, most)
+  }
 }

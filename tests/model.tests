@@ -23,6 +23,7 @@ type Trial {
   contents: Contents = Map(),
   stuck: Set<Int> = Set(),   // The addresses of the bytes that were given a fault.
   doomed: Set<Int> = Set(),  // Lines that were given a fault, or retired by a call.
+  is_torn: Bool = false,     // Whether the power was cut, and no call has made a record since.
 }
 
 fn Trial.random_call(self, edit rng: Rng, report: Report) -> Call {
@@ -91,6 +92,7 @@ fn Trial.run(edit self, call: Call) {
   has_moved = with Memory = edit @chip { perform(edit @heap, call) } catch e {
     match e {
       PowerLost(_) => {
+        @is_torn = true
         @heap = @reopen()
         @stop_at_one_of(forecast.before_records + [forecast.state])
         @model.restart()
@@ -114,6 +116,8 @@ fn Trial.run(edit self, call: Call) {
   expect @chip.bytes[..line_bytes] == forecast.bytes
   if forecast.before_records.is_empty() {
     expect @chip.wear[line_bytes..] == real_wear[line_bytes..]
+  } else {
+    @is_torn = false
   }
 
   @stop_at_one_of([forecast.state])
@@ -189,6 +193,14 @@ fn Trial.check_lines(self, before: Report, real_before: [Int]) {
   }
 }
 
+// A flip can decide whether a torn record counts, which core/journal.tests follows.
+fn Trial.check_flip(self, address: Int, bit: Int) {
+  if @is_torn { return }
+  var bytes = @chip.bytes
+  bytes[address] ^= u8(1) << bit
+  with Memory = used_chip(bytes) { expect WearHeap.open().report() == @heap.report() }
+}
+
 // Gives every byte one write before the heap is made.
 fn used_chip(bytes: [u8]) -> SimulatedMemory {
   var chip = SimulatedMemory.new(bytes.size, real_endurance)
@@ -240,6 +252,7 @@ fn live(edit rng: Rng, found: [u8], options: Options, ids: [BlockId], journal_fa
     trial.check_blocks()
     trial.check_lines(before, real_before)
     if rng.chance(0.1) {
+      trial.check_flip(rng.between(journal_start, found.size - 1), bit: rng.below(8))
       reopened = trial.reopen()
       expect reopened.report() == trial.heap.report()
       if rng.chance(0.2) {

@@ -1,7 +1,6 @@
 # Notes
 
 ## Open questions
-- **Can stored bytes change by themselves?** It's assumed that they only fail while they're being written. Blocks have no checksums, and a bookkeeping record that decayed would look like one that was torn, so the heap would open as it was before that record. A block could then silently hold another's bytes, and a retired line could come back. The alternative is to store the bookkeeping twice, or with error correction, for more writes and a new format.
 - **How many stuck bookkeeping bytes does the heap have to survive?** It steps over any that are at least a third of the area apart. But a snapshot needs an unbroken run of good bytes, so a few closer ones can end the bookkeeping for good, long before its endurance. That's likelier the more blocks there are. The alternative is a new format whose frames can skip a byte.
 
 ## Rules that must always hold
@@ -12,6 +11,7 @@
 5. A block holds what I last wrote to it, whatever is moved, retired or restarted. A power cut can only affect the bytes that I was writing.
 6. A line's recorded wear is never less than its real wear, so my data is never on a byte that's past its endurance.
 7. Extra writes stay few, and the bookkeeping has no hot spot.
+8. One flipped bit in the bookkeeping never loses a block, gives it another's bytes, lowers recorded wear or brings back a retired line.
 
 ## Other rules
 - Ids run from 0 to 65,535, and a block has at least one byte.
@@ -29,6 +29,7 @@
 - `replace` and every move need room for the new copy beside the old one. Without it, `move` returns false, and a block that's on a retired line stays in the report.
 - The gap is a sixteenth of the endurance, and at least two wear steps. A frequently rewritten block should move if that lowers its peak wear by a gap. A rarely rewritten one should move if every line of a hole is two gaps more worn than its peak, and goes to the most worn hole.
 - A report lists blocks on retired lines first, then the most worn busy blocks, then the freshest idle ones. The last two kinds are only listed while there's a hole for each of them. An earlier move may still take that hole, and then `move` can return false.
+- A torn record counts if it's only one bit from whole. After `open` has mended a record or a snapshot, the next record comes with a new snapshot. The label is never rewritten, so a flipped bit stays there.
 - A record that a power cut tears is tried again in the same place. The report's bookkeeping wear counts laps, so it leaves out those tries, and the wipe when the heap is formatted.
 - Once the bookkeeping area has been round as often as the endurance, or stuck bytes leave it no room, calls that need a record fail with `journal_worn_out`. Blocks can still be read.
 - A memory that holds a heap can't be formatted again, since that would forget its wear. Zeroing all of its last four bytes allows it, and the new heap then takes nothing from the old one, even where bytes are stuck.

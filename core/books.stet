@@ -2,7 +2,7 @@
 
 import ../memory { Memory }
 import ./encoding { change_bytes, snapshot_bytes }
-import ./journal { Journal }
+import ./journal { Journal, Ring }
 import ./layout { Layout }
 import ./ledger { Change, Ledger, are_blocks_after }
 import ./options { Options }
@@ -33,8 +33,17 @@ pub fn Books.format(options: Options) -> Books {
 pub fn Books.open() -> Books {
   options = layout.read_label()
   Layout { line_count, ring } = Layout.of(options, Memory.size()) else fail Problem.damaged
-  found = journal.recover(ring) else fail Problem.damaged
 
+  // Once in a great while, stale bytes pass for a frame with a flipped bit, and make no sense.
+  Books.read(ring, options, line_count, mends: true) catch _ {
+    Books.read(ring, options, line_count, mends: false)
+  }
+}
+
+fn Books.read(ring: Ring, options: Options, line_count: Size, mends: Bool) -> Books {
+  proved require ring.start == line_count * options.line_size
+
+  found = journal.recover(ring, mends) else fail Problem.damaged
   ledger = replay(found.snapshot, found.records, options, line_count)
   Books { ledger, journal: found.journal }
 }

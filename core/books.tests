@@ -44,6 +44,10 @@ test "a new heap doesn't pick up an old snapshot whose bytes are stuck" {
   zero_the_mark()
 
   books = Books.format(small)
+  address = books.journal.ring.start + (books.journal.head - 1) % books.journal.ring.size
+  if each(false, true) { Memory.write(address, Memory.read(address) ^ 1) }
+  expect Books.open().ledger.lines == books.ledger.lines
+
   books.commit(:retire(5))
   expect Books.open().ledger.lines == books.ledger.lines
 }
@@ -73,6 +77,15 @@ test "a whole record that makes no sense is damage" {
   var books = Books.format(small)
   books.journal.append([2, 7], () => [])  // This frees a block that isn't there.
   expect Books.open() fails :damaged
+}
+
+test "a record that's a bit off and makes no sense is only stale bytes" {
+  var books = Books.format(small)
+  books.commit(:retire(2))
+  books.journal.append([2, 7], () => [])
+  address = books.journal.ring.start + books.journal.head - 1
+  Memory.write(address, Memory.read(address) ^ 1)
+  expect Books.open().ledger.lines == books.ledger.lines
 }
 
 test "a label with no journal is damage" {

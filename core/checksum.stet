@@ -22,7 +22,7 @@ pub fn mend(bytes: [u8], seed: u32) -> List<u8>? {
   for bit in reverse 0..8 * bytes.size {
     if effect == difference {
       var mended = copy bytes
-      mended[bit / 8] ^= u8(1) << (bit % 8)
+      flip(edit mended, bit)
       return mended
     }
 
@@ -30,6 +30,12 @@ pub fn mend(bytes: [u8], seed: u32) -> List<u8>? {
   }
 
   none
+}
+
+pub fn flip(edit bytes: [u8], bit: Size) {
+  require bit < 8 * bytes.size
+
+  bytes[bit / 8] ^= u8(1) << (bit % 8)
 }
 
 pub fn bits_apart(a: [u8], b: [u8]) -> Int {

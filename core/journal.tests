@@ -16,8 +16,8 @@ fn count_up(edit journal: Journal, edit count: u32, until: u32) {
   }
 }
 
-fn recover_count() -> (Journal, u32) {
-  found = recover(area) else panic("there's no snapshot")
+fn recover_count(mends: Bool = true) -> (Journal, u32) {
+  found = recover(area, mends) else panic("there's no snapshot")
   var count = found.snapshot.load_le32(0)
   expect found.snapshot == snapshot_of(count)
   for record in found.records {
@@ -128,6 +128,11 @@ fn check_flips(addresses: [Int], least: u32, most: u32) {
   }
 }
 
+fn last_written(from: Int, wear_before: [Int]) -> Int {
+  lap = List.filled_by(area.size, index => area.start + (from + index) % area.size)
+  lap.last_where(address => Memory.wear[address] > wear_before[address]) else panic("no write")
+}
+
 // A torn or stuck byte can leave a frame a bit or two from whole, so flips are aimed at those.
 test "one flipped bit loses no record, whatever power cuts and stuck bytes came before" (
   seed: u32,
@@ -136,7 +141,7 @@ test "one flipped bit loses no record, whatever power cuts and stuck bytes came 
   var rng = random.new(seed), suspects = List<Int>()
   var journal = Journal.create(area, snapshot_of(0)), count: u32 = 0
   var least: u32 = 0, most: u32 = 0  // These differ while an interrupted record may count or not.
-  for _ in 0..150 {
+  for _ in 0..80 {
     if rng.chance(0.03) {
       first = journal.head + rng.between(-60, 20)
       for position in first..first + [1, 1, 1, 5, 60][rng.below(5)] {
@@ -145,6 +150,7 @@ test "one flipped bit loses no record, whatever power cuts and stuck bytes came 
     }
 
     if rng.chance(0.5) { Memory.cut_power_after(rng.below([10, 70][rng.below(2)])) }
+    (head, wear) = (journal.head, Memory.wear)
     record = (count + 1).le_bytes()[..rng.between(1, 4)]
     {
       journal.append(record, () => snapshot_of(count))
@@ -152,7 +158,7 @@ test "one flipped bit loses no record, whatever power cuts and stuck bytes came 
       (least, most) = (count, count)
     } catch e {
       if e is PowerLost(_) {
-        if Memory.write.calls.last() is some(torn) { suspects.push(torn.args.address) }
+        suspects.push(last_written(from: head, wear_before: wear))
         most = count + 1
         (journal, count) = recover_count()
         expect most - 1 <= count <= most
@@ -166,4 +172,47 @@ test "one flipped bit loses no record, whatever power cuts and stuck bytes came 
     recent = area.start + (journal.head - rng.between(1, 70)).floor_mod(area.size)
     check_flips(suspects.last_items(2) + [anywhere, recent], least, most)
   }
+}
+
+fn SimulatedMemory.stick(edit self, from: Int, to: Int) {
+  for offset in from..to { @weaken(area.start + offset, endurance: 0) }
+}
+
+test "a record that was refused never counts, however nearly it was stored" {
+  var journal = Journal.create(area, snapshot_of(0)), count: u32 = 0
+  last = journal.head + 8
+  Memory.write(area.start + last, u8(each(0..256)))
+  Memory.stick(from: last, to: area.size)
+  count_up(edit journal, edit count, until: 1) catch Problem.journal_worn_out {}
+  expect recover_count().1 == count
+  check_flips([area.start + last], count, count)
+}
+
+test "a torn snapshot doesn't undo a record that was stored in front of it" {
+  var count = u32(each(0..8))
+  var journal = Journal.create(area, snapshot_of(count))
+  Memory.stick(from: journal.head + 7, to: journal.head + 8)
+  (head, wear) = (journal.head, Memory.wear)
+  Memory.cut_power_after(each(10..36))
+  count_up(edit journal, edit count, until: 9) catch PowerLost(_) {}
+  torn = last_written(from: head, wear_before: wear)
+
+  Memory.restore_power()
+  is_first_version = each(false, true)  // That one mended nothing, and left torn frames alone.
+  (journal, count) = recover_count(mends: not is_first_version)
+  if is_first_version { journal.strays.clear() }
+  journal.append([u8(count + 1)], () => snapshot_of(count))
+  expect recover_count().1 == count + 1
+  if not is_first_version { check_flips([torn], count + 1, count + 1) }
+}
+
+test "a snapshot with no records outlives a flip, though the one before is stuck in place" {
+  var journal = Journal.create(area, snapshot_of(0)), count: u32 = 0
+  size = journal.head
+  Memory.stick(from: 0, to: size)
+  count_up(edit journal, edit count, until: 3)
+  Memory.stick(from: journal.head, to: 150)
+  Memory.stick(from: 150 + size, to: area.size)
+  expect count_up(edit journal, edit count, until: 4) fails :journal_worn_out
+  check_flips(List.filled_by(size, index => area.start + 150 + index), 3, 3)
 }

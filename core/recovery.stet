@@ -1,74 +1,194 @@
-// Reads the journal back after a restart.
+// Reads the journal back after a restart, and mends any frame in which one bit has flipped.
 
 part of journal
 
 pub data Recovered { journal: Journal, snapshot: List<u8>, records: List<List<u8>> }
 
-// Finds the newest whole snapshot, and the whole records that follow it.
-pub fn recover(ring: Ring) -> Recovered? {
-  claim if result is some(found) {
-    found.journal.ring == ring
-      and not found.journal.is_interrupted
-      and found.records.size <= found.journal.head
-  }
+type Frame { payload: List<u8>, size: Size, checksum: u32, is_mended: Bool = false }
 
-  // With two copies of the ring, a frame that wraps around is in one piece.
+// With two copies of the ring in `bytes`, a frame that wraps around is in one piece.
+type Reader { ring: Ring, bytes: List<u8>, positions: List<Position>, mends: Bool }
+  where bytes.size == 2 * ring.size
+
+// Finds the newest snapshot, and the records that follow it.
+pub fn recover(ring: Ring, mends: Bool = true) -> Recovered? {
+  claim if result is some(found) { found.is_from(ring) }
+
   lap = device.load(ring.start, ring.size)
   bytes = lap + lap
-  (tail, snapshot) = try newest_snapshot(ring, bytes)
-  live = bytes[tail % ring.size..][..ring.size]
-  var used = snapshot.size, checksum = snapshot.checksum, records = List<List<u8>>()
-  while parse_record(live[used..], checksum) is some(record) {
-    // Each record takes up some of the ring.
-    invariant records.size <= used <= ring.size
-    decreases ring.size - used
+  reader = Reader { ring, positions: find_positions(ring, bytes), bytes, mends }
 
-    records.push(record.payload)
-    used += record.size
-    checksum = record.checksum
-  }
-
-  journal = Journal { ring, tail, head: tail + used, checksum }
-  Recovered { journal, snapshot: snapshot.payload, records }
+  // A snapshot that's a bit off may be a torn one, which this package's first version went on
+  // without. If no record follows it, it adds nothing, so it only counts if the one before is gone.
+  sure = reader.newest(from: 0, needs_record: true)
+  from = if sure is some(found) { reader.first_to_replace(found.journal.tail) } else { 0 }
+  reader.newest(from, needs_record: false) else sure
 }
 
-type Frame { payload: [u8], size: Int, checksum: u32 }
+spec fn Recovered.is_from(self, ring: Ring) -> Bool {
+  @journal.ring == ring and not @journal.is_interrupted and @records.size <= @journal.head
+}
 
-fn newest_snapshot(ring: Ring, bytes: [u8]) -> (Int, Frame)? {
+// The positions whose own bytes hold them, give or take a bit, in rising order.
+fn find_positions(ring: Ring, bytes: [u8]) -> List<Position> {
   require bytes.size == 2 * ring.size
 
-  claim if result is some((position, frame)) {
-    0 <= position <= max_position and 0 < frame.size <= ring.size
+  // Flipping a bit only moves a position round the ring by one of a few distances.
+  size = u64(ring.size)
+  flips = [u64(0)] + List.filled_by(64, bit => u64(1) << bit)
+  var is_a_flip_away = List.filled(ring.size, false)
+  for flip in flips {
+    is_a_flip_away[Int(flip % size)] = true
+    is_a_flip_away[Int((size - flip % size) % size)] = true
   }
 
   var positions = List<Position>()
   for offset in 0..ring.size {
-    position = Position.of(bytes.le_i64(offset) else continue) else continue
-    if position % ring.size == offset and position / ring.size < ring.max_laps {
-      positions.push(position)
+    word = bytes.le64(offset) else continue
+    if not is_a_flip_away[(Int(word % size) - offset).abs()] { continue }
+    for flip in flips {
+      position = Position.of(word ^ flip) else continue
+      if position % ring.size == offset and position / ring.size < ring.max_laps {
+        positions.push(position)
+      }
     }
   }
 
   positions.sort()
-  for position in reverse positions {
-    frame = parse_snapshot(bytes[position % ring.size..][..ring.size]) else continue
-    return (position, frame)
+  positions
+}
+
+// A snapshot that's stuck can outlast its records. They may be gone if the next lap has reached it.
+fn Reader.first_to_replace(self, tail: Position) -> Int {
+  next_lap = tail + @ring.size
+  if @begun_between(next_lap, next_lap + @ring.size).is_empty() { next_lap } else { tail + 1 }
+}
+
+fn Reader.begun_between(self, from: Int, to: Int) -> List<Position> {
+  @positions.filter(position => {
+    from <= position < to and @bytes.le_i64(position % @ring.size) == position
+  })
+}
+
+fn Reader.newest(self, from: Int, needs_record: Bool) -> Recovered? {
+  claim if result is some(found) { found.is_from(@ring) }
+
+  for position in reverse @positions {
+    if position < from { break }
+    if @journal_at(position, needs_record) is some(found) { return found }
   }
 
   none
 }
 
-fn parse_snapshot(bytes: [u8]) -> Frame? {
-  var at = position_size
-  payload_size = try Size.of(try leb128.read(bytes, edit at))
-  parse_frame(bytes, at, payload_size, seed: 0)
+// With `needs_record`, a snapshot that has to be mended only counts if a record follows it.
+fn Reader.journal_at(self, tail: Position, needs_record: Bool) -> Recovered? {
+  claim if result is some(found) { found.is_from(@ring) }
+
+  // Mending a snapshot is slow, and stuck bytes can leave thousands of tries at one.
+  live = @bytes[tail % @ring.size..][..@ring.size]
+  snapshot = try @positioned_frame(live, tail, seed: 0, end => {
+    not needs_record or may_have_record(live, end)
+  })
+
+  var used = snapshot.size, checksum = snapshot.checksum, is_mended = snapshot.is_mended
+  var records = List<List<u8>>()
+  while read_frame(live[used..].first_items(max_record_frame), checksum, _ => @mends)
+      is some(record) {
+    // Each record takes up some of the ring.
+    invariant records.size <= used <= @ring.size
+    decreases @ring.size - used
+
+    used += record.size
+    checksum = record.checksum
+    is_mended = is_mended or record.is_mended
+    records.push(record.payload)
+  }
+
+  if needs_record and snapshot.is_mended and records.is_empty() { return none }
+  strays = @begun_between(tail + used + 1, tail + @ring.size)
+  journal = Journal { ring: @ring, tail, head: tail + used, checksum, is_mended, strays }
+  Recovered { journal, snapshot: snapshot.payload, records }
 }
 
-fn parse_record(bytes: [u8], seed: u32) -> Frame? { parse_frame(bytes, 1, try bytes.first(), seed) }
+// Whether a record follows the checksum that ends at `end`. A flipped bit in that checksum looks
+// like one in the record.
+fn may_have_record(bytes: [u8], end: Size) -> Bool {
+  seed = bytes.le32(end - checksum_size) else return false
+  rest = bytes.slice(end, bytes.size) else return false
+  (_, size) = frame_sizes(rest, rest.first_items(1)) else return false
+  checksum.mend(rest[..size], seed) is not none
+}
 
-fn parse_frame(bytes: [u8], header_size: Size, payload_size: Size, seed: u32) -> Frame? {
-  end = header_size + payload_size
-  checksum = try bytes.le32(end)
+// Reads a frame that begins with its position. `should_mend` is given a size that it may have.
+fn Reader.positioned_frame(
+  self,
+  bytes: [u8],
+  position: Position,
+  seed: u32,
+  should_mend: fn(Size) -> Bool,
+) -> Frame? {
+  claim if result is some(frame) { 0 < frame.size <= bytes.size }
+
+  if bytes.size < position_size { return none }
+  header = u64(position).le_bytes()
+  is_intact = bytes.starts_with(header)
+  if not is_intact and not @mends { return none }
+  var frame = try read_frame(bytes[position_size..], crc32c(seed, header), size => {
+    @mends and is_intact and should_mend(position_size + size)
+  })
+
+  frame.size += position_size
+  frame.is_mended = frame.is_mended or not is_intact
+  frame
+}
+
+fn read_frame(bytes: [u8], seed: u32, should_mend: fn(Size) -> Bool) -> Frame? {
+  claim if result is some(frame) { 0 < frame.size <= bytes.size }
+
+  if parse_frame(bytes, seed) is some(frame) { return frame }
+  for size in possible_sizes(bytes) {
+    if not should_mend(size) { continue }
+    mended = checksum.mend(bytes[..size], seed) else continue
+    var frame = parse_frame(mended, seed) else continue
+    frame.is_mended = true
+    return frame
+  }
+
+  none
+}
+
+// The flipped bit may be one of those that say where the checksum is.
+fn possible_sizes(bytes: [u8]) -> List<Size> {
+  claim every size in result { checksum_size <= size <= bytes.size }
+
+  var header = copy bytes.first_items(leb128.max_size), sizes = List<Size>()
+  if frame_sizes(bytes, header) is some((_, size)) { sizes.push(size) }
+  for bit in 0..8 * header.size {
+    checksum.flip(edit header, bit)
+    if frame_sizes(bytes, header) is some((_, size)) { sizes.push_unique(size) }
+    checksum.flip(edit header, bit)
+  }
+
+  sizes
+}
+
+fn parse_frame(bytes: [u8], seed: u32) -> Frame? {
+  claim if result is some(frame) { 0 < frame.size <= bytes.size }
+
+  (header_size, size) = try frame_sizes(bytes, bytes)
+  end = size - checksum_size
+  checksum = bytes.load_le32(end)
   if crc32c(seed, bytes[..end]) != checksum { return none }
-  Frame { payload: bytes[header_size..end], size: end + checksum_size, checksum }
+  Frame { payload: bytes[header_size..end], size, checksum }
+}
+
+// The sizes of the varint that begins `header` and of its whole frame, if that fits in `bytes`.
+fn frame_sizes(bytes: [u8], header: [u8]) -> (Size, Size)? {
+  claim if result is some((header_size, size)) { header_size + checksum_size <= size <= bytes.size }
+
+  var at = 0
+  payload_size = try Size.of(try leb128.read(header, edit at))
+  if payload_size > bytes.size - at - checksum_size { return none }
+  (at, at + payload_size + checksum_size)
 }

@@ -1,0 +1,62 @@
+// Sticks bytes in the bookkeeping of a controller's heap, whose area allows for nine.
+
+import wearheap { Options, WearHeap }
+import ../memory { Memory, SimulatedMemory }
+
+const defaults = Options { endurance: 100_000 }
+const spread = List.filled_by(9, index => 2300 + 200 * index)
+const together = List.filled_by(9, index => 3000 + index)
+
+with Memory = SimulatedMemory.new(4096, endurance: 100_000)
+
+fn SimulatedMemory.stick(edit self, addresses: [Int]) {
+  for address in addresses { @weaken(address, endurance: 0) }
+}
+
+fn sixty_blocks() -> WearHeap {
+  var heap = WearHeap.format(defaults)
+  for id in 0..60 { heap.allocate(u16(id), [u8(id + 1); 4], :often) }
+  heap
+}
+
+fn count_to(edit heap: WearHeap, last: Int) {
+  for count in 1..=last { heap.replace(0, u32(count).le_bytes()) }
+}
+
+fn has_counted_to(heap: WearHeap, last: Int) -> Bool {
+  for id in 1..60 {
+    if heap.read(u16(id)) != [u8(id + 1); 4] { return false }
+  }
+
+  heap.read(0) == u32(last).le_bytes()
+    and heap.report().lines.all(line => line.state is not :retired)
+}
+
+test "nine bytes can stick, before formatting or after" {
+  set_time_limit(120s)
+  addresses = each(spread, together)
+  if each(false, true) {
+    for address in addresses { Memory.write(address, 255) }
+    Memory.stick(addresses)
+  }
+
+  var heap = sixty_blocks()
+  Memory.stick(addresses)
+  count_to(edit heap, 20_000)
+  expect has_counted_to(WearHeap.open(), 20_000)
+}
+
+test "a bit can flip as well" {
+  set_time_limit(120s)
+  var heap = sixty_blocks()
+  Memory.stick(spread)
+  count_to(edit heap, 1000)
+  before = heap.report()
+  for address in 2208..4096 {
+    if spread.has(address) { continue }
+    Memory.write(address, Memory.read(address) ^ 1)
+    heap = WearHeap.open()
+    expect heap.report() == before and has_counted_to(heap, 1000)
+    Memory.write(address, Memory.read(address) ^ 1)
+  }
+}

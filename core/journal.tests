@@ -216,3 +216,42 @@ test "a snapshot with no records outlives a flip, though the one before is stuck
   expect count_up(edit journal, edit count, until: 4) fails :journal_worn_out
   check_flips(List.filled_by(size, index => area.start + 150 + index), 3, 3)
 }
+
+// The snapshots and records are the largest that the ring was sized for. The bytes that stick are
+// anywhere, or in a row with gaps that just stop a frame of some size. The 18 allows for the label.
+test "a ring survives one stuck byte in 200, however full it is" (seed: u32) {
+  set_time_limit(120s)
+  var rng = random.new(seed)
+  snapshot_size = rng.between(10, [60, 450, 1500][rng.below(3)])
+  ring = Ring { start: 0, size: ring_size(snapshot_size, max_record: 22), max_laps: 1000 }
+  first = rng.below(ring.size)
+  gap = [rng.between(1, 40), rng.between(20, 36), rng.between(1, 400), 0][rng.below(4)]
+  var chip = SimulatedMemory.new(ring.size, endurance: 9999), to_stick = List<Int>()
+  for index in 0..(ring.size + 18) / 200 {
+    address = if gap == 0 { rng.below(ring.size) } else { (first + index * gap) % ring.size }
+    with Memory = edit chip {
+      Memory.write(address, [u8(0), 255, u8(rng.below(256))][rng.below(3)])
+    }
+
+    to_stick.push(address)
+  }
+
+  var snapshot = rng.bytes(snapshot_size), records = List<List<u8>>()
+  if rng.chance(0.5) {
+    while to_stick.pop() is some(address) { chip.weaken(address, endurance: 0) }
+  }
+
+  var journal = with Memory = edit chip { Journal.create(ring, snapshot) }
+  while journal.laps() < 6 {
+    if rng.chance(0.5) and to_stick.pop() is some(address) { chip.weaken(address, endurance: 0) }
+    (tail, record, next) = (journal.tail, rng.bytes(22), rng.bytes(snapshot_size))
+    with Memory = edit chip { journal.append(record, () => next) }
+    if journal.tail != tail { (snapshot, records) = (next, []) }
+    records.push(record)
+    if rng.chance(0.9) { continue }
+
+    found = with Memory = edit chip { recover(ring) else panic("there's no snapshot") }
+    expect found.snapshot == snapshot and found.records == records
+    journal = found.journal
+  }
+}

@@ -211,9 +211,9 @@ fn used_chip(bytes: [u8]) -> SimulatedMemory {
   chip
 }
 
-// The journal has to step over stuck bytes that are a third of it apart. Closer ones may leave no
-// room for a snapshot.
+// The journal has to survive one stuck byte in 200, and any that are a third of it apart.
 fn is_crowded(stuck: [Int], journal_size: Int) -> Bool {
+  if Set.of(stuck).size <= journal_size / 200 { return false }
   stuck.any(a => stuck.any(b => a != b and (a - b).floor_mod(journal_size) < journal_size / 3))
 }
 
@@ -287,6 +287,15 @@ test "the rules hold on a used memory, with several stuck bytes in the journal" 
   faults = List.filled_by(rng.between(2, 6), _ => rng.below(1 << 20))
   options = short_lived(edit rng)
   live(edit rng, found, options, [0, 1, 2, 3, 4, 5], faults)
+}
+
+test "the rules hold for many blocks, with stuck bytes all round the journal" (seed: u32) {
+  set_time_limit(120s)
+  var rng = random.new(seed)
+  gap = rng.between(20, 200)
+  faults = List.filled_by([5, 5, 25][rng.below(3)], index => 30 + index * gap)
+  options = Options { ..short_lived(edit rng), line_size: 20 }
+  live(edit rng, [0; 2100], options, List.filled_by(44, id => u16(id)), faults)
 }
 
 // The ids and the line sizes are on both sides of where a varint grows by a byte.

@@ -255,3 +255,21 @@ test "a ring survives one stuck byte in 200, however full it is" (seed: u32) {
     journal = found.journal
   }
 }
+
+// Each case has its runs of good bytes. Records that stepped over stuck ones would take the room
+// that the next snapshot needs.
+test "a ring survives far more stuck bytes, if they leave room for whole snapshots" {
+  good: List<(Int, Int)> = each([(0, 100), (170, 266)], [(0, 65), (133, 198)], [(0, 65), (66, 131)])
+
+  var journal = Journal.create(area, snapshot_of(0)), count: u32 = 0
+  for offset in 0..area.size {
+    if good.any(((from, to)) => from <= offset < to) { continue }
+    Memory.write(area.start + offset, 0xee)
+    Memory.stick(from: offset, to: offset + 1)
+  }
+
+  for _ in 0..40 {
+    count_up(edit journal, edit count, until: count + 1)
+    expect recover_count().1 == count
+  }
+}

@@ -1,7 +1,7 @@
 # Notes
 
 ## Open questions
-- **How many stuck bookkeeping bytes does the heap have to survive?** It steps over any that are at least a third of the area apart. But a snapshot needs an unbroken run of good bytes, so a few closer ones can end the bookkeeping for good, long before its endurance. That's likelier the more blocks there are. The alternative is a new format whose frames can skip a byte.
+There are none.
 
 ## Rules that must always hold
 1. A retired line is never allocated again, even after a restart.
@@ -12,6 +12,7 @@
 6. A line's recorded wear is never less than its real wear, so my data is never on a byte that's past its endurance.
 7. Extra writes stay few, and the bookkeeping has no hot spot.
 8. One flipped bit in the bookkeeping never loses a block, gives it another's bytes, lowers recorded wear or brings back a retired line.
+9. Stuck bookkeeping bytes within the limit in README.md never end my heap, and no number of them loses a change that succeeded.
 
 ## Other rules
 - Ids run from 0 to 65,535, and a block has at least one byte.

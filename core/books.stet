@@ -106,8 +106,8 @@ pub fn Books.commit(edit self, change: Change) {
   proved require @ledger.allows(change), not @journal.is_interrupted
 
   // A change that takes effect has one record, and any snapshot is of the ledger just before it.
-  claim before Journal.put_record(_, record) { record == change_bytes(change) }
-  claim before Journal.checkpoint(_, snapshot, _) { snapshot == snapshot_bytes(old @ledger) }
+  claim before Journal.put_record(_, record, _) { record == change_bytes(change) }
+  claim before Journal.checkpoint(_, snapshot, _, _) { snapshot == snapshot_bytes(old @ledger) }
   claim Journal.append.calls.size <= 1
   claim if succeeds { Journal.put_record returned :stored }
 

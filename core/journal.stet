@@ -7,6 +7,14 @@
 // the highest, and no fixed spot has to point to it. A record's checksum goes on from that of the
 // frame before it, which tells it from a torn record and from one that an earlier lap left.
 //
+// After a stuck byte, the journal starts again with a snapshot. If that finds no unbroken run
+// that's long enough, it turns to snapshots in pieces for good. Small frames can step over stuck
+// bytes:
+//
+//   snapshot in pieces: a snapshot frame that holds just the payload's CRC-32C, and then the payload
+//                       in record frames, of which the last is short
+//   resumed frame:      position (le64), and then a piece or a record that met a stuck byte
+//
 // A checksum also mends one flipped bit (see recovery.stet). So a frame that's given up mustn't be
 // left nearly whole, and nothing may depend for long on one that has no flip to spare.
 
@@ -22,6 +30,15 @@ import ./problem { Problem }
 const position_size = 8
 const max_record_size = 127  // Its size is then a varint, as a snapshot's is.
 const max_record_frame = 1 + max_record_size + checksum_size
+
+// Larger pieces lose more to each stuck byte, and smaller ones more to their checksums. These make
+// a snapshot a third longer, and lose up to 29 bytes. With one stuck byte in 200, the largest
+// snapshot still fits in half of the ring.
+const piece_size = 16
+
+// The checksum of a snapshot's first frame says whether pieces follow, by what it goes on from.
+const whole_seed: u32 = 0
+const pieces_seed: u32 = 0xffff_ffff
 
 // No frame begins later, so that a position that's read back can't overflow. It would take a ring
 // of a gigabyte to get there.
@@ -39,6 +56,7 @@ pub type Journal {
   checksum: u32 = 0,
   frame: List<u8> = [],         // Kept to save an allocation for each record.
   is_mended: Bool = false,      // Whether a live frame is a bit off, so that a new snapshot is due.
+  is_in_pieces: Bool = false,   // Whether the live snapshot is.
   strays: List<Position> = [],  // Where frames were begun past the head, before the restart.
 
   // Whether the power failed during a frame. Only reading the ring again can tell if it counts.
@@ -47,7 +65,7 @@ pub type Journal {
   claim @tail <= @head <= max_position + @ring.size
 
 // Live frames may fill half the ring, so a snapshot costs no more than the records that follow it.
-// The other half has room for two tries at the next snapshot, in case the first meets a stuck byte.
+// The other half has room for two tries at the next snapshot, or for its pieces.
 pub fn ring_size(max_snapshot: Int, max_record: u8) -> Int {
   require 0 <= max_snapshot <= 1 << 60
 
@@ -61,7 +79,7 @@ pub fn Journal.create(ring: Ring, snapshot: [u8]) -> Journal {
 
   start = ring.wipe()
   var journal = Journal { ring, tail: start, head: start }
-  journal.checkpoint(snapshot, from: start)
+  journal.checkpoint(snapshot, from: start, in_pieces: false)
   journal
 }
 
@@ -91,17 +109,29 @@ pub fn Journal.append(edit self, record: [u8], snapshot: fn() -> List<u8>) {
 
   if not @strays.is_empty() { @spoil_strays() }
   one_lap_on = @head + @ring.size
-  if @is_mended or @head + 1 + record.size + checksum_size - @tail > @ring.size / 2 {
-    @checkpoint(snapshot(), from: @head)
+  if @is_mended or not @has_room_for(record, @head) {
+    @checkpoint(snapshot(), from: @head, in_pieces: @is_in_pieces)
   }
 
-  while @put_record(record) is :stuck(index) {
-    invariant @ring == old @ring and @head >= old @head
-    decreases max_position + @ring.size - @head
+  var position = @head
+  while @put_record(record, position) is :stuck(index) {
+    invariant @ring == old @ring and old @head <= @head <= position <= max_position + 2 * @ring.size
+    decreases max_position + 2 * @ring.size - position
 
-    if @head >= one_lap_on { fail Problem.journal_worn_out }
-    @checkpoint(snapshot(), from: @head + index + 1)
+    position += index + 1
+    if @is_in_pieces and @has_room_for(record, position) { continue }
+    if @head - one_lap_on >= @ring.size { fail Problem.journal_worn_out }
+    @checkpoint(snapshot(), from: position, in_pieces: @is_in_pieces or @head >= one_lap_on)
+    position = @head
   }
+}
+
+// Whether a record there would leave half of the ring for the next snapshot.
+fn Journal.has_room_for(self, record: [u8], position: Int) -> Bool {
+  require @head <= position <= max_position + 2 * @ring.size
+
+  header_size = if position > @head { position_size + 1 } else { 1 }
+  position + header_size + record.size + checksum_size - @tail <= @ring.size / 2
 }
 
 // A flipped bit could complete a torn snapshot, which would then hide the records in front of it.
@@ -121,48 +151,87 @@ spec fn Journal.are_spare(self, position: Int, bytes: [u8]) -> Bool {
   @head <= position and position + bytes.size <= @tail + @ring.size
 }
 
-fn Journal.put_record(edit self, record: [u8]) -> Outcome {
-  require record.size <= max_record_size
+fn Journal.put_record(edit self, record: [u8], position: Int) -> Outcome {
+  require record.size <= max_record_size, @head <= position <= max_position + 2 * @ring.size
 
-  @frame.clear()
-  @frame.push(u8(record.size))
-  @frame.extend(record)
-  @put_frame(@head, seed: @checksum)
+  @put_next(record, position)
 }
 
-// Writes a snapshot at the first position that takes it. The older frames stay live until then.
-fn Journal.checkpoint(edit self, snapshot: [u8], from: Int) {
-  require @head <= from <= max_position + 2 * @ring.size + 1
+// Writes a new snapshot, at `from` or later. The older frames stay live until it's all there.
+fn Journal.checkpoint(edit self, snapshot: [u8], from: Int, in_pieces: Bool) {
+  require @head <= from <= max_position + 2 * @ring.size
 
   claim @ring == old @ring and @head >= old @head
   claim if succeeds { @head > from and not @is_interrupted }
   claim if fails Problem(problem) { problem is :journal_worn_out }
 
-  var position = from
-  while @put_snapshot(snapshot, position) is :stuck(index) {
-    invariant @ring == old @ring
-      and old @head == @head <= position <= max_position + 2 * @ring.size + 1
-    decreases max_position + 2 * @ring.size + 1 - position
-
-    position += index + 1
+  if not in_pieces and @put_first(snapshot, from, whole_seed) is some(tail) {
+    (@tail, @is_mended) = (tail, false)
+    return
   }
 
-  (@tail, @is_mended) = (position, false)
+  (head, checksum) = (@head, @checksum)
+  tail = @put_pieces(snapshot, from) else {
+    (@head, @checksum) = (head, checksum)
+    fail Problem.journal_worn_out
+  }
+
+  (@tail, @is_mended, @is_in_pieces) = (tail, false, true)
 }
 
-fn Journal.put_snapshot(edit self, snapshot: [u8], position: Int) -> Outcome {
-  require @head <= position <= max_position + 2 * @ring.size + 1
+// Returns where the snapshot begins, or none if there was no room for it.
+fn Journal.put_pieces(edit self, snapshot: [u8], from: Int) -> Position? {
+  require @head <= from <= max_position + 2 * @ring.size
+
+  // The CRC keeps these pieces apart from those of an earlier try at the same position.
+  tail = try @put_first(crc32c(0, snapshot).le_bytes(), from, pieces_seed)
+  for start in 0..=snapshot.size by piece_size {
+    piece = snapshot[start..].first_items(piece_size)
+    var position = @head
+    while (@put_next(piece, position) catch Problem(_) { return none }) is :stuck(index) {
+      decreases max_position + 2 * @ring.size - position
+
+      position += index + 1
+    }
+  }
+
+  tail
+}
+
+// Writes a snapshot's first frame at the first position that takes it, and returns that.
+fn Journal.put_first(edit self, payload: [u8], from: Int, seed: u32) -> Position? {
+  require @head <= from <= max_position + 2 * @ring.size
+
+  var position = from
+  loop {
+    invariant @ring == old @ring and old @head == @head <= position <= max_position + 2 * @ring.size
+    decreases max_position + 2 * @ring.size - position
+
+    @frame.clear()
+    @frame.put_le64(u64(position))
+    leb128.put(edit @frame, u64(payload.size))
+    @frame.extend(payload)
+    match @put_frame(position, seed) catch Problem(_) { return none } {
+      :stored => return position
+      :stuck(index) => position += index + 1
+    }
+  }
+}
+
+// Writes a record or a piece. If it's resumed past the head, it has to say where it is.
+fn Journal.put_next(edit self, payload: [u8], position: Int) -> Outcome {
+  require payload.size <= max_record_size, @head <= position <= max_position + 2 * @ring.size
 
   @frame.clear()
-  @frame.put_le64(u64(position))
-  leb128.put(edit @frame, u64(snapshot.size))
-  @frame.extend(snapshot)
-  @put_frame(position, seed: 0)
+  if position > @head { @frame.put_le64(u64(position)) }
+  @frame.push(u8(payload.size))
+  @frame.extend(payload)
+  @put_frame(position, seed: @checksum)
 }
 
 // Ends `frame` with its checksum, and writes it.
 fn Journal.put_frame(edit self, position: Int, seed: u32) -> Outcome {
-  require @head <= position <= max_position + 2 * @ring.size + 1
+  require @head <= position <= max_position + 2 * @ring.size
 
   // It never writes over a live frame, which a power cut would leave with nothing in its place.
   claim before Ring.store(_, at, bytes) { (old self).are_spare(at, bytes) }
@@ -183,8 +252,11 @@ fn Journal.put_frame(edit self, position: Int, seed: u32) -> Outcome {
 
   @is_interrupted = true
   outcome = @ring.store(position, @frame)
-  if outcome is :stuck(index) and @ring.nearly_holds(position + index, @frame[index..]) {
-    @ring.spoil(position, @frame)
+  if outcome is :stuck(index) {
+    // The next try writes over the rest of the frame, and may get a byte or two of a checksum
+    // right.
+    rest = if index < @frame.size - checksum_size { @frame[index..] } else { @frame[index..][..1] }
+    if @ring.nearly_holds(position + index, rest) { @ring.spoil(position, @frame) }
   }
 
   @is_interrupted = false

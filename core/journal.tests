@@ -50,6 +50,10 @@ test "the ring wears evenly, and stops at its endurance" {
 
 test "a power cut at any byte loses at most the record in hand" {
   var journal = Journal.create(area, snapshot_of(0)), count: u32 = 0
+  if each(false, true) {
+    journal.checkpoint(snapshot_of(0), from: journal.head, in_pieces: true)
+  }
+
   if each(false, true) { Memory.weaken(100, endurance: 0) }
   Memory.cut_power_after(each(0..400))
   expect count_up(edit journal, edit count, until: 200) fails PowerLost {}
@@ -95,7 +99,7 @@ test "a snapshot may reach the live one, but not overlap it" {
 test "a snapshot at the last position is found, but nothing can follow it" {
   endless = Ring { ..area, max_laps: Int.max_value() }
   var journal = Journal { ring: endless, tail: max_position, head: max_position }, count: u32 = 7
-  journal.checkpoint(snapshot_of(count), from: max_position)
+  journal.checkpoint(snapshot_of(count), from: max_position, in_pieces: false)
   expect count_up(edit journal, edit count, until: 8) fails :journal_worn_out
   expect recover(endless)?.snapshot == snapshot_of(7)
 }
@@ -141,6 +145,10 @@ test "one flipped bit loses no record, whatever power cuts and stuck bytes came 
   var rng = random.new(seed), suspects = List<Int>()
   var journal = Journal.create(area, snapshot_of(0)), count: u32 = 0
   var least: u32 = 0, most: u32 = 0  // These differ while an interrupted record may count or not.
+  if rng.chance(0.5) {
+    journal.checkpoint(snapshot_of(0), from: journal.head, in_pieces: true)
+  }
+
   for _ in 0..80 {
     if rng.chance(0.03) {
       first = journal.head + rng.between(-60, 20)
@@ -186,6 +194,33 @@ test "a record that was refused never counts, however nearly it was stored" {
   count_up(edit journal, edit count, until: 1) catch Problem.journal_worn_out {}
   expect recover_count().1 == count
   check_flips([area.start + last], count, count)
+}
+
+test "a try that was given up isn't completed by the one that resumes it" {
+  var journal = Journal { ring: area }
+  journal.checkpoint(snapshot_of(0), from: 0, in_pieces: true)
+
+  // This record's last byte is also the first of a try that would begin there.
+  last = journal.head + 8
+  var record = u32(0).le_bytes(), frame = List<u8>()
+  for number in 0..9999 {
+    record = u32(number).le_bytes()
+    frame = concat([[4], record])
+    frame.put_le32(crc32c(journal.checksum, frame))
+    if frame[8] == last { break }
+  }
+
+  expect frame[8] == last
+  stuck = area.start + last - 1
+  Memory.write(stuck, frame[7] ^ 1)
+  Memory.weaken(stuck, endurance: 0)
+  journal.append(record, () => snapshot_of(0))
+  journal.append([9], () => snapshot_of(0))
+  before = recover(area)?.journal.head
+
+  Memory.weaken(stuck, endurance: 9)
+  flip(stuck, bit: 0)
+  expect before == journal.head and recover(area)?.journal.head == before
 }
 
 test "a torn snapshot doesn't undo a record that was stored in front of it" {
@@ -242,6 +277,12 @@ test "a ring survives one stuck byte in 200, however full it is" (seed: u32) {
   }
 
   var journal = with Memory = edit chip { Journal.create(ring, snapshot) }
+  if rng.chance(0.5) {
+    with Memory = edit chip {
+      journal.checkpoint(snapshot, from: journal.head, in_pieces: true)
+    }
+  }
+
   while journal.laps() < 6 {
     if rng.chance(0.5) and to_stick.pop() is some(address) { chip.weaken(address, endurance: 0) }
     (tail, record, next) = (journal.tail, rng.bytes(22), rng.bytes(snapshot_size))
@@ -271,5 +312,28 @@ test "a ring survives far more stuck bytes, if they leave room for whole snapsho
   for _ in 0..40 {
     count_up(edit journal, edit count, until: count + 1)
     expect recover_count().1 == count
+  }
+}
+
+test "a snapshot in pieces reads back with any one bit flipped, whatever its size" {
+  set_time_limit(120s)
+  snapshot = List.filled_by(each(0, 15, 16, 17, 40), index => u8(index + 1))
+  for offset in [3, 30] {
+    Memory.write(area.start + offset, 0xee)
+    Memory.stick(offset, offset + 1)
+  }
+
+  var journal = Journal { ring: area }
+  journal.checkpoint(snapshot, from: 0, in_pieces: true)
+  Memory.weaken(area.start + 3, endurance: 50)
+  Memory.weaken(area.start + 30, endurance: 50)
+  for address in area.start..area.start + journal.head {
+    for bit in 0..8 {
+      flip(address, bit)
+      expect recover(area) is some(found)
+        and found.snapshot == snapshot
+        and found.records.is_empty()
+      flip(address, bit)
+    }
   }
 }

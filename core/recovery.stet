@@ -85,30 +85,76 @@ fn Reader.newest(self, from: Int, needs_record: Bool) -> Recovered? {
 fn Reader.journal_at(self, tail: Position, needs_record: Bool) -> Recovered? {
   claim if result is some(found) { found.is_from(@ring) }
 
-  // Mending a snapshot is slow, and stuck bytes can leave thousands of tries at one.
   live = @bytes[tail % @ring.size..][..@ring.size]
-  snapshot = try @positioned_frame(live, tail, seed: 0, end => {
-    not needs_record or may_have_record(live, end)
-  })
-
-  var used = snapshot.size, checksum = snapshot.checksum, is_mended = snapshot.is_mended
-  var records = List<List<u8>>()
-  while read_frame(live[used..].first_items(max_record_frame), checksum, _ => @mends)
-      is some(record) {
-    // Each record takes up some of the ring.
-    invariant records.size <= used <= @ring.size
+  (first, is_in_pieces) = try @first_frame(live, tail, needs_record)
+  var used = first.size, checksum = first.checksum, is_mended = first.is_mended
+  var payloads = List<List<u8>>(), snapshot = first.payload
+  while @next_frame(live[used..], tail + used, checksum, is_in_pieces) is some(frame) {
+    // Each frame takes up some of the ring.
+    invariant payloads.size <= used <= @ring.size
     decreases @ring.size - used
 
-    used += record.size
-    checksum = record.checksum
-    is_mended = is_mended or record.is_mended
-    records.push(record.payload)
+    used += frame.size
+    checksum = frame.checksum
+    is_mended = is_mended or frame.is_mended
+    payloads.push(frame.payload)
   }
 
-  if needs_record and snapshot.is_mended and records.is_empty() { return none }
-  strays = @begun_between(tail + used + 1, tail + @ring.size)
-  journal = Journal { ring: @ring, tail, head: tail + used, checksum, is_mended, strays }
-  Recovered { journal, snapshot: snapshot.payload, records }
+  piece_count = if is_in_pieces {
+    1 + try payloads.find_where(piece => piece.size < piece_size)
+  } else {
+    0
+  }
+
+  records = payloads.split_off(piece_count)
+  if is_in_pieces { snapshot = payloads.flat_map(piece => piece) }
+  if needs_record and is_mended and records.is_empty() { return none }
+
+  head = tail + used
+  strays = @begun_between(head + 1, tail + @ring.size)
+  journal = Journal { ring: @ring, tail, head, checksum, is_mended, is_in_pieces, strays }
+  Recovered { journal, snapshot, records }
+}
+
+// Returns a snapshot's first frame, and whether pieces follow.
+fn Reader.first_frame(self, live: [u8], tail: Position, needs_record: Bool) -> (Frame, Bool)? {
+  claim if result is some((frame, _)) { 0 < frame.size <= live.size }
+
+  small = live.first_items(position_size + 1 + 2 * checksum_size)
+  if positioned_frame(small, tail, pieces_seed, _ => @mends) is some(frame) { return (frame, true) }
+
+  // Mending a whole snapshot is slow, and stuck bytes can leave thousands of tries at one.
+  frame = try positioned_frame(live, tail, whole_seed, size => {
+    @mends and (not needs_record or may_have_record(live, size))
+  })
+
+  (frame, false)
+}
+
+// Returns the piece or the record that follows `head`. Its size includes any bytes stepped over.
+fn Reader.next_frame(self, rest: [u8], head: Int, seed: u32, may_resume: Bool) -> Frame? {
+  require head >= 0
+
+  claim if result is some(frame) { 0 < frame.size <= rest.size }
+
+  // A whole frame comes first, since a try that was given up could pass for a mended one by chance.
+  for mends in [false, @mends] {
+    if read_frame(rest.first_items(max_record_frame), seed, _ => mends) is some(frame) {
+      return frame
+    }
+
+    if not may_resume { continue }
+    for position in @positions[@positions.partition_point(other => other <= head)..] {
+      gap = position - head
+      if not 0 < gap < rest.size { break }
+      bytes = rest[gap..].first_items(position_size + max_record_frame)
+      var frame = positioned_frame(bytes, position, seed, _ => mends) else continue
+      frame.size += gap
+      return frame
+    }
+  }
+
+  none
 }
 
 // Whether a record follows the checksum that ends at `end`. A flipped bit in that checksum looks
@@ -121,8 +167,7 @@ fn may_have_record(bytes: [u8], end: Size) -> Bool {
 }
 
 // Reads a frame that begins with its position. `should_mend` is given a size that it may have.
-fn Reader.positioned_frame(
-  self,
+fn positioned_frame(
   bytes: [u8],
   position: Position,
   seed: u32,
@@ -133,12 +178,12 @@ fn Reader.positioned_frame(
   if bytes.size < position_size { return none }
   header = u64(position).le_bytes()
   is_intact = bytes.starts_with(header)
-  if not is_intact and not @mends { return none }
   var frame = try read_frame(bytes[position_size..], crc32c(seed, header), size => {
-    @mends and is_intact and should_mend(position_size + size)
+    is_intact and should_mend(position_size + size)
   })
 
   frame.size += position_size
+  if not is_intact and not should_mend(frame.size) { return none }
   frame.is_mended = frame.is_mended or not is_intact
   frame
 }

@@ -60,3 +60,16 @@ test "a bit can flip as well" {
     Memory.write(address, Memory.read(address) ^ 1)
   }
 }
+
+// Two of the gaps hold a snapshot and a few records, and the others hold neither.
+test "stuck bytes don't use up the bookkeeping's laps, even with a restart for each call" {
+  set_time_limit(120s)
+  var heap = sixty_blocks()
+  Memory.stick([2300, 2620, 2795, 2970, 3145, 3465, 3640, 3815, 3990])
+  for count in 1..=3000 {
+    heap.replace(0, u32(count).le_bytes())
+    heap = WearHeap.open()
+  }
+
+  expect has_counted_to(heap, 3000) and heap.report().journal_laps < 150
+}

@@ -337,3 +337,25 @@ test "a snapshot in pieces reads back with any one bit flipped, whatever its siz
     }
   }
 }
+
+test "records soon get a fair part of each lap, wherever one byte in 200 is stuck" (seed: u32) {
+  set_time_limit(120s)
+  var rng = random.new(seed)
+  snapshot = rng.bytes(rng.between(150, 450))
+  ring = Ring { start: 0, size: ring_size(snapshot.size, max_record: 22), max_laps: 1000 }
+  var chip = SimulatedMemory.new(ring.size, endurance: 9999), address = 0
+  for _ in 0..ring.size / 200 {
+    chip.weaken(address % ring.size, endurance: 0)
+    address += if rng.chance(0.5) { snapshot.size + rng.below(80) } else { rng.between(1, 400) }
+  }
+
+  with Memory = edit chip {
+    var journal = Journal.create(ring, snapshot), record_bytes = 0
+    while journal.laps() <= 75 {
+      journal.append(rng.bytes(22), () => snapshot)
+      if journal.laps() > 67 { record_bytes += 27 }
+    }
+
+    expect record_bytes >= ring.size  // That's an eighth of these laps.
+  }
+}

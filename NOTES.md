@@ -31,6 +31,7 @@ There are none.
 - The gap is a sixteenth of the endurance, and at least two wear steps. A frequently rewritten block should move if that lowers its peak wear by a gap. A rarely rewritten one should move if every line of a hole is two gaps more worn than its peak, and goes to the most worn hole.
 - A report lists blocks on retired lines first, then the most worn busy blocks, then the freshest idle ones. The last two kinds are only listed while there's a hole for each of them. An earlier move may still take that hole, and then `move` can return false.
 - A torn record counts if it's only one bit from whole. After `open` has mended a record or a snapshot, the next record comes with a new snapshot. The label is never rewritten, so a flipped bit stays there.
-- A record that a power cut tears is tried again in the same place. The report's bookkeeping wear counts laps, so it leaves out those tries, and the wipe when the heap is formatted.
+- A record that a power cut tears is tried again in the same place. The report's bookkeeping wear counts laps, so it leaves out those tries, the tries of a snapshot that finds no room, the wipe when the heap is formatted, and the surveys below.
+- Once in 64 laps, a bookkeeping area with stuck bytes may write to all of its spare bytes, to find them. If they're within the limit and waste half of each lap, it turns to a format that steps over them.
 - Once the bookkeeping area has been round as often as the endurance, or stuck bytes leave it no room, calls that need a record fail with `journal_worn_out`. Blocks can still be read.
 - A memory that holds a heap can't be formatted again, since that would forget its wear. Zeroing all of its last four bytes allows it, and the new heap then takes nothing from the old one, even where bytes are stuck.

@@ -7,12 +7,12 @@
 // the highest, and no fixed spot has to point to it. A record's checksum goes on from that of the
 // frame before it, which tells it from a torn record and from one that an earlier lap left.
 //
-// After a stuck byte, the journal starts again with a snapshot. If that finds no unbroken run
-// that's long enough, it turns to snapshots in pieces for good. Small frames can step over stuck
-// bytes:
+// After a stuck byte, the journal starts again with a snapshot, which copes best with long runs of
+// them. If it finds no room, or wastes most of each lap, the journal turns for good to small frames
+// that can step over a stuck byte:
 //
-//   snapshot in pieces: a snapshot frame that holds just the payload's CRC-32C, and then the payload
-//                       in record frames, of which the last is short
+//   snapshot in pieces: a snapshot frame that holds just the payload's CRC-32C, and then the
+//                       payload in record frames, of which the last is short
 //   resumed frame:      position (le64), and then a piece or a record that met a stuck byte
 //
 // A checksum also mends one flipped bit (see recovery.stet). So a frame that's given up mustn't be
@@ -35,6 +35,10 @@ const max_record_frame = 1 + max_record_size + checksum_size
 // a snapshot a third longer, and lose up to 29 bytes. With one stuck byte in 200, the largest
 // snapshot still fits in half of the ring.
 const piece_size = 16
+const bytes_per_stuck_byte = 200
+
+// A survey costs a lap's wear, and is only made if a stuck byte has just been met.
+const laps_per_survey = 64
 
 // The checksum of a snapshot's first frame says whether pieces follow, by what it goes on from.
 const whole_seed: u32 = 0
@@ -165,18 +169,41 @@ fn Journal.checkpoint(edit self, snapshot: [u8], from: Int, in_pieces: Bool) {
   claim if succeeds { @head > from and not @is_interrupted }
   claim if fails Problem(problem) { problem is :journal_worn_out }
 
+  old_head = @head
   if not in_pieces and @put_first(snapshot, from, whole_seed) is some(tail) {
+    // Surveys go by position, since a controller may restart too often for anything to be counted.
+    period = laps_per_survey * @ring.size
+    is_survey_due = tail > old_head and @tail / period < tail / period
     (@tail, @is_mended) = (tail, false)
-    return
+    if not is_survey_due or not @survey_calls_for_pieces() { return }
   }
 
   (head, checksum) = (@head, @checksum)
-  tail = @put_pieces(snapshot, from) else {
+  tail = @put_pieces(snapshot, max(from, head)) else {
     (@head, @checksum) = (head, checksum)
     fail Problem.journal_worn_out
   }
 
   (@tail, @is_mended, @is_in_pieces) = (tail, false, true)
+}
+
+// Tries every byte outside a new snapshot. Pieces are called for if the stuck ones are few enough
+// that they're sure to fit, and starting again after each would waste half of the ring.
+fn Journal.survey_calls_for_pieces(self) -> Bool {
+  claim before Ring.store(_, at, bytes) { @are_spare(at, bytes) }
+
+  snapshot_size = @head - @tail
+  var stuck_count = 0, good_from = @head, waste = 0
+  for position in @head..@tail + @ring.size {
+    other: u8 = if @ring.byte_at(position) == 0 { 0xff } else { 0 }
+    if @ring.store(position, [other]) is :stored { continue }
+    stuck_count += 1
+    if stuck_count > @ring.size / bytes_per_stuck_byte { return false }
+    waste += min(position - good_from, snapshot_size)
+    good_from = position
+  }
+
+  waste + snapshot_size > @ring.size / 2
 }
 
 // Returns where the snapshot begins, or none if there was no room for it.
@@ -276,13 +303,19 @@ fn Ring.store(self, position: Int, bytes: [u8]) -> Outcome {
   :stored
 }
 
+fn Ring.byte_at(self, position: Int) -> u8 {
+  require position >= 0
+
+  Memory.read(@start + position % @size)
+}
+
 // Whether one flipped bit and one that's mended could make up the difference.
 fn Ring.nearly_holds(self, position: Int, bytes: [u8]) -> Bool {
   require 0 <= position <= max_position + @size
 
   var wrong_bits = 0
   for index, byte in bytes {
-    wrong_bits += (Memory.read(@start + (position + index) % @size) ^ byte).count_ones()
+    wrong_bits += (@byte_at(position + index) ^ byte).count_ones()
     if wrong_bits > 2 { return false }
   }
 

@@ -340,6 +340,14 @@ test "a snapshot in pieces reads back with any one bit flipped, whatever its siz
 
 test "records soon get a fair part of each lap, wherever one byte in 200 is stuck" (seed: u32) {
   set_time_limit(120s)
+  check_share_of_laps(seed)
+}
+
+test "a survey is made even if the record before it got past a stuck byte by luck" {
+  check_share_of_laps(2_687_176)
+}
+
+fn check_share_of_laps(seed: u32) {
   var rng = random.new(seed)
   snapshot = rng.bytes(rng.between(150, 450))
   ring = Ring { start: 0, size: ring_size(snapshot.size, max_record: 22), max_laps: 1000 }

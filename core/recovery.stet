@@ -42,9 +42,11 @@ fn find_positions(ring: Ring, bytes: [u8]) -> List<Position> {
     is_a_flip_away[Int((size - flip % size) % size)] = true
   }
 
+  width = min(size.bit_width() + max(ring.max_laps, 0).bit_width(), 63)  // No position has more bits.
   var positions = List<Position>()
   for offset in 0..ring.size {
     word = bytes.le64(offset) else continue
+    if (word >> width).count_ones() > 1 { continue }
     if not is_a_flip_away[(Int(word % size) - offset).abs()] { continue }
     for flip in flips {
       position = Position.of(word ^ flip) else continue

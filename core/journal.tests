@@ -246,6 +246,10 @@ test "a snapshot with no records outlives a flip, though the one before is stuck
   size = journal.head
   Memory.stick(from: 0, to: size)
   count_up(edit journal, edit count, until: 3)
+  if each(false, true) {  // Then the tries that write over the records leave no whole position.
+    for offset in size + 1..journal.head by 2 { Memory.stick(from: offset, to: offset + 1) }
+  }
+
   Memory.stick(from: journal.head, to: 150)
   Memory.stick(from: 150 + size, to: area.size)
   expect count_up(edit journal, edit count, until: 4) fails :journal_worn_out

@@ -6,9 +6,19 @@ pub data Recovered { journal: Journal, snapshot: List<u8>, records: List<List<u8
 
 type Frame { payload: List<u8>, size: Size, checksum: u32, is_mended: Bool = false }
 
-// With two copies of the ring in `bytes`, a frame that wraps around is in one piece.
-type Reader { ring: Ring, bytes: List<u8>, positions: List<Position>, mends: Bool }
-  where bytes.size == 2 * ring.size
+type Reader {
+  ring: Ring,
+  bytes: List<u8>,            // With two copies of the ring, a frame that wraps is in one piece.
+  positions: List<Position>,  // Those whose own bytes hold them, give or take a bit.
+  begun: List<Position>,      // Those whose own bytes hold them exactly. Both lists rise.
+  mends: Bool,
+} where bytes.size == 2 * ring.size
+
+// No frame that holds its position is smaller.
+const min_positioned_frame = position_size + 1 + checksum_size
+
+// A snapshot's own bytes may look like the start of another by chance, but never this often.
+const max_lookalikes = 8
 
 // Finds the newest snapshot, and the records that follow it.
 pub fn recover(ring: Ring, mends: Bool = true) -> Recovered? {
@@ -16,20 +26,22 @@ pub fn recover(ring: Ring, mends: Bool = true) -> Recovered? {
 
   lap = device.load(ring.start, ring.size)
   bytes = lap + lap
-  reader = Reader { ring, positions: find_positions(ring, bytes), bytes, mends }
+  positions = find_positions(ring, bytes)
+  begun = positions.filter(position => bytes.le_i64(position % ring.size) == position)
+  reader = Reader { ring, bytes, positions, begun, mends }
+  newest = try reader.newest_before(max_position + 1)
+  if not newest.journal.is_mended or not newest.records.is_empty() { return newest }
 
-  // A snapshot that's a bit off may be a torn one, which this package's first version went on
-  // without. If no record follows it, it adds nothing, so it only counts if the one before is gone.
-  sure = reader.newest(from: 0, needs_record: true)
-  from = if sure is some(found) { reader.first_to_replace(found.journal.tail) } else { 0 }
-  reader.newest(from, needs_record: false) else sure
+  // This may be a torn snapshot, in front of which the package's first version stored a record. If
+  // the older frames come this close, no later lap has cut them short, and they lack nothing.
+  older = reader.newest_before(newest.journal.tail) else return newest
+  if newest.journal.tail - older.journal.head < min_positioned_frame { older } else { newest }
 }
 
 spec fn Recovered.is_from(self, ring: Ring) -> Bool {
   @journal.ring == ring and not @journal.is_interrupted and @records.size <= @journal.head
 }
 
-// The positions whose own bytes hold them, give or take a bit, in rising order.
 fn find_positions(ring: Ring, bytes: [u8]) -> List<Position> {
   require bytes.size == 2 * ring.size
 
@@ -42,7 +54,8 @@ fn find_positions(ring: Ring, bytes: [u8]) -> List<Position> {
     is_a_flip_away[Int((size - flip % size) % size)] = true
   }
 
-  width = min(size.bit_width() + max(ring.max_laps, 0).bit_width(), 63)  // No position has more bits.
+  // A position fits in this many bits, so at most one of those above them is set.
+  width = min(size.bit_width() + max(ring.max_laps, 0).bit_width(), 63)
   var positions = List<Position>()
   for offset in 0..ring.size {
     word = bytes.le64(offset) else continue
@@ -60,35 +73,25 @@ fn find_positions(ring: Ring, bytes: [u8]) -> List<Position> {
   positions
 }
 
-// A snapshot that's stuck can outlast its records. They may be gone if the next lap has reached it.
-fn Reader.first_to_replace(self, tail: Position) -> Int {
-  next_lap = tail + @ring.size
-  if @begun_between(next_lap, next_lap + @ring.size).is_empty() { next_lap } else { tail + 1 }
+fn after(positions: [Position], position: Int) -> [Position] {
+  positions[positions.partition_point(other => other <= position)..]
 }
 
-fn Reader.begun_between(self, from: Int, to: Int) -> List<Position> {
-  @positions.filter(position => {
-    from <= position < to and @bytes.le_i64(position % @ring.size) == position
-  })
-}
-
-fn Reader.newest(self, from: Int, needs_record: Bool) -> Recovered? {
+fn Reader.newest_before(self, end: Int) -> Recovered? {
   claim if result is some(found) { found.is_from(@ring) }
 
   for position in reverse @positions {
-    if position < from { break }
-    if @journal_at(position, needs_record) is some(found) { return found }
+    if position < end and @journal_at(position) is some(found) { return found }
   }
 
   none
 }
 
-// With `needs_record`, a snapshot that has to be mended only counts if a record follows it.
-fn Reader.journal_at(self, tail: Position, needs_record: Bool) -> Recovered? {
+fn Reader.journal_at(self, tail: Position) -> Recovered? {
   claim if result is some(found) { found.is_from(@ring) }
 
   live = @bytes[tail % @ring.size..][..@ring.size]
-  (first, is_in_pieces) = try @first_frame(live, tail, needs_record)
+  (first, is_in_pieces) = try @first_frame(live, tail)
   var used = first.size, checksum = first.checksum, is_mended = first.is_mended
   var payloads = List<List<u8>>(), snapshot = first.payload
   while @next_frame(live[used..], tail + used, checksum, is_in_pieces) is some(frame) {
@@ -110,26 +113,24 @@ fn Reader.journal_at(self, tail: Position, needs_record: Bool) -> Recovered? {
 
   records = payloads.split_off(piece_count)
   if is_in_pieces { snapshot = payloads.flat_map(piece => piece) }
-  if needs_record and is_mended and records.is_empty() { return none }
 
   head = tail + used
-  strays = @begun_between(head + 1, tail + @ring.size)
+  strays = copy after(@begun, head)
   journal = Journal { ring: @ring, tail, head, checksum, is_mended, is_in_pieces, strays }
   Recovered { journal, snapshot, records }
 }
 
 // Returns a snapshot's first frame, and whether pieces follow.
-fn Reader.first_frame(self, live: [u8], tail: Position, needs_record: Bool) -> (Frame, Bool)? {
+fn Reader.first_frame(self, live: [u8], tail: Position) -> (Frame, Bool)? {
   claim if result is some((frame, _)) { 0 < frame.size <= live.size }
 
-  small = live.first_items(position_size + 1 + 2 * checksum_size)
+  small = live.first_items(min_positioned_frame + checksum_size)
   if positioned_frame(small, tail, pieces_seed, _ => @mends) is some(frame) { return (frame, true) }
 
-  // Mending a whole snapshot is slow, and stuck bytes can leave thousands of tries at one.
-  frame = try positioned_frame(live, tail, whole_seed, size => {
-    @mends and (not needs_record or may_have_record(live, size))
-  })
-
+  // Mending a whole snapshot is slow, and stuck bytes can leave thousands of overlapping tries.
+  crowded_from = after(@begun, tail).get(max_lookalikes) else Int.max_value()
+  frame =
+    try positioned_frame(live, tail, whole_seed, size => @mends and tail + size <= crowded_from)
   (frame, false)
 }
 
@@ -146,7 +147,7 @@ fn Reader.next_frame(self, rest: [u8], head: Int, seed: u32, may_resume: Bool) -
     }
 
     if not may_resume { continue }
-    for position in @positions[@positions.partition_point(other => other <= head)..] {
+    for position in after(@positions, head) {
       gap = position - head
       if not 0 < gap < rest.size { break }
       bytes = rest[gap..].first_items(position_size + max_record_frame)
@@ -157,15 +158,6 @@ fn Reader.next_frame(self, rest: [u8], head: Int, seed: u32, may_resume: Bool) -
   }
 
   none
-}
-
-// Whether a record follows the checksum that ends at `end`. A flipped bit in that checksum looks
-// like one in the record.
-fn may_have_record(bytes: [u8], end: Size) -> Bool {
-  seed = bytes.le32(end - checksum_size) else return false
-  rest = bytes.slice(end, bytes.size) else return false
-  (_, size) = frame_sizes(rest, rest.first_items(1)) else return false
-  checksum.mend(rest[..size], seed) is not none
 }
 
 // Reads a frame that begins with its position. `should_mend` is given a size that it may have.

@@ -120,6 +120,7 @@ pub fn Journal.append(edit self, record: [u8], snapshot: fn() -> List<u8>) {
   var position = @head
   while @put_record(record, position) is :stuck(index) {
     invariant @ring == old @ring and old @head <= @head <= position <= max_position + 2 * @ring.size
+    invariant @tail <= @head <= max_position + @ring.size
     decreases max_position + 2 * @ring.size - position
 
     position += index + 1
@@ -210,12 +211,20 @@ fn Journal.survey_calls_for_pieces(self) -> Bool {
 fn Journal.put_pieces(edit self, snapshot: [u8], from: Int) -> Position? {
   require @head <= from <= max_position + 2 * @ring.size
 
+  claim @ring == old @ring and @tail == old @tail and @head >= old @head
+  claim if succeeds and result is some(tail) { from <= tail < @head and not @is_interrupted }
+
   // The CRC keeps these pieces apart from those of an earlier try at the same position.
   tail = try @put_first(crc32c(0, snapshot).le_bytes(), from, pieces_seed)
   for start in 0..=snapshot.size by piece_size {
+    invariant @ring == old @ring and @tail == old @tail and tail < @head and not @is_interrupted
+    invariant @head <= max_position + @ring.size
+
     piece = snapshot[start..].first_items(piece_size)
     var position = @head
     while (@put_next(piece, position) catch Problem(_) { return none }) is :stuck(index) {
+      invariant @ring == old @ring and @tail == old @tail and @head <= max_position + @ring.size
+      invariant tail < @head <= position <= max_position + 2 * @ring.size
       decreases max_position + 2 * @ring.size - position
 
       position += index + 1
@@ -229,9 +238,14 @@ fn Journal.put_pieces(edit self, snapshot: [u8], from: Int) -> Position? {
 fn Journal.put_first(edit self, payload: [u8], from: Int, seed: u32) -> Position? {
   require @head <= from <= max_position + 2 * @ring.size
 
+  claim @ring == old @ring and @tail == old @tail and @head >= old @head
+  claim if succeeds and result is some(tail) { from <= tail < @head and not @is_interrupted }
+  claim if succeeds and result is none { @head == old @head }
+
   var position = from
   loop {
-    invariant @ring == old @ring and old @head == @head <= position <= max_position + 2 * @ring.size
+    invariant @ring == old @ring and @tail == old @tail
+    invariant old @head == @head <= from <= position <= max_position + 2 * @ring.size
     decreases max_position + 2 * @ring.size - position
 
     @frame.clear()
@@ -248,6 +262,12 @@ fn Journal.put_first(edit self, payload: [u8], from: Int, seed: u32) -> Position
 // Writes a record or a piece. If it's resumed past the head, it has to say where it is.
 fn Journal.put_next(edit self, payload: [u8], position: Int) -> Outcome {
   require payload.size <= max_record_size, @head <= position <= max_position + 2 * @ring.size
+
+  claim @ring == old @ring and @tail == old @tail
+  claim if succeeds and result is :stored { @head > position } else { @head == old @head }
+  claim if succeeds { position <= max_position and not @is_interrupted }
+  claim if succeeds and result is :stuck(index) { index < @ring.size }
+  claim if fails Problem(problem) { problem is :journal_worn_out }
 
   @frame.clear()
   if position > @head { @frame.put_le64(u64(position)) }
@@ -267,6 +287,7 @@ fn Journal.put_frame(edit self, position: Int, seed: u32) -> Outcome {
   claim if succeeds and result is :stored { @head > position } else { @head == old @head }
   claim if succeeds { position <= max_position and not @is_interrupted }
   claim if succeeds and result is :stuck(index) { index < @ring.size }
+  claim if fails Problem(problem) { problem is :journal_worn_out }
 
   checksum = crc32c(seed, @frame)
   @frame.put_le32(checksum)
@@ -280,8 +301,7 @@ fn Journal.put_frame(edit self, position: Int, seed: u32) -> Outcome {
   @is_interrupted = true
   outcome = @ring.store(position, @frame)
   if outcome is :stuck(index) {
-    // The next try writes over the rest of the frame, and may get a byte or two of a checksum
-    // right.
+    // The next try writes over the rest of the frame, and may get the end of a checksum right.
     rest = if index < @frame.size - checksum_size { @frame[index..] } else { @frame[index..][..1] }
     if @ring.nearly_holds(position + index, rest) { @ring.spoil(position, @frame) }
   }

@@ -1,6 +1,7 @@
 // Flips single bits in the bookkeeping of a controller's heap.
 
 import codec
+import random
 import wearheap { Options, WearHeap }
 import ../memory { Memory, PowerLost, SimulatedMemory }
 
@@ -108,4 +109,18 @@ test "a memory from the first version opens and carries on, even with a flipped 
   heap = WearHeap.open()
   expect heap.read(1) == u32(1000).le_bytes() and heap.read(2) == "beds at 07:00"
   expect heap.report().lines[1].state is :retired
+}
+
+test "the journal survives one flip after another, with a restart and a change in between" (
+  seed: u32,
+) {
+  set_time_limit(120s)
+  var rng = random.new(seed), heap = small_heap()
+  for count in 1..=100 {
+    heap.replace(1, u32(count).le_bytes())
+    before = heap.report()
+    flip(rng.between(2208, 4077), bit: rng.below(8))
+    heap = WearHeap.open()
+    expect heap.report() == before and heap.read(1) == u32(count).le_bytes()
+  }
 }

@@ -1,7 +1,7 @@
 # Notes
 
 ## Open questions
-There are none.
+- **Which comes first, when stuck bytes within the limit waste the bookkeeping's laps, and many more stick later?** The limit does (rule 9). Such an area turns to a format that steps over stuck bytes, so that it doesn't wear out early. If a long run of bytes then sticks too, far past the limit, it can give up where the first version happened to carry on. Otherwise it only turns to that format where the first version failed.
 
 ## Rules that must always hold
 1. A retired line is never allocated again, even after a restart.
@@ -33,5 +33,5 @@ There are none.
 - A torn record counts if it's only one bit from whole. After `open` has mended a record or a snapshot, the next record comes with a new snapshot. The label is never rewritten, so a flipped bit stays there.
 - A record that a power cut tears is tried again in the same place. The report's bookkeeping wear counts laps, so it leaves out those tries, the tries of a snapshot that finds no room, the wipe when the heap is formatted, and the surveys below.
 - Once in 64 laps, a bookkeeping area with stuck bytes may write to all of its spare bytes, to find them. If they're within the limit and waste half of each lap, it turns to a format that steps over them.
-- Once the bookkeeping area has been round as often as the endurance, or stuck bytes leave it no room, calls that need a record fail with `journal_worn_out`. Blocks can still be read.
+- Once the bookkeeping area has been round as often as the endurance, or stuck bytes leave it no room, calls that need a record fail with `journal_worn_out`. Blocks can still be read. Each such call tries again, which may wear the area's spare bytes.
 - A memory that holds a heap can't be formatted again, since that would forget its wear. Zeroing all of its last four bytes allows it, and the new heap then takes nothing from the old one, even where bytes are stuck.

@@ -68,6 +68,18 @@ Bookkeeping adds a record of about nine bytes for every 64 rewrites of a counter
 
 bench/main.stet times memories from 4 KiB to 8 MiB. Rewriting a counter takes 25 to 45 ns, and a free with an allocation 0.5 to 2 µs.
 
+## Faults in the bookkeeping
+The bookkeeping area lies between the lines and a label, which is the last 18 bytes. On 4 KiB it has 1,870 bytes.
+
+**One flipped bit** in the area or the label changes nothing: `open` gives the same heap, and `format` still refuses. If the power was cut too, the interrupted call may count or not. The area's next record leaves the flip behind, but one in the label stays there. To format a memory again, zero all of its last four bytes.
+
+Heavier damage may not be survived, and may not be noticed:
+- Two bits in one record or snapshot can make `open` fail with `damaged`, or silently give an earlier heap. Blocks may then be lost or hold another's bytes, wear may be too low, and retired lines may come back.
+- Two bits in the label can give `damaged`. In its last four bytes they give `not_formatted`, and the example above then erases the heap. A power cut at the very last write of `format` can leave the first of the two.
+- Blocks' own contents have no check, so a bit that flips there is read back flipped.
+
+**One stuck byte for each full 200 bytes** of the area is survived, which is nine on 4 KiB, wherever they lie and however full the heap is. So are any that are a third of the area apart, and usually many more. Beyond those limits, calls may fail with `journal_worn_out`, but blocks can still be read, and no change that succeeded is lost. A stuck byte in the label may make `format` fail. Stuck bytes do cost extra writes, so the area uses up its endurance sooner.
+
 ## What's proved and what's tested
 core/rules.stet states the rules of placement, and core/state.stet what each change does.
 
@@ -76,16 +88,17 @@ core/rules.stet states the rules of placement, and core/state.stet what each cha
 - **The freshest hole.** Each hole that's tried for a frequently rewritten block has the lowest recorded peak wear of the free holes at that moment, and the lowest address among equals. That covers allocating, replacing and every kind of move.
 - **Resting space.** A call only fails with `no_space` if no line is resting and no hole fits. An allocation with a new id and some contents isn't refused for anything else but the bookkeeping's failure or a power cut. A rest lasts for `rest` records, unless all resting space is released. That it's only released when no free hole fits is tested.
 - **A write that changes nothing.** Until `write` or `replace` has read a byte of the block that differs from yours, or is given a new size, it writes nothing at all and records no wear. The heap only writes a byte if it found a different value there when it last read it. Opening and reading write nothing.
-- **Restarts.** A change only takes effect once the journal has stored its record. Replaying a snapshot and the records since gives back every line's wear, retirement and remaining rest, and every block's place. The journal never stores a frame at a position that the latest snapshot or its records still need. That the journal finds those same bytes again is only tested.
+- **Restarts.** A change only takes effect once the journal has stored its record. Replaying a snapshot and the records since gives back every line's wear, retirement and remaining rest, and every block's place. The journal never stores a frame, spoils one or looks for stuck bytes at a position that the latest snapshot or its records still need. That the journal finds those same bytes again is only tested.
 - **Damage.** Whatever bytes the memory holds, `open` returns a heap or fails, and never panics or loops forever. Forged bookkeeping can still slow it, to seconds on 4 MiB. No index, sum or contract in the heap's code can fail, and allocating, writing, replacing and moving all come to an end.
 
 The proofs take the memory's answers as they come, and assume that its operations return. They don't show that an address is inside the memory, and the simulated one panics if it isn't.
 
-**Checked on every call:** every byte that's written is read back. Bookkeeping that's read back has to pass its checksum and make sense. A record that has decayed since it was written passes for a torn one, so it's lost along with those after it, even if it retired a line. A block may then hold another's bytes (see NOTES.md).
+**Checked on every call:** every byte that's written is read back. Bookkeeping that's read back has to pass its checksum, with at most one bit mended in each frame, and make sense.
 
 **Only tested:**
-- tests/model.tests runs random calls, stuck bytes, power cuts and restarts, on blank and used memories and with extreme ids and options. Each call has to do exactly what the plain heap in tests/plain_heap.tests does. That's the only check that blocks keep their contents, that recorded wear is never too low, that only bad lines are retired and never written again, and that the report lists the right moves. It also follows a rarely rewritten block to its hole, where the proof stops at the ledger's choice.
+- tests/model.tests runs random calls, stuck bytes, flipped bits, power cuts and restarts, on blank and used memories and with extreme ids and options. Each call has to do exactly what the plain heap in tests/plain_heap.tests does. That's the only check that blocks keep their contents, that recorded wear is never too low, that only bad lines are retired and never written again, and that the report lists the right moves. It also follows a rarely rewritten block to its hole, where the proof stops at the ledger's choice.
 - tests/wear.tests measures extra writes and how evenly wear is spread.
-- core/journal.tests cuts the power at each byte of more than a lap of bookkeeping, and tries a stuck byte at each position.
+- Surviving a flipped bit and stuck bytes is only tested. tests/decay.tests flips each bit of a small heap's bookkeeping, and opens a memory from the package's first version. tests/stuck.tests sticks nine bytes under 60 blocks.
+- core/journal.tests cuts the power at each byte of more than a lap of bookkeeping, and tries a stuck byte at each position. It also draws stuck bytes up to the limit for the fullest snapshots, and aims flips at torn and stuck frames.
 - core/books.tests formats over an old heap, with a run of stuck bytes all round its bookkeeping.
-- core/layout.tests and core/encoding.tests check that the options read back, and that the bookkeeping area has room for the largest snapshot.
+- core/layout.tests and core/encoding.tests check that the options read back with any one bit flipped, and that the bookkeeping area has room for the largest snapshot.

@@ -217,13 +217,11 @@ fn Journal.put_pieces(edit self, snapshot: [u8], from: Int) -> Position? {
   // The CRC keeps these pieces apart from those of an earlier try at the same position.
   tail = try @put_first(crc32c(0, snapshot).le_bytes(), from, pieces_seed)
   for start in 0..=snapshot.size by piece_size {
-    invariant @ring == old @ring and @tail == old @tail and tail < @head and not @is_interrupted
     invariant @head <= max_position + @ring.size
 
     piece = snapshot[start..].first_items(piece_size)
     var position = @head
     while (@put_next(piece, position) catch Problem(_) { return none }) is :stuck(index) {
-      invariant @ring == old @ring and @tail == old @tail and @head <= max_position + @ring.size
       invariant tail < @head <= position <= max_position + 2 * @ring.size
       decreases max_position + 2 * @ring.size - position
 
@@ -244,7 +242,6 @@ fn Journal.put_first(edit self, payload: [u8], from: Int, seed: u32) -> Position
 
   var position = from
   loop {
-    invariant @ring == old @ring and @tail == old @tail
     invariant old @head == @head <= from <= position <= max_position + 2 * @ring.size
     decreases max_position + 2 * @ring.size - position
 

@@ -3,6 +3,9 @@
 // Wear is recorded in advance, and later writes draw on that credit. A restart forgets the credit,
 // so the record can be too high but never too low. A line's advance starts at one write and doubles
 // up to the wear step, so a controller that restarts often isn't charged a whole step each time.
+//
+// One write's credit covers each byte of the line once. So a rolling block's saves, which go
+// through a line from its start to its end, share one for each round.
 
 part proofs/meter
 
@@ -15,11 +18,15 @@ import ./problem { Problem }
 import ./rules { only_aged }
 import ./state { each_line_follows }
 
-type Account { credit: u16 = 0, next_advance: WearStep = 1 }
+type Account {
+  credit: u16 = 0,
+  next_advance: WearStep = 1,
+  unused: u16 = 0,  // This many bytes at the line's end haven't been written since it last paid.
+}
 
 pub type Meter {
   accounts: List<Account>,
-  changed: List<Size> = [],  // The lines that the write in hand changes.
+  changed: List<Size> = [],  // The lines that the write in hand changes, and has to pay for.
 }
 
 // Each has the line at fault. After `spent` nothing was written, and after `stuck` a part was.
@@ -33,7 +40,13 @@ pub fn Meter.new(line_count: Size) -> Meter {
   Meter { accounts: List.filled(line_count, Account {}) }
 }
 
-pub fn Meter.write(edit self, edit books: Books, address: Size, bytes: [u8]) -> Outcome {
+pub fn Meter.write(
+  edit self,
+  edit books: Books,
+  address: Size,
+  bytes: [u8],
+  is_rolling: Bool = false,
+) -> Outcome {
   require address + bytes.size <= @accounts.size * books.ledger.options.line_size
   proved require @line_count() == books.ledger.lines.size, not books.journal.is_interrupted
 
@@ -55,7 +68,13 @@ pub fn Meter.write(edit self, edit books: Books, address: Size, bytes: [u8]) -> 
 
   line_size = books.ledger.options.line_size
   @find_changed_lines(line_size, address, bytes)
-  if @changed.is_empty() { return :written }
+  first = @changed.first() else return :written
+
+  // The later lines are written from their start, so only this one can be partway through a round.
+  is_paid = is_rolling
+    and not books.ledger.lines[first].is_retired
+    and (first + 1) * line_size - address <= @accounts[first].unused
+  if is_paid { _ = @changed.remove(0) }
   for done, line in @changed {
     invariant every earlier in 0..done { can_pay(@accounts, books.ledger, @changed[earlier]) }
 
@@ -63,6 +82,9 @@ pub fn Meter.write(edit self, edit books: Books, address: Size, bytes: [u8]) -> 
   }
 
   @pay_for_changed_lines(edit books)
+  end = address + bytes.size
+  @accounts[first].unused = bytes_after(end, first, line_size)
+  for line in @changed { @accounts[line].unused = bytes_after(end, line, line_size) }
   match device.store(address, bytes) {
     :stored => :written
     :stuck(index) => :stuck((address + index) / line_size)
@@ -86,6 +108,13 @@ fn Meter.find_changed_lines(edit self, line_size: LineSize, address: Size, bytes
     from = to
     line += 1
   }
+}
+
+// How many of a line's bytes lie past a write that ends in it or after it.
+fn bytes_after(end: Size, line: Size, line_size: LineSize) -> u16 {
+  proved require line * line_size < end
+
+  u16(max((line + 1) * line_size - end, 0))
 }
 
 fn is_spent(account: Account, ledger: Ledger, line: Size) -> Bool {

@@ -1,4 +1,4 @@
-import ../memory { Memory, SimulatedMemory }
+import ../memory { Memory, PowerLost, SimulatedMemory }
 import ./options { Options }
 
 const small = Options { endurance: 30, line_size: 2, wear_step: 8 }
@@ -35,4 +35,35 @@ test "a retired line and a stuck byte are told apart" {
   expect meter.write(edit books, 1, [1, 1]) == :spent(1)
   expect meter.write(edit books, 5, [1, 1]) == :stuck(3)
   expect Memory.bytes[..7] == [0, 0, 0, 0, 0, 1, 0]
+}
+
+test "rolling writes pay once for each pass through a line" {
+  var books = Books.format(Options { ..small, line_size: 4, wear_step: 1 }), meter = Meter.new(5)
+  for round in 1..=30 {
+    for address in [0, 3, 6, 9] {
+      expect meter.write(edit books, address, [u8(round); 3], is_rolling: true) == :written
+      expect first_wear(books)[(address + 2) / 4] == round
+    }
+
+    expect first_wear(books) == [u32(round), u32(round), u32(round), 0, 0]
+  }
+
+  expect meter.write(edit books, 0, [31], is_rolling: true) == :spent(0)
+}
+
+test "a rolling write pays again for bytes that a power cut may have reached" {
+  var books = Books.format(Options { ..small, line_size: 4, wear_step: 1 }), meter = Meter.new(5)
+  expect meter.write(edit books, 0, [1], is_rolling: true) == :written
+  Memory.cut_power_after(0)
+  expect meter.write(edit books, 1, [1], is_rolling: true) fails PowerLost {}
+  Memory.restore_power()
+  expect meter.write(edit books, 1, [1], is_rolling: true) == :written
+  expect Memory.wear[1] == 2 and first_wear(books)[0] == 2
+}
+
+test "a line that's retired partway through a round takes no more of it" {
+  var books = Books.format(small), meter = Meter.new(5)
+  expect meter.write(edit books, 0, [1], is_rolling: true) == :written
+  books.commit(:retire(0))
+  expect meter.write(edit books, 1, [1], is_rolling: true) == :spent(0)
 }

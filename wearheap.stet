@@ -10,7 +10,7 @@ must only panic explicitly
 import ./core/advice
 import ./core/books { Books }
 import ./core/device
-import ./core/ledger { Change, are_blocks_after }
+import ./core/ledger { Change, are_blocks_after, room_for }
 import ./core/meter { Meter }
 import ./core/options
 import ./core/problem
@@ -76,7 +76,7 @@ pub fn WearHeap.allocate(edit self, id: BlockId, contents: [u8], rewrites: Rewri
     fails PowerLost | Problem uses Memory {
   claim never uses Memory.write except [device.store]
   claim terminates
-  claim if fails Problem.no_space { @is_full_for(contents.size) }
+  claim if fails Problem.no_space { @is_full_for(contents.size, rewrites) }
   claim if succeeds { @has_block(id, contents.size, rewrites) }
 
   // A sound request is refused for nothing but a lack of space or a failure of the journal.
@@ -153,7 +153,9 @@ pub fn WearHeap.replace(edit self, id: BlockId, contents: [u8]) fails PowerLost 
     uses Memory {
   claim never uses Memory.write except [device.store]
   claim terminates
-  claim if fails Problem.no_space { @is_full_for(contents.size) }
+  claim if fails Problem.no_space {
+    @books.ledger.blocks.get(id) is some(block) and @is_full_for(contents.size, block.rewrites)
+  }
 
   // Given the contents that the block has, it writes nothing and records no wear.
   claim never uses Memory.write except [WearHeap.place]
@@ -253,7 +255,7 @@ fn WearHeap.address_in(self, block: Block, offset: Int, size: Size) -> Size {
 fn WearHeap.place(edit self, id: BlockId, contents: [u8], rewrites: Rewrites) {
   proved require not @books.journal.is_interrupted
 
-  claim if fails Problem.no_space { @is_full_for(contents.size) }
+  claim if fails Problem.no_space { @is_full_for(contents.size, rewrites) }
   claim if fails { identical(@books.ledger.blocks, old @books.ledger.blocks) }
   claim if succeeds { @has_block(id, contents.size, rewrites) }
   claim every other: BlockId {
@@ -334,12 +336,12 @@ spec fn WearHeap.has_block(self, id: BlockId, size: Size, rewrites: Rewrites) ->
   @books.ledger.blocks.get(id) is some(block) and block.size == size and block.rewrites == rewrites
 }
 
-spec fn WearHeap.is_full_for(self, size: Size) -> Bool {
-  is_full(@books.ledger.lines, @books.ledger.options.lines_for(size))
+spec fn WearHeap.is_full_for(self, size: Size, rewrites: Rewrites) -> Bool {
+  is_full(@books.ledger.lines, @books.ledger.options.lines_for(room_for(size, rewrites)))
 }
 
 spec fn WearHeap.is_full_for_block(self, id: BlockId) -> Bool {
-  @books.ledger.blocks.get(id) is some(block) and @is_full_for(block.size)
+  @books.ledger.blocks.get(id) is some(block) and @is_full_for(block.size, block.rewrites)
 }
 
 spec fn WearHeap.is_on_retired_line(self, id: BlockId) -> Bool {

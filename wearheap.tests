@@ -54,8 +54,10 @@ test "resting space is released before a request is refused" {
   var heap = WearHeap.format(small)
   heap.allocate(1, [1; 12], :often)
   heap.free(1)
-  heap.allocate(2, [2; 32], each(Rewrites.all))
-  expect heap.read(2) == [2; 32]
+  rewrites = each(Rewrites.all)
+  contents = List.filled(if rewrites is :rolling { 15 } else { 32 }, u8(2))
+  heap.allocate(2, contents, rewrites)
+  expect heap.read(2) == contents
   expect heap.allocate(3, [3], :often) fails :no_space
 }
 
@@ -204,7 +206,7 @@ test "a report shows the wear map and what to move" {
     peak wear: 27 in the lines, 1 in the bookkeeping area
           0  94000000
              .Orx~...
-    0 unworn to 9 peak; O often, r rarely, . free, ~ resting, x retired
+    0 unworn to 9 peak; O often, @ rolling, r rarely, . free, ~ resting, x retired
     move block 4: it's on a retired line
     move block 2: it's rewritten often, and fresher lines are free
     move block 3: it's rarely rewritten, and holds fresh lines

@@ -40,7 +40,7 @@ pub fn plan(ledger: Ledger) -> List<Move> {
   // no hole, only shorter ones are worth a search.
   var last_miss: (Reason, Size)? = none
   for (move, block, _) in candidates {
-    count = ledger.options.lines_for(block.size)
+    count = block.line_count(ledger.options)
     if last_miss is some((reason, missed)) and reason == move.reason and count >= missed {
       continue
     }
@@ -69,7 +69,7 @@ pub fn advise(ledger: Ledger, space: Space, block: Block) -> Advice? {
   }
 
   claim if result?.first_line is some(first) {
-    first + ledger.options.lines_for(block.size) <= ledger.lines.size
+    first + block.line_count(ledger.options) <= ledger.lines.size
   }
 
   claim if is_index_of(space, ledger.lines) and result?.first_line is some(first_line) {
@@ -77,7 +77,7 @@ pub fn advise(ledger: Ledger, space: Space, block: Block) -> Advice? {
   }
 
   peak = Int(peak_wear(ledger, block))
-  count = ledger.options.lines_for(block.size)
+  count = block.line_count(ledger.options)
   gap = worthwhile_gap(ledger.options)
 
   match reason_for(ledger, block) {
@@ -95,7 +95,7 @@ fn reason_for(ledger: Ledger, block: Block) -> Reason {
   proved require ledger.could_hold(block)
 
   if ledger.lines_of(block).any(line => line.is_retired) { return :on_retired_line }
-  if block.rewrites is :often { :wearing_its_lines } else { :holding_fresh_lines }
+  if block.rewrites is :often | :rolling { :wearing_its_lines } else { :holding_fresh_lines }
 }
 
 fn peak_wear(ledger: Ledger, block: Block) -> u32 {

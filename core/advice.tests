@@ -36,12 +36,15 @@ test "a hole is planned for the block that gains most from it" {
 test "a plan is quick when many blocks would move, but are too long for many holes" {
   settings = Options { endurance: 160, line_size: 1, wear_step: 4 }
   rewrites = each(Rewrites.all)
-  (held_wear, free_wear) = if rewrites is :often { (100, 0) } else { (0, 100) }
+  (held_wear, free_wear) = if rewrites is :rarely { (0, 100) } else { (100, 0) }
   var rng = random.new(1), lines = List<Line>(), blocks = List<Block>()
   for _ in 0..65_000 {
-    size = rng.between(2, 4)
-    blocks.push(Block { first_line: lines.size, size, rewrites })
-    for _ in 0..size { lines.push(Line { wear: u32(held_wear + rng.below(50)) }) }
+    block = Block { first_line: lines.size, size: rng.between(2, 4), rewrites }
+    blocks.push(block)
+    for _ in 0..block.line_count(settings) {
+      lines.push(Line { wear: u32(held_wear + rng.below(50)) })
+    }
+
     lines.push(Line { wear: u32(free_wear + rng.below(50)) })
   }
 

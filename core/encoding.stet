@@ -4,6 +4,10 @@
 // for each line: its wear, a bit for being retired, and two bits of kind. A resting line goes on
 // with the rest that it has left (le16), and a block's first line with its id (le16) and size
 // (varint).
+//
+// A rolling block has to share the resting kind, since the ring was sized with no bit to spare. A
+// snapshot that has one says so by a cursor that's past the last line. That kind then goes on with
+// a varint: twice the rest that's left, or else twice the block's size plus one, and its id (le16).
 
 part proofs/encoding
 
@@ -15,8 +19,8 @@ import ./problem { Problem }
 import ./state { LineState, State, line_state, state_of }
 
 // The cases' positions are stored, so keep their order. A block's later lines are `plain`.
-type Tag = place_often | place_rarely | free | charge | retire | release
-type Kind = plain | resting | starts_often | starts_rarely
+type Tag = place_often | place_rarely | free | charge | retire | release | place_rolling
+type Kind = plain | resting_or_rolling | starts_often | starts_rarely
 
 // What a snapshot says of one line.
 data Entry { wear: u32, is_retired: Bool, mark: Mark }
@@ -35,10 +39,8 @@ fn varint_size(number: u64) -> Int { max(1, Int(number.bit_width()).ceil_div(7))
 
 pub spec fn change_bytes(change: Change) -> List<u8> {
   match change {
-    :place(id, block) => [if block.rewrites is :often { u8(0) } else { 1 }]
-      + varint(id)
-      + varint(block.first_line)
-      + varint(block.size)
+    :place(id, block) =>
+      [place_byte(block.rewrites)] + varint(id) + varint(block.first_line) + varint(block.size)
     :free(id) => [u8(2)] + varint(id)
     :charge(charge) =>
       [u8(3)] + varint(charge.first_line) + varint(charge.count) + varint(charge.writes)
@@ -53,7 +55,12 @@ pub fn put_change(edit out: List<u8>, change: Change) {
 
   match change {
     :place(id, block) => {
-      put_tag(edit out, if block.rewrites is :often { :place_often } else { :place_rarely })
+      put_tag(edit out, match block.rewrites {
+        :often => :place_often
+        :rarely => :place_rarely
+        :rolling => :place_rolling
+      })
+
       put_size(edit out, id)
       put_size(edit out, block.first_line)
       put_size(edit out, block.size)
@@ -106,11 +113,9 @@ fn read_change(edit input: Cursor) -> Change {
 
   tag = Tag.all.get(input.u8()) else fail Problem.damaged
   match tag {
-    :place_often | :place_rarely => :place(read_u16(edit input), Block {
-      first_line: read_size(edit input),
-      size: read_size(edit input),
-      rewrites: if tag is :place_often { :often } else { :rarely },
-    })
+    :place_often => read_place(edit input, :often)
+    :place_rarely => read_place(edit input, :rarely)
+    :place_rolling => read_place(edit input, :rolling)
     :free => :free(read_u16(edit input))
     :charge => :charge(Charge {
       first_line: read_size(edit input),
@@ -120,6 +125,11 @@ fn read_change(edit input: Cursor) -> Change {
     :retire => :retire(read_size(edit input))
     :release => :release
   }
+}
+
+fn read_place(edit input: Cursor, rewrites: Rewrites) -> Change {
+  id = read_u16(edit input)
+  :place(id, Block { first_line: read_size(edit input), size: read_size(edit input), rewrites })
 }
 
 fn read_size(edit input: Cursor) -> Size {
@@ -135,18 +145,23 @@ fn read_size(edit input: Cursor) -> Size {
 fn read_u16(edit input: Cursor) -> u16 { u16.of(read_size(edit input)) else fail Problem.damaged }
 
 pub spec fn snapshot_bytes(ledger: Ledger) -> List<u8> {
-  varint(ledger.cursor) + entries_of(ledger).flat_map(entry_bytes)
+  varint(first_word(ledger)) + bytes_of(entries_of(ledger), has_rolling_block(ledger))
+}
+
+fn has_rolling_block(ledger: Ledger) -> Bool {
+  ledger.blocks.any((_, block) => block.rewrites is :rolling)
 }
 
 pub fn encode_snapshot(ledger: Ledger) -> List<u8> {
   claim result == snapshot_bytes(ledger)
 
   var out = List<u8>()
-  put_size(edit out, ledger.cursor)
+  has_rolling = has_rolling_block(ledger)
+  put_size(edit out, ledger.cursor + if has_rolling { ledger.lines.size + 1 } else { 0 })
   for index in 0..ledger.lines.size {
-    invariant out == varint(ledger.cursor) + entries_of(ledger)[..index].flat_map(entry_bytes)
+    invariant out == varint(first_word(ledger)) + bytes_of(entries_of(ledger)[..index], has_rolling)
 
-    put_entry(edit out, entry_of(ledger, index))
+    put_entry(edit out, entry_of(ledger, index), has_rolling)
   }
 
   out
@@ -169,13 +184,18 @@ fn entry_of(ledger: Ledger, index: Size) -> Entry {
   Entry { wear, is_retired, mark }
 }
 
-fn put_entry(edit out: List<u8>, entry: Entry) {
-  claim out == old out + entry_bytes(entry)
+fn put_entry(edit out: List<u8>, entry: Entry, has_rolling: Bool) {
+  claim out == old out + entry_bytes(entry, has_rolling)
 
   put_size(edit out, 8 * Int(entry.wear) + 4 * Int(entry.is_retired) + Int(kind_of(entry.mark)))
   match entry.mark {
     :plain => {}
+    :resting(left) if has_rolling => put_size(edit out, 2 * Int(left))
     :resting(left) => out.put_le16(left)
+    :starts(id, size, :rolling) => {
+      leb128.put(edit out, u64(2 * size + 1))
+      out.put_le16(id)
+    }
     :starts(id, size, _) => {
       out.put_le16(id)
       put_size(edit out, size)
@@ -186,7 +206,7 @@ fn put_entry(edit out: List<u8>, entry: Entry) {
 fn kind_of(mark: Mark) -> Kind {
   match mark {
     :plain => :plain
-    :resting(_) => :resting
+    :resting(_) | :starts(_, _, :rolling) => :resting_or_rolling
     :starts(_, _, :often) => :starts_often
     :starts(_, _, :rarely) => :starts_rarely
   }
@@ -206,15 +226,25 @@ pub fn decode_snapshot(bytes: [u8], options: Options, line_count: Size) -> Ledge
   }
 
   var input = cursor.new(bytes)
-  next_line = read_size(edit input) catch cursor.Error(_) { fail :damaged }
-  entries = read_entries(edit input, line_count) catch cursor.Error(_) { fail :damaged }
+  word = read_size(edit input) catch cursor.Error(_) { fail :damaged }
+  has_rolling = word > line_count
+  entries = read_entries(edit input, line_count, has_rolling) catch cursor.Error(_) {
+    fail :damaged
+  }
+
   if not input.is_at_end() { fail :damaged }
-  rebuild(entries, options, next_line)
+  if has_rolling and not entries.any(entry => entry.mark is :starts(_, _, :rolling)) {
+    fail :damaged
+  }
+
+  rebuild(entries, options, next_line: if has_rolling { word - line_count - 1 } else { word })
 }
 
-fn read_entries(edit input: Cursor, count: Size) -> List<Entry> {
+fn read_entries(edit input: Cursor, count: Size, has_rolling: Bool) -> List<Entry> {
   claim every entries: List<Entry> {
-    if old input.rest == entries.flat_map(entry_bytes) and entries.size == count {
+    if old input.rest == bytes_of(entries, has_rolling)
+        and entries.size == count
+        and (every entry in entries { entry.suits(has_rolling) }) {
       succeeds and result == entries and input.rest.is_empty()
     }
   }
@@ -224,21 +254,25 @@ fn read_entries(edit input: Cursor, count: Size) -> List<Entry> {
   var found = List<Entry>()
   for index in 0..count {
     invariant every entries: List<Entry> {
-      if old input.rest == entries.flat_map(entry_bytes) and entries.size == count {
-        found == entries[..index] and input.rest == entries[index..].flat_map(entry_bytes)
+      if old input.rest == bytes_of(entries, has_rolling)
+          and entries.size == count
+          and (every entry in entries { entry.suits(has_rolling) }) {
+        found == entries[..index] and input.rest == bytes_of(entries[index..], has_rolling)
       }
     }
 
-    found.push(read_entry(edit input))
+    found.push(read_entry(edit input, has_rolling))
   }
 
   found
 }
 
-fn read_entry(edit input: Cursor) -> Entry {
+fn read_entry(edit input: Cursor, has_rolling: Bool) -> Entry {
   claim every entry: Entry {
-    if (old input.rest).starts_with(entry_bytes(entry)) {
-      succeeds and result == entry and old input.rest == entry_bytes(entry) + input.rest
+    if (old input.rest).starts_with(entry_bytes(entry, has_rolling)) and entry.suits(has_rolling) {
+      succeeds
+        and result == entry
+        and old input.rest == entry_bytes(entry, has_rolling) + input.rest
     }
   }
 
@@ -246,12 +280,29 @@ fn read_entry(edit input: Cursor) -> Entry {
   wear = u32.of(word / 8) else fail Problem.damaged
   mark: Mark = match Kind.all[word % 4] {
     :plain => :plain
-    :resting => :resting(read_le16(edit input))
+    :resting_or_rolling if has_rolling => read_resting_or_rolling(edit input)
+    :resting_or_rolling => :resting(read_le16(edit input))
     :starts_often => :starts(read_le16(edit input), read_size(edit input), :often)
     :starts_rarely => :starts(read_le16(edit input), read_size(edit input), :rarely)
   }
 
   Entry { wear, is_retired: word % 8 >= 4, mark }
+}
+
+fn read_resting_or_rolling(edit input: Cursor) -> Mark {
+  word = read_u64(edit input)
+  if word % 2 == 0 { return :resting(u16.of(word / 2) else fail Problem.damaged) }
+  :starts(read_le16(edit input), Size.of(word / 2) else fail Problem.damaged, :rolling)
+}
+
+fn read_u64(edit input: Cursor) -> u64 {
+  claim every number: u64 {
+    if (old input.rest).starts_with(varint(number)) {
+      succeeds and result == number and old input.rest == varint(number) + input.rest
+    }
+  }
+
+  input.varint()
 }
 
 fn read_le16(edit input: Cursor) -> u16 {

@@ -12,8 +12,9 @@ import ./state { follows_line_by_line, line_state, state_of }
 // The caller's own name for a block. It stays the same when the block moves.
 pub type BlockId = u16
 
-// How often a block will be rewritten.
-pub type Rewrites = often | rarely
+// How often a block will be rewritten. A rolling one is rewritten often too, but spreads its saves
+// over several copies, and a power cut can't tear them.
+pub type Rewrites = often | rarely | rolling
 
 pub data Block { first_line: Size, size: Size, rewrites: Rewrites }
 
@@ -119,11 +120,22 @@ fn due_at(lines: [Line], index: Int) -> Int {
 
 pub fn Line.is_available(self) -> Bool { @usage is :free and not @is_retired }
 
+// The least room that a block needs. For a rolling one, that's two copies with a tag each.
+pub fn room_for(size: Size, rewrites: Rewrites) -> Int {
+  if rewrites is :rolling { 2 * (size + 1) } else { size }
+}
+
+pub fn Block.line_count(self, options: Options) -> Int {
+  options.lines_for(room_for(@size, @rewrites))
+}
+
 // The line after a block's last one.
 pub fn Block.end(self, options: Options) -> Int {
-  claim 0 <= (result - @first_line) * options.line_size - @size < options.line_size
+  claim 0
+    <= (result - @first_line) * options.line_size - room_for(@size, @rewrites)
+    < options.line_size
 
-  @first_line + options.lines_for(@size)
+  @first_line + @line_count(options)
 }
 
 pub fn Ledger.writes_left(self, line: Size) -> u32 {
@@ -144,20 +156,20 @@ pub fn Ledger.has_resting_lines(self) -> Bool {
 pub fn Ledger.hole_for(self, size: Size, rewrites: Rewrites) -> Size? {
   require size > 0
 
-  spec needed = @options.lines_for(size)
+  spec needed = @options.lines_for(room_for(size, rewrites))
 
   claim match (result, rewrites) {
-    (some(first), :often) => is_freshest_hole(@lines, first, needed)
+    (some(first), :often | :rolling) => is_freshest_hole(@lines, first, needed)
     (some(first), :rarely) => is_next_hole(@lines, @cursor, first, needed)
     (none, _) => every first in 0..@lines.size { not is_hole(@lines, first, needed) }
   }
 
-  count = @options.lines_for(size)
+  count = try Size.of(@options.lines_for(room_for(size, rewrites)))
 
   // This is what lets a search of the index stand for a search of the lines.
   proof index_shows_holes(@space, @lines, count)
   match rewrites {
-    :often => @space.freshest(count, max_wear: @options.endurance)
+    :often | :rolling => @space.freshest(count, max_wear: @options.endurance)
     :rarely => @space.next(@cursor, count)
   }
 }

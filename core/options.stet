@@ -12,8 +12,10 @@ pub data Options {
   rest: u16 = 16,  // Freed space rests until this many more bookkeeping records have been made.
 }
 
-// How many lines a block of this size covers.
-pub fn Options.lines_for(self, size: Size) -> Size {
+// How many lines this many bytes cover.
+pub fn Options.lines_for(self, size: Int) -> Int {
+  require size >= 0
+
   claim (result - 1) * @line_size < size <= result * @line_size
   claim (result > 0) == (size > 0)
 

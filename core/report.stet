@@ -54,7 +54,7 @@ pub Report is Shown {
       out.add("\n")
     }
 
-    out.add("0 unworn to 9 peak; O often, r rarely, . free, ~ resting, x retired")
+    out.add("0 unworn to 9 peak; O often, @ rolling, r rarely, . free, ~ resting, x retired")
     for move in @moves { out.add("\nmove block {move.id}: {move.reason.explanation}") }
     out
   }
@@ -69,6 +69,10 @@ fn Report.symbol(self, state: LineState) -> Str {
     :free => "."
     :resting => "~"
     :retired => "x"
-    :held(id) => if @blocks.get(id)?.rewrites == :often { "O" } else { "r" }
+    :held(id) => match @blocks.get(id)?.rewrites {
+      some(:often) => "O"
+      some(:rolling) => "@"
+      some(:rarely) | none => "r"
+    }
   }
 }

@@ -42,12 +42,12 @@ pub spec fn is_next_hole(lines: [Line], cursor: Int, first: Int, count: Int) -> 
   }
 }
 
-// A block only goes in a hole, and one that's rewritten often only in the freshest.
+// A block only goes in a hole, and one that's rewritten often or rolling only in the freshest.
 pub spec fn is_well_placed(lines: [Line], options: Options, block: Block) -> Bool {
-  count = options.lines_for(block.size)
+  count = block.line_count(options)
   count > 0
     and is_hole(lines, block.first_line, count)
-    and if block.rewrites is :often { is_freshest_hole(lines, block.first_line, count) }
+    and if block.rewrites is :often | :rolling { is_freshest_hole(lines, block.first_line, count) }
 }
 
 // No line is resting, and every run of `count` lines has one that's in use or retired.

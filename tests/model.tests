@@ -160,7 +160,17 @@ fn check_refusal(report: Report, call: Call, intended: Contents) {
   expect report.lines.all(line => line.state is not :resting)
   expect call is :allocate(id, _, _) | :write(id, _, _) | :replace(id, _)
     and intended.get(id) is some(bytes)
-    and plain.candidates(report, bytes.size).is_empty()
+    and kind_in(report, call) is some(rewrites)
+    and plain.candidates(report, plain.lines_for(report, bytes.size, rewrites)).is_empty()
+}
+
+// The kind of the block that a call gives bytes to.
+fn kind_in(report: Report, call: Call) -> Rewrites? {
+  match call {
+    :allocate(_, _, rewrites) => rewrites
+    :write(id, _, _) | :replace(id, _) => report.blocks.get(id)?.rewrites
+    :free(_) | :move(_) | :retire(_) => none
+  }
 }
 
 fn Trial.check_blocks(edit self) {
@@ -169,7 +179,7 @@ fn Trial.check_blocks(edit self) {
   report = @heap.report()
   var covered = List<Int>()
   for _, block in report.blocks {
-    for index in 0..plain.lines_for(report, block.size) { covered.push(block.first_line + index) }
+    for index in 0..plain.lines_of(report, block) { covered.push(block.first_line + index) }
   }
 
   expect Set.of(covered).size == covered.size

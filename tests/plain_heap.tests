@@ -142,10 +142,11 @@ fn Forecast.move(edit self, id: BlockId) -> Bool fails Problem {
 }
 
 fn Forecast.place(edit self, id: BlockId, contents: [u8], rewrites: Rewrites) fails Problem {
+  count = plain.lines_for(@state.report(), contents.size, rewrites)
   loop {
-    holes = plain.holes(@state.report(), contents.size, [:free])
+    holes = plain.holes(@state.report(), count, [:free])
     chosen = match rewrites {
-      :often => holes.min_by(hole => (hole.peak, hole.first))
+      :often | :rolling => holes.min_by(hole => (hole.peak, hole.first))
       :rarely => holes.min_by(hole => (hole.first < @state.after_last_rare_block, hole.first))
     }
 
@@ -165,7 +166,7 @@ fn Forecast.try_hole(edit self, id: BlockId, block: Block, contents: [u8]) -> Bo
   @record()
   @vacate(id)
   @state.blocks[id] = block
-  end = block.first_line + plain.lines_for(@state.report(), block.size)
+  end = block.first_line + plain.lines_of(@state.report(), block)
   for edit line in @state.lines[block.first_line..end] { line.owner = id }
   if block.rewrites is :rarely { @state.after_last_rare_block = end }
   true

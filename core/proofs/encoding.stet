@@ -10,11 +10,32 @@ proof fn varint_is_short(size: Size) {
 
 spec fn le16(number: u16) -> List<u8> { [u8.wrap(number), u8.wrap(number >> 8)] }
 
-spec fn entry_bytes(entry: Entry) -> List<u8> {
+spec fn place_byte(rewrites: Rewrites) -> u8 {
+  match rewrites {
+    :often => 0
+    :rarely => 1
+    :rolling => 6
+  }
+}
+
+spec fn first_word(ledger: Ledger) -> Int {
+  if has_rolling_block(ledger) { ledger.lines.size + 1 + ledger.cursor } else { ledger.cursor }
+}
+
+spec fn bytes_of(entries: [Entry], has_rolling: Bool) -> List<u8> {
+  entries.flat_map(entry => entry_bytes(entry, has_rolling))
+}
+
+spec fn Entry.suits(self, has_rolling: Bool) -> Bool {
+  has_rolling or @mark is not :starts(_, _, :rolling)
+}
+
+spec fn entry_bytes(entry: Entry, has_rolling: Bool) -> List<u8> {
   word = 8 * entry.wear + 4 * Int(entry.is_retired)
   match entry.mark {
     :plain => varint(word)
-    :resting(left) => varint(word + 1) + le16(left)
+    :resting(left) => varint(word + 1) + if has_rolling { varint(2 * left) } else { le16(left) }
+    :starts(id, size, :rolling) => varint(word + 1) + varint(2 * size + 1) + le16(id)
     :starts(id, size, :often) => varint(word + 2) + le16(id) + varint(size)
     :starts(id, size, :rarely) => varint(word + 3) + le16(id) + varint(size)
   }

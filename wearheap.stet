@@ -9,6 +9,7 @@ must only panic explicitly
 
 import ./core/advice
 import ./core/books { Books }
+import ./core/copies { Copies, Patch }
 import ./core/device
 import ./core/ledger { Change, are_blocks_after, room_for }
 import ./core/meter { Meter }
@@ -105,7 +106,7 @@ pub fn WearHeap.read(self, id: BlockId) -> List<u8> fails Problem uses Memory {
   claim Memory.write never called
 
   block = @block(id)
-  device.load(@address_of(block), block.size)
+  device.load(@value_address(block), block.size)
 }
 
 // Fills `out` from a part of a block.
@@ -118,7 +119,8 @@ pub fn WearHeap.read_into(self, id: BlockId, edit out: [u8], offset: Int = 0) fa
 
 // Changes a block, or a part of it, in place. Only the bytes that differ are written, and a power
 // cut can leave some of them new, some old and one garbled. If a line can't take the write, it's
-// retired and the block moves.
+// retired and the block moves. A rolling block is changed in its next copy, so it's left all old or
+// all new by a power cut, and all old by a refusal.
 pub fn WearHeap.write(edit self, id: BlockId, bytes: [u8], offset: Int = 0)
     fails PowerLost | Problem uses Memory {
   claim never uses Memory.write except [device.store]
@@ -128,16 +130,23 @@ pub fn WearHeap.write(edit self, id: BlockId, bytes: [u8], offset: Int = 0)
 
   // Unless it finds a byte to change, it writes nothing and records no wear. `Meter.write` claims
   // the first of those for the bytes that it's given.
-  claim never uses Memory.write except [Meter.write, WearHeap.write_elsewhere]
-  claim before Meter.write(_, _, at, given) {
+  claim never uses Memory.write except [Meter.write, WearHeap.write_elsewhere, WearHeap.save]
+  claim before Meter.write(_, _, at, given, _) {
     (old self).found_change(id, offset, bytes)
       or ((old self).start_of(id) == at - offset and given == bytes)
   }
 
   claim before WearHeap.write_elsewhere { (old self).found_change(id, offset, bytes) }
+  claim before WearHeap.save { (old self).found_change(id, offset, bytes) }
   claim (old self).found_change(id, offset, bytes) or @is_untouched_since(old self)
 
-  address = @address_in(@block(id), offset, bytes.size)
+  block = @block(id)
+  address = @address_in(block, offset, bytes.size)
+  if block.rewrites is :rolling {
+    if not device.holds(address, bytes) { @save(id, @changed_contents(id, bytes, offset)) }
+    return
+  }
+
   match @meter.write(edit @books, address, bytes) {
     :written => {}
     :spent(line) => @write_elsewhere(id, bytes, offset, bad_line: line)
@@ -148,7 +157,8 @@ pub fn WearHeap.write(edit self, id: BlockId, bytes: [u8], offset: Int = 0)
 }
 
 // Gives a block new contents, of any size, in a new hole. After a power cut it has all of the old
-// ones or all of the new. That takes more bookkeeping than `write` does.
+// ones or all of the new. That takes more bookkeeping than `write` does. For a rolling block
+// that keeps its size, it's the same as `write`.
 pub fn WearHeap.replace(edit self, id: BlockId, contents: [u8]) fails PowerLost | Problem
     uses Memory {
   claim never uses Memory.write except [device.store]
@@ -158,13 +168,18 @@ pub fn WearHeap.replace(edit self, id: BlockId, contents: [u8]) fails PowerLost 
   }
 
   // Given the contents that the block has, it writes nothing and records no wear.
-  claim never uses Memory.write except [WearHeap.place]
-  claim never uses Books.commit except [WearHeap.place]
+  claim never uses Memory.write except [WearHeap.place, WearHeap.save]
+  claim never uses Books.commit except [WearHeap.place, WearHeap.save]
   claim before WearHeap.place { (old self).is_replaced_by(id, contents) }
+  claim before WearHeap.save { (old self).is_replaced_by(id, contents) }
 
   block = @block(id)
-  if contents.size == block.size and device.holds(@address_of(block), contents) { return }
-  @place(id, contents, block.rewrites)
+  if contents.size == block.size and device.holds(@value_address(block), contents) { return }
+  if contents.size == block.size and block.rewrites is :rolling {
+    @save(id, contents)
+  } else {
+    @place(id, contents, block.rewrites)
+  }
 }
 
 // Stops a line from ever being written or allocated again. A block that's on it can still be read,
@@ -225,9 +240,48 @@ fn WearHeap.write_elsewhere(edit self, id: BlockId, bytes: [u8], offset: Int, ba
   claim if fails Problem(problem) { problem is :no_space or Books.commit failed _ }
 
   @retire(bad_line)
+  @place(id, @changed_contents(id, bytes, offset), @block(id).rewrites)
+}
+
+// What a block should hold after a write.
+fn WearHeap.changed_contents(self, id: BlockId, bytes: [u8], offset: Int) -> List<u8> {
+  proved require @books.ledger.blocks.get(id) is some(block)
+    and 0 <= offset <= block.size - bytes.size
+
   var contents = @read(id)
   contents[offset..offset + bytes.size].copy_from(bytes)
-  @place(id, contents, @block(id).rewrites)
+  contents
+}
+
+// Puts a rolling block's new contents in its next copy, or in a new hole if one of its lines is
+// bad.
+fn WearHeap.save(edit self, id: BlockId, contents: [u8]) {
+  proved require @books.ledger.blocks.get(id) is some(block)
+    and block.rewrites is :rolling
+    and block.size == contents.size
+  proved require not @books.journal.is_interrupted
+
+  claim keeps_rewrites(old @books.ledger, @books.ledger)
+  claim if fails Problem.no_space { @is_full_for_block(id) }
+  claim if fails Problem(problem) { problem is :no_space | :journal_worn_out }
+
+  block = @block(id)
+  if not @books.ledger.lines_of(block).any(line => line.is_retired) {
+    bad_line = @write_patches(@copies_of(block).patches_for(contents)) else return
+    @retire(bad_line)
+  }
+
+  @place(id, contents, :rolling)
+}
+
+// Returns the line that stopped them, if any did.
+fn WearHeap.write_patches(edit self, patches: [Patch]) -> Size? {
+  for patch in patches {
+    outcome = @meter.write(edit @books, patch.address, patch.bytes, is_rolling: true)
+    if outcome is :spent(line) | :stuck(line) { return line }
+  }
+
+  none
 }
 
 fn WearHeap.block(self, id: BlockId) -> Block {
@@ -244,11 +298,25 @@ fn WearHeap.address_of(self, block: Block) -> Size {
   block.first_line * @books.ledger.options.line_size
 }
 
+fn WearHeap.copies_of(self, block: Block) -> Copies {
+  proved require @books.ledger.could_hold(block), block.rewrites is :rolling
+
+  options = @books.ledger.options
+  Copies.new(@address_of(block), block.size, room: block.line_count(options) * options.line_size)
+}
+
+// Where a block's bytes are now.
+fn WearHeap.value_address(self, block: Block) -> Size {
+  proved require @books.ledger.could_hold(block)
+
+  if block.rewrites is :rolling { @copies_of(block).current_address() } else { @address_of(block) }
+}
+
 fn WearHeap.address_in(self, block: Block, offset: Int, size: Size) -> Size {
   proved require @books.ledger.could_hold(block)
 
   if not 0 <= offset <= block.size - size { fail Problem.out_of_range }
-  @address_of(block) + offset
+  @value_address(block) + offset
 }
 
 // Puts a block in a new hole. If the id is in use, its old lines are kept until that has worked.
@@ -309,7 +377,11 @@ fn WearHeap.try_hole(edit self, id: BlockId, block: Block, contents: [u8]) -> Bo
   claim if fails Problem(problem) { problem is :journal_worn_out }
   claim if fails Problem(_) { Books.commit failed _ }
 
-  outcome = @meter.write(edit @books, @address_of(block), contents)
+  outcome = if block.rewrites is :rolling {
+    @meter.write(edit @books, @address_of(block), @copies_of(block).first_bytes(contents))
+  } else {
+    @meter.write(edit @books, @address_of(block), contents)
+  }
 
   change: Change = match outcome {
     :written => :place(id, block)
@@ -354,7 +426,14 @@ spec fn WearHeap.start_of(self, id: BlockId) -> Int {
 }
 
 spec fn WearHeap.found_change(self, id: BlockId, offset: Int, bytes: [u8]) -> Bool {
-  @books.ledger.blocks.has(id) and device.found_a_difference(@start_of(id) + offset, bytes)
+  @books.ledger.blocks.get(id) is some(block)
+    and if block.rewrites is :rolling {
+      any Copies.current_address(copies) returned address {
+        copies == @copies_of(block) and device.found_a_difference(address + offset, bytes)
+      }
+    } else {
+      device.found_a_difference(@start_of(id) + offset, bytes)
+    }
 }
 
 spec fn WearHeap.is_replaced_by(self, id: BlockId, contents: [u8]) -> Bool {

@@ -1,6 +1,6 @@
 // Rolling blocks in a controller's heap, which has 69 lines.
 
-import wearheap { BlockId, Options, WearHeap }
+import wearheap { BlockId, Move, Options, WearHeap }
 import ../memory { Memory, SimulatedMemory }
 
 const defaults = Options { endurance: 100_000 }
@@ -8,6 +8,25 @@ const defaults = Options { endurance: 100_000 }
 with Memory = SimulatedMemory.new(4096, endurance: 100_000)
 
 fn line_of(heap: WearHeap, id: BlockId) -> Int? { heap.report().blocks.get(id)?.first_line }
+
+// Block 1 is the counter, on line 0.
+fn with_counter(options: Options = defaults) -> WearHeap {
+  var heap = WearHeap.format(options)
+  heap.allocate(1, u32(0).le_bytes(), :rolling)
+  heap
+}
+
+fn count_of(heap: WearHeap) -> Int { heap.read(1).load_le32(0) }
+
+fn count_to(edit heap: WearHeap, last: Int) {
+  for count in count_of(heap) + 1..=last { heap.write(1, u32(count).le_bytes()) }
+}
+
+fn expect_wear_is_recorded(heap: WearHeap) {
+  for index, line in heap.report().lines {
+    expect Memory.wear.chunk(index, 32).all(real => real <= line.wear)
+  }
+}
 
 test "a rolling block takes the fewest lines that hold two copies" {
   var heap = WearHeap.format(defaults)
@@ -35,4 +54,95 @@ test "a rolling block can fill the heap" {
   expect heap.allocate(1, "", :rolling) fails :empty_block
   heap.allocate(1, [7; 1103], :rolling)
   expect line_of(heap, 1) == 0 and WearHeap.open().read(1) == [7; 1103]
+}
+
+test "a counter wears its line once a round, and moves when that's worthwhile" {
+  var heap = with_counter()
+  count_to(edit heap, 6000)
+  expect Memory.wear.sum() <= 15_000
+  expect count_of(heap) == 6000 and line_of(heap, 1) == 0 and heap.report().lines[0].wear <= 1100
+
+  (wear, report) = (Memory.wear, heap.report())
+  heap.write(1, u32(6000).le_bytes())
+  heap.write(1, u32(6000).le_bytes()[..1])
+  heap.replace(1, u32(6000).le_bytes())
+  expect count_of(WearHeap.open()) == 6000
+  expect Memory.wear == wear and heap.report() == report
+
+  count_to(edit heap, 30_000)
+  expect heap.report().moves.is_empty()
+  count_to(edit heap, 42_000)
+  expect heap.report().moves == [Move { id: 1, reason: :wearing_its_lines }]
+  expect heap.move(1) and line_of(heap, 1) == 1 and count_of(heap) == 42_000
+  expect heap.report().blocks.get(1)?.rewrites == :rolling
+}
+
+test "each line of a block is charged once a round, whatever its size" {
+  var heap = WearHeap.format(Options { ..defaults, wear_step: 1 })
+  (size, lines, copies) =
+    each((1, 1, 16), (4, 1, 6), (15, 1, 2), (16, 2, 3), (32, 3, 2), (99, 7, 2))
+  heap.allocate(1, List.filled(size, u8(0)), :rolling)
+  for save in 1..=10 * copies { heap.replace(1, List.filled(size, u8(save))) }
+  expect heap.report().lines[..lines].all(line => line.wear == 10)
+  expect heap.report().lines[lines].wear == 0 and Memory.wear[..32 * lines].max() == 10
+}
+
+test "a part of a rolling block can be written and read" {
+  var heap = WearHeap.format(defaults), part = [u8(0); 5]
+  heap.allocate(1, "lawn at 06:00", :rolling)
+  heap.write(1, "07:30", offset: 8)
+  heap.read_into(1, edit part, offset: 8)
+  expect heap.read(1) == "lawn at 07:30" and part == "07:30" and line_of(heap, 1) == 0
+  expect heap.write(1, "07:30", offset: 9) fails :out_of_range
+  expect heap.read_into(1, edit part, offset: 9) fails :out_of_range
+
+  heap.replace(1, "lawn and beds at 07:30")
+  report = heap.report()
+  expect report.lines[..4].map(line => line.state) == [:resting, :held(1), :held(1), :free]
+  expect report.blocks.get(1)?.rewrites == :rolling and heap.read(1) == "lawn and beds at 07:30"
+}
+
+test "a counter lasts six times as long as one that's rewritten often" {
+  set_time_limit(120s)
+  var heap = with_counter(Options { endurance: 1000 }), saved = 0
+  expect heap.report().lines.size == 75
+  loop {
+    heap.write(1, u32(saved + 1).le_bytes()) catch :no_space { break }
+    saved += 1
+  }
+
+  expect saved >= 420_000 and count_of(heap) == saved and count_of(WearHeap.open()) == saved
+  expect Memory.wear.all(wear => wear <= 1000)
+  expect_wear_is_recorded(heap)
+}
+
+test "a save that has nowhere to go leaves the old value" {
+  var heap = with_counter()
+  heap.allocate(2, [1; 2176], :rarely)
+  count_to(edit heap, 10)
+  heap.free(1)
+  heap.allocate(1, u32(500).le_bytes(), :rolling)
+  expect line_of(heap, 1) == 0 and count_of(heap) == 500 and count_of(WearHeap.open()) == 500
+
+  for address in 0..32 { Memory.weaken(address, endurance: 0) }
+  expect heap.write(1, u32(501).le_bytes()) fails :no_space
+  expect heap.report().lines[0].state is :retired and count_of(heap) == 500
+  heap = WearHeap.open()
+  expect heap.report().lines[0].state is :retired and count_of(heap) == 500
+
+  heap.free(2)
+  heap.write(1, u32(501).le_bytes())
+  expect line_of(heap, 1) == 1 and count_of(heap) == 501
+}
+
+test "a save that changes a block moves it off any retired line" {
+  var heap = WearHeap.format(defaults)
+  heap.allocate(1, [7; 16], :rolling)
+  heap.retire(each(0, 1))
+  wear = Memory.wear
+  heap.write(1, [7])
+  expect Memory.wear == wear
+  heap.write(1, [8])
+  expect line_of(heap, 1) == 2 and heap.read(1) == concat([[8], [7; 15]])
+  expect Memory.wear[..64] == wear[..64]
 }

@@ -1,7 +1,9 @@
 // Rolling blocks in a controller's heap, which has 69 lines.
 
-import wearheap { BlockId, Move, Options, WearHeap }
-import ../memory { Memory, SimulatedMemory }
+import codec
+import random
+import wearheap { BlockId, Move, Options, Problem, WearHeap }
+import ../memory { Memory, PowerLost, SimulatedMemory }
 
 const defaults = Options { endurance: 100_000 }
 
@@ -145,4 +147,167 @@ test "a save that changes a block moves it off any retired line" {
   heap.write(1, [8])
   expect line_of(heap, 1) == 2 and heap.read(1) == concat([[8], [7; 15]])
   expect Memory.wear[..64] == wear[..64]
+}
+
+// A memory in which the test chooses what a power cut leaves in its byte.
+type TearingMemory { bytes: List<u8>, torn: u8, writes_left: Int? = none }
+
+TearingMemory is Memory {
+  fn size(self) -> Size { @bytes.size }
+
+  fn read(self, address: Int) -> u8 { @bytes[address] }
+
+  fn write(edit self, address: Int, value: u8) fails PowerLost {
+    is_cut = @writes_left == 0
+    @writes_left = if is_cut { none } else { @writes_left.map(left => left - 1) }
+    @bytes[address] = if is_cut { @torn } else { value }
+    if is_cut { fail PowerLost {} }
+  }
+}
+
+// Returns false if the power was cut.
+fn finishes(call: fn() fails PowerLost | Problem) -> Bool {
+  call() catch PowerLost(_) { return false }
+  true
+}
+
+// Returns whether the save of `count` was finished before the cut.
+fn check_torn_save(bytes: [u8], count: Int, writes: Int, torn: u8) -> Bool {
+  var chip = TearingMemory { bytes, torn }
+  var heap = with Memory = edit chip { WearHeap.open() }
+  with Memory = edit chip { count_to(edit heap, count - 1) }
+  chip.writes_left = writes
+  with Memory = edit chip {
+    if finishes(() => count_to(edit heap, count)) { return true }
+    found = count_of(WearHeap.open())
+    heap = WearHeap.open()
+    expect count - 1 <= found <= count and count_of(heap) == found
+    for next in count + 1..=count + 7 {
+      heap.write(1, u32(next).le_bytes())
+      expect count_of(heap) == next
+    }
+  }
+
+  false
+}
+
+test "a power cut never tears a count, whatever the interrupted byte holds" {
+  set_time_limit(120s)
+  var heap = with_counter()
+  count_to(edit heap, 65_520)
+  (bytes, count) = (Memory.bytes, each(65_530..=65_543))
+  for torn in 0..256 {
+    var writes = 0
+    while not check_torn_save(bytes, count, writes, u8(torn)) { writes += 1 }
+    expect writes >= 2
+  }
+}
+
+test "a power cut leaves a partly written or resized block all old or all new" {
+  var heap = WearHeap.format(defaults)
+  heap.allocate(1, "lawn at 06:00", :rolling)
+  is_resized = each(false, true)
+  if is_resized { heap.write(1, "07:30", offset: 8) }
+  before = heap.read(1)
+  after = if is_resized { "lawn and beds at 07:30" } else { "lawn at 07:30" }
+
+  writes = each(0..60)
+  Memory.cut_power_after(writes)
+  finished = finishes(() => {
+    if is_resized { heap.replace(1, after) } else { heap.write(1, "07:30", offset: 8) }
+  })
+
+  found = WearHeap.open().read(1)
+  expect found == after or (found == before and not finished)
+  expect finished or writes < 59
+}
+
+test "wear is recorded however often the power fails" {
+  var heap = with_counter()
+  reopens = each(true, false)  // Or else only when the heap asks for it.
+  for attempt in 0..1000 {
+    before = count_of(heap)
+    Memory.cut_power_after(attempt % 20)
+    finished = finishes(() => count_to(edit heap, before + 1))
+    Memory.restore_power()
+    if reopens { heap = WearHeap.open() }
+    _ = heap.read(1) catch :needs_reopening { heap = WearHeap.open() }
+    expect count_of(heap) == before + 1 or (count_of(heap) == before and not finished)
+    expect_wear_is_recorded(heap)
+  }
+
+  expect count_of(heap) > 100
+}
+
+// The few values make tags that are equal by chance.
+test "whatever its lines hold, a rolling block can be read and saved" (seed: u32) {
+  var rng = random.new(seed), heap = WearHeap.format(defaults)
+  size = rng.between(1, 20)
+  heap.allocate(1, rng.bytes(size), :rolling)
+  for address in 0..64 { Memory.write(address, [u8(0), 1, 0xff][rng.below(3)]) }
+  damage = Memory.wear
+  for _ in 0..40 {
+    (before, after) = (heap.read(1), rng.bytes(size))
+    if rng.chance(0.3) { Memory.cut_power_after(rng.below(size + 12)) }
+    finished = finishes(() => heap.write(1, after))
+    Memory.restore_power()
+    if not finished { heap = WearHeap.open() }
+    expect before.size == size
+    expect heap.read(1) == after or (heap.read(1) == before and not finished)
+  }
+
+  lines = heap.report().lines
+  expect line_of(heap, 1) == 0
+  for address in 0..64 {
+    expect Memory.wear[address] - damage[address] <= lines[address / 32].wear
+  }
+}
+
+// What the package wrote before it had rolling blocks, for a heap with one schedule.
+const earlier_version: List<(Int, Text)> = [
+  (0, "6c61776e2061742030363a3030"),
+  (2216, "46"),
+  (2287, "b32abb0204030001018d803ae5040101000d7cb68583"),
+  (4078, "a0860100200040001000f399d84a57485031"),
+]
+
+test "an earlier version's heap takes rolling blocks, and survives stuck bytes and a flip" {
+  set_time_limit(120s)
+  for (start, hex) in earlier_version {
+    for index, byte in codec.from_hex(hex) else panic("not hex") {
+      Memory.write(start + index, byte)
+    }
+  }
+
+  var heap = WearHeap.open()
+  for id in 2..=68 { heap.allocate(u16(id), u32(0).le_bytes(), :rolling) }
+  stuck = List.filled_by(9, index => 2300 + 200 * index)
+  for address in stuck { Memory.weaken(address, endurance: 0) }
+  for count in 1..=2000 {
+    for id in 2..=68 { heap.write(u16(id), u32(count).le_bytes()) }
+  }
+
+  before = heap.report()
+  for address in 2208..4096 {
+    if stuck.has(address) { continue }
+    Memory.write(address, Memory.read(address) ^ 1)
+    heap = WearHeap.open()
+    expect heap.report() == before and heap.read(1) == "lawn at 06:00"
+    for id in 2..=68 { expect heap.read(u16(id)) == u32(2000).le_bytes() }
+    Memory.write(address, Memory.read(address) ^ 1)
+  }
+}
+
+test "a save that the bookkeeping refuses leaves the old value" {
+  var heap = with_counter()
+  count_to(edit heap, 8)
+  if each(false, true) { Memory.weaken(14, endurance: 0) }  // This is the next copy's tag.
+  for address in 2208..4078 { Memory.weaken(address, endurance: 0) }
+  var saved = 8
+  loop {
+    heap.write(1, u32(saved + 1).le_bytes()) catch :journal_worn_out { break }
+    saved += 1
+  }
+
+  expect count_of(heap) == saved and count_of(WearHeap.open()) == saved
 }

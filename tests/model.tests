@@ -30,13 +30,14 @@ fn Trial.random_call(self, edit rng: Rng, report: Report) -> Call {
   id = @ids[rng.below(@ids.size)]
   longest = max(20, 3 * Int(report.options.line_size))
   bytes = List.filled_by(1 + rng.below(1 + rng.below(longest)), _ => random_byte(edit rng))
-  held = @contents.get(id) else return :allocate(id, bytes, Rewrites.all[rng.below(2)])
+  held = @contents.get(id) else return :allocate(id, bytes, Rewrites.all[rng.below(3)])
   offset = rng.below(held.size)
   match rng.below(500) {
     0 => :retire(rng.below(report.lines.size))
     1..=30 => :free(id)
     31..=45 => :replace(id, bytes)
     46..=100 => :move(id)
+    101..=115 => :replace(id, List.filled_by(held.size, _ => random_byte(edit rng)))
     else => :write(id, bytes.first_items(held.size - offset), offset)
   }
 }
@@ -87,6 +88,7 @@ fn Trial.run(edit self, call: Call) {
   intended = contents_after(@contents, call)
   line_bytes = before.lines.size * before.options.line_size
   forecast = Forecast.of(@model, @chip.bytes[..line_bytes], @stuck, call)
+  can_tear = call is :write(_, _, _) and kind_in(before, call) != :rolling
   if call is :retire(line) { @doomed.add(line) }
 
   has_moved = with Memory = edit @chip { perform(edit @heap, call) } catch e {
@@ -96,11 +98,15 @@ fn Trial.run(edit self, call: Call) {
         @heap = @reopen()
         @stop_at_one_of(forecast.before_records + [forecast.state])
         @model.restart()
-        @accept_interrupted(call, intended)
+        @accept_interrupted(call, intended, can_tear)
       }
       Problem(problem) => {
         @check_failure(problem, forecast)
-        if problem is :partly_written { @accept_interrupted(call, intended) }
+        if problem is :partly_written {
+          expect can_tear
+          @accept_interrupted(call, intended, can_tear)
+        }
+
         if problem is :no_space { check_refusal(@heap.report(), call, intended) }
       }
     }
@@ -144,10 +150,10 @@ fn Trial.stop_at_one_of(edit self, states: [State]) {
   if reached is some(state) { @model = state }
 }
 
-// A call happens wholly or not at all, except that the range of a write may hold anything.
-fn Trial.accept_interrupted(edit self, call: Call, intended: Contents) {
+// A call happens wholly or not at all, except that the range of a write in place may hold anything.
+fn Trial.accept_interrupted(edit self, call: Call, intended: Contents, can_tear: Bool) {
   found = @read_all()
-  if call is :write(_, _, _) {
+  if can_tear {
     expect contents_after(found, call) == intended
   } else {
     expect found == @contents or found == intended

@@ -19,6 +19,7 @@ data Line {
   rest_left: Int = 0,  // In records.
   credit: Int = 0,     // The writes that are recorded and not yet made.
   next_advance: Int = 1,
+  reached: Int? = none,  // The address up to which its latest write has been used.
 }
 
 pub type State {
@@ -33,7 +34,9 @@ pub fn State.new(options: Options, line_count: Size) -> State {
 }
 
 pub fn State.restart(edit self) {
-  for edit line in @lines { (line.credit, line.next_advance) = (0, 1) }
+  for edit line in @lines {
+    (line.credit, line.next_advance, line.reached) = (0, 1, none)
+  }
 }
 
 // Whether a real heap's report shows this state.
@@ -79,7 +82,12 @@ fn Forecast.perform(edit self, call: Call) fails Problem {
   match call {
     :allocate(id, contents, rewrites) => @place(id, contents, rewrites)
     :write(id, bytes, offset) => @write(id, bytes, offset)
-    :replace(id, contents) => if contents != @read(id) { @place(id, contents, @block(id).rewrites) }
+    :replace(id, contents) => if @block(id).rewrites is :rolling
+        and contents.size == @block(id).size {
+      @save(id, contents)
+    } else if contents != @read(id) {
+      @place(id, contents, @block(id).rewrites)
+    }
     :free(id) => {
       @record()
       @vacate(id)
@@ -92,7 +100,27 @@ fn Forecast.perform(edit self, call: Call) fails Problem {
 fn Forecast.block(self, id: BlockId) -> Block { @state.blocks.get(id) else panic("no such block") }
 
 fn Forecast.read(self, id: BlockId) -> List<u8> {
-  @bytes[@block(id).first_line * @state.options.line_size..][..@block(id).size]
+  block = @block(id)
+  start = if block.rewrites is :rolling { @copies(block)[@current(block)] } else { @start(block) }
+  @bytes[start..][..block.size]
+}
+
+fn Forecast.start(self, block: Block) -> Int { block.first_line * @state.options.line_size }
+
+// Where each of a rolling block's copies begins. Its tag comes after its bytes.
+fn Forecast.copies(self, block: Block) -> List<Int> {
+  end = @start(block) + plain.lines_of(@state.report(), block) * @state.options.line_size
+  var starts = List<Int>()
+  for start in @start(block)..end - block.size by block.size + 1 { starts.push(start) }
+  starts
+}
+
+// The first copy whose tag isn't the same as the next one's, or else the last.
+fn Forecast.current(self, block: Block) -> Int {
+  tags = @copies(block).map(start => @bytes[start + block.size])
+  var index = 0
+  while tags.get(index + 1) == tags[index] { index += 1 }
+  index
 }
 
 fn Forecast.record(edit self) {
@@ -120,11 +148,25 @@ fn Forecast.write(edit self, id: BlockId, bytes: [u8], offset: Int) fails Proble
   block = @block(id)
   var contents = @read(id)
   for index, byte in bytes { contents[offset + index] = byte }
-  match @store(block.first_line, contents) {
+  if block.rewrites is :rolling { return @save(id, contents) }
+  match @store(@start(block), contents) {
     :stored => {}
     :spent => @place(id, contents, block.rewrites)
     :stuck => @place(id, contents, block.rewrites) catch _ { fail :partly_written }
   }
+}
+
+fn Forecast.save(edit self, id: BlockId, contents: [u8]) fails Problem {
+  if contents == @read(id) { return }
+  if not @state.lines.any(line => line.owner == id and line.is_retired) {
+    block = @block(id)
+    copies = @copies(block)
+    next = (@current(block) + 1) % copies.size
+    tag = u8.wrap(Int(@bytes[copies[0] + block.size]) + Int(next == 0))
+    if @store(copies[next], concat([contents, [tag]]), is_save: true) is :stored { return }
+  }
+
+  @place(id, contents, :rolling)
 }
 
 fn Forecast.move(edit self, id: BlockId) -> Bool fails Problem {
@@ -162,7 +204,17 @@ fn Forecast.place(edit self, id: BlockId, contents: [u8], rewrites: Rewrites) fa
 }
 
 fn Forecast.try_hole(edit self, id: BlockId, block: Block, contents: [u8]) -> Bool {
-  if @store(block.first_line, contents) is not :stored { return false }
+  var bytes = copy contents
+  if block.rewrites is :rolling {  // It goes in the last copy, and all the tags match the first.
+    bytes.clear()
+    copies = @copies(block)
+    for start in copies {
+      bytes.extend(if start == copies.last() { contents } else { @bytes[start..][..block.size] })
+      bytes.push(@bytes[copies[0] + block.size])
+    }
+  }
+
+  if @store(@start(block), bytes) is not :stored { return false }
   @record()
   @vacate(id)
   @state.blocks[id] = block
@@ -174,16 +226,20 @@ fn Forecast.try_hole(edit self, id: BlockId, block: Block, contents: [u8]) -> Bo
 
 type Stored = stored | spent | stuck
 
-// Writes from the start of a line, and retires the first line that can't take it.
-fn Forecast.store(edit self, first_line: Int, contents: [u8]) -> Stored {
+// Writes from an address on, and retires the first line that can't take it.
+fn Forecast.store(edit self, start: Int, contents: [u8], is_save: Bool = false) -> Stored {
   Options { endurance, line_size, .. } = @state.options
-  start = first_line * line_size
   var changed = List<Int>()
   for index, byte in contents {
     if @bytes[start + index] != byte { changed.push_unique((start + index) / line_size) }
   }
 
-  for index in changed {
+  // A save that goes on from where a line's latest write ended is part of the same round.
+  unpaid = changed.filter(index => {
+    not (is_save and @state.lines[index].reached is some(reached) and reached <= start)
+  })
+
+  for index in unpaid {
     line = @state.lines[index]
     if line.is_retired or (line.wear == endurance and line.credit == 0) {
       @retire(index)
@@ -191,7 +247,8 @@ fn Forecast.store(edit self, first_line: Int, contents: [u8]) -> Stored {
     }
   }
 
-  @pay_for(changed)
+  @pay_for(unpaid)
+  for index in changed { @state.lines[index].reached = start + contents.size }
   for index, byte in contents {
     if @bytes[start + index] != byte and @stuck.has(start + index) {
       @met_stuck_byte = true
@@ -216,6 +273,7 @@ fn Forecast.pay_for(edit self, changed: [Int]) {
     previous = (index, advance)
     @state.lines[index].wear += advance
     @state.lines[index].credit = advance
+    @state.lines[index].reached = none
     @state.lines[index].next_advance = min(2 * advance, Int(wear_step))
   }
 

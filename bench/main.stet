@@ -27,7 +27,7 @@ fn measure_calls() {
 
   measure("write a counter", 2_000_000, count => heap.write(u16(count % 16), u32(count).le_bytes()))
   measure("write with no change", 2_000_000, count => heap.write(u16(count % 16), noise[..4]))
-  for rewrites in Rewrites.all {
+  for rewrites in [Rewrites.often, :rarely] {
     measure("free and allocate, {rewrites}", 100_000, _ => {
       id = u16(rng.below(blocks))
       heap.free(id)
@@ -39,6 +39,9 @@ fn measure_calls() {
     Console.print("    ({moves} moves)")
   }
 
+  heap.free(0)
+  heap.allocate(0, u32(0).le_bytes(), :rolling)
+  measure("save a rolling counter", 2_000_000, count => heap.write(0, u32(count).le_bytes()))
   measure("open", 3, _ => { heap = WearHeap.open() })
 }
 

@@ -1,5 +1,6 @@
 // A year in an irrigation controller, which saves four flow counters every minute. It runs once
-// with a counter at a fixed address and once on a heap, which also goes through monthly power cuts.
+// with a counter at a fixed address and once on a heap, where the counters are rolling and go
+// through power cuts.
 
 import wearheap { BlockId, Options, WearHeap }
 import ../memory { Memory, PowerLost, SimulatedMemory }
@@ -21,18 +22,23 @@ fn schedule(zone: Int, week: Int) -> Text {
 fn install() {
   var heap = WearHeap.format(Options { endurance })
   for zone in 0..zones {
-    heap.allocate(counter_id(zone), u32(0).le_bytes(), :often)
+    heap.allocate(counter_id(zone), u32(0).le_bytes(), :rolling)
     heap.allocate(schedule_id(zone), schedule(zone, week: 0), :rarely)
   }
 }
 
 fn liters(heap: WearHeap, zone: Int) -> u32 { heap.read(counter_id(zone)).load_le32(0) }
 
-fn count_for_a_day(edit heap: WearHeap) {
-  for _ in 0..minutes_per_day {
-    for zone in 0..zones {
-      heap.write(counter_id(zone), (liters(heap, zone) + 1).le_bytes())
-    }
+// Each zone takes a liter a minute. After a power cut, the zones that were saved before it are one
+// ahead, and saving them again costs nothing.
+fn count_until(edit heap: WearHeap, minute: Int) {
+  saved = liters(heap, zones - 1)
+  for zone in 0..zones {
+    if not saved <= liters(heap, zone) <= saved + 1 { panic("a counter is torn") }
+  }
+
+  for count in saved + 1..=u32(minute) {
+    for zone in 0..zones { heap.write(counter_id(zone), count.le_bytes()) }
   }
 }
 
@@ -43,22 +49,37 @@ fn nightly_upkeep(edit heap: WearHeap, day: Int) {
 }
 
 fn run_on_heap() {
-  var chip = SimulatedMemory.new(memory_size, endurance), power_cuts = 0
+  var chip = SimulatedMemory.new(memory_size, endurance), schedule_cuts = 0, counter_cuts = 0
   with Memory = edit chip { install() }
   for day in 1..=days {
     var heap = with Memory = edit chip { WearHeap.open() }
-    with Memory = edit chip { count_for_a_day(edit heap) }
+
+    // Every week, the power fails while a counter is being saved, and the controller restarts.
+    if day % 7 == 0 {
+      chip.cut_power_after(day)
+      with Memory = edit chip {
+        count_until(edit heap, day * minutes_per_day) catch PowerLost(_) { counter_cuts += 1 }
+      }
+
+      chip.restore_power()
+      heap = with Memory = edit chip { WearHeap.open() }
+    }
+
+    with Memory = edit chip { count_until(edit heap, day * minutes_per_day) }
 
     // Every fourth week, the power fails while the new schedule is being saved.
     if day % 28 == 0 { chip.cut_power_after(3) }
     with Memory = edit chip {
-      nightly_upkeep(edit heap, day) catch PowerLost(_) { power_cuts += 1 }
+      nightly_upkeep(edit heap, day) catch PowerLost(_) { schedule_cuts += 1 }
     }
 
     chip.restore_power()
   }
 
-  Console.print("On the heap, after {days} days and {power_cuts} power cuts:")
+  Console.print("On the heap, after {days} days:")
+  Console.print(
+    "  {counter_cuts} power cuts hit a counter, and {schedule_cuts} power cuts a schedule"
+  )
   if chip.wear.max() is some(peak) {
     Console.print("  the most worn byte has had {peak.with_commas()} writes")
   }

@@ -21,7 +21,7 @@ import ./state { each_line_follows }
 type Account {
   credit: u16 = 0,
   next_advance: WearStep = 1,
-  unused: u16 = 0,  // This many bytes at the line's end haven't been written since it last paid.
+  unused: u16 = 0,  // The bytes at the line's end that a paid round has yet to reach.
 }
 
 pub type Meter {
@@ -82,9 +82,12 @@ pub fn Meter.write(
   }
 
   @pay_for_changed_lines(edit books)
-  end = address + bytes.size
-  @accounts[first].unused = bytes_after(end, first, line_size)
-  for line in @changed { @accounts[line].unused = bytes_after(end, line, line_size) }
+  if is_rolling {
+    end = address + bytes.size
+    @accounts[first].unused = bytes_after(end, first, line_size)
+    for line in @changed { @accounts[line].unused = bytes_after(end, line, line_size) }
+  }
+
   match device.store(address, bytes) {
     :stored => :written
     :stuck(index) => :stuck((address + index) / line_size)
@@ -164,7 +167,10 @@ fn Meter.pay_for_changed_lines(edit self, edit books: Books) {
   }
 
   if pending is some(charge) { advance(edit @accounts, edit books, charge) }
-  for line in @changed { @accounts[line].credit -= 1 }
+  for line in @changed {
+    @accounts[line].credit -= 1
+    @accounts[line].unused = 0
+  }
 }
 
 fn advance(edit accounts: [Account], edit books: Books, charge: Charge) {

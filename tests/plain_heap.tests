@@ -19,7 +19,7 @@ data Line {
   rest_left: Int = 0,  // In records.
   credit: Int = 0,     // The writes that are recorded and not yet made.
   next_advance: Int = 1,
-  reached: Int? = none,  // The address up to which its latest write has been used.
+  reached: Int? = none,  // The address that the round in hand has got to.
 }
 
 pub type State {
@@ -234,7 +234,7 @@ fn Forecast.store(edit self, start: Int, contents: [u8], is_save: Bool = false) 
     if @bytes[start + index] != byte { changed.push_unique((start + index) / line_size) }
   }
 
-  // A save that goes on from where a line's latest write ended is part of the same round.
+  // A save that goes on from where a line's latest one ended is part of the same round.
   unpaid = changed.filter(index => {
     not (is_save and @state.lines[index].reached is some(reached) and reached <= start)
   })
@@ -248,7 +248,10 @@ fn Forecast.store(edit self, start: Int, contents: [u8], is_save: Bool = false) 
   }
 
   @pay_for(unpaid)
-  for index in changed { @state.lines[index].reached = start + contents.size }
+  for index in changed {
+    @state.lines[index].reached = if is_save { start + contents.size } else { none }
+  }
+
   for index, byte in contents {
     if @bytes[start + index] != byte and @stuck.has(start + index) {
       @met_stuck_byte = true

@@ -12,7 +12,7 @@ import ./core/books { Books }
 import ./core/copies { Copies, Patch }
 import ./core/device
 import ./core/ledger { Change, are_blocks_after, room_for }
-import ./core/meter { Meter }
+import ./core/meter { Meter, only_charged }
 import ./core/options
 import ./core/problem
 import ./core/report
@@ -127,6 +127,7 @@ pub fn WearHeap.write(edit self, id: BlockId, bytes: [u8], offset: Int = 0)
   claim terminates
   claim if fails Problem.no_space { @is_full_for_block(id) }
   claim if fails Problem.partly_written { @is_full_for_block(id) or Books.commit failed _ }
+  claim if fails Problem.partly_written { (old @books.ledger.blocks).get(id)?.rewrites != :rolling }
 
   // Unless it finds a byte to change, it writes nothing and records no wear. `Meter.write` claims
   // the first of those for the bytes that it's given.
@@ -187,6 +188,13 @@ pub fn WearHeap.replace(edit self, id: BlockId, contents: [u8]) fails PowerLost 
 pub fn WearHeap.retire(edit self, line: Int) fails PowerLost | Problem uses Memory {
   claim never uses Memory.write except [device.store]
   claim if succeeds { @books.ledger.lines.get(line)?.is_retired == true }
+  claim if succeeds { not @books.journal.is_interrupted }
+  claim identical(@books.ledger.blocks, old @books.ledger.blocks)
+  claim if fails Problem(problem)
+      and not old @books.journal.is_interrupted
+      and 0 <= line < @books.ledger.lines.size {
+    problem is :journal_worn_out
+  }
 
   @books.check_current()
   if not 0 <= line < @books.ledger.lines.size { fail Problem.out_of_range }
@@ -276,7 +284,20 @@ fn WearHeap.save(edit self, id: BlockId, contents: [u8]) {
 
 // Returns the line that stopped them, if any did.
 fn WearHeap.write_patches(edit self, patches: [Patch]) -> Size? {
+  proved require not @books.journal.is_interrupted
+  proved require every patch in patches {
+    patch.address + patch.bytes.size <= @books.journal.ring.start
+  }
+
+  claim only_charged(old @books.ledger, @books.ledger)
+  claim if succeeds { not @books.journal.is_interrupted }
+  claim if succeeds and result is some(line) { line < @books.ledger.lines.size }
+  claim if fails Problem(problem) { problem is :journal_worn_out }
+
   for patch in patches {
+    invariant only_charged(old @books.ledger, @books.ledger) and not @books.journal.is_interrupted
+    invariant @meter.line_count() == @books.ledger.lines.size
+
     outcome = @meter.write(edit @books, patch.address, patch.bytes, is_rolling: true)
     if outcome is :spent(line) | :stuck(line) { return line }
   }
@@ -301,6 +322,11 @@ fn WearHeap.address_of(self, block: Block) -> Size {
 fn WearHeap.copies_of(self, block: Block) -> Copies {
   proved require @books.ledger.could_hold(block), block.rewrites is :rolling
 
+  claim result.start == @address_of(block) and result.size == block.size
+  claim result.end()
+    <= block.end(@books.ledger.options) * @books.ledger.options.line_size
+    <= @books.journal.ring.start
+
   options = @books.ledger.options
   Copies.new(@address_of(block), block.size, room: block.line_count(options) * options.line_size)
 }
@@ -308,6 +334,8 @@ fn WearHeap.copies_of(self, block: Block) -> Copies {
 // Where a block's bytes are now.
 fn WearHeap.value_address(self, block: Block) -> Size {
   proved require @books.ledger.could_hold(block)
+
+  claim result + block.size <= @books.journal.ring.start
 
   if block.rewrites is :rolling { @copies_of(block).current_address() } else { @address_of(block) }
 }
@@ -377,11 +405,7 @@ fn WearHeap.try_hole(edit self, id: BlockId, block: Block, contents: [u8]) -> Bo
   claim if fails Problem(problem) { problem is :journal_worn_out }
   claim if fails Problem(_) { Books.commit failed _ }
 
-  outcome = if block.rewrites is :rolling {
-    @meter.write(edit @books, @address_of(block), @copies_of(block).first_bytes(contents))
-  } else {
-    @meter.write(edit @books, @address_of(block), contents)
-  }
+  outcome = @fill(block, contents)
 
   change: Change = match outcome {
     :written => :place(id, block)
@@ -400,6 +424,25 @@ fn WearHeap.try_hole(edit self, id: BlockId, block: Block, contents: [u8]) -> Bo
 
   proof retiring_uses_up_lines(old @books.ledger.lines, @books.ledger.lines)
   outcome is :written
+}
+
+// Writes a block's first contents to its hole.
+fn WearHeap.fill(edit self, block: Block, contents: [u8]) -> meter.Outcome {
+  proved require @books.ledger.could_hold(block), contents.size == block.size
+  proved require not @books.journal.is_interrupted
+
+  claim only_charged(old @books.ledger, @books.ledger)
+  claim if succeeds { not @books.journal.is_interrupted }
+  claim if succeeds and result is :spent(line) | :stuck(line) {
+    block.first_line <= line < block.end(@books.ledger.options)
+  }
+
+  claim if fails Problem(problem) { problem is :journal_worn_out }
+  claim if fails Problem(_) { Books.commit failed _ }
+
+  address = @address_of(block)
+  if block.rewrites is not :rolling { return @meter.write(edit @books, address, contents) }
+  @meter.write(edit @books, address, @copies_of(block).first_bytes(contents))
 }
 
 // The rest of this file is only for claims.

@@ -62,6 +62,12 @@ pub fn Copies.patches_for(self, contents: [u8]) -> List<Patch> {
     @start <= patch.address and patch.address + patch.bytes.size <= @end()
   }
 
+  // The current copy is left alone.
+  claim last Copies.read_tags(_) returned tags and every patch in result {
+    patch.address + patch.bytes.size <= @address_of(current(tags))
+      or patch.address > @tag_address(current(tags))
+  }
+
   Turn { target, tag, stray } = next_turn(@read_tags())
   var patches = List<Patch>()
   if stray is some(index) {

@@ -45,7 +45,7 @@ pub spec fn is_next_hole(lines: [Line], cursor: Int, first: Int, count: Int) -> 
 // A block only goes in a hole, and one that's rewritten often or rolling only in the freshest.
 pub spec fn is_well_placed(lines: [Line], options: Options, block: Block) -> Bool {
   count = block.line_count(options)
-  count > 0
+  block.size > 0
     and is_hole(lines, block.first_line, count)
     and if block.rewrites is :often | :rolling { is_freshest_hole(lines, block.first_line, count) }
 }

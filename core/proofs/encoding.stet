@@ -43,6 +43,12 @@ spec fn entry_bytes(entry: Entry, has_rolling: Bool) -> List<u8> {
 
 spec fn entries_of(ledger: Ledger) -> List<Entry> {
   claim are_of(result, ledger)
+  claim has_rolling_block(ledger)
+      == any entry in result { entry.mark is :starts(_, _, :rolling) } by {
+    prove every id, block in ledger.blocks {
+      entry_of(ledger, block.first_line).mark == :starts(id, block.size, block.rewrites)
+    }
+  }
 
   range_list(0, ledger.lines.size).map(index => entry_of(ledger, index))
 }

@@ -17,9 +17,9 @@ fn main() {
       WearHeap.format(Options { endurance: 100_000 })
     }
 
-    if not heap.has(liters) { heap.allocate(liters, u32(0).le_bytes(), :often) }
+    if not heap.has(liters) { heap.allocate(liters, u32(0).le_bytes(), :rolling) }
     if not heap.has(schedule) { heap.allocate(schedule, "lawn at 06:00", :rarely) }
-    for count in 1..=20_000 { heap.write(liters, u32(count).le_bytes()) }
+    for count in 1..=50_000 { heap.write(liters, u32(count).le_bytes()) }
 
     // Do this now and then. Otherwise a block stays where it is until it wears a line out.
     report = heap.report()
@@ -32,20 +32,20 @@ fn main() {
 ```
 ```text
 33 lines of 32 bytes, rated for 100,000 writes
-peak wear: 20,031 in the lines, 4 in the bookkeeping area
+peak wear: 8,383 in the lines, 2 in the bookkeeping area
       0  910000000000000000000000000000000
-         Or...............................
-0 unworn to 9 peak; O often, r rarely, . free, ~ resting, x retired
+         @r...............................
+0 unworn to 9 peak; O often, @ rolling, r rarely, . free, ~ resting, x retired
 move block 1: it's rewritten often, and fresher lines are free
-20000 liters
+50000 liters
 ```
 
 | Call | What it does |
 |-|-|
 | `WearHeap.format(options)`, `WearHeap.open()` | Makes a heap, or opens the one that's there. There's nothing to close. |
-| `allocate(id, contents, rewrites)` | Makes a block that will be rewritten `:often` or `:rarely`. |
+| `allocate(id, contents, rewrites)` | Makes a block that will be rewritten `:often` or `:rarely`, or a `:rolling` one (see below). |
 | `read(id)`, `read_into(id, edit out, offset)`, `has(id)` | Read a block, read a part of one, and say whether there is one. |
-| `write(id, bytes, offset)` | Changes bytes in place. It's the cheapest way, but a power cut can tear those bytes. |
+| `write(id, bytes, offset)` | Changes bytes in place. It's the cheapest way, but a power cut can tear those bytes, unless the block is rolling. |
 | `replace(id, contents)` | Changes a whole block, to any size. A power cut leaves it all old or all new. |
 | `free(id)` | Frees a block, whose lines then rest. |
 | `report()` | Returns each line's wear and state, the blocks, and which of them should move. |
@@ -61,12 +61,33 @@ A call fails with a `Problem`, such as `:no_space`, or with `PowerLost`, after w
 | `wear_step` | 64 | A busy line's wear is recorded once in this many writes. |
 | `rest` | 16 | Freed space rests for this many bookkeeping records. |
 
+## When to choose rolling
+A rolling block spreads its saves over several copies in its own lines. You use the same calls, and only ever see one value. A save is a `write`, whole or partial, or a `replace` of the same size. A power cut leaves it all old or all new, and a refusal leaves it all old.
+
+**Choose it for a small value that's saved all the time, such as a counter, or for any that's saved often and mustn't tear.** A copy costs the block's size plus one byte. The block takes the fewest lines that hold two copies, and uses as many as fit there. Each line's wear rises by one for each round of the copies.
+
+| Size in bytes | Lines of 32 | Copies | The heap's life, against `:often` |
+|-|-|-|-|
+| 1 | 1 | 16 | 16 times |
+| 4 | 1 | 6 | 6 times |
+| 10 to 15 | 1 | 2 | twice |
+| 16 to 20 | 2 | 3 | 1.5 times |
+| 21 to 31 | 2 | 2 | the same |
+| 32 | 3 | 2 | two thirds |
+
+**It gains no life,** and only stops tearing, in these cases:
+- The block is larger than about two thirds of a line. Its two copies then take about twice the lines. If you only change a small part of a long block, it loses life, since each copy's last line is worn too.
+- The controller restarts for each save. The first save after a restart costs a record and one of wear, as with any block.
+- The block is seldom saved. Use `:rarely` and `replace`, which doesn't tear either.
+
+Memories from earlier versions open, and can take rolling blocks. Don't go back to an earlier version after that.
+
 ## What it gains and costs
-demo/main.stet runs an irrigation controller with 4 KiB of memory. A counter at a fixed address wears out on day 70. On the heap, four of them run for a year, and no byte has used 40% of its endurance.
+demo/main.stet runs an irrigation controller with 4 KiB of memory. A counter at a fixed address wears out on day 70. On the heap, four rolling ones run for a year with weekly power cuts, and no byte has used 7% of its endurance. With nothing else in the heap and a restart each day, they last 18 years. As `:often` blocks they last three.
 
-Bookkeeping adds a record of about nine bytes for every 64 rewrites of a counter, and its snapshots at most double that. A line's first write after a restart always needs a record, so a controller that restarts for each rewrite writes about 12 bytes each time, and not 1.2. Bookkeeping is given a large area, so that it wears slowly and never fills up: about 24 bytes for each line, which leaves 69 lines (2,208 bytes) of 4 KiB for blocks. Longer lines leave more bytes, but fewer places to rotate through. Each allocation and free adds a record too, so a load that's mostly those wears the bookkeeping area about as fast as the lines, and can wear it out first.
+Bookkeeping adds a record of about nine bytes for every 64 rewrites of a counter, and its snapshots at most double that. A rolling counter writes a tag too, for about 2.1 bytes a save in all. A line's first write after a restart always needs a record, so a controller that restarts for each rewrite writes about 12 bytes each time, and not 1.2. Bookkeeping is given a large area, so that it wears slowly and never fills up: about 24 bytes for each line, which leaves 69 lines (2,208 bytes) of 4 KiB for blocks. Longer lines leave more bytes, but fewer places to rotate through. Each allocation and free adds a record too, so a load that's mostly those wears the bookkeeping area about as fast as the lines, and can wear it out first.
 
-bench/main.stet times memories from 4 KiB to 8 MiB. Rewriting a counter takes 25 to 45 ns, and a free with an allocation 0.5 to 2 µs.
+bench/main.stet times memories from 4 KiB to 8 MiB. Rewriting a counter takes 25 to 45 ns, saving a rolling one about 130 ns, and a free with an allocation 0.5 to 2 µs.
 
 ## Faults in the bookkeeping
 The bookkeeping area lies between the lines and a label, which is the last 18 bytes. On 4 KiB it has 1,870 bytes.
@@ -76,7 +97,7 @@ The bookkeeping area lies between the lines and a label, which is the last 18 by
 Heavier damage may not be survived, and may not be noticed:
 - Two bits in one record or snapshot can make `open` fail with `damaged`, or silently give an earlier heap. Blocks may then be lost or hold another's bytes, wear may be too low, and retired lines may come back.
 - Two bits in the label can give `damaged`. In its last four bytes they give `not_formatted`, and the example above then erases the heap. A power cut at the very last write of `format` can leave the first of the two.
-- Blocks' own contents have no check, so a bit that flips there is read back flipped.
+- Blocks' own contents have no check, so a bit that flips there is read back flipped. A flip among a rolling block's tags can make it read as another of its copies. It still has its size, and takes a save.
 
 **One stuck byte for each full 200 bytes** of the area is survived, which is nine on 4 KiB, wherever they lie and however full the heap is. So are any that are a third of the area apart, and usually many more. Beyond those limits, calls may fail with `journal_worn_out`, but blocks can still be read, and no change that succeeded is lost. A stuck byte in the label may make `format` fail. Stuck bytes do cost extra writes, so the area uses up its endurance sooner.
 
@@ -85,9 +106,10 @@ core/rules.stet states the rules of placement, and core/state.stet what each cha
 
 **Proved:**
 - **Retired lines.** If `retire` succeeds, its line is retired. No call brings back a retired line or lowers a line's recorded wear. A block that's new or has moved is never on a retired line, and its hole is known to be free and unretired before any byte goes into it. No two blocks overlap.
-- **The freshest hole.** Each hole that's tried for a frequently rewritten block has the lowest recorded peak wear of the free holes at that moment, and the lowest address among equals. That covers allocating, replacing and every kind of move.
+- **The freshest hole.** Each hole that's tried for a frequently rewritten or rolling block has the lowest recorded peak wear of the free holes at that moment, and the lowest address among equals. That covers allocating, replacing and every kind of move.
 - **Resting space.** A call only fails with `no_space` if no line is resting and no hole fits. An allocation with a new id and some contents isn't refused for anything else but the bookkeeping's failure or a power cut. A rest lasts for `rest` records, unless all resting space is released. That it's only released when no free hole fits is tested.
 - **A write that changes nothing.** Until `write` or `replace` has read a byte of the block that differs from yours, or is given a new size, it writes nothing at all and records no wear. The heap only writes a byte if it found a different value there when it last read it. Opening and reading write nothing.
+- **A rolling block's copies.** Whatever its tags hold, they pick one copy. The writes that are planned for a save stay inside the block's lines and leave that copy alone. Whatever a power cut leaves in a tag, the tags pick that copy or the next, and the next once the last tag is written. A save never fails with `partly_written`. That these add up to a whole value in the memory is only tested, as is how many lines a rolling block needs.
 - **Restarts.** A change only takes effect once the journal has stored its record. Replaying a snapshot and the records since gives back every line's wear, retirement and remaining rest, and every block's place. The journal never stores a frame, spoils one or looks for stuck bytes at a position that the latest snapshot or its records still need. That the journal finds those same bytes again is only tested.
 - **Damage.** Whatever bytes the memory holds, `open` returns a heap or fails, and never panics or loops forever. Forged bookkeeping can still slow it, to seconds on 4 MiB. No index, sum or contract in the heap's code can fail, and allocating, writing, replacing and moving all come to an end.
 
@@ -96,7 +118,8 @@ The proofs take the memory's answers as they come, and assume that its operation
 **Checked on every call:** every byte that's written is read back. Bookkeeping that's read back has to pass its checksum, with at most one bit mended in each frame, and make sense.
 
 **Only tested:**
-- tests/model.tests runs random calls, stuck bytes, flipped bits, power cuts and restarts, on blank and used memories and with extreme ids and options. Each call has to do exactly what the plain heap in tests/plain_heap.tests does. That's the only check that blocks keep their contents, that recorded wear is never too low, that only bad lines are retired and never written again, and that the report lists the right moves. It also follows a rarely rewritten block to its hole, where the proof stops at the ledger's choice.
+- tests/model.tests runs random calls, stuck bytes, flipped bits, power cuts and restarts, on blank and used memories and with extreme ids and options. Each call has to do exactly what the plain heap in tests/plain_heap.tests does. Apart from single cases, that's the only check that blocks keep their contents, that recorded wear is never too low, that only bad lines are retired and never written again, and that the report lists the right moves. It also follows a rarely rewritten block to its hole, where the proof stops at the ledger's choice.
+- tests/rolling.tests cuts the power at each write of a save, with each of the 256 values in the interrupted byte. It also scrambles a rolling block's lines, wears out a heap, and checks that a round costs one of wear, and that no byte has had more writes than were recorded. One heap, from an earlier version, gets 67 rolling blocks, nine stuck bytes and a flipped bit.
 - tests/wear.tests measures extra writes and how evenly wear is spread.
 - Surviving a flipped bit and stuck bytes is only tested. tests/decay.tests flips each bit of a small heap's bookkeeping, and opens a memory from the package's first version. tests/stuck.tests sticks nine bytes under 60 blocks.
 - core/journal.tests cuts the power at each byte of more than a lap of bookkeeping, and tries a stuck byte at each position. It also draws stuck bytes up to the limit for the fullest snapshots, and aims flips at torn and stuck frames.

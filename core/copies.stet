@@ -44,7 +44,7 @@ pub fn Copies.current_address(self) -> Size {
 // What the copies should hold for a new block, as if a round had just ended. Most of that is what's
 // there already.
 pub fn Copies.first_bytes(self, contents: [u8]) -> List<u8> {
-  proved require contents.size == @size
+  require contents.size == @size
 
   claim result.size == @end() - @start
 
@@ -56,7 +56,7 @@ pub fn Copies.first_bytes(self, contents: [u8]) -> List<u8> {
 
 // The writes that save `contents`. The block is as it was until the very last byte.
 pub fn Copies.patches_for(self, contents: [u8]) -> List<Patch> {
-  proved require contents.size == @size
+  require contents.size == @size
 
   claim every patch in result {
     @start <= patch.address and patch.address + patch.bytes.size <= @end()

@@ -32,7 +32,7 @@ None.
 - A rolling block takes the fewest lines that hold two copies of its size plus one byte, and uses as many copies as fit there. Sizes, offsets and the report go by the size that I gave.
 - A rolling block's save is a write, whole or partial, or a replace of the same size. It stays on its lines unless one is bad, and one that's refused leaves the old value. A replace of another size moves it, and it stays rolling.
 - If any of a rolling block's lines is retired, the next save that changes it moves it.
-- Placing a rolling block counts as one write, and its first round begins with the next save. A round costs one more of wear each time that a restart or a power cut interrupts it.
+- Placing a rolling block counts as one write, and its first round begins with the next save. A round may cost one more of wear each time that a restart or a power cut interrupts it.
 - What a rolling block's lines held before never shows through. If they're damaged, it reads as something of its size and takes a save, and each save of the next round may cost one more of wear.
 - Saving a four-byte rolling counter averages at most 2.5 byte writes while the heap stays open, with the bookkeeping.
 - Once a heap has had a rolling block, an earlier version of the package can't safely open it.

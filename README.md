@@ -76,7 +76,7 @@ A rolling block spreads its saves over several copies in its own lines. You use 
 | 32 | 3 | 2 | two thirds |
 
 **It gains no life,** and only stops tearing, in these cases:
-- The block is larger than about two thirds of a line. Its two copies then take about twice the lines. If you only change a small part of a long block, it loses life, since each copy's last line is worn too.
+- The block is larger than about two thirds of a line. Its two copies then take about twice the lines, so rounding to lines may gain a little or lose a little. If you only change a small part of a long block, it loses life, since each copy's last line is worn too.
 - The controller restarts for each save. The first save after a restart costs a record and one of wear, as with any block.
 - The block is seldom saved. Use `:rarely` and `replace`, which doesn't tear either.
 

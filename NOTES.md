@@ -1,7 +1,7 @@
 # Notes
 
 ## Open questions
-None.
+- **Should a wipe write to a retired line?** It does, as long as the line has endurance left, since a block that moves off one leaves its secret there. No other call writes to one. The alternative is to leave it alone, and list it in every answer.
 
 ## Rules that must always hold
 1. A retired line is never allocated again, even after a restart.
@@ -14,6 +14,8 @@ None.
 8. One flipped bit in the bookkeeping never loses a block, gives it another's bytes, lowers recorded wear or brings back a retired line.
 9. Stuck bookkeeping bytes within the limit in README.md never end my heap, and no number of them loses a change that succeeded.
 10. A rolling block always holds my last save that succeeded, or else all of one that a power cut interrupted.
+11. After a wipe returns, a line has a leftover that isn't zero exactly when it's in the answer.
+12. A wipe never changes what a block reads as, even if the power fails.
 
 ## Other rules
 - Ids run from 0 to 65,535, and a block has at least one byte.
@@ -32,10 +34,13 @@ None.
 - A rolling block takes the fewest lines that hold two copies of its size plus one byte, and uses as many copies as fit there. Sizes, offsets and the report go by the size that I gave.
 - A rolling block's save is a write, whole or partial, or a replace of the same size. It stays on its lines unless one is bad, and one that's refused leaves the old value. A replace of another size moves it, and it stays rolling.
 - If any of a rolling block's lines is retired, the next save that changes it moves it.
-- Placing a rolling block counts as one write, and its first round begins with the next save. A round may cost one more of wear each time that a restart or a power cut interrupts it.
+- Placing a rolling block counts as one write, and its first round begins with the next save. A round may cost one more of wear each time that a restart, a power cut or a wipe interrupts it.
 - What a rolling block's lines held before never shows through. If they're damaged, it reads as something of its size and takes a save, and each save of the next round may cost one more of wear.
 - Saving a four-byte rolling counter averages at most 2.5 byte writes while the heap stays open, with the bookkeeping.
 - Once a heap has had a rolling block, an earlier version of the package can't safely open it.
+- A wipe counts as one write to each line that it has to clear. It records that wear for all of them before it clears any, and those records count toward rests. So a power cut can cost each of them one more.
+- Rule 6 outranks a wipe. A line that has used up its endurance keeps its leftovers, is retired and is in the answer. If the bookkeeping can't record the wear or a retirement, the wipe fails with `journal_worn_out`.
+- A wipe goes on past a stuck byte, and clears the rest of its line. Each later wipe tries that byte again.
 - The gap is a sixteenth of the endurance, and at least two wear steps. A frequently rewritten block should move if that lowers its peak wear by a gap. A rarely rewritten one should move if every line of a hole is two gaps more worn than its peak, and goes to the most worn hole.
 - A report lists blocks on retired lines first, then the most worn busy blocks, then the freshest idle ones. The last two kinds are only listed while there's a hole for each of them. An earlier move may still take that hole, and then `move` can return false.
 - A torn record counts if it's only one bit from whole. After `open` has mended a record or a snapshot, the next record comes with a new snapshot. The label is never rewritten, so a flipped bit stays there.

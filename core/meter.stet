@@ -94,6 +94,17 @@ pub fn Meter.write(
   }
 }
 
+// Pays for one write to each of these lines, even a retired one, and returns those that had a write
+// left. The caller may then write each of their bytes once.
+pub fn Meter.pay_for_wipe(edit self, edit books: Books, lines: [Size]) -> List<Size> {
+  proved require @line_count() == books.ledger.lines.size, not books.journal.is_interrupted
+  proved require are_rising_below(lines, @line_count())
+
+  @changed = lines.filter(line => has_write_left(@accounts[line], books.ledger, line))
+  @pay_for_changed_lines(edit books)
+  @changed
+}
+
 fn Meter.find_changed_lines(edit self, line_size: LineSize, address: Size, bytes: [u8]) {
   proved require address + bytes.size <= @accounts.size * line_size <= 1 << 56
 
@@ -123,7 +134,13 @@ fn bytes_after(end: Size, line: Size, line_size: LineSize) -> u16 {
 fn is_spent(account: Account, ledger: Ledger, line: Size) -> Bool {
   require line < ledger.lines.size
 
-  ledger.lines[line].is_retired or (account.credit == 0 and ledger.writes_left(line) == 0)
+  ledger.lines[line].is_retired or not has_write_left(account, ledger, line)
+}
+
+fn has_write_left(account: Account, ledger: Ledger, line: Size) -> Bool {
+  require line < ledger.lines.size
+
+  account.credit > 0 or ledger.writes_left(line) > 0
 }
 
 // Neighboring lines that need the same advance share a record.

@@ -67,3 +67,20 @@ test "a line that's retired partway through a round takes no more of it" {
   books.commit(:retire(0))
   expect meter.write(edit books, 1, [1], is_rolling: true) == :spent(0)
 }
+
+test "a wipe pays for each line that has a write left, even a retired one" {
+  var books = Books.format(small), meter = Meter.new(5)
+  for value in 1..=30 { expect meter.write(edit books, 0, [u8(value)]) == :written }
+  books.commit(:retire(2))
+  records = books.ledger.clock
+  expect meter.pay_for_wipe(edit books, [0, 1, 2, 4]) == [1, 2, 4]
+  expect first_wear(books) == [30, 1, 1, 0, 1] and books.ledger.clock == records + 2
+}
+
+test "a rolling write pays again after a wipe" {
+  var books = Books.format(Options { ..small, line_size: 4, wear_step: 1 }), meter = Meter.new(5)
+  expect meter.write(edit books, 0, [1], is_rolling: true) == :written
+  expect meter.pay_for_wipe(edit books, [0]) == [0]
+  expect meter.write(edit books, 1, [1], is_rolling: true) == :written
+  expect first_wear(books)[0] == 3
+}

@@ -2,7 +2,7 @@
 
 part of meter
 
-spec fn are_rising_below(lines: [Size], limit: Int) -> Bool {
+pub spec fn are_rising_below(lines: [Size], limit: Int) -> Bool {
   every later in 0..lines.size {
     lines[later] < limit and every earlier in 0..later { lines[earlier] < lines[later] }
   }

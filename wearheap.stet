@@ -183,8 +183,8 @@ pub fn WearHeap.replace(edit self, id: BlockId, contents: [u8]) fails PowerLost 
   }
 }
 
-// Stops a line from ever being written or allocated again. A block that's on it can still be read,
-// and moves when a write would change the line.
+// Stops a line from ever being allocated again, or written by anything but `wipe`. A block that's
+// on it can still be read, and moves when a write would change the line.
 pub fn WearHeap.retire(edit self, line: Int) fails PowerLost | Problem uses Memory {
   claim never uses Memory.write except [device.store]
   claim if succeeds { @books.ledger.lines.get(line)?.is_retired == true }
@@ -235,6 +235,60 @@ pub fn WearHeap.move(edit self, id: BlockId) -> ignorable Bool fails PowerLost |
   }
 
   false
+}
+
+// Sets all leftovers to zero. Those are the bytes in the lines that aren't a block's contents or a
+// rolling block's tags. Returns the lines that couldn't be cleared, in rising order, and retires
+// them. No block moves or changes, and after a power cut another wipe finishes the job.
+pub fn WearHeap.wipe(edit self) -> List<Size> fails PowerLost | Problem uses Memory {
+  claim never uses Memory.write except [device.store]
+  claim terminates
+
+  @books.check_current()
+  paid = @meter.pay_for_wipe(edit @books, @lines_with_leftovers())
+  for line in paid { @clear(line) }
+
+  uncleared = @lines_with_leftovers()
+  for line in uncleared { @retire(line) }
+  uncleared
+}
+
+fn WearHeap.lines_with_leftovers(self) -> List<Size> {
+  var lines = List<Size>()
+  for line in 0..@books.ledger.lines.size {
+    if not @leftovers(line).is_empty() { lines.push(line) }
+  }
+
+  lines
+}
+
+// The addresses of a line's leftovers that aren't zero.
+fn WearHeap.leftovers(self, line: Size) -> List<Size> {
+  proved require line < @books.ledger.lines.size
+
+  line_size = @books.ledger.options.line_size
+  var found = List<Size>()
+  for address in line * line_size..(line + 1) * line_size {
+    if Memory.read(address) != 0 { found.push(address) }
+  }
+
+  :held(id) = @books.ledger.lines[line].usage else return found
+  block = @books.ledger.blocks[id]
+  start = @value_address(block)
+  found.retain(address => not start <= address < start + block.size)
+  if block.rewrites is :rolling {
+    copies = @copies_of(block)
+    found.retain(address => not copies.has_tag_at(address))
+  }
+
+  found
+}
+
+// It goes on past a stuck byte, so that as little as possible is left of a secret.
+fn WearHeap.clear(self, line: Size) {
+  proved require line < @books.ledger.lines.size
+
+  for address in @leftovers(line) { _ = device.store(address, [0]) }
 }
 
 fn WearHeap.write_elsewhere(edit self, id: BlockId, bytes: [u8], offset: Int, bad_line: Int) {

@@ -41,6 +41,10 @@ pub fn Copies.current_address(self) -> Size {
   @address_of(current(@read_tags()))
 }
 
+pub fn Copies.has_tag_at(self, address: Size) -> Bool {
+  @start <= address < @end() and (address - @start) % (@size + 1) == @size
+}
+
 // What the copies should hold for a new block, as if a round had just ended. Most of that is what's
 // there already.
 pub fn Copies.first_bytes(self, contents: [u8]) -> List<u8> {

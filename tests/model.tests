@@ -38,6 +38,7 @@ fn Trial.random_call(self, edit rng: Rng, report: Report) -> Call {
     31..=45 => :replace(id, bytes)
     46..=100 => :move(id)
     101..=115 => :replace(id, List.filled_by(held.size, _ => random_byte(edit rng)))
+    116..=125 => :wipe
     else => :write(id, bytes.first_items(held.size - offset), offset)
   }
 }
@@ -52,24 +53,27 @@ fn contents_after(take contents: Contents, call: Call) -> Contents {
       for index, byte in bytes { held[offset + index] = byte }
     }
     :free(id) => _ = contents.swap_remove(id)
-    :move(_) | :retire(_) => {}
+    :move(_) | :retire(_) | :wipe => {}
   }
 
   contents
 }
 
-// Returns whether the call was a `move` that moved its block.
-fn perform(edit heap: WearHeap, call: Call) -> Bool {
+// What `move` and `wipe` return.
+data Answer { has_moved: Bool = false, uncleared: List<Int> = [] }
+
+fn perform(edit heap: WearHeap, call: Call) -> Answer {
   match call {
     :allocate(id, bytes, rewrites) => heap.allocate(id, bytes, rewrites)
     :write(id, bytes, offset) => heap.write(id, bytes, offset)
     :replace(id, bytes) => heap.replace(id, bytes)
     :free(id) => heap.free(id)
-    :move(id) => return heap.move(id)
+    :move(id) => return Answer { has_moved: heap.move(id) }
     :retire(line) => heap.retire(line)
+    :wipe => return Answer { uncleared: heap.wipe() }
   }
 
-  false
+  Answer {}
 }
 
 fn Trial.read_all(edit self) -> Contents {
@@ -91,7 +95,7 @@ fn Trial.run(edit self, call: Call) {
   can_tear = call is :write(_, _, _) and kind_in(before, call) != :rolling
   if call is :retire(line) { @doomed.add(line) }
 
-  has_moved = with Memory = edit @chip { perform(edit @heap, call) } catch e {
+  answer = with Memory = edit @chip { perform(edit @heap, call) } catch e {
     match e {
       PowerLost(_) => {
         @is_torn = true
@@ -118,7 +122,8 @@ fn Trial.run(edit self, call: Call) {
     expect @chip.wear == real_wear
   }
 
-  expect forecast.refusal is none and has_moved == forecast.has_moved
+  expect forecast.refusal is none
+  expect answer == Answer { has_moved: forecast.has_moved, uncleared: forecast.uncleared }
   expect @chip.bytes[..line_bytes] == forecast.bytes
   if forecast.before_records.is_empty() {
     expect @chip.wear[line_bytes..] == real_wear[line_bytes..]
@@ -175,7 +180,7 @@ fn kind_in(report: Report, call: Call) -> Rewrites? {
   match call {
     :allocate(_, _, rewrites) => rewrites
     :write(id, _, _) | :replace(id, _) => report.blocks.get(id)?.rewrites
-    :free(_) | :move(_) | :retire(_) => none
+    :free(_) | :move(_) | :retire(_) | :wipe => none
   }
 }
 
@@ -192,7 +197,7 @@ fn Trial.check_blocks(edit self) {
   expect report.moves == plain.moves(report)
 }
 
-fn Trial.check_lines(self, before: Report, real_before: [Int]) {
+fn Trial.check_lines(self, call: Call, before: Report, real_before: [Int]) {
   report = @heap.report()
   Options { endurance, line_size, .. } = report.options
   for index, line in report.lines {
@@ -202,7 +207,8 @@ fn Trial.check_lines(self, before: Report, real_before: [Int]) {
     expect @chip.wear.chunk(index, line_size).all(real => real - 1 <= line.wear)
     if before.lines[index].state is :retired {
       expect line.state is :retired
-      expect @chip.wear.chunk(index, line_size) == real_before.chunk(index, line_size)
+      expect call is :wipe
+        or @chip.wear.chunk(index, line_size) == real_before.chunk(index, line_size)
     }
 
     if line.state is :retired { expect line.wear == endurance or @doomed.has(index) }
@@ -263,10 +269,11 @@ fn live(edit rng: Rng, found: [u8], options: Options, ids: [BlockId], journal_fa
       trial.doomed.add(address / options.line_size)
     }
 
-    trial.run(trial.random_call(edit rng, before))
+    call = trial.random_call(edit rng, before)
+    trial.run(call)
     trial.chip.restore_power()
     trial.check_blocks()
-    trial.check_lines(before, real_before)
+    trial.check_lines(call, before, real_before)
     if rng.chance(0.1) {
       trial.check_flip(rng.between(journal_start, found.size - 1), bit: rng.below(8))
       reopened = trial.reopen()

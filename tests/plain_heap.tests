@@ -11,6 +11,7 @@ pub type Call =
   | free(BlockId)
   | move(BlockId)
   | retire(Int)
+  | wipe
 
 data Line {
   wear: Int = 0,
@@ -67,7 +68,8 @@ pub type Forecast {
   pub readonly bytes: List<u8>,                   // What the lines hold.
   pub readonly before_records: List<State> = [],  // The state just before each of its records.
   pub readonly refusal: Problem? = none,
-  pub readonly has_moved: Bool = false,  // What `move` returns.
+  pub readonly has_moved: Bool = false,    // What `move` returns.
+  pub readonly uncleared: List<Int> = [],  // What `wipe` returns.
   pub readonly met_stuck_byte: Bool = false,
   stuck: Set<Int>,
 }
@@ -94,6 +96,7 @@ fn Forecast.perform(edit self, call: Call) fails Problem {
     }
     :move(id) => @has_moved = @move(id)
     :retire(line) => @retire(line)
+    :wipe => @wipe()
   }
 }
 
@@ -101,8 +104,11 @@ fn Forecast.block(self, id: BlockId) -> Block { @state.blocks.get(id) else panic
 
 fn Forecast.read(self, id: BlockId) -> List<u8> {
   block = @block(id)
-  start = if block.rewrites is :rolling { @copies(block)[@current(block)] } else { @start(block) }
-  @bytes[start..][..block.size]
+  @bytes[@value_start(block)..][..block.size]
+}
+
+fn Forecast.value_start(self, block: Block) -> Int {
+  if block.rewrites is :rolling { @copies(block)[@current(block)] } else { @start(block) }
 }
 
 fn Forecast.start(self, block: Block) -> Int { block.first_line * @state.options.line_size }
@@ -181,6 +187,36 @@ fn Forecast.move(edit self, id: BlockId) -> Bool fails Problem {
   }
 
   false
+}
+
+fn Forecast.wipe(edit self) {
+  Options { endurance, line_size, .. } = @state.options
+  var is_leftover = List.filled(@bytes.size, true)
+  for _, block in @state.blocks {
+    is_leftover[@value_start(block)..][..block.size].fill(false)
+    if block.rewrites is not :rolling { continue }
+    for start in @copies(block) { is_leftover[start + block.size] = false }
+  }
+
+  var writable = List<Int>()
+  for address, byte in @bytes {
+    line = @state.lines[address / line_size]
+    if is_leftover[address] and byte != 0 and (line.wear < endurance or line.credit > 0) {
+      writable.push_unique(address / line_size)
+    }
+  }
+
+  @pay_for(writable)
+  for index in writable { @state.lines[index].reached = none }
+  for address in 0..@bytes.size {
+    if not is_leftover[address] or @bytes[address] == 0 { continue }
+    if writable.has(address / line_size) and not @stuck.has(address) {
+      @bytes[address] = 0
+    } else {
+      @uncleared.push_unique(address / line_size)
+      @retire(address / line_size)
+    }
+  }
 }
 
 fn Forecast.place(edit self, id: BlockId, contents: [u8], rewrites: Rewrites) fails Problem {

@@ -42,6 +42,8 @@ fn measure_calls() {
   heap.free(0)
   heap.allocate(0, u32(0).le_bytes(), :rolling)
   measure("save a rolling counter", 2_000_000, count => heap.write(0, u32(count).le_bytes()))
+  measure("wipe", 1, _ => { _ = heap.wipe() })
+  measure("wipe with nothing to clear", 3, _ => { _ = heap.wipe() })
   measure("open", 3, _ => { heap = WearHeap.open() })
 }
 

@@ -12,7 +12,7 @@ import ./core/books { Books }
 import ./core/copies { Copies, Patch }
 import ./core/device
 import ./core/ledger { Change, are_blocks_after, room_for }
-import ./core/meter { Meter, only_charged }
+import ./core/meter { Meter, are_rising_below, only_charged }
 import ./core/options
 import ./core/problem
 import ./core/report
@@ -243,6 +243,22 @@ pub fn WearHeap.move(edit self, id: BlockId) -> ignorable Bool fails PowerLost |
 pub fn WearHeap.wipe(edit self) -> List<Size> fails PowerLost | Problem uses Memory {
   claim never uses Memory.write except [device.store]
   claim terminates
+  claim identical(@books.ledger.blocks, old @books.ledger.blocks)
+  claim if fails Problem(problem) { problem is :needs_reopening | :journal_worn_out }
+
+  // Apart from its bookkeeping, it only writes zeros over leftovers.
+  claim never uses Memory.write except [WearHeap.clear, Books.commit]
+
+  // The answer is what's read back once all of the clearing is done.
+  claim before WearHeap.clear { WearHeap.lines_with_leftovers.calls.size == 1 }
+  claim if succeeds { WearHeap.lines_with_leftovers.calls.size == 2 }
+  claim if succeeds {
+    last WearHeap.lines_with_leftovers returned lines and lines == result
+  }
+
+  claim if succeeds {
+    every line in result { @books.ledger.lines.get(line)?.is_retired == true }
+  }
 
   @books.check_current()
   paid = @meter.pay_for_wipe(edit @books, @lines_with_leftovers())
@@ -254,6 +270,13 @@ pub fn WearHeap.wipe(edit self) -> List<Size> fails PowerLost | Problem uses Mem
 }
 
 fn WearHeap.lines_with_leftovers(self) -> List<Size> {
+  claim are_rising_below(result, @books.ledger.lines.size)
+  claim every line in 0..@books.ledger.lines.size {
+    any WearHeap.leftovers(_, searched) returned found {
+      searched == line and result.has(line) == not found.is_empty()
+    }
+  }
+
   var lines = List<Size>()
   for line in 0..@books.ledger.lines.size {
     if not @leftovers(line).is_empty() { lines.push(line) }
@@ -266,10 +289,30 @@ fn WearHeap.lines_with_leftovers(self) -> List<Size> {
 fn WearHeap.leftovers(self, line: Size) -> List<Size> {
   proved require line < @books.ledger.lines.size
 
+  spec from = line * @books.ledger.options.line_size
+  spec to = from + @books.ledger.options.line_size
+
+  claim every address in result {
+    from <= address < to and @is_leftover(address) and device.found_a_difference(address, [0])
+  }
+
+  claim every address in from..to {
+    not @is_leftover(address) or result.has(address) or Memory.read(address) returned 0
+  }
+
+  // Without this, `is_leftover` would let off all of a rolling block's copies.
+  claim if @books.ledger.lines[line].usage is :held(id)
+      and @books.ledger.blocks.get(id) is some(block)
+      and block.rewrites is :rolling {
+    any Copies.current_address(copies) returned _ { copies == @copies_of(block) }
+  }
+
   line_size = @books.ledger.options.line_size
-  var found = List<Size>()
-  for address in line * line_size..(line + 1) * line_size {
-    if Memory.read(address) != 0 { found.push(address) }
+  var found = device.find_nonzero(line * line_size, line_size)
+  prove every other, block in @books.ledger.blocks {
+    @books.ledger.lines[line].usage == :held(other)
+      or to <= @start_of(other)
+      or block.end(@books.ledger.options) * line_size <= from
   }
 
   :held(id) = @books.ledger.lines[line].usage else return found
@@ -287,6 +330,8 @@ fn WearHeap.leftovers(self, line: Size) -> List<Size> {
 // It goes on past a stuck byte, so that as little as possible is left of a secret.
 fn WearHeap.clear(self, line: Size) {
   proved require line < @books.ledger.lines.size
+
+  claim before Memory.write(at, value) { value == 0 and @is_leftover(at) }
 
   for address in @leftovers(line) { _ = device.store(address, [0]) }
 }
@@ -535,6 +580,23 @@ spec fn WearHeap.found_change(self, id: BlockId, offset: Int, bytes: [u8]) -> Bo
 
 spec fn WearHeap.is_replaced_by(self, id: BlockId, contents: [u8]) -> Bool {
   @books.ledger.blocks.get(id)?.size != contents.size or @found_change(id, 0, contents)
+}
+
+// No block's contents or tags are at this address. A rolling block's contents are in the copy that
+// its tags were last found to pick.
+spec fn WearHeap.is_leftover(self, address: Int) -> Bool {
+  every id, block in @books.ledger.blocks {
+    if block.rewrites is :rolling {
+      copies = @copies_of(block)
+      if copies.start <= address < copies.end() {
+        not copies.has_tag_at(address)
+          and last Copies.current_address(copies) returned start
+          and not start <= address < start + block.size
+      }
+    } else {
+      not @start_of(id) <= address < @start_of(id) + block.size
+    }
+  }
 }
 
 spec fn WearHeap.is_untouched_since(self, before: WearHeap) -> Bool {

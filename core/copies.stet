@@ -42,6 +42,11 @@ pub fn Copies.current_address(self) -> Size {
 }
 
 pub fn Copies.has_tag_at(self, address: Size) -> Bool {
+  claim every index in 0..@count { result or @tag_address(index) != address }
+  claim if result {
+    @start <= address < @end() and (address + 1 - @start) % (@size + 1) == 0
+  }
+
   @start <= address < @end() and (address - @start) % (@size + 1) == @size
 }
 

@@ -35,6 +35,24 @@ pub fn holds(address: Size, bytes: [u8]) -> Bool {
   true
 }
 
+// Returns the addresses of the bytes in a run that aren't zero.
+pub fn find_nonzero(address: Size, size: Size) -> List<Size> {
+  proved require address + size <= 1 << 56
+
+  claim every at in result {
+    address <= at < address + size and found_a_difference(at, [0])
+  }
+
+  claim every at in address..address + size { result.has(at) or Memory.read(at) returned 0 }
+
+  var found = List<Size>()
+  for at in address..address + size {
+    if Memory.read(at) != 0 { found.push(at) }
+  }
+
+  found
+}
+
 // `stuck` has the index of a byte that didn't take its value. The bytes after it weren't written.
 pub type Outcome = stored | stuck(Size)
 

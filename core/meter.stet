@@ -100,6 +100,14 @@ pub fn Meter.pay_for_wipe(edit self, edit books: Books, lines: [Size]) -> List<S
   proved require @line_count() == books.ledger.lines.size, not books.journal.is_interrupted
   proved require are_rising_below(lines, @line_count())
 
+  claim only_charged(old books.ledger, books.ledger) and @accounts.size == old @accounts.size
+  claim if succeeds { not books.journal.is_interrupted }
+  claim if succeeds {
+    every line in result { line < @line_count() }
+  }
+
+  claim if fails Problem(problem) { problem is :journal_worn_out }
+
   @changed = lines.filter(line => has_write_left(@accounts[line], books.ledger, line))
   @pay_for_changed_lines(edit books)
   @changed

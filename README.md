@@ -51,6 +51,7 @@ move block 1: it's rewritten often, and fresher lines are free
 | `report()` | Returns each line's wear and state, the blocks, and which of them should move. |
 | `move(id)` | Moves a block, if that's still worthwhile and there's a hole for it. Returns whether it did. |
 | `retire(line)` | Takes a line out of use. Lines that wear out or fail are retired for you. |
+| `wipe()` | Sets what you've thrown away to zero, and returns the lines where it couldn't (see below). |
 
 A call fails with a `Problem`, such as `:no_space`, or with `PowerLost`, after which you open the heap again. Use one heap at a time on a memory. For a device of your own, provide the three operations of the `Memory` port in memory.stet.
 
@@ -60,6 +61,26 @@ A call fails with a `Problem`, such as `:no_space`, or with `PowerLost`, after w
 | `line_size` | 32 | The bytes in a line. A block takes whole lines. |
 | `wear_step` | 64 | A busy line's wear is recorded once in this many writes. |
 | `rest` | 16 | Freed space rests for this many bookkeeping records. |
+
+## Getting rid of a secret
+Freeing, replacing or moving a block leaves its old bytes in the memory, and so does a rolling block's save. No call clears them but `wipe`. So **free the secret, wipe, and check the answer:**
+
+```stet
+heap.free(network_key)
+uncleared = heap.wipe()
+if not uncleared.is_empty() { Console.print("Don't hand this chip on: see lines {uncleared}") }
+```
+
+A wipe sets all leftovers to zero. They are:
+- every byte of a line that no block is on, even if it's resting or retired;
+- the bytes of a block's lines that lie past its end, or past a rolling block's last copy;
+- a rolling block's other copies.
+
+No block moves, and each reads as before. A wipe costs one write's wear on each line that it has to clear, and writes nothing if there's nothing to clear.
+
+The answer lists the lines that still have a leftover that isn't zero, in rising order. Each has a stuck byte or has used up its endurance, and is now retired. **Only an empty answer means that the leftovers are gone.** If the power fails, open the heap and wipe again. If the wipe fails with `journal_worn_out`, it couldn't keep its records, and the secret may still be there.
+
+A wipe doesn't hide the ids and sizes in the bookkeeping. Nor does it change the tag that ends each of a rolling block's copies. Those tags count on from one byte that the block found in its hole, so free the rolling blocks too if a single byte matters.
 
 ## When to choose rolling
 A rolling block spreads its saves over several copies in its own lines. You use the same calls, and only ever see one value. A save is a `write`, whole or partial, or a `replace` of the same size. A power cut leaves it all old or all new, and a refusal leaves it all old.
@@ -87,7 +108,7 @@ demo/main.stet runs an irrigation controller with 4 KiB of memory. A counter at 
 
 Bookkeeping adds a record of about nine bytes for every 64 rewrites of a counter, and its snapshots at most double that. A rolling counter writes a tag too, for about 2.1 bytes a save in all. A line's first write after a restart always needs a record, so a controller that restarts for each rewrite writes about 12 bytes each time, and not 1.2. Bookkeeping is given a large area, so that it wears slowly and never fills up: about 24 bytes for each line, which leaves 69 lines (2,208 bytes) of 4 KiB for blocks. Longer lines leave more bytes, but fewer places to rotate through. Each allocation and free adds a record too, so a load that's mostly those wears the bookkeeping area about as fast as the lines, and can wear it out first.
 
-bench/main.stet times memories from 4 KiB to 8 MiB. Rewriting a counter takes 25 to 45 ns, saving a rolling one about 130 ns, and a free with an allocation 0.5 to 2 µs.
+bench/main.stet times memories from 4 KiB to 8 MiB. Rewriting a counter takes 25 to 45 ns, saving a rolling one about 130 ns, and a free with an allocation 0.5 to 2 µs. A wipe reads all of the lines at least twice, and takes about 30 µs on 4 KiB and 0.1 s on 8 MiB.
 
 ## Faults in the bookkeeping
 The bookkeeping area lies between the lines and a label, which is the last 18 bytes. On 4 KiB it has 1,870 bytes.
@@ -97,7 +118,7 @@ The bookkeeping area lies between the lines and a label, which is the last 18 by
 Heavier damage may not be survived, and may not be noticed:
 - Two bits in one record or snapshot can make `open` fail with `damaged`, or silently give an earlier heap. Blocks may then be lost or hold another's bytes, wear may be too low, and retired lines may come back.
 - Two bits in the label can give `damaged`. In its last four bytes they give `not_formatted`, and the example above then erases the heap. A power cut at the very last write of `format` can leave the first of the two.
-- Blocks' own contents have no check, so a bit that flips there is read back flipped. A flip among a rolling block's tags can make it read as another of its copies. It still has its size, and takes a save.
+- Blocks' own contents have no check, so a bit that flips there is read back flipped. A flip among a rolling block's tags can make it read as another of its copies, which is zeros after a wipe. It still has its size, and takes a save.
 
 **One stuck byte for each full 200 bytes** of the area is survived, which is nine on 4 KiB, wherever they lie and however full the heap is. So are any that are a third of the area apart, and usually many more. Beyond those limits, calls may fail with `journal_worn_out`, but blocks can still be read, and no change that succeeded is lost. A stuck byte in the label may make `format` fail. Stuck bytes do cost extra writes, so the area uses up its endurance sooner.
 
@@ -110,16 +131,18 @@ core/rules.stet states the rules of placement, and core/state.stet what each cha
 - **Resting space.** A call only fails with `no_space` if no line is resting and no hole fits. An allocation with a new id and some contents isn't refused for anything else but the bookkeeping's failure or a power cut. A rest lasts for `rest` records, unless all resting space is released. That it's only released when no free hole fits is tested.
 - **A write that changes nothing.** Until `write` or `replace` has read a byte of the block that differs from yours, or is given a new size, it writes nothing at all and records no wear. The heap only writes a byte if it found a different value there when it last read it. Opening and reading write nothing.
 - **A rolling block's copies.** Whatever its tags hold, they pick one copy. The writes that are planned for a save stay inside the block's lines and leave that copy alone. Whatever a power cut leaves in a tag, the tags pick that copy or the next, and the next once the last tag is written. A save never fails with `partly_written`. That these add up to a whole value in the memory is only tested, as is how many lines a rolling block needs.
+- **Wiping.** Apart from its bookkeeping, a wipe only writes zeros, and never to a block's contents, a tag or the copy that a rolling block's tags were just found to pick. So a power cut can't garble those. No block moves. After its last zero it reads the lines back, and the answer is exactly those in which it found a leftover that isn't zero, in rising order. Each of them is retired. That it clears all that it can, and that a block then reads the same from the memory, is only tested.
 - **Restarts.** A change only takes effect once the journal has stored its record. Replaying a snapshot and the records since gives back every line's wear, retirement and remaining rest, and every block's place. The journal never stores a frame, spoils one or looks for stuck bytes at a position that the latest snapshot or its records still need. That the journal finds those same bytes again is only tested.
-- **Damage.** Whatever bytes the memory holds, `open` returns a heap or fails, and never panics or loops forever. Forged bookkeeping can still slow it, to seconds on 4 MiB. No index, sum or contract in the heap's code can fail, and allocating, writing, replacing and moving all come to an end.
+- **Damage.** Whatever bytes the memory holds, `open` returns a heap or fails, and never panics or loops forever. Forged bookkeeping can still slow it, to seconds on 4 MiB. No index, sum or contract in the heap's code can fail, and allocating, writing, replacing, moving and wiping all come to an end.
 
 The proofs take the memory's answers as they come, and assume that its operations return. They don't show that an address is inside the memory, and the simulated one panics if it isn't.
 
 **Checked on every call:** every byte that's written is read back. Bookkeeping that's read back has to pass its checksum, with at most one bit mended in each frame, and make sense.
 
 **Only tested:**
-- tests/model.tests runs random calls, stuck bytes, flipped bits, power cuts and restarts, on blank and used memories and with extreme ids and options. Each call has to do exactly what the plain heap in tests/plain_heap.tests does. Apart from single cases, that's the only check that blocks keep their contents, that recorded wear is never too low, that only bad lines are retired and never written again, and that the report lists the right moves. It also follows a rarely rewritten block to its hole, where the proof stops at the ledger's choice.
+- tests/model.tests runs random calls, stuck bytes, flipped bits, power cuts and restarts, on blank and used memories and with extreme ids and options. Each call has to do exactly what the plain heap in tests/plain_heap.tests does. Apart from single cases, that's the only check that blocks keep their contents, that recorded wear is never too low, that only bad lines are retired, that only a wipe writes to them again, and that the report lists the right moves. It also follows a rarely rewritten block to its hole, where the proof stops at the ledger's choice.
 - tests/rolling.tests cuts the power at each write of a save, with each of the 256 values in the interrupted byte. It also scrambles a rolling block's lines, wears out a heap, and checks that a round costs one of wear, and that no byte has had more writes than were recorded. One heap, from an earlier version, gets 67 rolling blocks, nine stuck bytes and a flipped bit.
+- tests/wipe.tests cuts the power at each write of a wipe, and wipes lines that are stuck, retired or worn out. The random calls above include wipes.
 - tests/wear.tests measures extra writes and how evenly wear is spread.
 - Surviving a flipped bit and stuck bytes is only tested. tests/decay.tests flips each bit of a small heap's bookkeeping, and opens a memory from the package's first version. tests/stuck.tests sticks nine bytes under 60 blocks.
 - core/journal.tests cuts the power at each byte of more than a lap of bookkeeping, and tries a stuck byte at each position. It also draws stuck bytes up to the limit for the fullest snapshots, and aims flips at torn and stuck frames.

@@ -309,6 +309,8 @@ fn WearHeap.leftovers(self, line: Size) -> List<Size> {
 
   line_size = @books.ledger.options.line_size
   var found = device.find_nonzero(line * line_size, line_size)
+
+  // Only the block that holds the line reaches into it.
   prove every other, block in @books.ledger.blocks {
     @books.ledger.lines[line].usage == :held(other)
       or to <= @start_of(other)

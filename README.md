@@ -123,24 +123,24 @@ Heavier damage may not be survived, and may not be noticed:
 **One stuck byte for each full 200 bytes** of the area is survived, which is nine on 4 KiB, wherever they lie and however full the heap is. So are any that are a third of the area apart, and usually many more. Beyond those limits, calls may fail with `journal_worn_out`, but blocks can still be read, and no change that succeeded is lost. A stuck byte in the label may make `format` fail. Stuck bytes do cost extra writes, so the area uses up its endurance sooner.
 
 ## What's proved and what's tested
-core/rules.stet states the rules of placement, and core/state.stet what each change does.
+The proofs cover what the heap decides, such as which hole a block gets. **That the right bytes end up in the right place in the memory is only tested.** That includes a block reading as what you last wrote, and a write to one block or to the bookkeeping leaving other blocks alone.
 
 **Proved:**
-- **Retired lines.** If `retire` succeeds, its line is retired. No call brings back a retired line or lowers a line's recorded wear. A block that's new or has moved is never on a retired line, and its hole is known to be free and unretired before any byte goes into it. No two blocks overlap.
-- **The freshest hole.** Each hole that's tried for a frequently rewritten or rolling block has the lowest recorded peak wear of the free holes at that moment, and the lowest address among equals. That covers allocating, replacing and every kind of move.
-- **Resting space.** A call only fails with `no_space` if no line is resting and no hole fits. An allocation with a new id and some contents isn't refused for anything else but the bookkeeping's failure or a power cut. A rest lasts for `rest` records, unless all resting space is released. That it's only released when no free hole fits is tested.
-- **A write that changes nothing.** Until `write` or `replace` has read a byte of the block that differs from yours, or is given a new size, it writes nothing at all and records no wear. The heap only writes a byte if it found a different value there when it last read it. Opening and reading write nothing.
-- **A rolling block's copies.** Whatever its tags hold, they pick one copy. The writes that are planned for a save stay inside the block's lines and leave that copy alone. Whatever a power cut leaves in a tag, the tags pick that copy or the next, and the next once the last tag is written. A save never fails with `partly_written`. That these add up to a whole value in the memory is only tested, as is how many lines a rolling block needs.
-- **Wiping.** Apart from its bookkeeping, a wipe only writes zeros, and never to a block's contents, a tag or the copy that a rolling block's tags were just found to pick. So a power cut can't garble those. No block moves. After its last zero it reads the lines back, and the answer is exactly those in which it found a leftover that isn't zero, in rising order. Each of them is retired. That it clears all that it can, and that a block then reads the same from the memory, is only tested.
-- **Restarts.** A change only takes effect once the journal has stored its record. Replaying a snapshot and the records since gives back every line's wear, retirement and remaining rest, and every block's place. The journal never stores a frame, spoils one or looks for stuck bytes at a position that the latest snapshot or its records still need. That the journal finds those same bytes again is only tested.
-- **Damage.** Whatever bytes the memory holds, `open` returns a heap or fails, and never panics or loops forever. Forged bookkeeping can still slow it, to seconds on 4 MiB. No index, sum or contract in the heap's code can fail, and allocating, writing, replacing, moving and wiping all come to an end.
+- **Retired lines.** If `retire` succeeds, its line is retired. While the heap is open, no call brings back a retired line or lowers a line's recorded wear. A block that's new or has moved is never given a retired line, and no two blocks share a line.
+- **The freshest hole.** Whenever a frequently rewritten or rolling block is allocated or moves, it gets the free hole with the lowest recorded peak wear. Among equals, it gets the lowest address.
+- **Resting space.** A call only fails with `no_space` if no line is resting and no hole fits. Otherwise, an allocation with a new id and some contents only fails if the bookkeeping or the power does. A rest lasts for `rest` records, unless all resting space is released. That it's only released when no free hole fits is only tested.
+- **A write that changes nothing.** `write` and `replace` write nothing and record no wear, unless you give a new size or they find a byte that differs from yours. No call writes a byte that it has just found to be right already. Opening and reading write nothing.
+- **A rolling block's saves.** Each copy ends with a byte, its tag, and the tags say which copy is current. A save is planned to stay in the block's lines and leave the current copy alone. Whatever a power cut leaves in a tag, the tags point to the old copy or the new one. A save never fails with `partly_written`. That a save is all or nothing is only tested, since it also depends on writing the tag last and reading the right copy. So is how many lines the block needs.
+- **Wiping.** A wipe moves no block. Apart from its bookkeeping, it only writes zeros, and never over a tag or the bytes that it finds to be a block's contents. It then reads the lines back, and the answer is exactly those that still have a leftover that isn't zero, in rising order. Each of them is retired. That it clears all that it can, and that each block reads as before, with or without a power cut, is only tested.
+- **Restarts.** The bookkeeping is a snapshot of the heap, and a record of each change since. An open heap only makes a change once its record is reported as stored. Given that snapshot and exactly those records, `open` gets back every block's place, and every line's wear, retirement and remaining rest. That they're kept safe in the memory, and that `open` finds all of them and no others, is only tested. So it isn't proved that a restart loses nothing, or that a call that failed stays undone.
+- **Panics and hangs.** Whatever bytes the memory holds, `open` returns a heap or fails, and never panics or loops forever. Forged bookkeeping can still slow it, to seconds on 4 MiB. No index, sum or contract in the heap's code can fail, and allocating, writing, replacing, moving and wiping all come to an end.
 
-The proofs take the memory's answers as they come, and assume that its operations return. They don't show that an address is inside the memory, and the simulated one panics if it isn't.
+The proofs assume that the memory's operations return. They don't show that an address is inside the memory, and the simulated one panics if it isn't. core/rules.stet states the rules of placement, and core/state.stet what each change does.
 
 **Checked on every call:** every byte that's written is read back. Bookkeeping that's read back has to pass its checksum, with at most one bit mended in each frame, and make sense.
 
 **Only tested:**
-- tests/model.tests runs random calls, stuck bytes, flipped bits, power cuts and restarts, on blank and used memories and with extreme ids and options. Each call has to do exactly what the plain heap in tests/plain_heap.tests does. Apart from single cases, that's the only check that blocks keep their contents, that recorded wear is never too low, that only bad lines are retired, that only a wipe writes to them again, and that the report lists the right moves. It also follows a rarely rewritten block to its hole, where the proof stops at the ledger's choice.
+- tests/model.tests runs random calls, stuck bytes, flipped bits, power cuts and restarts, on blank and used memories and with extreme ids and options. Each call has to do exactly what the plain heap in tests/plain_heap.tests does. Apart from single cases, that's the only check that blocks keep their contents, that recorded wear is never too low, that only bad lines are retired, that only a wipe writes to them again, and that the report lists the right moves. It also checks which hole a rarely rewritten block gets.
 - tests/rolling.tests cuts the power at each write of a save, with each of the 256 values in the interrupted byte. It also scrambles a rolling block's lines, wears out a heap, and checks that a round costs one of wear, and that no byte has had more writes than were recorded. One heap, from an earlier version, gets 67 rolling blocks, nine stuck bytes and a flipped bit.
 - tests/wipe.tests cuts the power at each write of a wipe, and wipes lines that are stuck, retired or worn out. The random calls above include wipes.
 - tests/wear.tests measures extra writes and how evenly wear is spread.

@@ -47,3 +47,49 @@ README.md or NOTES.md names each of these gaps. I tried them, and each could hur
 - **One byte of a secret can outlast an empty answer,** in the tags of a rolling block that took its line. The "4" of "PIN 4711" did.
 - **Two flipped bits can lose blocks silently.** Allocate block 1, retire line 1, allocate block 2, and flip the two low bits of byte 2,310. `open` succeeds, with block 2 gone and line 1 free again. The same in byte 4,095 gives `not_formatted`, on which README.md's example erases the heap.
 - **In a full heap, a stuck byte tears an `:often` block with no power cut.** Writing 256 over 255 with byte 1 stuck fails with `partly_written`, and the block reads 0.
+
+## 2027-01-08, at f520cb8
+Three more bugs, numbered on from the two above, which are still open. None of the three loses data. The first cuts the heap's life to a seventh, with no warning.
+
+**Tried.** The last review compared contents after each call, so I looked at whole lives, times and formatting.
+- About 230 heaps on 4 KiB were run until they wore out. They had blocks of 4 to 1,000 bytes, up to 67 idle ones, saves by `write` or `replace`, restarts, and up to 80 stuck bookkeeping bytes. README.md's table of rolling lives holds, and 25 stuck bytes cost one counter no life.
+- I timed long histories, large blocks and fragmented heaps, on up to 8 MiB.
+- 7,500 random lives had 9 million calls and 2.7 million power cuts, with no stuck bytes. Each began on zeros, 255s or noise, and was formatted four times with new options, through power cuts. Some carried on after a cut without opening again. None failed.
+
+Each input below has an endurance of 100,000 in both the `SimulatedMemory` and the `Options`, which are otherwise the defaults. Counts are four bytes, lowest first.
+
+### Bug 3: the report never lists a move, and the heap wears out with 60 of its 69 lines written once
+A counter is saved each minute by `replace`, and README.md's upkeep is done each night. There are no faults.
+1. Format 4,096 bytes. Allocate the count 0 as block 0, often, and then "lawn at 06:00" as blocks 1 to 60, rarely.
+2. Replace block 0 with 1, 2, 3 and so on.
+3. After every 1,440th, run `for move in heap.report().moves { heap.move(move.id) }`.
+
+**Right:** the report lists the idle blocks, and the heap takes over 6 million saves. SPEC.md says that it shows which blocks should be moved. With the upkeep after every 1,439th save, it lists 420 moves, and the first save to fail is 6,260,954, after almost 12 years.
+
+**Seen:** every report's list is empty, and save 899,710 fails with `no_space`, on day 625. Nine lines are then worn out or nearly so, and the other 60 have a wear of 1. NOTES.md lets a worthwhile move wait for rests to end, but here it waits for the heap's whole life.
+
+A weekly upkeep or a daily restart doesn't help. With 20-byte idle blocks, 11 of the 16 heaps that had from 52 to 67 of them lost over half of their life. So did four counters beside 53, 57, 60 or 61.
+
+### Bug 4: `open` takes two minutes on a healthy heap
+1. Format 8 MiB. Allocate 1 MiB of 7s as block 1, rarely.
+2. Replace it 110,000 times, with a new count in its first four bytes. That's one save a minute for 76 days, and takes about six minutes here.
+3. Open the heap again.
+
+**Right:** a few seconds at most. The heap has one block, and opens in 0.04 s after ten saves. README.md and NOTES.md only warn of a slow `open` on forged bookkeeping, and README.md puts that at seconds.
+
+**Seen:** 124 s, and the block then reads rightly. It took 11 s after 10,000 saves, and 67 s after 60,000. A block of 64 KiB takes 7 s after 100,000, and one of 128 KiB on 1 MiB takes up to 2 s.
+
+### Bug 5: an allocation that meets many stuck bytes records wear that never happened
+This one is minor, and takes a badly damaged chip.
+1. On 1 MiB, `weaken(address, endurance: 0)` every 200th address in `0..400_000`, and format.
+2. Allocate 131,072 bytes of 7 as block 1, rarely, which succeeds.
+
+**Right:** no line's recorded wear is over 64. No byte in the lines has had more than one write, and there's been no restart. NOTES.md says that a line's wear goes up by one for each write that changes it, and is recorded up to a wear step in advance.
+
+**Seen:** the report's peak wear is 703. On 8 MiB, with such bytes in `0..4_000_000`, a request for 1 MiB takes 8 s to be refused, and leaves a peak of 5,247.
+
+### For the owner to decide
+These are named gaps that the last review didn't list.
+- **A long block with one busy field ends the heap while most lines are unworn.** On 4 KiB, a 320-byte rolling block had a count written to its first four bytes, with daily moves. Save 599,937 failed with `no_space`. Seven scattered lines were retired, and the other 62 had a wear of at most 1. A 1,000-byte `:often` block failed at save 671,302, with a tenth of the lines' endurance used. Should README.md say to give a busy field its own block?
+- **Two heaps on one memory give one block another's bytes, with no error.** With `a = format` and `b = open`, `a` allocates "PIN 4711" as block 1, and `b` allocates "lawn at 06:00" as block 2. `a` then reads block 1 as "lawn at ", and after a restart it's gone. README.md says to use one at a time, but nothing checks that.
+- **Formatting again looks like a factory reset, and keeps the secrets.** After the last four bytes were zeroed and the memory was formatted, the heap was empty, and address 0 still held "PIN 4711". README.md's section on secrets doesn't mention formatting.

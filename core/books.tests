@@ -101,6 +101,18 @@ test "a label that doesn't take leaves no heap" {
   expect Books.open() fails :not_formatted
 }
 
+test "a format that's refused leaves no heap, even if its mark can't be taken back" {
+  for address in 396..399 { Memory.weaken(address, endurance: 1) }
+  Memory.write(399, u8(each(0..256)))
+  Memory.weaken(399, endurance: 0)
+  _ = Books.format(small) catch :journal_worn_out {
+    expect Books.open() fails :not_formatted
+    return
+  }
+
+  expect Books.open().ledger.options == small
+}
+
 test "one flipped bit undoes nothing, and two are noticed or undo only the latest changes" {
   var books = Books.format(small)
   var history: List<List<Line>> = [books.ledger.lines]

@@ -196,6 +196,36 @@ test "a record that was refused never counts, however nearly it was stored" {
   check_flips([area.start + last], count, count)
 }
 
+// The spare bytes are close to what the call wants there, and none has a write to spare after it.
+test "a record counts just if it succeeded, however its bytes wear out" (seed: u32) {
+  set_time_limit(120s)
+  var rng = random.new(seed), count: u32 = 0
+  var journal = Journal.create(area, snapshot_of(0))
+  if rng.chance(0.5) {
+    journal.checkpoint(snapshot_of(0), from: journal.head, in_pieces: true)
+  }
+
+  count_up(edit journal, edit count, until: u32(rng.below(12)))
+  var healthy = SimulatedMemory.new(Memory.size(), endurance: 9), rehearsal = copy journal
+  with Memory = edit healthy {
+    rehearsal.append((count + 1).le_bytes(), () => snapshot_of(count))
+  }
+
+  stuck = rehearsal.head - rng.between(0, 6)
+  for position in journal.head..journal.tail + area.size {
+    address = area.start + position % area.size
+    noise = [u8(0), 0, 1, 1, 3, u8(rng.below(256))][rng.below(6)]
+    Memory.write(address, healthy.bytes[address] ^ noise)
+    has_a_write = noise != 0 and position != stuck and position < rehearsal.head
+    Memory.weaken(address, endurance: u32(Memory.wear[address] + Int(has_a_write)))
+  }
+
+  count_up(edit journal, edit count, until: count + 1) catch Problem.journal_worn_out {}
+  expect recover_count().1 == count
+  record = List.filled_by(9, index => area.start + (rehearsal.head - 1 - index) % area.size)
+  check_flips(record, count, count)
+}
+
 test "a try that was given up isn't completed by the one that resumes it" {
   var journal = Journal { ring: area }
   journal.checkpoint(snapshot_of(0), from: 0, in_pieces: true)

@@ -16,6 +16,7 @@
 10. A rolling block always holds my last save that succeeded, or else all of one that a power cut interrupted.
 11. After a wipe returns, a line has a leftover that isn't zero exactly when it's in the answer.
 12. A wipe never changes what a block reads as, even if the power fails.
+13. A call that was refused never takes effect later, whatever bookkeeping bytes are stuck.
 
 ## Other rules
 - Ids run from 0 to 65,535, and a block has at least one byte.
@@ -48,4 +49,5 @@
 - Once in 64 laps, a bookkeeping area with stuck bytes may write to all of its spare bytes, to find them. If they're within the limit and waste half of each lap, it turns to a format that steps over them.
 - The limit on stuck bytes comes first (rule 9). If far more bytes stick after an area has turned to that format, it may give up where the first version happened to carry on.
 - Once the bookkeeping area has been round as often as the endurance, or stuck bytes leave it no room, calls that need a record fail with `journal_worn_out`. Blocks can still be read. Each such call tries again, which may wear the area's spare bytes.
+- If a byte of the label's mark sticks one bit off, `format` fails. But if the rest of the mark then can't be erased, it succeeds, and the label has no flip to spare.
 - A memory that holds a heap can't be formatted again, since that would forget its wear. Zeroing all of its last four bytes allows it, and the new heap then takes nothing from the old one, even where bytes are stuck.

@@ -31,6 +31,9 @@ const position_size = 8
 const max_record_size = 127  // Its size is then a varint, as a snapshot's is.
 const max_record_frame = 1 + max_record_size + checksum_size
 
+// One flipped bit and one that's mended could make up a difference of this many.
+const nearly_whole = 2
+
 // Larger pieces lose more to each stuck byte, and smaller ones more to their checksums. These make
 // a snapshot a third longer, and lose up to 29 bytes. With one stuck byte in 200, the largest
 // snapshot still fits in half of the ring.
@@ -296,16 +299,57 @@ fn Journal.put_frame(edit self, position: Int, seed: u32) -> Outcome {
   }
 
   @is_interrupted = true
-  outcome = @ring.store(position, @frame)
-  if outcome is :stuck(index) {
-    // The next try writes over the rest of the frame, and may get the end of a checksum right.
-    rest = if index < @frame.size - checksum_size { @frame[index..] } else { @frame[index..][..1] }
-    if @ring.nearly_holds(position + index, rest) { @ring.spoil(position, @frame) }
-  }
-
+  outcome = @store_frame(position)
   @is_interrupted = false
   if outcome is :stored { (@head, @checksum) = (end, checksum) }
   outcome
+}
+
+// Writes `frame` so that it's far from whole until the last write. A frame that's given up can't be
+// spoiled afterward, since its bytes may just have worn out. So one byte of its checksum, the seal,
+// is kept for last. After `stuck`, the next try may begin past that index.
+fn Journal.store_frame(self, position: Position) -> Outcome {
+  require @frame.size >= checksum_size
+
+  claim if succeeds and result is :stuck(index) { index < @frame.size }
+
+  size = @frame.size
+  (seal, is_far) = @choose_seal(position)
+  if not is_far {
+    if @ring.wrong_bits(position, @frame) == 0 { return :stored }
+    if @ring.store(position + seal, [~@frame[seal]]) is :stuck(_) { return :stuck(seal) }
+  }
+
+  if @ring.store(position, @frame[..seal]) is :stuck(index) {
+    // The next try writes over the rest of the frame, and may get the end of a checksum right.
+    rest = @frame[index..if index < size - checksum_size { seal } else { index + 1 }]
+    return :stuck(
+      if @ring.wrong_bits(position + index, rest) > nearly_whole { index } else { seal }
+    )
+  }
+
+  for index in seal + 1..size {
+    if @ring.store(position + index, [@frame[index]]) is :stuck(_) { return :stuck(index) }
+  }
+
+  if @ring.store(position + seal, [@frame[seal]]) is :stuck(_) { :stuck(seal) } else { :stored }
+}
+
+// Returns the checksum's last byte that the ring is far from, and true. If there's none, it's the
+// nearest one, which can be inverted with no risk that a power cut there completes the frame.
+fn Journal.choose_seal(self, position: Position) -> (Size, Bool) {
+  require @frame.size >= checksum_size
+
+  claim @frame.size - checksum_size <= result.0 < @frame.size
+
+  var nearest = @frame.size - 1, fewest = nearly_whole
+  for index in reverse @frame.size - checksum_size..@frame.size {
+    wrong_bits = @ring.wrong_bits(position + index, [@frame[index]])
+    if wrong_bits > nearly_whole { return (index, true) }
+    if wrong_bits < fewest { (nearest, fewest) = (index, wrong_bits) }
+  }
+
+  (nearest, false)
 }
 
 fn Ring.store(self, position: Int, bytes: [u8]) -> Outcome {
@@ -326,17 +370,17 @@ fn Ring.byte_at(self, position: Int) -> u8 {
   Memory.read(@start + position % @size)
 }
 
-// Whether one flipped bit and one that's mended could make up the difference.
-fn Ring.nearly_holds(self, position: Int, bytes: [u8]) -> Bool {
+// How many bits the ring is from holding `bytes`. It stops counting once that's far.
+fn Ring.wrong_bits(self, position: Int, bytes: [u8]) -> Int {
   require 0 <= position <= max_position + @size
 
-  var wrong_bits = 0
+  var count = 0
   for index, byte in bytes {
-    wrong_bits += (@byte_at(position + index) ^ byte).count_ones()
-    if wrong_bits > 2 { return false }
+    count += (@byte_at(position + index) ^ byte).count_ones()
+    if count > nearly_whole { break }
   }
 
-  true
+  count
 }
 
 // Inverts the first byte of a frame that isn't stuck.

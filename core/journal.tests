@@ -212,9 +212,11 @@ test "a record counts just if it succeeded, however its bytes wear out" (seed: u
   }
 
   stuck = rehearsal.head - rng.between(0, 6)
+  unlike = rehearsal.head - rng.between(2, 9)  // Or the record could be there before its call.
   for position in journal.head..journal.tail + area.size {
     address = area.start + position % area.size
-    noise = [u8(0), 0, 1, 1, 3, u8(rng.below(256))][rng.below(6)]
+    var noise = [u8(0), 0, 1, 1, 3, u8(rng.below(256))][rng.below(6)]
+    if position == unlike { noise = 0xff }
     Memory.write(address, healthy.bytes[address] ^ noise)
     has_a_write = noise != 0 and position != stuck and position < rehearsal.head
     Memory.weaken(address, endurance: u32(Memory.wear[address] + Int(has_a_write)))

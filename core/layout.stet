@@ -58,9 +58,10 @@ pub fn write_label(options: Options) {
   address = label_address()
   if device.store(address, label) is :stored { return }
 
-  // A mark with one bit stuck would pass for a heap, and have no flip to spare.
+  // A mark with one bit stuck would pass for a heap, and have no flip to spare. If it can't be
+  // taken back, the heap is there for good, so it's too late to refuse.
   for index in label_size - mark.size..label_size { _ = device.store(address + index, [0]) }
-  fail Problem.journal_worn_out
+  if not has_label() { fail Problem.journal_worn_out }
 }
 
 pub fn read_label() -> Options {

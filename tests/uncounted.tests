@@ -1,7 +1,7 @@
 // Calls that were refused, or that an open has shown not to count, in a controller's heap.
 
 import wearheap { Options, WearHeap }
-import ../memory { Memory, SimulatedMemory }
+import ../memory { Memory, PowerLost, SimulatedMemory }
 
 const defaults = Options { endurance: 100_000 }
 
@@ -25,4 +25,98 @@ test "a refused replace doesn't come back and undo a later write" {
 
   expect heap.read(id) == saved.le_bytes()
   expect WearHeap.open().read(id) == saved.le_bytes()
+}
+
+// A memory in which a power cut leaves its byte for the test to fill in.
+type CutMemory { bytes: List<u8>, stuck: List<Int>, writes_left: Int, interrupted: Int? = none }
+
+CutMemory is Memory {
+  fn size(self) -> Size { @bytes.size }
+
+  fn read(self, address: Int) -> u8 { @bytes[address] }
+
+  fn write(edit self, address: Int, value: u8) fails PowerLost {
+    if @writes_left == 0 {
+      @interrupted = address
+      fail PowerLost {}
+    }
+
+    @writes_left -= 1
+    if not @stuck.has(address) { @bytes[address] = value }
+  }
+}
+
+fn CutMemory.tear(edit self, value: u8) {
+  address = @interrupted else panic("the power wasn't cut")
+  if not @stuck.has(address) { @bytes[address] = value }
+}
+
+test "a power cut in one free doesn't bring back another" {
+  set_time_limit(120s)
+  var heap = WearHeap.format(defaults)
+  heap.allocate(251, "lawn at 06:00", :rarely)
+  heap.allocate(243, "beds at 07:00", :rarely)
+  Memory.weaken(2336, endurance: 0)
+  Memory.cut_power_after(each(0..50))
+  heap.free(251) catch PowerLost(_) {}
+  Memory.restore_power()
+  heap = WearHeap.open()
+  was_there = heap.has(251)
+
+  Memory.cut_power_after(each(0..50))
+  heap.free(243) catch PowerLost(_) {}
+  heap = WearHeap.open()
+  expect heap.has(251) == was_there
+  if was_there { expect heap.read(251) == "lawn at 06:00" }
+}
+
+test "a power cut in a wipe or a write doesn't bring back a replace, whatever it leaves" {
+  set_time_limit(120s)
+  var heap = WearHeap.format(defaults)
+  heap.allocate(1, "lawn at 06:00", :rarely)
+  heap.allocate(2, u32(0).le_bytes(), :often)
+  for count in 1..=5 { heap.replace(2, u32(count).le_bytes()) }
+  for count in 6..=9 { heap.write(2, u32(count).le_bytes()) }
+  Memory.weaken(2443, endurance: 0)
+  Memory.cut_power_after(40)
+  expect heap.replace(1, "lawn at 07:30") fails PowerLost {}
+  heap = WearHeap.open()
+  schedule = heap.read(1)
+
+  is_wipe = each(true, false)
+  var chip = CutMemory { bytes: Memory.bytes, stuck: [2443], writes_left: each(0..8) }
+  with Memory = edit chip {
+    {
+      if is_wipe { _ = heap.wipe() } else { heap.write(2, u32(10).le_bytes()) }
+    } catch PowerLost(_) {}
+  }
+
+  for torn in 0..256 {
+    chip.tear(u8(torn))
+    with Memory = edit chip {
+      heap = WearHeap.open()
+      expect heap.read(1) == schedule
+      if is_wipe { expect heap.read(2) == u32(9).le_bytes() }
+    }
+  }
+}
+
+// The first free's record is at 2,329 to 2,336, and lacks only the byte at 2,335.
+test "a torn record isn't completed by a call that steps over the rest of it" {
+  var heap = WearHeap.format(defaults)
+  heap.allocate(251, "lawn at 06:00", :rarely)
+  heap.allocate(243, "beds at 07:00", :rarely)
+  var chip = CutMemory { bytes: Memory.bytes, stuck: [], writes_left: 7 }
+  with Memory = edit chip {
+    expect heap.free(251) fails PowerLost {}
+    heap = WearHeap.open()
+  }
+
+  expect heap.has(251) and chip.interrupted == 2335
+  (chip.stuck, chip.writes_left) = ([2333, 2334], each(0..8))
+  with Memory = edit chip { expect heap.free(243) fails PowerLost {} }
+  for torn in 0..256 {
+    chip.tear(u8(torn))
+    with Memory = edit chip { expect WearHeap.open().has(251) }
+  }
 }

@@ -403,3 +403,81 @@ fn check_share_of_laps(seed: u32) {
     expect record_bytes >= ring.size  // That's an eighth of these laps.
   }
 }
+
+// A memory that lists its writes, so that a test can then cut the power at any of them.
+type LoggedMemory { bytes: List<u8>, stuck: Set<Int> = Set(), writes: List<(Int, u8)> = [] }
+
+LoggedMemory is Memory {
+  fn size(self) -> Size { @bytes.size }
+
+  fn read(self, address: Int) -> u8 { @bytes[address] }
+
+  fn write(edit self, address: Int, value: u8) fails PowerLost {
+    @writes.push((address, value))
+    @set(address, value)
+  }
+}
+
+fn LoggedMemory.set(edit self, address: Int, value: u8) {
+  if not @stuck.has(address) { @bytes[address] = value }
+}
+
+// The state here is a checksum of all the records that have counted.
+fn LoggedMemory.recover(edit self) -> (Journal, u32) {
+  found = with Memory = edit self { recover(area) else panic("there's no snapshot") }
+  var state = found.snapshot.load_le32(0)
+  for record in found.records { state = crc32c(state, record) }
+  (found.journal, state)
+}
+
+// The records are a bit or two apart. Bytes stick around where the power failed, and at each write,
+// a cut is tried that leaves whatever an earlier call wanted in that byte.
+test "only the call in hand can take effect, whatever sticks and wherever the power fails" (
+  seed: u32,
+) {
+  set_time_limit(120s)
+  var rng = random.new(seed), state = seed, wanted = Map<Int, List<u8>>()
+  var chip = LoggedMemory { bytes: List.filled(area.start + area.size, u8(0)) }
+  var journal = Journal { ring: area }
+  with Memory = edit chip {
+    journal.checkpoint(state.le_bytes(), 0, in_pieces: rng.chance(0.5))
+  }
+
+  for _ in 0..20 {
+    if rng.chance(0.2) {
+      chip.stuck.add(area.start + (journal.head + rng.below(9)) % area.size)
+    }
+
+    record = [u8(2), u8(rng.below(4)), 0][..[1, 2, 2, 2, 3][rng.below(5)]]
+    (before, after) = (state, crc32c(state, record))
+    chip.writes.clear()
+    var torn = copy chip
+    with Memory = edit chip {
+      journal.append(record, () => before.le_bytes())
+      state = after
+    } catch Problem.journal_worn_out {}
+
+    expect chip.recover().1 == state
+    writes = chip.writes
+    cut = if rng.chance(0.6) { writes.size - 1 } else { rng.below(2 * writes.size + 1) }
+    for step, (address, value) in writes {
+      for other in wanted.get_or_insert(address, []) {
+        torn.set(address, other)
+        expect [before, after].has(torn.recover().1)
+      }
+
+      torn.set(address, value)
+      wanted[address].push_unique(value)
+      if step != cut { continue }
+      torn.set(address, value ^ [u8(1), 3, 3, 0xff, 0xff, u8(rng.below(256))][rng.below(6)])
+      for other in address - [0, 0, 3, 8, 20][rng.below(5)]..address {
+        if rng.chance(0.9) { torn.stuck.add(other) }
+      }
+
+      chip = torn
+      (journal, state) = chip.recover()
+      expect [before, after].has(state)
+      break
+    }
+  }
+}

@@ -16,7 +16,7 @@
 10. A rolling block always holds my last save that succeeded, or else all of one that a power cut interrupted.
 11. After a wipe returns, a line has a leftover that isn't zero exactly when it's in the answer.
 12. A wipe never changes what a block reads as, even if the power fails.
-13. A call that was refused never takes effect later, whatever bookkeeping bytes are stuck.
+13. A call that was refused, or that an open has shown not to count, never takes effect later, whatever bookkeeping bytes are stuck and however often the power fails.
 
 ## Other rules
 - Ids run from 0 to 65,535, and a block has at least one byte.
@@ -45,7 +45,7 @@
 - The gap is a sixteenth of the endurance, and at least two wear steps. A frequently rewritten block should move if that lowers its peak wear by a gap. A rarely rewritten one should move if every line of a hole is two gaps more worn than its peak, and goes to the most worn hole.
 - A report lists blocks on retired lines first, then the most worn busy blocks, then the freshest idle ones. The last two kinds are only listed while there's a hole for each of them. An earlier move may still take that hole, and then `move` can return false.
 - A torn record counts if it's only one bit from whole. After `open` has mended a record or a snapshot, the next record comes with a new snapshot. The label is never rewritten, so a flipped bit stays there.
-- A record that a power cut tears is tried again in the same place. The report's bookkeeping wear counts laps, so it leaves out those tries, the tries of a snapshot that finds no room, the wipe when the heap is formatted, and the surveys below.
+- A record that a power cut tears is tried again in the same place. A byte that could complete a record which didn't count is stepped over, as a stuck one is. The report's bookkeeping wear counts laps, so it leaves out those tries, the tries of a snapshot that finds no room, the wipe when the heap is formatted, and the surveys below.
 - Once in 64 laps, a bookkeeping area with stuck bytes may write to all of its spare bytes, to find them. If they're within the limit and waste half of each lap, it turns to a format that steps over them.
 - The limit on stuck bytes comes first (rule 9). If far more bytes stick after an area has turned to that format, it may give up where the first version happened to carry on.
 - Once the bookkeeping area has been round as often as the endurance, or stuck bytes leave it no room, calls that need a record fail with `journal_worn_out`. Blocks can still be read. Each such call tries again, which may wear the area's spare bytes.

@@ -120,7 +120,7 @@ Heavier damage may not be survived, and may not be noticed:
 - Two bits in the label can give `damaged`. In its last four bytes they give `not_formatted`, and the example above then erases the heap. A power cut at the very last write of `format` can leave the first of the two.
 - Blocks' own contents have no check, so a bit that flips there is read back flipped. A flip among a rolling block's tags can make it read as another of its copies, which is zeros after a wipe. It still has its size, and takes a save.
 
-**One stuck byte for each full 200 bytes** of the area is survived, which is nine on 4 KiB, wherever they lie and however full the heap is. So are any that are a third of the area apart, and usually many more. Beyond those limits, calls may fail with `journal_worn_out`, but blocks can still be read, and no change that succeeded is lost. A stuck byte in the label may make `format` fail. Stuck bytes do cost extra writes, so the area uses up its endurance sooner.
+**One stuck byte for each full 200 bytes** of the area is survived, which is nine on 4 KiB, wherever they lie and however full the heap is. So are any that are a third of the area apart, and usually many more. Beyond those limits, calls may fail with `journal_worn_out`, but blocks can still be read, and no change that succeeded is lost. A call that was refused, or that `open` has shown not to count, never takes effect later, however many bytes are stuck and however often the power fails. A stuck byte in the label may make `format` fail. Stuck bytes do cost extra writes, so the area uses up its endurance sooner.
 
 ## What's proved and what's tested
 The proofs cover what the heap decides, such as which hole a block gets. **That the right bytes end up in the right place in the memory is only tested.** That includes a block reading as what you last wrote, and a write to one block or to the bookkeeping leaving other blocks alone.
@@ -146,5 +146,6 @@ The proofs assume that the memory's operations return. They don't show that an a
 - tests/wear.tests measures extra writes and how evenly wear is spread.
 - Surviving a flipped bit and stuck bytes is only tested. tests/decay.tests flips each bit of a small heap's bookkeeping, and opens a memory from the package's first version. tests/stuck.tests sticks nine bytes under 60 blocks.
 - core/journal.tests cuts the power at each byte of more than a lap of bookkeeping, and tries a stuck byte at each position. It also draws stuck bytes up to the limit for the fullest snapshots, and aims flips at torn and stuck frames.
+- That a call which didn't count stays undone is only tested. core/journal.tests wears bytes out as a record is written, and tries cuts that leave whatever an earlier call wanted in a byte. tests/uncounted.tests has cases on whole heaps.
 - core/books.tests formats over an old heap, with a run of stuck bytes all round its bookkeeping.
 - core/layout.tests and core/encoding.tests check that the options read back with any one bit flipped, and that the bookkeeping area has room for the largest snapshot.

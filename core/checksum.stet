@@ -13,8 +13,7 @@ pub fn mend(bytes: [u8], seed: u32) -> List<u8>? {
 
   claim if result is some(mended) { mended.size == bytes.size }
 
-  end = bytes.size - checksum_size
-  difference = crc32c(seed, bytes[..end]) ^ bytes.load_le32(end)
+  difference = difference_in(bytes, seed)
   if difference == 0 { return copy bytes }
 
   // The difference that a bit makes depends only on how far it is from the end.
@@ -26,10 +25,43 @@ pub fn mend(bytes: [u8], seed: u32) -> List<u8>? {
       return mended
     }
 
-    effect = (effect >> 1) ^ if (effect & 1) == 1 { polynomial } else { 0 }
+    effect = a_bit_earlier(effect)
   }
 
   none
+}
+
+// Whether `mend` would succeed for some value of the byte at `index`.
+pub fn could_mend(bytes: [u8], seed: u32, index: Size) -> Bool {
+  require bytes.size >= checksum_size, index < bytes.size
+
+  // Shifted as if that byte were the last, its own effects are just the top eight bits.
+  var difference = difference_in(bytes, seed), effect: u32 = 1 << 31
+  for _ in 0..8 * (bytes.size - 1 - index) {
+    (difference, effect) = (a_bit_later(difference), a_bit_later(effect))
+  }
+
+  for _ in 0..8 * bytes.size {
+    if ((difference ^ effect) & 0xff_ffff) == 0 { return true }
+    effect = a_bit_earlier(effect)
+  }
+
+  false
+}
+
+fn difference_in(bytes: [u8], seed: u32) -> u32 {
+  require bytes.size >= checksum_size
+
+  end = bytes.size - checksum_size
+  crc32c(seed, bytes[..end]) ^ bytes.load_le32(end)
+}
+
+fn a_bit_earlier(effect: u32) -> u32 {
+  (effect >> 1) ^ if (effect & 1) == 1 { polynomial } else { 0 }
+}
+
+fn a_bit_later(effect: u32) -> u32 {
+  if (effect >> 31) == 1 { ((effect ^ polynomial) <<% 1) | 1 } else { effect <<% 1 }
 }
 
 pub fn flip(edit bytes: [u8], bit: Size) {

@@ -16,9 +16,10 @@
 //   resumed frame:      position (le64), and then a piece or a record that met a stuck byte
 //
 // A checksum also mends one flipped bit (see recovery.stet). So a frame that's given up mustn't be
-// left nearly whole, and nothing may depend for long on one that has no flip to spare.
+// left nearly whole, and nothing may depend for long on one that has no flip to spare. Nor may a
+// later write complete a record that didn't count (see loose_ends.stet).
 
-part recovery
+part loose_ends, recovery
 
 import crc { crc32c }
 import leb128
@@ -28,7 +29,7 @@ import ./device { Outcome }
 import ./problem { Problem }
 
 const position_size = 8
-const max_record_size = 127  // Its size is then a varint, as a snapshot's is.
+const max_record_size = 31  // Its size is then a varint, and there are few sizes to search.
 const max_record_frame = 1 + max_record_size + checksum_size
 
 // One flipped bit and one that's mended could make up a difference of this many.
@@ -65,6 +66,7 @@ pub type Journal {
   is_mended: Bool = false,      // Whether a live frame is a bit off, so that a new snapshot is due.
   is_in_pieces: Bool = false,   // Whether the live snapshot is.
   strays: List<Position> = [],  // Where frames were begun past the head, before the restart.
+  loose_ends: List<End> = [],   // Those that a record which didn't count may follow.
 
   // Whether the power failed during a frame. Only reading the ring again can tell if it counts.
   pub readonly is_interrupted: Bool = false,
@@ -148,10 +150,17 @@ fn Journal.spoil_strays(edit self) {
 
   for position in @strays {
     if position < @head or position + position_size - @tail > @ring.size { continue }
-    @ring.spoil(position, u64(position).le_bytes())
+    @spoil(position, u64(position).le_bytes())
   }
 
   @strays.clear()
+}
+
+// Inverts the first byte of a frame that isn't stuck.
+fn Journal.spoil(self, position: Position, frame: [u8]) {
+  for index, byte in frame {
+    if @store(position + index, [~byte]) is :stored { return }
+  }
 }
 
 // No live frame is where these bytes would go.
@@ -162,7 +171,13 @@ spec fn Journal.are_spare(self, position: Int, bytes: [u8]) -> Bool {
 fn Journal.put_record(edit self, record: [u8], position: Int) -> Outcome {
   require record.size <= max_record_size, @head <= position <= max_position + 2 * @ring.size
 
-  @put_next(record, position)
+  outcome = @put_next(record, position)
+  match outcome {
+    :stored => @loose_ends.clear()
+    :stuck(_) => @loose_ends.push_unique(End { position: @head, checksum: @checksum })
+  }
+
+  outcome
 }
 
 // Writes a new snapshot, at `from` or later. The older frames stay live until it's all there.
@@ -178,7 +193,7 @@ fn Journal.checkpoint(edit self, snapshot: [u8], from: Int, in_pieces: Bool) {
     // Surveys go by position, since a controller may restart too often for anything to be counted.
     period = laps_per_survey * @ring.size
     is_survey_due = tail > old_head and @tail / period < tail / period
-    (@tail, @is_mended) = (tail, false)
+    (@tail, @is_mended, @loose_ends) = (tail, false, [])
     if not is_survey_due or not @survey_calls_for_pieces() { return }
   }
 
@@ -188,7 +203,7 @@ fn Journal.checkpoint(edit self, snapshot: [u8], from: Int, in_pieces: Bool) {
     fail Problem.journal_worn_out
   }
 
-  (@tail, @is_mended, @is_in_pieces) = (tail, false, true)
+  (@tail, @is_mended, @loose_ends, @is_in_pieces) = (tail, false, [], true)
 }
 
 // Tries every byte outside a new snapshot. Pieces are called for if the stuck ones are few enough
@@ -317,10 +332,10 @@ fn Journal.store_frame(self, position: Position) -> Outcome {
   (seal, is_far) = @choose_seal(position)
   if not is_far {
     if @ring.wrong_bits(position, @frame) == 0 { return :stored }
-    if @ring.store(position + seal, [~@frame[seal]]) is :stuck(_) { return :stuck(seal) }
+    if @store(position + seal, [~@frame[seal]]) is :stuck(_) { return :stuck(seal) }
   }
 
-  if @ring.store(position, @frame[..seal]) is :stuck(index) {
+  if @store(position, @frame[..seal]) is :stuck(index) {
     // The next try writes over the rest of the frame, and may get the end of a checksum right.
     rest = @frame[index..if index < size - checksum_size { seal } else { index + 1 }]
     return :stuck(
@@ -329,10 +344,11 @@ fn Journal.store_frame(self, position: Position) -> Outcome {
   }
 
   for index in seal + 1..size {
-    if @ring.store(position + index, [@frame[index]]) is :stuck(_) { return :stuck(index) }
+    if @store(position + index, [@frame[index]]) is :stuck(_) { return :stuck(index) }
   }
 
-  if @ring.store(position + seal, [@frame[seal]]) is :stuck(_) { :stuck(seal) } else { :stored }
+  if @store(position + seal, [@frame[seal]], seals: position) is :stuck(_) { return :stuck(seal) }
+  :stored
 }
 
 // Returns the checksum's last byte that the ring is far from, and true. If there's none, it's the
@@ -381,11 +397,4 @@ fn Ring.wrong_bits(self, position: Int, bytes: [u8]) -> Int {
   }
 
   count
-}
-
-// Inverts the first byte of a frame that isn't stuck.
-fn Ring.spoil(self, position: Position, frame: [u8]) {
-  for index, byte in frame {
-    if @store(position + index, [~byte]) is :stored { return }
-  }
 }

@@ -93,12 +93,14 @@ fn Reader.journal_at(self, tail: Position) -> Recovered? {
   live = @bytes[tail % @ring.size..][..@ring.size]
   (first, is_in_pieces) = try @first_frame(live, tail)
   var used = first.size, checksum = first.checksum, is_mended = first.is_mended
-  var payloads = List<List<u8>>(), snapshot = first.payload
+  var payloads = List<List<u8>>(), snapshot = first.payload, loose_ends = List<End>()
   while @next_frame(live[used..], tail + used, checksum, is_in_pieces) is some(frame) {
     // Each frame takes up some of the ring.
     invariant payloads.size <= used <= @ring.size
     decreases @ring.size - used
 
+    // A whole record would be preferred to this one.
+    if frame.is_mended { loose_ends.push(End { position: tail + used, checksum }) }
     used += frame.size
     checksum = frame.checksum
     is_mended = is_mended or frame.is_mended
@@ -116,7 +118,18 @@ fn Reader.journal_at(self, tail: Position) -> Recovered? {
 
   head = tail + used
   strays = copy after(@begun, head)
-  journal = Journal { ring: @ring, tail, head, checksum, is_mended, is_in_pieces, strays }
+  loose_ends.push(End { position: head, checksum })
+  journal = Journal {
+    ring: @ring,
+    tail,
+    head,
+    checksum,
+    is_mended,
+    is_in_pieces,
+    strays,
+    loose_ends,
+  }
+
   Recovered { journal, snapshot, records }
 }
 

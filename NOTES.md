@@ -1,7 +1,7 @@
 # Notes
 
 ## Open questions
-- **Should a wipe write to a retired line?** It does, as long as the line has endurance left, since a block that moves off one leaves its secret there. No other call writes to one. The alternative is to leave it alone, and list it in every answer.
+None.
 
 ## Rules that must always hold
 1. A retired line is never allocated again, even after a restart.
@@ -40,6 +40,7 @@
 - Saving a four-byte rolling counter averages at most 2.5 byte writes while the heap stays open, with the bookkeeping.
 - Once a heap has had a rolling block, an earlier version of the package can't safely open it.
 - A wipe counts as one write to each line that it has to clear. It records that wear for all of them before it clears any, and those records count toward rests. So a power cut can cost each of them one more.
+- A wipe writes to a retired line that has endurance left, and the line stays retired. No other call writes to one.
 - Rule 6 outranks a wipe. A line that has used up its endurance keeps its leftovers, is retired and is in the answer. If the bookkeeping can't record the wear or a retirement, the wipe fails with `journal_worn_out`.
 - A wipe goes on past a stuck byte, and clears the rest of its line. Each later wipe tries that byte again.
 - The gap is a sixteenth of the endurance, and at least two wear steps. A frequently rewritten block should move if that lowers its peak wear by a gap. A rarely rewritten one should move if every line of a hole is two gaps more worn than its peak, and goes to the most worn hole.

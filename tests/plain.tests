@@ -1,6 +1,6 @@
 // The placement rules, worked out from a report in the slow and obvious way.
 
-import wearheap { Block, LineState, Move, Report, Rewrites }
+import wearheap { Block, BlockId, LineState, Move, Report, Rewrites }
 
 pub data Hole { first: Int, least: Int, peak: Int }
 
@@ -41,16 +41,34 @@ fn peak_of(report: Report, block: Block) -> Int {
   lines.map(line => line.wear).sorted()[lines.size - 1]
 }
 
-// The free hole that a block would gain enough by moving to.
-pub fn better_hole(report: Report, block: Block) -> Int? {
+// The hole in the given states that a block would gain enough by moving to.
+pub fn better_hole(report: Report, block: Block, states: [LineState] = [:free]) -> Int? {
   gap = max(Int(report.options.endurance) / 16, 2 * Int(report.options.wear_step))
-  free = holes(report, lines_of(report, block), [:free])
+  free = holes(report, lines_of(report, block), states)
   peak = peak_of(report, block)
   match block.rewrites {
     :often | :rolling =>
       free.filter(hole => peak - hole.peak >= gap).min_by(hole => hole.peak)?.first
     :rarely => free.filter(hole => hole.least - peak >= 2 * gap).min_by(hole => -hole.least)?.first
   }
+}
+
+// Whether a move is worthwhile, but only with resting space.
+pub fn needs_release(report: Report, block: Block) -> Bool {
+  better_hole(report, block) is none and better_hole(report, block, [:free, :resting]) is not none
+}
+
+// Gives a block the hole that its move would take, and returns false if there's none.
+fn reserve_hole(edit report: Report, id: BlockId, block: Block) -> Bool {
+  if needs_release(report, block) {
+    for edit line in report.lines {
+      if line.state is :resting { line.state = :free }
+    }
+  }
+
+  first = better_hole(report, block) else return false
+  for index in 0..lines_of(report, block) { report.lines[first + index].state = :held(id) }
+  true
 }
 
 pub fn moves(take report: Report) -> List<Move> {
@@ -66,16 +84,12 @@ pub fn moves(take report: Report) -> List<Move> {
 
   for (id, block, _) in most_worn_first {
     if block.rewrites is :rarely or found.any(move => move.id == id) { continue }
-    first = better_hole(report, block) else continue
-    found.push(Move { id, reason: :wearing_its_lines })
-    for index in 0..lines_of(report, block) { report.lines[first + index].state = :held(id) }
+    if reserve_hole(edit report, id, block) { found.push(Move { id, reason: :wearing_its_lines }) }
   }
 
   for (id, block, _) in freshest_first {
     if block.rewrites is not :rarely or found.any(move => move.id == id) { continue }
-    first = better_hole(report, block) else continue
-    found.push(Move { id, reason: :holding_fresh_lines })
-    for index in 0..lines_of(report, block) { report.lines[first + index].state = :held(id) }
+    if reserve_hole(edit report, id, block) { found.push(Move { id, reason: :holding_fresh_lines }) }
   }
 
   found

@@ -182,11 +182,16 @@ fn Forecast.move(edit self, id: BlockId) -> Bool fails Problem {
     return true
   }
 
-  while plain.better_hole(@state.report(), block) is some(first_line) {
+  loop {
+    if plain.needs_release(@state.report(), block) { @release() }
+    first_line = plain.better_hole(@state.report(), block) else return false
     if @try_hole(id, Block { ..block, first_line }, @read(id)) { return true }
   }
+}
 
-  false
+fn Forecast.release(edit self) {
+  @record()
+  for edit line in @state.lines { line.rest_left = 0 }
 }
 
 fn Forecast.wipe(edit self) {
@@ -233,8 +238,7 @@ fn Forecast.place(edit self, id: BlockId, contents: [u8], rewrites: Rewrites) fa
       if @try_hole(id, block, contents) { return }
     } else {
       if @state.lines.all(line => line.rest_left == 0) { fail :no_space }
-      @record()
-      for edit line in @state.lines { line.rest_left = 0 }
+      @release()
     }
   }
 }

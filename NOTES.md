@@ -1,7 +1,7 @@
 # Notes
 
 ## Open questions
-None.
+- **Should a block on a retired line release resting space when it has no hole even there?** It does, since its move is a request that's then refused (rule 3). Any other move that has no hole releases nothing. The alternative is to release nothing here either.
 
 ## Rules that must always hold
 1. A retired line is never allocated again, even after a restart.
@@ -17,6 +17,7 @@ None.
 11. After a wipe returns, a line has a leftover that isn't zero exactly when it's in the answer.
 12. A wipe never changes what a block reads as, even if the power fails.
 13. A call that was refused, or that an open has shown not to count, never takes effect later, whatever bookkeeping bytes are stuck and however often the power fails.
+14. Resting space never keeps a worthwhile move off the report, or stops it from being made.
 
 ## Other rules
 - Ids run from 0 to 65,535, and a block has at least one byte.
@@ -26,7 +27,7 @@ None.
 - A hole's peak wear is taken over the lines that the block would cover, at the best position inside the hole.
 - Among holes with the same peak wear, the lowest address wins. A rarely rewritten block gets the next hole after the last such block, going round the memory.
 - A rest is counted in records. There's one for each placing, free, retirement and release, and for each advance of wear, which neighboring lines share if it's the same for them.
-- If no free hole fits, all resting space is released at once, even if the request is then refused. A move that's merely worthwhile waits for rests to end.
+- If no free hole fits, all resting space is released at once, even if the request is then refused. A move that's merely worthwhile only releases it if no free hole is worthwhile and that opens one which is.
 - A line's wear goes up by one for each write that changes any of its bytes, or under a rolling block, for each round of the copies that does. It's recorded in advance, so each restart can leave it too high, by less than a wear step and less than the writes since the restart before.
 - A line's first rewrite after a restart may cost about 12 byte writes, and `open` may be slow on forged bookkeeping.
 - A line is retired when a byte fails to take a write, or when its recorded wear has reached the endurance and it's freed or asked for more. The block moves by itself.
@@ -44,7 +45,7 @@ None.
 - Rule 6 outranks a wipe. A line that has used up its endurance keeps its leftovers, is retired and is in the answer. If the bookkeeping can't record the wear or a retirement, the wipe fails with `journal_worn_out`.
 - A wipe goes on past a stuck byte, and clears the rest of its line. Each later wipe tries that byte again.
 - The gap is a sixteenth of the endurance, and at least two wear steps. A frequently rewritten block should move if that lowers its peak wear by a gap. A rarely rewritten one should move if every line of a hole is two gaps more worn than its peak, and goes to the most worn hole.
-- A report lists blocks on retired lines first, then the most worn busy blocks, then the freshest idle ones. The last two kinds are only listed while there's a hole for each of them. An earlier move may still take that hole, and then `move` can return false.
+- A report lists blocks on retired lines first, then the most worn busy blocks, then the freshest idle ones. The last two kinds are only listed while there's a hole for each of them, which may be resting. An earlier move may still take that hole, and then `move` can return false.
 - A torn record counts if it's only one bit from whole. After `open` has mended a record or a snapshot, the next record comes with a new snapshot. The label is never rewritten, so a flipped bit stays there.
 - A record that a power cut tears is tried again in the same place. A byte that could complete a record which didn't count is stepped over, as a stuck one is. The report's bookkeeping wear counts laps, so it leaves out those tries, the tries of a snapshot that finds no room, the wipe when the heap is formatted, and the surveys below.
 - Once in 64 laps, a bookkeeping area with stuck bytes may write to all of its spare bytes, to find them. If they're within the limit and waste half of each lap, it turns to a format that steps over them.

@@ -207,8 +207,9 @@ pub fn WearHeap.retire(edit self, line: Int) fails PowerLost | Problem uses Memo
 // Returns the wear map, and the blocks to pass to `move`. It can be printed.
 pub fn WearHeap.report(self) -> Report { report.of(@books) }
 
-// Moves a block if that's worthwhile now and there's a hole for it, and returns whether it did.
-// After a power cut, the block is whole in one place or the other.
+// Moves a block if that's worthwhile now and there's a hole for it, and returns whether it did. If
+// only resting space has such a hole, that's released. After a power cut, the block is whole in one
+// place or the other.
 pub fn WearHeap.move(edit self, id: BlockId) -> ignorable Bool fails PowerLost | Problem
     uses Memory {
   claim never uses Memory.write except [device.store]
@@ -221,9 +222,15 @@ pub fn WearHeap.move(edit self, id: BlockId) -> ignorable Bool fails PowerLost |
   }
 
   block = @block(id)
-  while advice.advise(@books.ledger, @books.ledger.space, block) is some(advised) {
+  loop {
     invariant @is_unmoved_since(old self) and not @books.journal.is_interrupted
-    decreases unretired(@books.ledger.lines)
+    decreases (unretired(@books.ledger.lines), Int(@books.ledger.has_resting_lines()))
+
+    advised = advice.advise(@books.ledger, @books.ledger.space, block) else {
+      if not advice.gains_from_release(@books.ledger, block) { return false }
+      @release()
+      continue
+    }
 
     contents = @read(id)
     first_line = advised.first_line else {
@@ -233,8 +240,6 @@ pub fn WearHeap.move(edit self, id: BlockId) -> ignorable Bool fails PowerLost |
 
     if @try_hole(id, Block { ..block, first_line }, contents) { return true }
   }
-
-  false
 }
 
 // Sets all leftovers to zero. Those are the bytes in the lines that aren't a block's contents or a
@@ -475,15 +480,29 @@ fn WearHeap.place(edit self, id: BlockId, contents: [u8], rewrites: Rewrites) {
     if @books.ledger.hole_for(contents.size, rewrites) is some(first_line) {
       if @try_hole(id, Block { first_line, size: contents.size, rewrites }, contents) { return }
     } else if @books.ledger.has_resting_lines() {
-      spec resting = @books.ledger
-      @books.commit(:release)
-      proof each_line_follows(resting, @books.ledger, :release)
-      proof retiring_uses_up_lines(resting.lines, @books.ledger.lines)
-      prove every line in @books.ledger.lines { line.usage is not :resting(_) }
+      @release()
     } else {
       fail Problem.no_space
     }
   }
+}
+
+// Ends every rest.
+fn WearHeap.release(edit self) {
+  proved require not @books.journal.is_interrupted
+
+  claim @is_unmoved_since(old self)
+  claim unretired(@books.ledger.lines) <= unretired(old @books.ledger.lines)
+  claim if succeeds {
+    not @books.ledger.has_resting_lines() and not @books.journal.is_interrupted
+  }
+
+  claim if fails Problem(problem) { problem is :journal_worn_out and Books.commit failed _ }
+
+  @books.commit(:release)
+  proof each_line_follows(old @books.ledger, @books.ledger, :release)
+  proof retiring_uses_up_lines(old @books.ledger.lines, @books.ledger.lines)
+  prove every line in @books.ledger.lines { line.usage is not :resting(_) }
 }
 
 // Returns false if one of the hole's lines turned out to be bad, and has been retired.

@@ -36,6 +36,13 @@ pub fn plan(ledger: Ledger) -> List<Move> {
 
   var space = copy ledger.space, moves = List<Move>()
 
+  // This takes the place of `space` at the first move that needs it, as that move's release will.
+  var released: Space? = if ledger.has_resting_lines() {
+    ledger.space_once_released()
+  } else {
+    none
+  }
+
   // A block gains no more from a hole than those before it with the same reason. So once one finds
   // no hole, only shorter ones are worth a search.
   var last_miss: (Reason, Size)? = none
@@ -45,14 +52,23 @@ pub fn plan(ledger: Ledger) -> List<Move> {
       continue
     }
 
-    advised = advise(ledger, space, block) else {
+    var found = advise(ledger, space, block)
+    if found is none and released is some(wider) {
+      found = advise(ledger, wider, block)
+      if found is not none { space = released.take() else never }
+    }
+
+    advised = found else {
       last_miss = (move.reason, count)
       continue
     }
 
     moves.push(move)
     first = advised.first_line else continue
-    for line in first..first + count { space.close(line) }
+    for line in first..first + count {
+      space.close(line)
+      if edit released is some(wider) { wider.close(line) }
+    }
   }
 
   moves
@@ -76,17 +92,37 @@ pub fn advise(ledger: Ledger, space: Space, block: Block) -> Advice? {
     is_well_placed(ledger.lines, ledger.options, Block { ..block, first_line })
   }
 
-  peak = Int(peak_wear(ledger, block))
   count = block.line_count(ledger.options)
-  gap = worthwhile_gap(ledger.options)
-
+  (min_wear, max_wear) = worthwhile_wear(ledger, block)
   match reason_for(ledger, block) {
     :on_retired_line => Advice { first_line: none }
-    :wearing_its_lines => Advice { first_line: try space.freshest(count, max_wear: peak - gap) }
+    :wearing_its_lines => Advice { first_line: try space.freshest(count, max_wear) }
+    :holding_fresh_lines => Advice { first_line: try space.most_worn(count, min_wear) }
+  }
+}
+
+// Whether resting space would give a block a hole that's worth moving to.
+pub fn gains_from_release(ledger: Ledger, block: Block) -> Bool {
+  proved require ledger.could_hold(block)
+
+  claim if result { ledger.has_resting_lines() }
+
+  (min_wear, max_wear) = worthwhile_wear(ledger, block)
+  ledger.release_opens_hole(block.line_count(ledger.options), min_wear, max_wear)
+}
+
+// The least and the most wear that a hole's lines may have, if a move there is to be worthwhile.
+fn worthwhile_wear(ledger: Ledger, block: Block) -> (Size, Int) {
+  proved require ledger.could_hold(block)
+
+  claim result.1 <= ledger.options.endurance
+
+  peak = Int(peak_wear(ledger, block))
+  gap = worthwhile_gap(ledger.options)
+  match block.rewrites {
+    :often | :rolling => (0, peak - gap)
     // This move only helps once a busy block follows it, so it has to gain enough for both.
-    :holding_fresh_lines => Advice {
-      first_line: try space.most_worn(count, min_wear: peak + 2 * gap),
-    }
+    :rarely => (peak + 2 * gap, ledger.options.endurance)
   }
 }
 

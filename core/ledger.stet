@@ -150,6 +150,42 @@ pub fn Ledger.has_resting_lines(self) -> Bool {
   not @resting.is_empty()
 }
 
+// What `space` would be after a release.
+pub fn Ledger.space_once_released(self) -> Space {
+  claim result.endurance == @options.endurance and result.wear().size == @lines.size
+
+  var space = copy @space
+  for index in @resting {
+    reindex(edit space, index, Line { ..@lines[index], usage: :free })
+  }
+
+  space
+}
+
+// Whether a release would open a hole in which each line's wear is in a range. It only looks around
+// the resting lines, so it's much quicker than a search of `space_once_released`.
+pub fn Ledger.release_opens_hole(self, count: Size, min_wear: Int, max_wear: Int) -> Bool {
+  claim if result { @has_resting_lines() }
+
+  var from = 0, to = 0  // The run of such lines that was found last.
+  for index in @resting {
+    if from <= index < to or not @lines[index].would_suit(min_wear, max_wear) { continue }
+    (from, to) = (index, index + 1)
+    while to - from < count and @lines.get(to)?.would_suit(min_wear, max_wear) == true { to += 1 }
+    while to - from < count and @lines.get(from - 1)?.would_suit(min_wear, max_wear) == true {
+      from -= 1
+    }
+
+    if to - from >= count { return true }
+  }
+
+  false
+}
+
+fn Line.would_suit(self, min_wear: Int, max_wear: Int) -> Bool {
+  @usage is not :held(_) and not @is_retired and min_wear <= @wear <= max_wear
+}
+
 // Returns the first line of the hole that a block should get. Rarely rewritten blocks go round the
 // memory in turn. Giving them the most worn lines would wear those out, if the blocks came and
 // went.

@@ -89,7 +89,9 @@ pub fn moves(take report: Report) -> List<Move> {
 
   for (id, block, _) in freshest_first {
     if block.rewrites is not :rarely or found.any(move => move.id == id) { continue }
-    if reserve_hole(edit report, id, block) { found.push(Move { id, reason: :holding_fresh_lines }) }
+    if reserve_hole(edit report, id, block) {
+      found.push(Move { id, reason: :holding_fresh_lines })
+    }
   }
 
   found

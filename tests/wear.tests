@@ -44,3 +44,17 @@ test "a restart after every write doesn't lose or inflate the recorded wear" {
   expect heap.report().lines[0].wear == 200 and Memory.wear[0] == 200
   expect Memory.wear[1..].all(wear => wear <= 3)  // 200 nine-byte records just reach a third lap.
 }
+
+test "an allocation that meets many stuck bytes records no wear for the tries that it didn't make"
+    with Memory = SimulatedMemory.new(1 << 20, endurance: 100_000) {
+  set_time_limit(120s)
+  for address in 0..400_000 by 200 { Memory.weaken(address, endurance: 0) }
+  var heap = WearHeap.format(Options { endurance: 100_000 })
+  contents = List.filled(131_072, u8(7))
+  heap.allocate(1, contents, :rarely)
+  expect heap.read(1) == contents
+  for index, line in heap.report().lines {
+    expect line.wear <= 64
+    expect Memory.wear.chunk(index, 32).all(real => real <= line.wear)
+  }
+}

@@ -1,7 +1,8 @@
 // Measures the real wear that typical loads cause, against what the caller asked to write.
 
-import wearheap { Options, Rewrites, WearHeap }
-import ../memory { Memory, SimulatedMemory }
+import random
+import wearheap { Options, Problem, Rewrites, WearHeap }
+import ../memory { Memory, PowerLost, SimulatedMemory }
 
 const defaults = Options { endurance: 10_000 }
 
@@ -56,5 +57,51 @@ test "an allocation that meets many stuck bytes records no wear for the tries th
   for index, line in heap.report().lines {
     expect line.wear <= 64
     expect Memory.wear.chunk(index, 32).all(real => real <= line.wear)
+  }
+}
+
+// A line of one byte has had exactly that byte's writes, and a longer one at most all of its
+// bytes'. After a power cut the heap is only opened again if it has to be, which may add a step.
+test "recorded wear is at most a step above the writes, however a call is stopped" (seed: u32) {
+  set_time_limit(120s)
+  var rng = random.new(seed), restarts = 0
+  line_size = [1, 1, 2, 4][rng.below(4)]
+  wear_step = rng.between(1, 4)
+  var heap =
+    WearHeap.format(Options { ..defaults, line_size: u16(line_size), wear_step: u16(wear_step) })
+  line_count = heap.report().lines.size
+  (stuck_chance, cut_chance) = [(0.2, 0.0), (0.0, 0.7), (0.1, 0.3)][rng.below(3)]
+  for _ in 0..100 {
+    if rng.chance(stuck_chance) {
+      Memory.weaken(rng.below(line_count * line_size), endurance: 0)
+    }
+
+    if rng.chance(cut_chance) { Memory.cut_power_after(rng.below(8)) }
+    id = u16(rng.below(2))
+    bytes = rng.bytes(line_size * rng.between(1, 12))
+    {
+      if not heap.has(id) {
+        heap.allocate(id, bytes, Rewrites.all[rng.below(3)])
+      } else {
+        match rng.below(8) {
+          0 => heap.free(id)
+          1 => heap.replace(id, bytes)
+          2 | 3 => _ = heap.wipe()
+          else => heap.write(id, rng.bytes(heap.read(id).size))
+        }
+      }
+    } catch e {
+      if e is Problem(:needs_reopening) {
+        heap = WearHeap.open()
+        restarts += 1
+      }
+    }
+
+    Memory.restore_power()
+    for index, line in heap.report().lines {
+      real = Memory.wear.chunk(index, line_size)
+      expect real.all(writes => writes <= line.wear)
+      expect line.wear <= real.sum() + (1 + restarts) * wear_step
+    }
   }
 }

@@ -18,6 +18,7 @@
 12. A wipe never changes what a block reads as, even if the power fails.
 13. A call that was refused, or that an open has shown not to count, never takes effect later, whatever bookkeeping bytes are stuck and however often the power fails.
 14. Resting space never keeps a worthwhile move off the report, or stops it from being made.
+15. Apart from what restarts add, a line's recorded wear is never more than a wear step above the writes that it has had.
 
 ## Other rules
 - Ids run from 0 to 65,535, and a block has at least one byte.
@@ -28,7 +29,7 @@
 - Among holes with the same peak wear, the lowest address wins. A rarely rewritten block gets the next hole after the last such block, going round the memory.
 - A rest is counted in records. There's one for each placing, free, retirement and release, and for each advance of wear, which neighboring lines share if it's the same for them.
 - If no free hole fits, all resting space is released at once, even if the request is then refused. A move that's merely worthwhile only releases it if no free hole is worthwhile and that opens one which is.
-- A line's wear goes up by one for each write that changes any of its bytes, or under a rolling block, for each round of the copies that does. It's recorded in advance, so each restart can leave it too high, by less than a wear step and less than the writes since the restart before.
+- A line's wear goes up by one for each write that changes any of its bytes, or under a rolling block, for each round of the copies that does. A write that's stopped before it reaches a line doesn't count there. Wear is recorded in advance, so each restart can leave it too high, by at most a wear step, and at most one more than the writes since the restart before.
 - A line's first rewrite after a restart may cost about 12 byte writes, and `open` may be slow on forged bookkeeping.
 - A line is retired when a byte fails to take a write, or when its recorded wear has reached the endurance and it's freed or asked for more. The block moves by itself.
 - If that block has nowhere to go, the write fails. It's `no_space` with the block unchanged, or `partly_written` if a byte failed partway and the block isn't rolling.
@@ -40,7 +41,7 @@
 - What a rolling block's lines held before never shows through. If they're damaged, it reads as something of its size and takes a save, and each save of the next round may cost one more of wear.
 - Saving a four-byte rolling counter averages at most 2.5 byte writes while the heap stays open, with the bookkeeping.
 - Once a heap has had a rolling block, an earlier version of the package can't safely open it.
-- A wipe counts as one write to each line that it has to clear. It records that wear for all of them before it clears any, and those records count toward rests. So a power cut can cost each of them one more.
+- A wipe counts as one write to each line that it has to clear. It records that wear for all of them before it clears any, and those records count toward rests. So a restart partway through can cost each of them one more.
 - A wipe writes to a retired line that has endurance left, and the line stays retired. No other call writes to one.
 - Rule 6 outranks a wipe. A line that has used up its endurance keeps its leftovers, is retired and is in the answer. If the bookkeeping can't record the wear or a retirement, the wipe fails with `journal_worn_out`.
 - A wipe goes on past a stuck byte, and clears the rest of its line. Each later wipe tries that byte again.

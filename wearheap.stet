@@ -267,7 +267,12 @@ pub fn WearHeap.wipe(edit self) -> List<Size> fails PowerLost | Problem uses Mem
 
   @books.check_current()
   paid = @meter.pay_for_wipe(edit @books, @lines_with_leftovers())
-  for line in paid { @clear(line) }
+  for done, line in paid {
+    invariant every later in done..paid.size { @meter.has_credit(paid[later]) }
+
+    @meter.spend(line)
+    @clear(line)
+  }
 
   uncleared = @lines_with_leftovers()
   for line in uncleared { @retire(line) }

@@ -4,6 +4,9 @@
 // so the record can be too high but never too low. A line's advance starts at one write and doubles
 // up to the wear step, so a controller that restarts often isn't charged a whole step each time.
 //
+// Credit is only spent as a write reaches its line, since a stuck byte or a power cut may stop it
+// sooner. So until a restart, the record is ahead by just the credit, which is at most a step.
+//
 // One write's credit covers each byte of the line once. So a rolling block's saves, which go
 // through a line from its start to its end, share one for each round.
 
@@ -33,6 +36,10 @@ pub type Meter {
 pub type Outcome = written | spent(Size) | stuck(Size)
 
 pub spec fn Meter.line_count(self) -> Int { @accounts.size }
+
+pub spec fn Meter.has_credit(self, line: Size) -> Bool {
+  line < @accounts.size and @accounts[line].credit > 0
+}
 
 pub spec fn Meter.has_credit_of(self, other: Meter) -> Bool { @accounts == other.accounts }
 
@@ -82,28 +89,72 @@ pub fn Meter.write(
   }
 
   @pay_for_changed_lines(edit books)
-  if is_rolling {
-    end = address + bytes.size
-    @accounts[first].unused = bytes_after(end, first, line_size)
-    for line in @changed { @accounts[line].unused = bytes_after(end, line, line_size) }
+  if is_paid and not @store_in(first, line_size, address, bytes, is_rolling) {
+    return :stuck(first)
   }
 
-  match device.store(address, bytes) {
-    :stored => :written
-    :stuck(index) => :stuck((address + index) / line_size)
+  for done in 0..@changed.size {
+    invariant @accounts.size == old @accounts.size
+    invariant every later in done..@changed.size { @has_credit(@changed[later]) }
+
+    line = @changed[done]
+    @spend(line)
+    if not @store_in(line, line_size, address, bytes, is_rolling) { return :stuck(line) }
   }
+
+  :written
+}
+
+// Writes the part of `bytes` that lies in a line, and returns false if a byte was stuck.
+fn Meter.store_in(
+  edit self,
+  line: Size,
+  line_size: LineSize,
+  address: Size,
+  bytes: [u8],
+  is_rolling: Bool,
+) -> Bool {
+  proved require line < @accounts.size and @accounts.size * line_size <= 1 << 56
+  proved require touches(line, line_size, address, bytes.size)
+
+  claim @accounts.size == old @accounts.size
+  claim every other in 0..@accounts.size {
+    @accounts[other].credit == (old @accounts)[other].credit
+  }
+
+  if is_rolling {
+    @accounts[line].unused = bytes_after(address + bytes.size, line, line_size)
+  }
+
+  from = max(line * line_size - address, 0)
+  to = min((line + 1) * line_size - address, bytes.size)
+  device.store(address + from, bytes[from..to]) is :stored
+}
+
+// Uses up one write's credit. The caller may then write each of the line's bytes once.
+pub fn Meter.spend(edit self, line: Size) {
+  proved require @has_credit(line)
+
+  claim @accounts.size == old @accounts.size
+  claim every other: Size {
+    other == line or @has_credit(other) == (old self).has_credit(other)
+  }
+
+  @accounts[line].credit -= 1
+  @accounts[line].unused = 0
 }
 
 // Pays for one write to each of these lines, even a retired one, and returns those that had a write
-// left. The caller may then write each of their bytes once.
+// left. Each of those has credit to spend.
 pub fn Meter.pay_for_wipe(edit self, edit books: Books, lines: [Size]) -> List<Size> {
   proved require @line_count() == books.ledger.lines.size, not books.journal.is_interrupted
   proved require are_rising_below(lines, @line_count())
 
   claim only_charged(old books.ledger, books.ledger) and @accounts.size == old @accounts.size
   claim if succeeds { not books.journal.is_interrupted }
+  claim if succeeds { are_rising_below(result, @line_count()) }
   claim if succeeds {
-    every line in result { line < @line_count() }
+    every line in result { @has_credit(line) }
   }
 
   claim if fails Problem(problem) { problem is :journal_worn_out }
@@ -151,7 +202,7 @@ fn has_write_left(account: Account, ledger: Ledger, line: Size) -> Bool {
   account.credit > 0 or ledger.writes_left(line) > 0
 }
 
-// Neighboring lines that need the same advance share a record.
+// Gives credit to those that have none. Neighbors that need the same advance share a record.
 fn Meter.pay_for_changed_lines(edit self, edit books: Books) {
   proved require @accounts.size == books.ledger.lines.size, not books.journal.is_interrupted
   proved require are_rising_below(@changed, @accounts.size)
@@ -159,6 +210,10 @@ fn Meter.pay_for_changed_lines(edit self, edit books: Books) {
 
   claim only_charged(old books.ledger, books.ledger) and @accounts.size == old @accounts.size
   claim if succeeds { not books.journal.is_interrupted }
+  claim if succeeds {
+    every line in @changed { @has_credit(line) }
+  }
+
   claim if fails Problem(problem) { problem is :journal_worn_out }
 
   var pending: Charge? = none
@@ -192,10 +247,6 @@ fn Meter.pay_for_changed_lines(edit self, edit books: Books) {
   }
 
   if pending is some(charge) { advance(edit @accounts, edit books, charge) }
-  for line in @changed {
-    @accounts[line].credit -= 1
-    @accounts[line].unused = 0
-  }
 }
 
 fn advance(edit accounts: [Account], edit books: Books, charge: Charge) {

@@ -81,6 +81,7 @@ test "a rolling write pays again after a wipe" {
   var books = Books.format(Options { ..small, line_size: 4, wear_step: 1 }), meter = Meter.new(5)
   expect meter.write(edit books, 0, [1], is_rolling: true) == :written
   expect meter.pay_for_wipe(edit books, [0]) == [0]
+  meter.spend(0)
   expect meter.write(edit books, 1, [1], is_rolling: true) == :written
   expect first_wear(books)[0] == 3
 }

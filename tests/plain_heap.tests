@@ -212,7 +212,11 @@ fn Forecast.wipe(edit self) {
   }
 
   @pay_for(writable)
-  for index in writable { @state.lines[index].reached = none }
+  for index in writable {
+    @state.lines[index].credit -= 1
+    @state.lines[index].reached = none
+  }
+
   for address in 0..@bytes.size {
     if not is_leftover[address] or @bytes[address] == 0 { continue }
     if writable.has(address / line_size) and not @stuck.has(address) {
@@ -288,14 +292,20 @@ fn Forecast.store(edit self, start: Int, contents: [u8], is_save: Bool = false) 
   }
 
   @pay_for(unpaid)
-  for index in changed {
-    @state.lines[index].reached = if is_save { start + contents.size } else { none }
-  }
 
+  // The lines past a stuck byte aren't written, so they keep their credit.
+  var entered = Set<Int>()
   for index, byte in contents {
+    line = (start + index) / line_size
+    if changed.has(line) and not entered.has(line) {
+      entered.add(line)
+      if unpaid.has(line) { @state.lines[line].credit -= 1 }
+      @state.lines[line].reached = if is_save { start + contents.size } else { none }
+    }
+
     if @bytes[start + index] != byte and @stuck.has(start + index) {
       @met_stuck_byte = true
-      @retire((start + index) / line_size)
+      @retire(line)
       return :stuck
     }
 
@@ -319,6 +329,4 @@ fn Forecast.pay_for(edit self, changed: [Int]) {
     @state.lines[index].reached = none
     @state.lines[index].next_advance = min(2 * advance, Int(wear_step))
   }
-
-  for index in changed { @state.lines[index].credit -= 1 }
 }

@@ -1,5 +1,5 @@
 import ../memory { PowerLost, SimulatedMemory }
-import ./ledger { Charge, Line }
+import ./ledger { Block, Charge, Line }
 
 const small = Options { endurance: 100, line_size: 4 }
 
@@ -133,4 +133,25 @@ test "one flipped bit undoes nothing, and two are noticed or undo only the lates
   } else {
     expect Books.open().ledger.lines == history[min((offset - 22) / 7, 3)]
   }
+}
+
+// Stores a change without making it, which would take long on so many lines.
+fn Books.store(edit self, change: Change) {
+  var record = List<u8>()
+  encoding.put_change(edit record, change)
+  @journal.append(record, () => panic("a snapshot is due"))
+}
+
+// Making each change in turn would take this far past its time limit.
+test "a heap opens quickly after a long block has been replaced 110,000 times"
+    with Memory = SimulatedMemory.new(8 << 20, endurance: 100_000) {
+  set_time_limit(60s)
+  var books = Books.format(Options { endurance: 100_000, rest: 1 })
+  var block = Block { first_line: 0, size: 1 << 20, rewrites: :rarely }
+  for count in 0..=110_000 {
+    block.first_line = count % 4 * 32_768
+    books.store(:place(1, block))
+  }
+
+  expect Books.open().ledger.blocks.values() == [block]
 }

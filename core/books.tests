@@ -1,5 +1,6 @@
+import random
 import ../memory { PowerLost, SimulatedMemory }
-import ./ledger { Block, Charge, Line }
+import ./ledger { Block, BlockId, Charge, Line }
 
 const small = Options { endurance: 100, line_size: 4 }
 
@@ -154,4 +155,33 @@ test "a heap opens quickly after a long block has been replaced 110,000 times"
   }
 
   expect Books.open().ledger.blocks.values() == [block]
+}
+
+// Two blocks of any length come and go, each in two quarters of the lines, and any run is charged.
+test "a heap opens quickly with all the records that it has room for, however long their runs"
+    with Memory = SimulatedMemory.new(8 << 20, endurance: 100_000) {
+  set_time_limit(60s)
+  var books = Books.format(Options { endurance: 100_000, line_size: each(u16(1), 32), rest: 0 })
+  var rng = random.new(1), blocks = Map<BlockId, Block>(), middle_wear = 0
+  (options, line_count) = (books.ledger.options, books.ledger.lines.size)
+  quarter = line_count / 4
+  while books.journal.head < books.journal.ring.size / 2 - 30 {
+    id = u16(rng.below(2))
+    first_line = rng.below(quarter)
+    if rng.chance(0.2) {
+      books.store(:charge(Charge { first_line, count: rng.between(2, 3) * quarter, writes: 1 }))
+      middle_wear += 1
+    } else if rng.chance(0.2) and blocks.swap_remove(id) is not none {
+      books.store(:free(id))
+    } else {
+      is_low = blocks.get(id) is some(block) and block.first_line / quarter == 2 * id
+      start = (2 * id + Int(is_low)) * quarter
+      size = (quarter - first_line) * options.line_size
+      blocks[id] = Block { first_line: start + first_line, size, rewrites: :often }
+      books.store(:place(id, blocks[id]))
+    }
+  }
+
+  ledger = Books.open().ledger
+  expect ledger.blocks == blocks and ledger.lines[quarter].wear == middle_wear
 }

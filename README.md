@@ -137,7 +137,7 @@ The proofs cover what the heap decides, such as which hole a block gets. **That 
 
 The proofs assume that the memory's operations return. They don't show that an address is inside the memory, and the simulated one panics if it isn't. core/rules.stet states the rules of placement, and core/state.stet what each change does.
 
-**Checked on every call:** every byte that's written is read back. Bookkeeping that's read back has to pass its checksum, with at most one bit mended in each frame, and make sense.
+**Checked on every call:** every byte that's written is read back. Bookkeeping that's read back has to pass its checksum, with at most one bit mended in each frame. It has to add up to a heap that makes sense, and its last record has to be one that the heap could have made.
 
 **Only tested:**
 - tests/model.tests runs random calls, stuck bytes, flipped bits, power cuts and restarts, on blank and used memories and with extreme ids and options. Each call has to do exactly what the plain heap in tests/plain_heap.tests does. Apart from single cases, that's the only check that blocks keep their contents, that recorded wear is never too low, that only bad lines are retired, that only a wipe writes to them again, that the report lists the right moves, and that a move releases resting space just when it should. It also checks which hole a rarely rewritten block gets.
@@ -147,5 +147,5 @@ The proofs assume that the memory's operations return. They don't show that an a
 - Surviving a flipped bit and stuck bytes is only tested. tests/decay.tests flips each bit of a small heap's bookkeeping, and opens a memory from the package's first version. tests/stuck.tests sticks nine bytes under 60 blocks.
 - core/journal.tests cuts the power at each byte of more than a lap of bookkeeping, and tries a stuck byte at each position. It also draws stuck bytes up to the limit for the fullest snapshots, and aims flips at torn and stuck frames.
 - That a call which didn't count stays undone is only tested. core/journal.tests wears bytes out as a record is written, and tries cuts that leave whatever an earlier call wanted in a byte. tests/uncounted.tests has cases on whole heaps.
-- core/books.tests formats over an old heap, with a run of stuck bytes all round its bookkeeping.
+- core/books.tests formats over an old heap, with a run of stuck bytes all round its bookkeeping. It also opens 8 MiB whose bookkeeping is full of changes to long blocks, within a time limit. slow/long_block.stet, which is run by hand, times `open` after up to 110,000 real replaces of 1 MiB.
 - core/layout.tests and core/encoding.tests check that the options read back with any one bit flipped, and that the bookkeeping area has room for the largest snapshot.

@@ -9,6 +9,7 @@ import ./options { Options }
 import ./problem { Problem }
 import ./rules { only_aged }
 import ./state { state_of }
+import ./summary { Summary }
 
 pub type Books {
   pub readonly ledger: Ledger,
@@ -61,26 +62,34 @@ fn replay(snapshot: [u8], records: [List<u8>], options: Options, line_count: Siz
   }
 
   claim if succeeds {
-    result.options == options and result.lines.size == line_count and result.clock == records.size
+    result.options == options and result.lines.size == line_count and result.clock <= records.size
   }
 
-  var ledger = encoding.decode_snapshot(snapshot, options, line_count)
-  for index, record in records {
+  start = encoding.decode_snapshot(snapshot, options, line_count)
+  last = records.last() else return start
+  var summary = Summary.of(start)
+  for index, record in records[..records.size - 1] {
+    invariant summary.options == options and summary.line_count() == line_count
+    invariant summary.clock == index
     invariant every saved: Ledger {
       every changes: List<Change> {
         if saved.options == options
             and saved.lines.size == line_count
             and are_made_from(snapshot, records, saved, changes) {
-          state_of(ledger) == state_of(saved).after_all(changes[..index])
+          summary.shows(state_of(saved).after_all(changes[..index]))
         }
       }
     }
 
-    change = encoding.decode_change(record)
-    if not ledger.allows(change) { fail Problem.damaged }
-    ledger.apply(change)
+    summary.add(encoding.decode_change(record))
   }
 
+  // No later checksum vouches for the last record, which may be stale bytes. So it's checked in
+  // full.
+  var ledger = summary.ledger()
+  change = encoding.decode_change(last)
+  if not ledger.allows(change) { fail Problem.damaged }
+  ledger.apply(change)
   ledger
 }
 

@@ -53,6 +53,7 @@ const pieces_seed: u32 = 0xffff_ffff
 pub const max_position = 1 << 62
 
 type Position = Int where 0 <= it <= max_position
+type BytePosition = Int where 0 <= it <= max_position + (1 << 58)  // It may be inside such a frame.
 
 pub data Ring { start: Size, size: Size, max_laps: Int } where size > 0 and start + size <= 1 << 56
 
@@ -387,9 +388,7 @@ fn Ring.byte_at(self, position: Int) -> u8 {
 }
 
 // How many bits the ring is from holding `bytes`. It stops counting once that's far.
-fn Ring.wrong_bits(self, position: Int, bytes: [u8]) -> Int {
-  require 0 <= position <= max_position + @size
-
+fn Ring.wrong_bits(self, position: BytePosition, bytes: [u8]) -> Int {
   var count = 0
   for index, byte in bytes {
     count += (@byte_at(position + index) ^ byte).count_ones()

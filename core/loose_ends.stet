@@ -8,7 +8,7 @@
 part of journal
 
 // Where a live frame ends, and the checksum that a record after it goes on from.
-data End { position: Int, checksum: u32 } where 0 <= position <= max_position + (1 << 56)
+data End { position: BytePosition, checksum: u32 }
 
 // Writes to the ring, and stops at a byte that's stuck or that could complete a record. `seals` is
 // where the frame begins that this write is meant to complete.
@@ -29,8 +29,8 @@ fn Journal.store(self, position: Int, bytes: [u8], seals: Position? = none) -> O
 }
 
 // Whether some value at `at` would let `recover` find a record after `end`.
-fn Journal.could_complete(self, end: End, at: Int, seals: Position?) -> Bool {
-  last_start = if @is_in_pieces { at } else { end.position }
+fn Journal.could_complete(self, end: End, at: BytePosition, seals: Position?) -> Bool {
+  last_start = if @is_in_pieces { at } else { min(at, end.position) }
   for start in max(end.position, at + 1 - position_size - max_record_frame)..=last_start {
     if start == seals { continue }
     header_size = if start > end.position { position_size } else { 0 }
@@ -52,6 +52,8 @@ fn Journal.could_complete(self, end: End, at: Int, seals: Position?) -> Bool {
 
 // Whether the ring has these bytes, give or take one bit and the byte at `at`.
 fn Ring.could_hold(self, position: Int, bytes: [u8], at: Int) -> Bool {
+  require 0 <= position <= max_position + (1 << 59)
+
   var wrong_bits = 0
   for index, byte in bytes {
     if position + index != at {

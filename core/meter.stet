@@ -114,7 +114,8 @@ fn Meter.store_in(
   bytes: [u8],
   is_rolling: Bool,
 ) -> Bool {
-  proved require line < @accounts.size and @accounts.size * line_size <= 1 << 56
+  proved require line < @accounts.size
+  proved require address + bytes.size <= @accounts.size * line_size <= 1 << 56
   proved require touches(line, line_size, address, bytes.size)
 
   claim @accounts.size == old @accounts.size

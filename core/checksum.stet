@@ -60,9 +60,7 @@ fn a_bit_earlier(effect: u32) -> u32 {
   (effect >> 1) ^ if (effect & 1) == 1 { polynomial } else { 0 }
 }
 
-fn a_bit_later(effect: u32) -> u32 {
-  if (effect >> 31) == 1 { ((effect ^ polynomial) <<% 1) | 1 } else { effect <<% 1 }
-}
+fn a_bit_later(effect: u32) -> u32 { (effect <<% 1) ^ ((effect >> 31) * ((polynomial <<% 1) | 1)) }
 
 pub fn flip(edit bytes: [u8], bit: Size) {
   require bit < 8 * bytes.size

@@ -34,14 +34,13 @@ fn Journal.could_complete(self, end: End, at: BytePosition, seals: Position?) ->
   for start in max(end.position, at + 1 - position_size - max_record_frame)..=last_start {
     if start == seals { continue }
     header_size = if start > end.position { position_size } else { 0 }
-    if not @ring.could_hold(start, u64(start).le_bytes()[..header_size], at) { continue }
+    if header_size > 0 and not @ring.could_hold_position(start, at) { continue }
 
     bytes = List.filled_by(header_size + max_record_frame, index => @ring.byte_at(start + index))
     for size in 1..=max_record_size {
+      if at != start + header_size and (bytes[header_size] ^ u8(size)).count_ones() > 1 { continue }
       frame = bytes[..header_size + 1 + size + checksum_size]
-      if at - start < frame.size
-          and @ring.could_hold(start + header_size, [u8(size)], at)
-          and checksum.could_mend(frame, end.checksum, at - start) {
+      if at - start < frame.size and checksum.could_mend(frame, end.checksum, at - start) {
         return true
       }
     }
@@ -50,12 +49,10 @@ fn Journal.could_complete(self, end: End, at: BytePosition, seals: Position?) ->
   false
 }
 
-// Whether the ring has these bytes, give or take one bit and the byte at `at`.
-fn Ring.could_hold(self, position: Int, bytes: [u8], at: Int) -> Bool {
-  require 0 <= position <= max_position + (1 << 59)
-
+// Whether the bytes at a position hold it, give or take one bit and the byte at `at`.
+fn Ring.could_hold_position(self, position: BytePosition, at: Int) -> Bool {
   var wrong_bits = 0
-  for index, byte in bytes {
+  for index, byte in u64(position).le_bytes() {
     if position + index != at {
       wrong_bits += (@byte_at(position + index) ^ byte).count_ones()
     }

@@ -106,7 +106,7 @@ pub fn Meter.write(
 }
 
 // Writes the part of `bytes` that lies in a line, and returns false if a byte was stuck.
-fn Meter.store_in(
+inline fn Meter.store_in(
   edit self,
   line: Size,
   line_size: LineSize,

@@ -1,6 +1,7 @@
 # Notes
 
 ## Open questions
+- **Is it acceptable that a torn snapshot can undo a later change?** That breaks rules 5 and 9, and takes two exact power cuts and a run of stuck bytes. On 4 KiB, allocate "lawn at 06:00" as block 1 and "beds at 07:00" as block 2, and stick byte 2,335. Allocate a third schedule with the power cut after 21 writes, open, and stick 2,336 to 2,423. Free block 1, which succeeds. Then free block 2, with a cut at byte 2,424 that leaves just what the first cut was writing there. Block 1 is back. Ruling it out means checking writes against torn snapshots, as they are against torn records, which is slow on a large memory.
 - **Should a block on a retired line release resting space when it has no hole even there?** It does, since its move is a request that's then refused (rule 3). Any other move that has no hole releases nothing. The alternative is to release nothing here either.
 
 ## Rules that must always hold
@@ -30,7 +31,8 @@
 - A rest is counted in records. There's one for each placing, free, retirement and release, and for each advance of wear, which neighboring lines share if it's the same for them.
 - If no free hole fits, all resting space is released at once, even if the request is then refused. A move that's merely worthwhile only releases it if no free hole is worthwhile and that opens one which is.
 - A line's wear goes up by one for each write that changes any of its bytes, or under a rolling block, for each round of the copies that does. A write that's stopped before it reaches a line doesn't count there. Wear is recorded in advance, so each restart can leave it too high, by at most a wear step, and at most one more than the writes since the restart before.
-- A line's first rewrite after a restart may cost about 12 byte writes, and `open` may be slow on forged bookkeeping.
+- A line's first rewrite after a restart may cost about 12 byte writes.
+- On up to 8 MiB, `open` takes a few seconds at most, however many saves there have been and however long the blocks are. It may be slow on forged bookkeeping.
 - A line is retired when a byte fails to take a write, or when its recorded wear has reached the endurance and it's freed or asked for more. The block moves by itself.
 - If that block has nowhere to go, the write fails. It's `no_space` with the block unchanged, or `partly_written` if a byte failed partway and the block isn't rolling.
 - A `replace` that isn't a rolling block's save, and every move, need room for the new copy beside the old one. Without it, `move` returns false, and a block that's on a retired line stays in the report.
@@ -48,7 +50,7 @@
 - The gap is a sixteenth of the endurance, and at least two wear steps. A frequently rewritten block should move if that lowers its peak wear by a gap. A rarely rewritten one should move if every line of a hole is two gaps more worn than its peak, and goes to the most worn hole.
 - A report lists blocks on retired lines first, then the most worn busy blocks, then the freshest idle ones. The last two kinds are only listed while there's a hole for each of them, which may be resting. An earlier move may still take that hole, and then `move` can return false.
 - A torn record counts if it's only one bit from whole. After `open` has mended a record or a snapshot, the next record comes with a new snapshot. The label is never rewritten, so a flipped bit stays there.
-- A record that a power cut tears is tried again in the same place. A byte that could complete a record which didn't count is stepped over, as a stuck one is. The report's bookkeeping wear counts laps, so it leaves out those tries, the tries of a snapshot that finds no room, the wipe when the heap is formatted, and the surveys below.
+- A record that a power cut tears is tried again in the same place. A byte that could complete a record which didn't count is stepped over, as a stuck one is. The report's bookkeeping wear counts laps, so it leaves out those tries, the tries of a snapshot that finds no room, one extra write in about 2,500 records, the wipe when the heap is formatted, and the surveys below.
 - Once in 64 laps, a bookkeeping area with stuck bytes may write to all of its spare bytes, to find them. If they're within the limit and waste half of each lap, it turns to a format that steps over them.
 - The limit on stuck bytes comes first (rule 9). If far more bytes stick after an area has turned to that format, it may give up where the first version happened to carry on.
 - Once the bookkeeping area has been round as often as the endurance, or stuck bytes leave it no room, calls that need a record fail with `journal_worn_out`. Blocks can still be read. Each such call tries again, which may wear the area's spare bytes.

@@ -108,7 +108,7 @@ demo/main.stet runs an irrigation controller with 4 KiB of memory. A counter at 
 
 Bookkeeping adds a record of about nine bytes for every 64 rewrites of a counter, and its snapshots at most double that. A rolling counter writes a tag too, for about 2.1 bytes a save in all. A line's first write after a restart always needs a record, so a controller that restarts for each rewrite writes about 12 bytes each time, and not 1.2. Bookkeeping is given a large area, so that it wears slowly and never fills up: about 24 bytes for each line, which leaves 69 lines (2,208 bytes) of 4 KiB for blocks. Longer lines leave more bytes, but fewer places to rotate through. Each allocation and free adds a record too, so a load that's mostly those wears the bookkeeping area about as fast as the lines, and can wear it out first.
 
-bench/main.stet times memories from 4 KiB to 8 MiB. Rewriting a counter takes 25 to 45 ns, saving a rolling one about 130 ns, and a free with an allocation 0.5 to 2 µs. A wipe reads all of the lines at least twice, and takes about 30 µs on 4 KiB and 0.1 s on 8 MiB.
+bench/main.stet times memories from 4 KiB to 8 MiB. Rewriting a counter takes 25 to 45 ns, saving a rolling one about 130 ns, and a free with an allocation 0.5 to 2 µs. A wipe reads all of the lines at least twice, and takes about 30 µs on 4 KiB and 0.1 s on 8 MiB. Opening 8 MiB takes about 20 ms, and under 0.1 s after 110,000 replaces of a 1 MiB block. The first record after a restart or a stuck bookkeeping byte takes some 30 µs more, to check that it can't complete an earlier one.
 
 ## Faults in the bookkeeping
 The bookkeeping area lies between the lines and a label, which is the last 18 bytes. On 4 KiB it has 1,870 bytes.
@@ -120,7 +120,7 @@ Heavier damage may not be survived, and may not be noticed:
 - Two bits in the label can give `damaged`. In its last four bytes they give `not_formatted`, and the example above then erases the heap. A power cut at the very last write of `format` can leave the first of the two.
 - Blocks' own contents have no check, so a bit that flips there is read back flipped. A flip among a rolling block's tags can make it read as another of its copies, which is zeros after a wipe. It still has its size, and takes a save.
 
-**One stuck byte for each full 200 bytes** of the area is survived, which is nine on 4 KiB, wherever they lie and however full the heap is. So are any that are a third of the area apart, and usually many more. Beyond those limits, calls may fail with `journal_worn_out`, but blocks can still be read, and no change that succeeded is lost. A call that was refused, or that `open` has shown not to count, never takes effect later, however many bytes are stuck and however often the power fails. A stuck byte in the label may make `format` fail. Stuck bytes do cost extra writes, so the area uses up its endurance sooner.
+**One stuck byte for each full 200 bytes** of the area is survived, which is nine on 4 KiB, wherever they lie and however full the heap is. So are any that are a third of the area apart, and usually many more. Beyond those limits, calls may fail with `journal_worn_out`, but blocks can still be read, and no change that succeeded is lost. The one known exception takes two power cuts as well, and is the first open question in NOTES.md. A call that was refused, or that `open` has shown not to count, never takes effect later, however many bytes are stuck and however often the power fails. A stuck byte in the label may make `format` fail. Stuck bytes do cost extra writes, so the area uses up its endurance sooner.
 
 ## What's proved and what's tested
 The proofs cover what the heap decides, such as which hole a block gets. **That the right bytes end up in the right place in the memory is only tested.** That includes a block reading as what you last wrote, and a write to one block or to the bookkeeping leaving other blocks alone.
@@ -128,7 +128,7 @@ The proofs cover what the heap decides, such as which hole a block gets. **That 
 **Proved:**
 - **Retired lines.** If `retire` succeeds, its line is retired. While the heap is open, no call brings back a retired line or lowers a line's recorded wear. A block that's new or has moved is never given a retired line, and no two blocks share a line.
 - **The freshest hole.** Whenever a frequently rewritten or rolling block is allocated or moves, it gets the free hole with the lowest recorded peak wear. Among equals, it gets the lowest address.
-- **Resting space.** A call only fails with `no_space` if no line is resting and no hole fits. Otherwise, an allocation with a new id and some contents only fails if the bookkeeping or the power does. A rest lasts for `rest` records, unless all resting space is released. That it's only released when no free hole fits is only tested.
+- **Resting space.** A call only fails with `no_space` if no line is resting and no hole fits. Otherwise, an allocation with a new id and some contents only fails if the bookkeeping or the power does. A rest lasts for `rest` records, unless all resting space is released. That it's only released when no free hole will do is only tested.
 - **A write that changes nothing.** `write` and `replace` write nothing and record no wear, unless you give a new size or they find a byte that differs from yours. No call writes a byte that it has just found to be right already. Opening and reading write nothing.
 - **A rolling block's saves.** Each copy ends with a byte, its tag, and the tags say which copy is current. A save is planned to stay in the block's lines and leave the current copy alone. Whatever a power cut leaves in a tag, the tags point to the old copy or the new one. A save never fails with `partly_written`. That a save is all or nothing is only tested, since it also depends on writing the tag last and reading the right copy. So is how many lines the block needs.
 - **Wiping.** A wipe moves no block. Apart from its bookkeeping, it only writes zeros, and never over a tag or the bytes that it finds to be a block's contents. It then reads the lines back, and the answer is exactly those that still have a leftover that isn't zero, in rising order. Each of them is retired. That it clears all that it can, and that each block reads as before, with or without a power cut, is only tested.

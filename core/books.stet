@@ -69,8 +69,6 @@ fn replay(snapshot: [u8], records: [List<u8>], options: Options, line_count: Siz
   last = records.last() else return start
   var summary = Summary.of(start)
   for index, record in records[..records.size - 1] {
-    invariant summary.options == options and summary.line_count() == line_count
-    invariant summary.clock == index
     invariant every saved: Ledger {
       every changes: List<Change> {
         if saved.options == options

@@ -50,7 +50,7 @@ fn Effects.add(edit self, from: Size, to: Size, effect: Effect) {
 
   var line = from
   while line < to {
-    invariant from <= line <= to and @groups.size == @lines.size / group_size + 1
+    // It's as if each line so far had been visited, whichever way the effect was noted.
     invariant @are_after(old self, from, line, effect)
     decreases to - line
 

@@ -143,7 +143,8 @@ The proofs assume that the memory's operations return. They don't show that an a
 - tests/model.tests runs random calls, stuck bytes, flipped bits, power cuts and restarts, on blank and used memories and with extreme ids and options. Each call has to do exactly what the plain heap in tests/plain_heap.tests does. Apart from single cases, that's the only check that blocks keep their contents, that recorded wear is never too low, that only bad lines are retired, that only a wipe writes to them again, that the report lists the right moves, and that a move releases resting space just when it should. It also checks which hole a rarely rewritten block gets.
 - tests/rolling.tests cuts the power at each write of a save, with each of the 256 values in the interrupted byte. It also scrambles a rolling block's lines, wears out a heap, and checks that a round costs one of wear, and that no byte has had more writes than were recorded. One heap, from an earlier version, gets 67 rolling blocks, nine stuck bytes and a flipped bit.
 - tests/wipe.tests cuts the power at each write of a wipe, and wipes lines that are stuck, retired or worn out. The random calls above include wipes.
-- tests/wear.tests measures extra writes and how evenly wear is spread, and checks that recorded wear stays within a step of the writes when calls are stopped partway. test/lifetime.stet wears out a counter's heap beside each number of idle blocks from 52 to 67, and each takes over six million saves.
+- tests/wear.tests measures extra writes and how evenly wear is spread, and checks that recorded wear stays within a step of the writes when calls are stopped partway.
+- tests/moves.tests saves a counter by `replace` for most of a short life, beside 60 idle blocks and beside 67. slow/lifetime.stet, which is run by hand, wears out a whole heap with each number from 52 to 67, and each takes over six million saves.
 - Surviving a flipped bit and stuck bytes is only tested. tests/decay.tests flips each bit of a small heap's bookkeeping, and opens a memory from the package's first version. tests/stuck.tests sticks nine bytes under 60 blocks.
 - core/journal.tests cuts the power at each byte of more than a lap of bookkeeping, and tries a stuck byte at each position. It also draws stuck bytes up to the limit for the fullest snapshots, and aims flips at torn and stuck frames.
 - That a call which didn't count stays undone is only tested. core/journal.tests wears bytes out as a record is written, and tries cuts that leave whatever an earlier call wanted in a byte. tests/uncounted.tests has cases on whole heaps.

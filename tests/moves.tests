@@ -28,3 +28,17 @@ test "a move that's only worthwhile with resting space is listed, and releases i
   if each(false, true) { heap = WearHeap.open() }
   expect heap.report().lines[68].state == :held(0) and heap.read(0) == u32(7000).le_bytes()
 }
+
+// This is a twentieth of a real life. slow/lifetime.stet has whole ones.
+test "a counter that's saved by replace gets the idle blocks' lines, with upkeep each night" {
+  set_time_limit(120s)
+  idle_count = each(60, 67)
+  var heap = beside_idle_blocks(Options { endurance: 5000 }, idle_count)
+  for count in 1..=300_000 {
+    heap.replace(0, u32(count).le_bytes())
+    if count % 72 != 0 { continue }
+    for move in heap.report().moves { heap.move(move.id) }
+  }
+
+  for id in 1..=idle_count { expect heap.read(u16(id)) == schedule }
+}

@@ -1,5 +1,6 @@
 // Saves a counter by `replace` each minute beside idle blocks, and makes the report's moves each
 // night, until the heap wears out. Its life mustn't hang on how many idle blocks there are.
+// It's run by hand: `stet build slow/lifetime.stet -o tmp/slow && tmp/slow`.
 
 import wearheap { Options, Problem, WearHeap }
 import ../memory { Memory, SimulatedMemory }

@@ -1,9 +1,5 @@
 # Notes
 
-## Open questions
-- **Is it acceptable that a torn snapshot can undo a later change?** That breaks rules 5 and 9, and takes two exact power cuts and a run of stuck bytes. On 4 KiB, allocate "lawn at 06:00" as block 1 and "beds at 07:00" as block 2, and stick byte 2,335. Allocate a third schedule with the power cut after 21 writes, open, and stick 2,336 to 2,423. Free block 1, which succeeds. Then free block 2, with a cut at byte 2,424 that leaves just what the first cut was writing there. Block 1 is back. Ruling it out means checking writes against torn snapshots, as they are against torn records, which is slow on a large memory.
-- **Should a block on a retired line release resting space when it has no hole even there?** It does, since its move is a request that's then refused (rule 3). Any other move that has no hole releases nothing. The alternative is to release nothing here either.
-
 ## Rules that must always hold
 1. A retired line is never allocated again, even after a restart.
 2. A frequently rewritten block, which a rolling one is too, gets the fitting hole with the lowest recorded peak wear.
@@ -21,6 +17,8 @@
 14. Resting space never keeps a worthwhile move off the report, or stops it from being made.
 15. Apart from what restarts add, a line's recorded wear is never more than a wear step above the writes that it has had.
 
+**A known limit breaks rules 1, 5, 6, 8, 9, 10 and 12.** A power cut can tear a snapshot, and stuck bytes can keep it in place. If a flipped bit or another cut then completes it, the changes that were recorded in between are undone. README.md has an example.
+
 ## Other rules
 - Ids run from 0 to 65,535, and a block has at least one byte.
 - A block's lines are adjacent, and blocks aren't moved to make room. So a request can be refused while scattered lines are free.
@@ -29,7 +27,7 @@
 - A hole's peak wear is taken over the lines that the block would cover, at the best position inside the hole.
 - Among holes with the same peak wear, the lowest address wins. A rarely rewritten block gets the next hole after the last such block, going round the memory.
 - A rest is counted in records. There's one for each placing, free, retirement and release, and for each advance of wear, which neighboring lines share if it's the same for them.
-- If no free hole fits, all resting space is released at once, even if the request is then refused. A move that's merely worthwhile only releases it if no free hole is worthwhile and that opens one which is.
+- If no free hole fits, all resting space is released at once, even if the request is then refused. That includes the move of a block that's on a retired line. A move that's merely worthwhile only releases it if no free hole is worthwhile and that opens one which is.
 - A line's wear goes up by one for each write that changes any of its bytes, or under a rolling block, for each round of the copies that does. A write that's stopped before it reaches a line doesn't count there. Wear is recorded in advance, so each restart can leave it too high, by at most a wear step, and at most one more than the writes since the restart before.
 - A line's first rewrite after a restart may cost about 12 byte writes.
 - On up to 8 MiB, `open` takes a few seconds at most, however many saves there have been and however long the blocks are. It may be slow on forged bookkeeping.

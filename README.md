@@ -120,7 +120,13 @@ Heavier damage may not be survived, and may not be noticed:
 - Two bits in the label can give `damaged`. In its last four bytes they give `not_formatted`, and the example above then erases the heap. A power cut at the very last write of `format` can leave the first of the two.
 - Blocks' own contents have no check, so a bit that flips there is read back flipped. A flip among a rolling block's tags can make it read as another of its copies, which is zeros after a wipe. It still has its size, and takes a save.
 
-**One stuck byte for each full 200 bytes** of the area is survived, which is nine on 4 KiB, wherever they lie and however full the heap is. So are any that are a third of the area apart, and usually many more. Beyond those limits, calls may fail with `journal_worn_out`, but blocks can still be read, and no change that succeeded is lost. The one known exception takes two power cuts as well, and is the first open question in NOTES.md. A call that was refused, or that `open` has shown not to count, never takes effect later, however many bytes are stuck and however often the power fails. A stuck byte in the label may make `format` fail. Stuck bytes do cost extra writes, so the area uses up its endurance sooner.
+**One stuck byte for each full 200 bytes** of the area is survived, which is nine on 4 KiB, wherever they lie and however full the heap is. So are any that are a third of the area apart, and usually many more. Beyond those limits, calls may fail with `journal_worn_out`, but blocks can still be read, and no change that succeeded is lost. The one known exception is the torn snapshot below. A call that was refused, or that `open` has shown not to count, never takes effect later, however many bytes are stuck and however often the power fails. A stuck byte in the label may make `format` fail. Stuck bytes do cost extra writes, so the area uses up its endurance sooner.
+
+**A known limit: a torn snapshot can undo a later change.** It takes a power cut during a snapshot, stuck bytes that keep the torn snapshot in place, and then a flipped bit or a second cut that completes it. `open` then silently gives the heap as it was at the first cut. One cut, nine stuck bytes and one flipped bit are enough. On 4 KiB, with an endurance of 100,000:
+1. Allocate "lawn at 06:00" as block 1 and "beds at 07:00" as block 2, both `:rarely`. The byte at 2,335 sticks.
+2. Allocate "pots at 08:00" as block 3. The power is cut after 21 writes, and leaves 100 in the byte at 2,424. Open the heap.
+3. The bytes from 2,336 to 2,343 stick. Free block 1, which succeeds.
+4. The lowest bit at 2,424 flips. Open the heap, and block 1 is back. If step 3 retires a line instead, that line is free again.
 
 ## What's proved and what's tested
 The proofs cover what the heap decides, such as which hole a block gets. **That the right bytes end up in the right place in the memory is only tested.** That includes a block reading as what you last wrote, and a write to one block or to the bookkeeping leaving other blocks alone.

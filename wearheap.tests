@@ -1,11 +1,11 @@
 import ./memory { PowerLost, SimulatedMemory }
+import ./tests/controller { line_of }
+import ./tests/faults { finishes }
 
 // These give eight lines of four bytes.
 const small = Options { endurance: 160, line_size: 4, wear_step: 4 }
 
 with Memory = SimulatedMemory.new(400, endurance: 160)
-
-fn WearHeap.line_of(self, id: BlockId) -> Int { @block(id).first_line }
 
 test "a block outlives a restart, until it's freed" {
   var heap = WearHeap.format(small)
@@ -47,7 +47,7 @@ test "freed space rests, even if it's the freshest" {
   heap.allocate(1, [0], :often)
   heap.free(1)
   heap.allocate(2, [0], :often)
-  expect heap.line_of(2) == 1
+  expect line_of(heap, 2) == 1
 }
 
 test "resting space is released before a request is refused" {
@@ -65,7 +65,7 @@ test "an allocation goes past a faulty line, which is never tried again" {
   var heap = WearHeap.format(small)
   Memory.weaken(5, endurance: 0)
   heap.allocate(1, "orchard", :often)
-  expect heap.line_of(1) == 2 and heap.read(1) == "orchard"
+  expect line_of(heap, 1) == 2 and heap.read(1) == "orchard"
   heap.free(1)
   heap = WearHeap.open()
   expect heap.allocate(2, [0; 25], :rarely) fails :no_space
@@ -110,7 +110,7 @@ test "a block moves off a line that's faulty or retired" {
   heap.allocate(1, "lawn at six", :rarely)
   if each(false, true) { Memory.weaken(9, endurance: 1) } else { heap.retire(2) }
   heap.write(1, "ten", offset: 8)
-  expect heap.read(1) == "lawn at ten" and heap.line_of(1) == 3
+  expect heap.read(1) == "lawn at ten" and line_of(heap, 1) == 3
 }
 
 test "a write that a faulty byte stops halfway says so, if the block can't move" {
@@ -126,13 +126,7 @@ test "a power cut leaves a replaced block all old or all new" {
   var heap = WearHeap.format(small)
   heap.allocate(1, "lawn", :rarely)
   Memory.cut_power_after(each(0..40))
-  finished = {
-    heap.replace(1, "lawn and beds")
-    true
-  } catch PowerLost(_) {
-    false
-  }
-
+  finished = finishes(() => heap.replace(1, "lawn and beds"))
   contents = WearHeap.open().read(1)
   expect contents == "lawn and beds" or (contents == "lawn" and not finished)
 }
@@ -161,8 +155,8 @@ test "a busy block moves to fresh lines, and an idle one takes the worn ones" {
   for count in 1..=30 { heap.write(1, [u8(count)]) }
   Memory.weaken(8, endurance: 0)
   expect heap.move(1) and heap.move(2)
-  expect heap.line_of(1) == 3 and heap.read(1) == [30]
-  expect heap.line_of(2) == 0 and heap.read(2) == "lawn"
+  expect line_of(heap, 1) == 3 and heap.read(1) == [30]
+  expect line_of(heap, 2) == 0 and heap.read(2) == "lawn"
   expect not heap.move(1) and not heap.move(2)
 }
 
@@ -184,7 +178,7 @@ test "a block with nowhere to go doesn't hold up the report's other moves" {
   for count in 1..=30 { heap.write(1, [u8(count)]) }
 
   for move in heap.report().moves { heap.move(move.id) }
-  expect heap.line_of(1) == 5 and heap.read(2) == [2; 16]
+  expect line_of(heap, 1) == 5 and heap.read(2) == [2; 16]
   expect heap.report().moves == [Move { id: 2, reason: :on_retired_line }]
 }
 

@@ -1,5 +1,6 @@
 import random
 import ../memory { PowerLost, SimulatedMemory }
+import ../tests/faults { flip }
 import ./ledger { Block, BlockId, Charge, Line }
 
 const small = Options { endurance: 100, line_size: 4 }
@@ -46,7 +47,7 @@ test "a new heap doesn't pick up an old snapshot whose bytes are stuck" {
 
   books = Books.format(small)
   address = books.journal.ring.start + (books.journal.head - 1) % books.journal.ring.size
-  if each(false, true) { Memory.write(address, Memory.read(address) ^ 1) }
+  if each(false, true) { flip(address) }
   expect Books.open().ledger.lines == books.ledger.lines
 
   books.commit(:retire(5))
@@ -85,7 +86,7 @@ test "a record that's a bit off and makes no sense is only stale bytes" {
   books.commit(:retire(2))
   books.journal.append([2, 7], () => [])
   address = books.journal.ring.start + books.journal.head - 1
-  Memory.write(address, Memory.read(address) ^ 1)
+  flip(address)
   expect Books.open().ledger.lines == books.ledger.lines
 }
 
@@ -125,10 +126,10 @@ test "one flipped bit undoes nothing, and two are noticed or undo only the lates
   // The snapshot takes 22 bytes, and each record 7.
   offset = each(0..50)
   address = books.journal.ring.start + offset
-  Memory.write(address, Memory.read(address) ^ each(u8(1), 0x80))
+  flip(address, bit: each(0, 7))
   expect Books.open().ledger.lines == books.ledger.lines
 
-  Memory.write(address, Memory.read(address) ^ 2)
+  flip(address, bit: 1)
   if offset < 22 {
     expect Books.open() fails :damaged
   } else {

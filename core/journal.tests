@@ -1,5 +1,6 @@
 import random { Rng }
 import ../memory { Memory, PowerLost, SimulatedMemory }
+import ../tests/faults { flip }
 
 // The state in these tests is a count. A snapshot has it ten times, and a record has the next one.
 // A record may leave off the zeros at its end.
@@ -115,8 +116,6 @@ test "a whole snapshot that claims a position past the last one is ignored" {
   expect recover(endless) is none
 }
 
-fn flip(address: Int, bit: Int) { Memory.write(address, Memory.read(address) ^ (u8(1) << bit)) }
-
 // The bits are flipped in a copy of the memory, so that stuck ones can flip too.
 fn check_flips(addresses: [Int], least: u32, most: u32) {
   bytes = Memory.bytes
@@ -182,15 +181,11 @@ test "one flipped bit loses no record, whatever power cuts and stuck bytes came 
   }
 }
 
-fn SimulatedMemory.stick(edit self, from: Int, to: Int) {
-  for offset in from..to { @weaken(area.start + offset, endurance: 0) }
-}
-
 test "a record that was refused never counts, however nearly it was stored" {
   var journal = Journal.create(area, snapshot_of(0)), count: u32 = 0
   last = journal.head + 8
   Memory.write(area.start + last, u8(each(0..256)))
-  Memory.stick(from: last, to: area.size)
+  for offset in last..area.size { Memory.weaken(area.start + offset, endurance: 0) }
   count_up(edit journal, edit count, until: 1) catch Problem.journal_worn_out {}
   expect recover_count().1 == count
   check_flips([area.start + last], count, count)
@@ -258,7 +253,7 @@ test "a try that was given up isn't completed by the one that resumes it" {
 test "a torn snapshot doesn't undo a record that was stored in front of it" {
   var count = u32(each(0..8))
   var journal = Journal.create(area, snapshot_of(count))
-  Memory.stick(from: journal.head + 7, to: journal.head + 8)
+  Memory.weaken(area.start + journal.head + 7, endurance: 0)
   (head, wear) = (journal.head, Memory.wear)
   Memory.cut_power_after(each(10..36))
   count_up(edit journal, edit count, until: 9) catch PowerLost(_) {}
@@ -276,14 +271,14 @@ test "a torn snapshot doesn't undo a record that was stored in front of it" {
 test "a snapshot with no records outlives a flip, though the one before is stuck in place" {
   var journal = Journal.create(area, snapshot_of(0)), count: u32 = 0
   size = journal.head
-  Memory.stick(from: 0, to: size)
+  for offset in 0..size { Memory.weaken(area.start + offset, endurance: 0) }
   count_up(edit journal, edit count, until: 3)
   if each(false, true) {  // Then the tries that write over the records leave no whole position.
-    for offset in size + 1..journal.head by 2 { Memory.stick(from: offset, to: offset + 1) }
+    for offset in size + 1..journal.head by 2 { Memory.weaken(area.start + offset, endurance: 0) }
   }
 
-  Memory.stick(from: journal.head, to: 150)
-  Memory.stick(from: 150 + size, to: area.size)
+  for offset in journal.head..150 { Memory.weaken(area.start + offset, endurance: 0) }
+  for offset in 150 + size..area.size { Memory.weaken(area.start + offset, endurance: 0) }
   expect count_up(edit journal, edit count, until: 4) fails :journal_worn_out
   check_flips(List.filled_by(size, index => area.start + 150 + index), 3, 3)
 }
@@ -342,7 +337,7 @@ test "a ring survives far more stuck bytes, if they leave room for whole snapsho
   for offset in 0..area.size {
     if good.any(((from, to)) => from <= offset < to) { continue }
     Memory.write(area.start + offset, 0xee)
-    Memory.stick(from: offset, to: offset + 1)
+    Memory.weaken(area.start + offset, endurance: 0)
   }
 
   for _ in 0..40 {
@@ -356,7 +351,7 @@ test "a snapshot in pieces reads back with any one bit flipped, whatever its siz
   snapshot = List.filled_by(each(0, 15, 16, 17, 40), index => u8(index + 1))
   for offset in [3, 30] {
     Memory.write(area.start + offset, 0xee)
-    Memory.stick(offset, offset + 1)
+    Memory.weaken(area.start + offset, endurance: 0)
   }
 
   var journal = Journal { ring: area }

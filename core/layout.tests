@@ -1,4 +1,5 @@
 import ../memory { SimulatedMemory }
+import ../tests/faults { flip }
 
 with Memory = SimulatedMemory.new(32, endurance: 999)
 
@@ -25,25 +26,22 @@ test "a label reads back" (settings: Options) {
 
 test "a label reads back with any one bit flipped" (settings: Options) {
   write_label(settings)
-  for bit in 0..8 * label_size {
-    flip(bit)
-    expect has_label() and read_label() == settings
-    flip(bit)
+  for address in label_address()..Memory.size() {
+    for bit in 0..8 {
+      flip(address, bit)
+      expect has_label() and read_label() == settings
+      flip(address, bit)
+    }
   }
 }
 
 test "two flipped bits in the options or their checksum are noticed" {
   write_label(Options { endurance: 9 })
   first = each(0..8 * (label_size - mark.size))
-  flip(first)
+  flip(label_address() + first / 8, bit: first % 8)
   for second in 0..first {
-    flip(second)
+    flip(label_address() + second / 8, bit: second % 8)
     expect read_label() fails :damaged
-    flip(second)
+    flip(label_address() + second / 8, bit: second % 8)
   }
-}
-
-fn flip(bit: Int) {
-  address = Memory.size() - label_size + bit / 8
-  Memory.write(address, Memory.read(address) ^ (u8(1) << (bit % 8)))
 }

@@ -1,15 +1,12 @@
 // Flips single bits in the bookkeeping of a controller's heap.
 
-import codec
 import random
-import wearheap { Options, WearHeap }
-import ../memory { Memory, PowerLost, SimulatedMemory }
+import wearheap { WearHeap }
+import ../memory { Memory }
+import ./controller { blank_memory, defaults, label_start, lines_end, load_memory, memory_size }
+import ./faults { finishes, flip }
 
-const defaults = Options { endurance: 100_000 }
-
-with Memory = SimulatedMemory.new(4096, endurance: 100_000)
-
-fn flip(address: Int, bit: Int = 0) { Memory.write(address, Memory.read(address) ^ (u8(1) << bit)) }
+with Memory = blank_memory()
 
 // Block 1 is on line 0, line 1 is retired, and block 2 is on line 2.
 fn small_heap() -> WearHeap {
@@ -55,7 +52,7 @@ test "the small heap opens as it was, whichever bit has flipped" {
   set_time_limit(120s)
   before = small_heap().report()
   bit = each(0..8)
-  for address in 2208..4096 {
+  for address in lines_end..memory_size {
     flip(address, bit)
     heap = WearHeap.open()
     expect heap.report() == before and has_both_schedules(heap)
@@ -70,13 +67,7 @@ test "a power cut after a flipped bit affects only the call in hand" {
   var heap = WearHeap.open()
   writes = each(0..100)
   Memory.cut_power_after(writes)
-  finished = {
-    heap.free(1)
-    true
-  } catch PowerLost(_) {
-    false
-  }
-
+  finished = finishes(() => heap.free(1))
   expect finished or writes < 99
   heap = WearHeap.open()
   expect not heap.has(1) or (heap.read(1) == "lawn at 06:00" and not finished)
@@ -90,18 +81,13 @@ const first_version: List<(Int, Text)> = [
   (2216, "46"),
   (2287, "b32abb0204030001018d803ae5040101000d7cb68583"),
   (2309, "0204019f19a3060403020101eadcc5ce040102020d1888b842"),
-  (4078, "a0860100200040001000f399d84a57485031"),
+  (label_start, "a0860100200040001000f399d84a57485031"),
 ]
 
 test "a memory from the first version opens and carries on, even with a flipped bit" {
-  for (start, hex) in first_version {
-    for index, byte in codec.from_hex(hex) else panic("not hex") {
-      Memory.write(start + index, byte)
-    }
-  }
-
+  load_memory(first_version)
   if each(false, true) { flip(2310) }
-  expected = with Memory = SimulatedMemory.new(4096, endurance: 100_000) { small_heap().report() }
+  expected = with Memory = blank_memory() { small_heap().report() }
   var heap = WearHeap.open()
   expect heap.report() == expected and has_both_schedules(heap)
 
@@ -119,7 +105,7 @@ test "the journal survives one flip after another, with a restart and a change i
   for count in 1..=100 {
     heap.replace(1, u32(count).le_bytes())
     before = heap.report()
-    flip(rng.between(2208, 4077), bit: rng.below(8))
+    flip(rng.between(lines_end, label_start - 1), bit: rng.below(8))
     heap = WearHeap.open()
     expect heap.report() == before and heap.read(1) == u32(count).le_bytes()
   }

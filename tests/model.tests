@@ -4,6 +4,7 @@
 import random { Rng }
 import wearheap { BlockId, Options, Problem, Report, Rewrites, WearHeap }
 import ../memory { Memory, PowerLost, SimulatedMemory }
+import ./faults { flip }
 import ./plain
 import ./plain_heap { Call, Forecast, State }
 
@@ -218,9 +219,10 @@ fn Trial.check_lines(self, call: Call, before: Report, real_before: [Int]) {
 // A flip can decide whether a torn record counts, which core/journal.tests follows.
 fn Trial.check_flip(self, address: Int, bit: Int) {
   if @is_torn { return }
-  var bytes = @chip.bytes
-  bytes[address] ^= u8(1) << bit
-  with Memory = used_chip(bytes) { expect WearHeap.open().report() == @heap.report() }
+  with Memory = used_chip(@chip.bytes) {
+    flip(address, bit)
+    expect WearHeap.open().report() == @heap.report()
+  }
 }
 
 // Gives every byte one write before the heap is made.

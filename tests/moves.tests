@@ -1,9 +1,10 @@
 // Moves that need resting space, in a controller's heap.
 
 import wearheap { Move, Options, WearHeap }
-import ../memory { Memory, SimulatedMemory }
+import ../memory { Memory }
+import ./controller { blank_memory, defaults }
 
-with Memory = SimulatedMemory.new(4096, endurance: 100_000)
+with Memory = blank_memory()
 
 const schedule = "lawn at 06:00"
 
@@ -16,7 +17,7 @@ fn beside_idle_blocks(options: Options, idle_count: Int) -> WearHeap {
 }
 
 test "a move that's only worthwhile with resting space is listed, and releases it" {
-  var heap = beside_idle_blocks(Options { endurance: 100_000 }, idle_count: 68)
+  var heap = beside_idle_blocks(defaults, idle_count: 68)
   for count in 1..=7000 { heap.write(0, u32(count).le_bytes()) }
   heap.free(68)
   wear = Memory.wear

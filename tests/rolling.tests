@@ -1,15 +1,15 @@
 // Rolling blocks in a controller's heap, which has 69 lines.
 
-import codec
 import random
-import wearheap { BlockId, Move, Options, Problem, WearHeap }
-import ../memory { Memory, PowerLost, SimulatedMemory }
+import wearheap { Move, Options, WearHeap }
+import ../memory { Memory, PowerLost }
+import ./controller {
+  blank_memory, defaults, expect_wear_is_recorded, label_start, line_of, lines_end, load_memory,
+  memory_size,
+}
+import ./faults { finishes, flip }
 
-const defaults = Options { endurance: 100_000 }
-
-with Memory = SimulatedMemory.new(4096, endurance: 100_000)
-
-fn line_of(heap: WearHeap, id: BlockId) -> Int? { heap.report().blocks.get(id)?.first_line }
+with Memory = blank_memory()
 
 // Block 1 is the counter, on line 0.
 fn with_counter(options: Options = defaults) -> WearHeap {
@@ -22,12 +22,6 @@ fn count_of(heap: WearHeap) -> Int { heap.read(1).load_le32(0) }
 
 fn count_to(edit heap: WearHeap, last: Int) {
   for count in count_of(heap) + 1..=last { heap.write(1, u32(count).le_bytes()) }
-}
-
-fn expect_wear_is_recorded(heap: WearHeap) {
-  for index, line in heap.report().lines {
-    expect Memory.wear.chunk(index, 32).all(real => real <= line.wear)
-  }
 }
 
 test "a rolling block takes the fewest lines that hold two copies" {
@@ -165,12 +159,6 @@ TearingMemory is Memory {
   }
 }
 
-// Returns false if the power was cut.
-fn finishes(call: fn() fails PowerLost | Problem) -> Bool {
-  call() catch PowerLost(_) { return false }
-  true
-}
-
 // Returns whether the save of `count` was finished before the cut.
 fn check_torn_save(bytes: [u8], count: Int, writes: Int, torn: u8) -> Bool {
   var chip = TearingMemory { bytes, torn }
@@ -268,17 +256,12 @@ const earlier_version: List<(Int, Text)> = [
   (0, "6c61776e2061742030363a3030"),
   (2216, "46"),
   (2287, "b32abb0204030001018d803ae5040101000d7cb68583"),
-  (4078, "a0860100200040001000f399d84a57485031"),
+  (label_start, "a0860100200040001000f399d84a57485031"),
 ]
 
 test "an earlier version's heap takes rolling blocks, and survives stuck bytes and a flip" {
   set_time_limit(120s)
-  for (start, hex) in earlier_version {
-    for index, byte in codec.from_hex(hex) else panic("not hex") {
-      Memory.write(start + index, byte)
-    }
-  }
-
+  load_memory(earlier_version)
   var heap = WearHeap.open()
   for id in 2..=68 { heap.allocate(u16(id), u32(0).le_bytes(), :rolling) }
   stuck = List.filled_by(9, index => 2300 + 200 * index)
@@ -288,13 +271,13 @@ test "an earlier version's heap takes rolling blocks, and survives stuck bytes a
   }
 
   before = heap.report()
-  for address in 2208..4096 {
+  for address in lines_end..memory_size {
     if stuck.has(address) { continue }
-    Memory.write(address, Memory.read(address) ^ 1)
+    flip(address)
     heap = WearHeap.open()
     expect heap.report() == before and heap.read(1) == "lawn at 06:00"
     for id in 2..=68 { expect heap.read(u16(id)) == u32(2000).le_bytes() }
-    Memory.write(address, Memory.read(address) ^ 1)
+    flip(address)
   }
 }
 
@@ -302,7 +285,7 @@ test "a save that the bookkeeping refuses leaves the old value" {
   var heap = with_counter()
   count_to(edit heap, 8)
   if each(false, true) { Memory.weaken(14, endurance: 0) }  // This is the next copy's tag.
-  for address in 2208..4078 { Memory.weaken(address, endurance: 0) }
+  for address in lines_end..label_start { Memory.weaken(address, endurance: 0) }
   var saved = 8
   loop {
     heap.write(1, u32(saved + 1).le_bytes()) catch :journal_worn_out { break }

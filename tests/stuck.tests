@@ -1,17 +1,14 @@
 // Sticks bytes in the bookkeeping of a controller's heap, whose area allows for nine.
 
-import wearheap { Options, WearHeap }
-import ../memory { Memory, SimulatedMemory }
+import wearheap { WearHeap }
+import ../memory { Memory }
+import ./controller { blank_memory, defaults, lines_end, memory_size }
+import ./faults { flip }
 
-const defaults = Options { endurance: 100_000 }
 const spread = List.filled_by(9, index => 2300 + 200 * index)
 const together = List.filled_by(9, index => 3000 + index)
 
-with Memory = SimulatedMemory.new(4096, endurance: 100_000)
-
-fn SimulatedMemory.stick(edit self, addresses: [Int]) {
-  for address in addresses { @weaken(address, endurance: 0) }
-}
+with Memory = blank_memory()
 
 fn sixty_blocks() -> WearHeap {
   var heap = WearHeap.format(defaults)
@@ -19,7 +16,8 @@ fn sixty_blocks() -> WearHeap {
   heap
 }
 
-fn count_to(edit heap: WearHeap, last: Int) {
+// Replaces block 0 with each count in turn.
+fn replace_up_to(edit heap: WearHeap, last: Int) {
   for count in 1..=last { heap.replace(0, u32(count).le_bytes()) }
 }
 
@@ -36,28 +34,30 @@ test "nine bytes can stick, before formatting or after" {
   set_time_limit(120s)
   addresses = each(spread, together)
   if each(false, true) {
-    for address in addresses { Memory.write(address, 255) }
-    Memory.stick(addresses)
+    for address in addresses {
+      Memory.write(address, 255)
+      Memory.weaken(address, endurance: 0)
+    }
   }
 
   var heap = sixty_blocks()
-  Memory.stick(addresses)
-  count_to(edit heap, 20_000)
+  for address in addresses { Memory.weaken(address, endurance: 0) }
+  replace_up_to(edit heap, 20_000)
   expect has_counted_to(WearHeap.open(), 20_000)
 }
 
 test "a bit can flip as well" {
   set_time_limit(120s)
   var heap = sixty_blocks()
-  Memory.stick(spread)
-  count_to(edit heap, 1000)
+  for address in spread { Memory.weaken(address, endurance: 0) }
+  replace_up_to(edit heap, 1000)
   before = heap.report()
-  for address in 2208..4096 {
+  for address in lines_end..memory_size {
     if spread.has(address) { continue }
-    Memory.write(address, Memory.read(address) ^ 1)
+    flip(address)
     heap = WearHeap.open()
     expect heap.report() == before and has_counted_to(heap, 1000)
-    Memory.write(address, Memory.read(address) ^ 1)
+    flip(address)
   }
 }
 
@@ -65,7 +65,10 @@ test "a bit can flip as well" {
 test "stuck bytes don't use up the bookkeeping's laps, even with a restart for each call" {
   set_time_limit(120s)
   var heap = sixty_blocks()
-  Memory.stick([2300, 2620, 2795, 2970, 3145, 3465, 3640, 3815, 3990])
+  for address in [2300, 2620, 2795, 2970, 3145, 3465, 3640, 3815, 3990] {
+    Memory.weaken(address, endurance: 0)
+  }
+
   for count in 1..=3000 {
     heap.replace(0, u32(count).le_bytes())
     heap = WearHeap.open()

@@ -1,15 +1,14 @@
 // Calls that were refused, or that an open has shown not to count, in a controller's heap.
 
-import wearheap { Options, WearHeap }
-import ../memory { Memory, PowerLost, SimulatedMemory }
+import wearheap { WearHeap }
+import ../memory { Memory, PowerLost }
+import ./controller { blank_memory, defaults, label_start, lines_end }
 
-const defaults = Options { endurance: 100_000 }
-
-with Memory = SimulatedMemory.new(4096, endurance: 100_000)
+with Memory = blank_memory()
 
 test "a refused replace doesn't come back and undo a later write" {
   (endurance, id) = each((u32(22), u16(276)), (u32(23), u16(297)), (u32(24), u16(348)))
-  for address in 2208..4078 { Memory.weaken(address, endurance) }
+  for address in lines_end..label_start { Memory.weaken(address, endurance) }
   var heap = WearHeap.format(defaults), saved: u32 = 0
   heap.allocate(id, saved.le_bytes(), :rarely)
   loop {

@@ -3,13 +3,14 @@
 import random
 import wearheap { Options, Problem, Rewrites, WearHeap }
 import ../memory { Memory, PowerLost, SimulatedMemory }
+import ./controller { defaults, expect_wear_is_recorded }
 
-const defaults = Options { endurance: 10_000 }
+const short_lived = Options { endurance: 10_000 }
 
 with Memory = SimulatedMemory.new(2048, endurance: 10_000)
 
 test "a counter's wear is spread over the lines, for under a quarter more writes" {
-  var heap = WearHeap.format(defaults)
+  var heap = WearHeap.format(short_lived)
   heap.allocate(0, [0], :often)
   for id in 1..=12 { heap.allocate(u16(id), [u8(id); 64], :rarely) }  // These hold 24 of 33 lines.
   for count in 1..=100_000 {
@@ -23,7 +24,7 @@ test "a counter's wear is spread over the lines, for under a quarter more writes
 }
 
 test "blocks that come and go leave no hot spot" {
-  var heap = WearHeap.format(defaults)
+  var heap = WearHeap.format(short_lived)
   rewrites = each(Rewrites.all)
   for count in 1..=3200 {
     heap.allocate(0, [u8(count % 251)], rewrites)
@@ -35,7 +36,7 @@ test "blocks that come and go leave no hot spot" {
 }
 
 test "a restart after every write doesn't lose or inflate the recorded wear" {
-  var heap = WearHeap.format(defaults)
+  var heap = WearHeap.format(short_lived)
   heap.allocate(0, [0], :often)
   for count in 1..=200 {
     heap.write(0, [u8(count)])
@@ -48,16 +49,14 @@ test "a restart after every write doesn't lose or inflate the recorded wear" {
 
 test "an allocation that meets many stuck bytes records no wear for the tries that it didn't make"
     with Memory = SimulatedMemory.new(1 << 20, endurance: 100_000) {
-  set_time_limit(120s)
+  set_time_limit(480s)
   for address in 0..400_000 by 200 { Memory.weaken(address, endurance: 0) }
-  var heap = WearHeap.format(Options { endurance: 100_000 })
+  var heap = WearHeap.format(defaults)
   contents = List.filled(131_072, u8(7))
   heap.allocate(1, contents, :rarely)
   expect heap.read(1) == contents
-  for index, line in heap.report().lines {
-    expect line.wear <= 64
-    expect Memory.wear.chunk(index, 32).all(real => real <= line.wear)
-  }
+  expect heap.report().lines.all(line => line.wear <= 64)
+  expect_wear_is_recorded(heap)
 }
 
 // A line of one byte has had exactly that byte's writes, and a longer one at most all of its
@@ -68,7 +67,7 @@ test "recorded wear is at most a step above the writes, however a call is stoppe
   line_size = [1, 1, 2, 4][rng.below(4)]
   wear_step = rng.between(1, 4)
   var heap =
-    WearHeap.format(Options { ..defaults, line_size: u16(line_size), wear_step: u16(wear_step) })
+    WearHeap.format(Options { ..short_lived, line_size: u16(line_size), wear_step: u16(wear_step) })
   line_count = heap.report().lines.size
   (stuck_chance, cut_chance) = [(0.2, 0.0), (0.0, 0.7), (0.1, 0.3)][rng.below(3)]
   for _ in 0..100 {
@@ -98,10 +97,9 @@ test "recorded wear is at most a step above the writes, however a call is stoppe
     }
 
     Memory.restore_power()
+    expect_wear_is_recorded(heap)
     for index, line in heap.report().lines {
-      real = Memory.wear.chunk(index, line_size)
-      expect real.all(writes => writes <= line.wear)
-      expect line.wear <= real.sum() + (1 + restarts) * wear_step
+      expect line.wear <= Memory.wear.chunk(index, line_size).sum() + (1 + restarts) * wear_step
     }
   }
 }

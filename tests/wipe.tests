@@ -1,23 +1,22 @@
 // Wiping a controller's heap, which has 69 lines.
 
-import wearheap { BlockId, Move, Options, WearHeap }
-import ../memory { Memory, PowerLost, SimulatedMemory }
+import wearheap { Move, Options, WearHeap }
+import ../memory { Memory, PowerLost }
+import ./controller {
+  blank_memory, defaults, expect_wear_is_recorded, label_start, line_of, lines_end,
+}
+import ./faults { finishes }
 
-const defaults = Options { endurance: 100_000 }
-const line_bytes = 2208
-
-with Memory = SimulatedMemory.new(4096, endurance: 100_000)
-
-fn line_of(heap: WearHeap, id: BlockId) -> Int? { heap.report().blocks.get(id)?.first_line }
+with Memory = blank_memory()
 
 fn are_zeros(from: Int, to: Int) -> Bool { Memory.bytes[from..to].all(byte => byte == 0) }
 
-fn nonzero_count() -> Int { Memory.bytes[..line_bytes].count(byte => byte != 0) }
+fn nonzero_count() -> Int { Memory.bytes[..lines_end].count(byte => byte != 0) }
 
 // Block 2 is "ab" on line 0, and every other byte of the lines is 255.
 fn after_full_block() -> WearHeap {
   var heap = WearHeap.format(defaults)
-  heap.allocate(1, [255; line_bytes], :rarely)
+  heap.allocate(1, [255; lines_end], :rarely)
   heap.free(1)
   heap.allocate(2, "ab", :often)
   heap
@@ -63,14 +62,14 @@ test "a wipe clears the bytes past a block's end" {
   var heap = after_full_block()
   expect line_of(heap, 2) == 0
   expect heap.wipe() == []
-  expect Memory.bytes[..2] == "ab" and are_zeros(2, line_bytes)
+  expect Memory.bytes[..2] == "ab" and are_zeros(2, lines_end)
 }
 
 test "a wipe clears a rolling block's other copies" {
   var heap = after_nine_values()
   expect heap.wipe() == []
   for digit in 1..=8 {
-    expect not Memory.bytes[..line_bytes].contains(four_times(digit))
+    expect not Memory.bytes[..lines_end].contains(four_times(digit))
   }
 
   expect nonzero_count() <= 10
@@ -88,7 +87,7 @@ test "a line with a stuck byte is retired and listed, and the rest is cleared" {
   for id in 1..=3 { heap.free(u16(id)) }
   Memory.weaken(34, endurance: 0)
   expect heap.wipe() == [1] and heap.report().lines[1].state is :retired
-  expect are_zeros(0, 34) and are_zeros(35, line_bytes)
+  expect are_zeros(0, 34) and are_zeros(35, lines_end)
   expect heap.wipe() == [1] and WearHeap.open().report().lines[1].state is :retired
 }
 
@@ -96,15 +95,9 @@ test "a block stays on a line that a wipe retires" {
   var heap = after_full_block()
   Memory.weaken(5, endurance: 0)
   expect heap.wipe() == [0] and heap.report().lines[0].state is :retired
-  expect are_zeros(32, line_bytes)
+  expect are_zeros(32, lines_end)
   expect line_of(heap, 2) == 0 and heap.read(2) == "ab"
   expect heap.report().moves == [Move { id: 2, reason: :on_retired_line }]
-}
-
-// Returns false if the power was cut.
-fn finishes_wipe(edit heap: WearHeap) -> Bool {
-  _ = heap.wipe() catch PowerLost(_) { return false }
-  true
 }
 
 test "a wipe that a power cut interrupts changes no block, and another finishes the job" {
@@ -113,25 +106,23 @@ test "a wipe that a power cut interrupts changes no block, and another finishes 
   heap.free(2)
   writes = each(0..60)
   Memory.cut_power_after(writes)
-  finished = finishes_wipe(edit heap)
+  finished = finishes(() => { _ = heap.wipe() })
   Memory.restore_power()
   expect if finished { writes >= 28 } else { writes < 59 }
 
   heap = WearHeap.open()
   expect heap.read(1) == "9999"
   expect heap.wipe() == [] and nonzero_count() <= 10 and heap.read(1) == "9999"
-  for index, line in heap.report().lines {
-    expect Memory.wear.chunk(index, 32).all(real => real <= line.wear)
-  }
+  expect_wear_is_recorded(heap)
 }
 
 test "a wipe costs each line one of wear, and neighbors share a record" {
   var heap = after_full_block()
   heap = WearHeap.open()
-  (before, bookkeeping) = (heap.report(), Memory.wear[line_bytes..].sum())
+  (before, bookkeeping) = (heap.report(), Memory.wear[lines_end..].sum())
   expect heap.wipe() == []
   expect heap.report().lines.map(line => line.wear) == before.lines.map(line => line.wear + 1)
-  expect Memory.wear[line_bytes..].sum() - bookkeeping <= 9
+  expect Memory.wear[lines_end..].sum() - bookkeeping <= 9
 }
 
 test "a wipe clears a retired line, which stays retired" {
@@ -158,10 +149,10 @@ test "a line that has used up its endurance is retired and listed, and isn't wri
 
 test "a wipe whose wear can't be recorded fails, and clears nothing" {
   var heap = after_full_block()
-  for address in line_bytes..4078 { Memory.weaken(address, endurance: 0) }
+  for address in lines_end..label_start { Memory.weaken(address, endurance: 0) }
   wear = Memory.wear
   expect heap.wipe() fails :journal_worn_out
-  expect Memory.wear[..line_bytes] == wear[..line_bytes] and heap.read(2) == "ab"
+  expect Memory.wear[..lines_end] == wear[..lines_end] and heap.read(2) == "ab"
 }
 
 // The torn record may count, and the wipe would then take a block for leftovers.

@@ -1,6 +1,6 @@
 import random { Rng }
 import ../memory { Memory, PowerLost, SimulatedMemory }
-import ../tests/faults { flip }
+import ../tests/faults { CutMemory, flip }
 
 // The state in these tests is a count. A snapshot has it ten times, and a record has the next one.
 // A record may leave off the zeros at its end.
@@ -399,27 +399,9 @@ fn check_share_of_laps(seed: u32) {
   }
 }
 
-// A memory that lists its writes, so that a test can then cut the power at any of them.
-type LoggedMemory { bytes: List<u8>, stuck: Set<Int> = Set(), writes: List<(Int, u8)> = [] }
-
-LoggedMemory is Memory {
-  fn size(self) -> Size { @bytes.size }
-
-  fn read(self, address: Int) -> u8 { @bytes[address] }
-
-  fn write(edit self, address: Int, value: u8) fails PowerLost {
-    @writes.push((address, value))
-    @set(address, value)
-  }
-}
-
-fn LoggedMemory.set(edit self, address: Int, value: u8) {
-  if not @stuck.has(address) { @bytes[address] = value }
-}
-
 // The state here is a checksum of all the records that have counted.
-fn LoggedMemory.recover(edit self) -> (Journal, u32) {
-  found = with Memory = edit self { recover(area) else panic("there's no snapshot") }
+fn recover_state(edit chip: CutMemory) -> (Journal, u32) {
+  found = with Memory = edit chip { recover(area) else panic("there's no snapshot") }
   var state = found.snapshot.load_le32(0)
   for record in found.records { state = crc32c(state, record) }
   (found.journal, state)
@@ -432,7 +414,7 @@ test "only the call in hand can take effect, whatever sticks and wherever the po
 ) {
   set_time_limit(120s)
   var rng = random.new(seed), state = seed, wanted = Map<Int, List<u8>>()
-  var chip = LoggedMemory { bytes: List.filled(area.start + area.size, u8(0)) }
+  var chip = CutMemory { bytes: List.filled(area.start + area.size, u8(0)) }
   var journal = Journal { ring: area }
   with Memory = edit chip {
     journal.checkpoint(state.le_bytes(), 0, in_pieces: rng.chance(0.5))
@@ -452,13 +434,13 @@ test "only the call in hand can take effect, whatever sticks and wherever the po
       state = after
     } catch Problem.journal_worn_out {}
 
-    expect chip.recover().1 == state
+    expect recover_state(edit chip).1 == state
     writes = chip.writes
     cut = if rng.chance(0.6) { writes.size - 1 } else { rng.below(2 * writes.size + 1) }
     for step, (address, value) in writes {
       for other in wanted.get_or_insert(address, []) {
         torn.set(address, other)
-        expect [before, after].has(torn.recover().1)
+        expect [before, after].has(recover_state(edit torn).1)
       }
 
       torn.set(address, value)
@@ -470,7 +452,7 @@ test "only the call in hand can take effect, whatever sticks and wherever the po
       }
 
       chip = torn
-      (journal, state) = chip.recover()
+      (journal, state) = recover_state(edit chip)
       expect [before, after].has(state)
       break
     }

@@ -2,12 +2,12 @@
 
 import random
 import wearheap { Move, Options, WearHeap }
-import ../memory { Memory, PowerLost }
+import ../memory { Memory }
 import ./controller {
   blank_memory, defaults, expect_wear_is_recorded, label_start, line_of, lines_end, load_memory,
   memory_size,
 }
-import ./faults { finishes, flip }
+import ./faults { CutMemory, finishes, flip }
 
 with Memory = blank_memory()
 
@@ -143,30 +143,19 @@ test "a save that changes a block moves it off any retired line" {
   expect Memory.wear[..64] == wear[..64]
 }
 
-// A memory in which the test chooses what a power cut leaves in its byte.
-type TearingMemory { bytes: List<u8>, torn: u8, writes_left: Int? = none }
-
-TearingMemory is Memory {
-  fn size(self) -> Size { @bytes.size }
-
-  fn read(self, address: Int) -> u8 { @bytes[address] }
-
-  fn write(edit self, address: Int, value: u8) fails PowerLost {
-    is_cut = @writes_left == 0
-    @writes_left = if is_cut { none } else { @writes_left.map(left => left - 1) }
-    @bytes[address] = if is_cut { @torn } else { value }
-    if is_cut { fail PowerLost {} }
-  }
-}
-
 // Returns whether the save of `count` was finished before the cut.
 fn check_torn_save(bytes: [u8], count: Int, writes: Int, torn: u8) -> Bool {
-  var chip = TearingMemory { bytes, torn }
+  var chip = CutMemory { bytes }
   var heap = with Memory = edit chip { WearHeap.open() }
   with Memory = edit chip { count_to(edit heap, count - 1) }
   chip.writes_left = writes
   with Memory = edit chip {
     if finishes(() => count_to(edit heap, count)) { return true }
+  }
+
+  chip.tear(torn)
+  chip.writes_left = none
+  with Memory = edit chip {
     found = count_of(WearHeap.open())
     heap = WearHeap.open()
     expect count - 1 <= found <= count and count_of(heap) == found

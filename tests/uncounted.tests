@@ -3,6 +3,7 @@
 import wearheap { WearHeap }
 import ../memory { Memory, PowerLost }
 import ./controller { blank_memory, defaults, label_start, lines_end }
+import ./faults { CutMemory }
 
 with Memory = blank_memory()
 
@@ -24,30 +25,6 @@ test "a refused replace doesn't come back and undo a later write" {
 
   expect heap.read(id) == saved.le_bytes()
   expect WearHeap.open().read(id) == saved.le_bytes()
-}
-
-// A memory in which a power cut leaves its byte for the test to fill in.
-type CutMemory { bytes: List<u8>, stuck: List<Int>, writes_left: Int, interrupted: Int? = none }
-
-CutMemory is Memory {
-  fn size(self) -> Size { @bytes.size }
-
-  fn read(self, address: Int) -> u8 { @bytes[address] }
-
-  fn write(edit self, address: Int, value: u8) fails PowerLost {
-    if @writes_left == 0 {
-      @interrupted = address
-      fail PowerLost {}
-    }
-
-    @writes_left -= 1
-    if not @stuck.has(address) { @bytes[address] = value }
-  }
-}
-
-fn CutMemory.tear(edit self, value: u8) {
-  address = @interrupted else panic("the power wasn't cut")
-  if not @stuck.has(address) { @bytes[address] = value }
 }
 
 test "a power cut in one free doesn't bring back another" {
@@ -83,7 +60,7 @@ test "a power cut in a wipe or a write doesn't bring back a replace, whatever it
   schedule = heap.read(1)
 
   is_wipe = each(true, false)
-  var chip = CutMemory { bytes: Memory.bytes, stuck: [2443], writes_left: each(0..8) }
+  var chip = CutMemory { bytes: Memory.bytes, stuck: Set.of([2443]), writes_left: each(0..8) }
   with Memory = edit chip {
     {
       if is_wipe { _ = heap.wipe() } else { heap.write(2, u32(10).le_bytes()) }
@@ -105,14 +82,14 @@ test "a torn record isn't completed by a call that steps over the rest of it" {
   var heap = WearHeap.format(defaults)
   heap.allocate(251, "lawn at 06:00", :rarely)
   heap.allocate(243, "beds at 07:00", :rarely)
-  var chip = CutMemory { bytes: Memory.bytes, stuck: [], writes_left: 7 }
+  var chip = CutMemory { bytes: Memory.bytes, writes_left: 7 }
   with Memory = edit chip {
     expect heap.free(251) fails PowerLost {}
     heap = WearHeap.open()
   }
 
   expect heap.has(251) and chip.interrupted == 2335
-  (chip.stuck, chip.writes_left) = ([2333, 2334], each(0..8))
+  (chip.stuck, chip.writes_left) = (Set.of([2333, 2334]), each(0..8))
   with Memory = edit chip { expect heap.free(243) fails PowerLost {} }
   for torn in 0..256 {
     chip.tear(u8(torn))

@@ -1,5 +1,5 @@
 import ./memory { PowerLost, SimulatedMemory }
-import ./tests/controller { line_of }
+import ./tests/controller { blank_memory, defaults, line_of }
 import ./tests/faults { finishes }
 
 // These give eight lines of four bytes.
@@ -204,5 +204,22 @@ test "a report shows the wear map and what to move" {
     move block 4: it's on a retired line
     move block 2: it's rewritten often, and fresher lines are free
     move block 3: it's rarely rewritten, and holds fresh lines
+    """
+}
+
+test "a report has a row for each 64 lines" with Memory = blank_memory() {
+  var heap = WearHeap.format(defaults)
+  heap.allocate(1, [1; 2048], :rarely)
+  heap.allocate(2, u32(0).le_bytes(), :rolling)
+  for count in 1..=600 { heap.write(2, u32(count).le_bytes()) }
+  heap.retire(68)
+  expect "{heap.report()}" == """
+    69 lines of 32 bytes, rated for 100,000 writes
+    peak wear: 127 in the lines, 1 in the bookkeeping area
+          0  1111111111111111111111111111111111111111111111111111111111111111
+             rrrrrrrrrrrrrrrrrrrrrrrrrrrrrrrrrrrrrrrrrrrrrrrrrrrrrrrrrrrrrrrr
+         64  90000
+             @...x
+    0 unworn to 9 peak; O often, @ rolling, r rarely, . free, ~ resting, x retired
     """
 }

@@ -283,3 +283,12 @@ test "a save that the bookkeeping refuses leaves the old value" {
 
   expect count_of(heap) == saved and count_of(WearHeap.open()) == saved
 }
+
+test "a count wears its line far less in a block of its own than inside a long one" {
+  var heap = WearHeap.format(defaults)
+  (size, peak) = each((320, 3007), (4, 1023))
+  heap.allocate(1, List.filled(size, u8(0)), :rolling)
+  if size < 320 { heap.allocate(2, List.filled(320 - size, u8(0)), :rarely) }
+  count_to(edit heap, 6000)
+  expect heap.report().lines.max_by(line => line.wear)?.wear == u32(peak)
+}

@@ -3,7 +3,7 @@
 import wearheap { Move, Options, WearHeap }
 import ../memory { Memory, PowerLost }
 import ./controller {
-  blank_memory, defaults, expect_wear_is_recorded, label_start, line_of, lines_end,
+  blank_memory, defaults, expect_wear_is_recorded, label_start, line_of, lines_end, memory_size,
 }
 import ./faults { finishes }
 
@@ -165,4 +165,22 @@ test "a wipe is refused until the heap is opened, if the power failed during boo
   expect Memory.bytes[..8] == "PIN 4711"
   heap = WearHeap.open()
   expect heap.wipe() == [] and nonzero_count() == 0
+}
+
+test "formatting again keeps a secret until a wipe" {
+  var heap = WearHeap.format(defaults)
+  heap.allocate(1, "PIN 4711", :rarely)
+  for address in memory_size - 4..memory_size { Memory.write(address, 0) }
+  heap = WearHeap.format(defaults)
+  expect heap.report().blocks.is_empty() and Memory.bytes[..8] == "PIN 4711"
+  expect heap.wipe() == [] and nonzero_count() == 0
+}
+
+test "a secret that's still a block can't be removed once the bookkeeping is worn out" {
+  var heap = WearHeap.format(defaults)
+  heap.allocate(1, "PIN 4711", :rarely)
+  for address in lines_end..label_start { Memory.weaken(address, endurance: 0) }
+  expect heap.free(1) fails :journal_worn_out
+  expect heap.write(1, [0; 8]) fails :journal_worn_out
+  expect heap.wipe() == [] and heap.read(1) == "PIN 4711"
 }

@@ -3,9 +3,9 @@
 //   snapshot: position (le64), payload size (varint), payload, CRC-32C
 //   record:   payload size (1 byte), payload, CRC-32C
 //
-// A position counts bytes from the start of the first lap, so the newest snapshot is the one with
-// the highest, and no fixed spot has to point to it. A record's checksum goes on from that of the
-// frame before it, which tells it from a torn record and from one that an earlier lap left.
+// The newest snapshot is the one with the highest position, so no fixed spot has to point to it. A
+// record's checksum goes on from that of the frame before it, which tells it from a torn record and
+// from one that an earlier lap left.
 //
 // After a stuck byte, the journal starts again with a snapshot, which copes best with long runs of
 // them. If it finds no room, or wastes most of each lap, the journal turns for good to small frames
@@ -19,7 +19,7 @@
 // left nearly whole, and nothing may depend for long on one that has no flip to spare. Nor may a
 // later write complete a record that didn't count (see loose_ends.stet).
 
-part loose_ends, recovery
+part loose_ends, recovery, ring
 
 import crc { crc32c }
 import leb128
@@ -48,20 +48,11 @@ const laps_per_survey = 64
 const whole_seed: u32 = 0
 const pieces_seed: u32 = 0xffff_ffff
 
-// No frame begins later, so that a position that's read back can't overflow. It would take a ring
-// of a gigabyte to get there.
-pub const max_position = 1 << 62
-
-type Position = Int where 0 <= it <= max_position
-type BytePosition = Int where 0 <= it <= max_position + (1 << 58)  // It may be inside such a frame.
-
-pub data Ring { start: Size, size: Size, max_laps: Int } where size > 0 and start + size <= 1 << 56
-
 // The frames from `tail` to `head` are live: one snapshot, and the records since.
 pub type Journal {
   pub readonly ring: Ring,
   tail: Position = 0,
-  pub readonly head: Int = 0,
+  pub readonly head: BytePosition = 0,
   checksum: u32 = 0,
   frame: List<u8> = [],         // Kept to save an allocation for each record.
   is_mended: Bool = false,      // Whether a live frame is a bit off, so that a new snapshot is due.
@@ -87,22 +78,21 @@ pub fn ring_size(max_snapshot: Int, max_record: u8) -> Int {
 pub fn Journal.create(ring: Ring, snapshot: [u8]) -> Journal {
   claim if succeeds { result.ring == ring and not result.is_interrupted }
 
-  start = ring.wipe()
+  start = erase_earlier_journal(ring)
   var journal = Journal { ring, tail: start, head: start }
   journal.checkpoint(snapshot, from: start, in_pieces: false)
   journal
 }
 
-// Erases an earlier journal, whose frames would pass for newer ones. Stuck bytes can keep some of
-// them, so this returns a position that's a lap past all that's left, where `recover` won't fall
-// back on it.
-fn Ring.wipe(self) -> Position {
+// An earlier journal's frames would pass for newer ones. Stuck bytes can keep some of them, so this
+// returns a position that's a lap past all that's left, where `recover` won't fall back on it.
+fn erase_earlier_journal(ring: Ring) -> Position {
   var start = 0
-  for offset in 0..@size {
-    if @store(offset, [0]) is :stuck(_) { start = offset + 1 }
+  for offset in 0..ring.size {
+    if ring.store(offset, [0]) is :stuck(_) { start = offset + 1 }
   }
 
-  if recover(self) is some(left) { start = max(start, left.journal.tail + @size) }
+  if recover(ring) is some(left) { start = max(start, left.journal.tail + ring.size) }
   Position.of(start) else fail Problem.journal_worn_out
 }
 
@@ -123,11 +113,11 @@ pub fn Journal.append(edit self, record: [u8], snapshot: fn() -> List<u8>) {
     @checkpoint(snapshot(), from: @head, in_pieces: @is_in_pieces)
   }
 
-  var position = @head
+  var position: BytePosition = @head
   while @put_record(record, position) is :stuck(index) {
-    invariant @ring == old @ring and old @head <= @head <= position <= max_position + 2 * @ring.size
+    invariant @ring == old @ring and old @head <= @head <= position
     invariant @tail <= @head <= max_position + @ring.size
-    decreases max_position + 2 * @ring.size - position
+    decreases max_byte_position - position
 
     position += index + 1
     if @is_in_pieces and @has_room_for(record, position) { continue }
@@ -138,8 +128,8 @@ pub fn Journal.append(edit self, record: [u8], snapshot: fn() -> List<u8>) {
 }
 
 // Whether a record there would leave half of the ring for the next snapshot.
-fn Journal.has_room_for(self, record: [u8], position: Int) -> Bool {
-  require @head <= position <= max_position + 2 * @ring.size
+fn Journal.has_room_for(self, record: [u8], position: BytePosition) -> Bool {
+  require @head <= position
 
   header_size = if position > @head { position_size + 1 } else { 1 }
   position + header_size + record.size + checksum_size - @tail <= @ring.size / 2
@@ -169,8 +159,8 @@ spec fn Journal.are_spare(self, position: Int, bytes: [u8]) -> Bool {
   @head <= position and position + bytes.size <= @tail + @ring.size
 }
 
-fn Journal.put_record(edit self, record: [u8], position: Int) -> Outcome {
-  require record.size <= max_record_size, @head <= position <= max_position + 2 * @ring.size
+fn Journal.put_record(edit self, record: [u8], position: BytePosition) -> Outcome {
+  require record.size <= max_record_size, @head <= position
 
   outcome = @put_next(record, position)
   match outcome {
@@ -182,8 +172,8 @@ fn Journal.put_record(edit self, record: [u8], position: Int) -> Outcome {
 }
 
 // Writes a new snapshot, at `from` or later. The older frames stay live until it's all there.
-fn Journal.checkpoint(edit self, snapshot: [u8], from: Int, in_pieces: Bool) {
-  require @head <= from <= max_position + 2 * @ring.size
+fn Journal.checkpoint(edit self, snapshot: [u8], from: BytePosition, in_pieces: Bool) {
+  require @head <= from
 
   claim @ring == old @ring and @head >= old @head
   claim if succeeds { @head > from and not @is_interrupted }
@@ -227,8 +217,8 @@ fn Journal.survey_calls_for_pieces(self) -> Bool {
 }
 
 // Returns where the snapshot begins, or none if there was no room for it.
-fn Journal.put_pieces(edit self, snapshot: [u8], from: Int) -> Position? {
-  require @head <= from <= max_position + 2 * @ring.size
+fn Journal.put_pieces(edit self, snapshot: [u8], from: BytePosition) -> Position? {
+  require @head <= from
 
   claim @ring == old @ring and @tail == old @tail and @head >= old @head
   claim if succeeds and result is some(tail) { from <= tail < @head and not @is_interrupted }
@@ -239,10 +229,10 @@ fn Journal.put_pieces(edit self, snapshot: [u8], from: Int) -> Position? {
     invariant @head <= max_position + @ring.size
 
     piece = snapshot[start..].first_items(piece_size)
-    var position = @head
+    var position: BytePosition = @head
     while (@put_next(piece, position) catch Problem(_) { return none }) is :stuck(index) {
-      invariant tail < @head <= position <= max_position + 2 * @ring.size
-      decreases max_position + 2 * @ring.size - position
+      invariant tail < @head <= position
+      decreases max_byte_position - position
 
       position += index + 1
     }
@@ -252,17 +242,17 @@ fn Journal.put_pieces(edit self, snapshot: [u8], from: Int) -> Position? {
 }
 
 // Writes a snapshot's first frame at the first position that takes it, and returns that.
-fn Journal.put_first(edit self, payload: [u8], from: Int, seed: u32) -> Position? {
-  require @head <= from <= max_position + 2 * @ring.size
+fn Journal.put_first(edit self, payload: [u8], from: BytePosition, seed: u32) -> Position? {
+  require @head <= from
 
   claim @ring == old @ring and @tail == old @tail and @head >= old @head
   claim if succeeds and result is some(tail) { from <= tail < @head and not @is_interrupted }
   claim if succeeds and result is none { @head == old @head }
 
-  var position = from
+  var position: BytePosition = from
   loop {
-    invariant old @head == @head <= from <= position <= max_position + 2 * @ring.size
-    decreases max_position + 2 * @ring.size - position
+    invariant old @head == @head <= from <= position
+    decreases max_byte_position - position
 
     @frame.clear()
     @frame.put_le64(u64(position))
@@ -276,8 +266,8 @@ fn Journal.put_first(edit self, payload: [u8], from: Int, seed: u32) -> Position
 }
 
 // Writes a record or a piece. If it's resumed past the head, it has to say where it is.
-fn Journal.put_next(edit self, payload: [u8], position: Int) -> Outcome {
-  require payload.size <= max_record_size, @head <= position <= max_position + 2 * @ring.size
+fn Journal.put_next(edit self, payload: [u8], position: BytePosition) -> Outcome {
+  require payload.size <= max_record_size, @head <= position
 
   claim @ring == old @ring and @tail == old @tail
   claim if succeeds and result is :stored { @head > position } else { @head == old @head }
@@ -293,8 +283,8 @@ fn Journal.put_next(edit self, payload: [u8], position: Int) -> Outcome {
 }
 
 // Ends `frame` with its checksum, and writes it.
-fn Journal.put_frame(edit self, position: Int, seed: u32) -> Outcome {
-  require @head <= position <= max_position + 2 * @ring.size
+fn Journal.put_frame(edit self, position: BytePosition, seed: u32) -> Outcome {
+  require @head <= position
 
   // It never writes over a live frame, which a power cut would leave with nothing in its place.
   claim before Ring.store(_, at, bytes) { (old self).are_spare(at, bytes) }
@@ -367,33 +357,4 @@ fn Journal.choose_seal(self, position: Position) -> (Size, Bool) {
   }
 
   (nearest, false)
-}
-
-fn Ring.store(self, position: Int, bytes: [u8]) -> Outcome {
-  require position >= 0
-
-  claim if succeeds and result is :stuck(index) { index < bytes.size }
-
-  offset = position % @size
-  wrap_at = min(bytes.size, @size - offset)
-  if device.store(@start + offset, bytes[..wrap_at]) is :stuck(index) { return :stuck(index) }
-  if device.store(@start, bytes[wrap_at..]) is :stuck(index) { return :stuck(wrap_at + index) }
-  :stored
-}
-
-fn Ring.byte_at(self, position: Int) -> u8 {
-  require position >= 0
-
-  Memory.read(@start + position % @size)
-}
-
-// How many bits the ring is from holding `bytes`. It stops counting once that's far.
-fn Ring.wrong_bits(self, position: BytePosition, bytes: [u8]) -> Int {
-  var count = 0
-  for index, byte in bytes {
-    count += (@byte_at(position + index) ^ byte).count_ones()
-    if count > nearly_whole { break }
-  }
-
-  count
 }

@@ -12,8 +12,8 @@ data End { position: BytePosition, checksum: u32 }
 
 // Writes to the ring, and stops at a byte that's stuck or that could complete a record. `seals` is
 // where the frame begins that this write is meant to complete.
-fn Journal.store(self, position: Int, bytes: [u8], seals: Position? = none) -> Outcome {
-  require 0 <= position <= max_position + (1 << 56)
+fn Journal.store(self, position: BytePosition, bytes: [u8], seals: Position? = none) -> Outcome {
+  require bytes.size <= max_byte_position - position
 
   claim if succeeds and result is :stuck(index) { index < bytes.size }
 

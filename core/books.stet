@@ -113,10 +113,10 @@ pub fn Books.commit(edit self, change: Change) {
   proved require @ledger.allows(change), not @journal.is_interrupted
 
   // A change that takes effect has one record, and any snapshot is of the ledger just before it.
-  claim before Journal.put_record(_, record, _) { record == change_bytes(change) }
+  claim before Journal.try_record(_, record, _) { record == change_bytes(change) }
   claim before Journal.checkpoint(_, snapshot, _, _) { snapshot == snapshot_bytes(old @ledger) }
   claim Journal.append.calls.size <= 1
-  claim if succeeds { Journal.put_record returned :stored }
+  claim if succeeds { Journal.try_record returned :stored }
 
   claim if succeeds { state_of(@ledger) == state_of(old @ledger).after(change) }
   claim if succeeds { are_blocks_after(change, old @ledger.blocks, @ledger.blocks) }

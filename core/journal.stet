@@ -15,11 +15,17 @@
 //                       payload in record frames, of which the last is short
 //   resumed frame:      position (le64), and then a piece or a record that met a stuck byte
 //
-// A checksum also mends one flipped bit (see recovery.stet). So a frame that's given up mustn't be
-// left nearly whole, and nothing may depend for long on one that has no flip to spare. Nor may a
-// later write complete a record that didn't count (see loose_ends.stet).
+// A checksum also mends one flipped bit (see recovery.stet), so nothing may depend for long on a
+// frame that has no flip to spare. unfinished.stet says why one that's given up won't count later.
+//
+// A write goes down through these layers:
+//
+//   here          `append`, `checkpoint`, `try_…`   choose what to write, and where to try it
+//   frames.stet   `write_…`                         make one frame, and move the head past it
+//                 `store_…`                         put its bytes there, in an order that's safe
+//   ring.stet     `Ring.store`                      turns positions into addresses
 
-part loose_ends, recovery, ring
+part frames, recovery, ring, unfinished
 
 import crc { crc32c }
 import leb128
@@ -31,9 +37,6 @@ import ./problem { Problem }
 const position_size = 8
 const max_record_size = 31  // Its size is then a varint, and there are few sizes to search.
 const max_record_frame = 1 + max_record_size + checksum_size
-
-// One flipped bit and one that's mended could make up a difference of this many.
-const nearly_whole = 2
 
 // Larger pieces lose more to each stuck byte, and smaller ones more to their checksums. These make
 // a snapshot a third longer, and lose up to 29 bytes. With one stuck byte in 200, the largest
@@ -54,11 +57,13 @@ pub type Journal {
   tail: Position = 0,
   pub readonly head: BytePosition = 0,
   checksum: u32 = 0,
-  frame: List<u8> = [],         // Kept to save an allocation for each record.
-  is_mended: Bool = false,      // Whether a live frame is a bit off, so that a new snapshot is due.
-  is_in_pieces: Bool = false,   // Whether the live snapshot is.
-  strays: List<Position> = [],  // Where frames were begun past the head, before the restart.
-  loose_ends: List<End> = [],   // Those that a record which didn't count may follow.
+  frame: List<u8> = [],        // The one in hand. It's kept to save an allocation for each record.
+  is_mended: Bool = false,     // Whether a live frame is a bit off, so that a new snapshot is due.
+  is_in_pieces: Bool = false,  // Whether the live snapshot is.
+
+  // See unfinished.stet for these.
+  torn_starts: List<Position> = [],
+  loose_ends: List<End> = [],
 
   // Whether the power failed during a frame. Only reading the ring again can tell if it counts.
   pub readonly is_interrupted: Bool = false,
@@ -107,14 +112,14 @@ pub fn Journal.append(edit self, record: [u8], snapshot: fn() -> List<u8>) {
   claim if succeeds { @head > old @head and not @is_interrupted }
   claim if fails Problem(problem) { problem is :journal_worn_out }
 
-  if not @strays.is_empty() { @spoil_strays() }
+  if not @torn_starts.is_empty() { @spoil_torn_starts() }
   one_lap_on = @head + @ring.size
   if @is_mended or not @has_room_for(record, @head) {
     @checkpoint(snapshot(), from: @head, in_pieces: @is_in_pieces)
   }
 
   var position: BytePosition = @head
-  while @put_record(record, position) is :stuck(index) {
+  while @try_record(record, position) is :stuck(index) {
     invariant @ring == old @ring and old @head <= @head <= position
     invariant @tail <= @head <= max_position + @ring.size
     decreases max_byte_position - position
@@ -135,34 +140,16 @@ fn Journal.has_room_for(self, record: [u8], position: BytePosition) -> Bool {
   position + header_size + record.size + checksum_size - @tail <= @ring.size / 2
 }
 
-// A flipped bit could complete a torn snapshot, which would then hide the records in front of it.
-fn Journal.spoil_strays(edit self) {
-  claim before Ring.store(_, at, bytes) { (old self).are_spare(at, bytes) }
-
-  for position in @strays {
-    if position < @head or position + position_size - @tail > @ring.size { continue }
-    @spoil(position, u64(position).le_bytes())
-  }
-
-  @strays.clear()
-}
-
-// Inverts the first byte of a frame that isn't stuck.
-fn Journal.spoil(self, position: Position, frame: [u8]) {
-  for index, byte in frame {
-    if @store(position + index, [~byte]) is :stored { return }
-  }
-}
-
 // No live frame is where these bytes would go.
 spec fn Journal.are_spare(self, position: Int, bytes: [u8]) -> Bool {
   @head <= position and position + bytes.size <= @tail + @ring.size
 }
 
-fn Journal.put_record(edit self, record: [u8], position: BytePosition) -> Outcome {
+// If it meets a stuck byte, what it has written of the record stays there.
+fn Journal.try_record(edit self, record: [u8], position: BytePosition) -> Outcome {
   require record.size <= max_record_size, @head <= position
 
-  outcome = @put_next(record, position)
+  outcome = @write_record_frame(record, position)
   match outcome {
     :stored => @loose_ends.clear()
     :stuck(_) => @loose_ends.push_unique(End { position: @head, checksum: @checksum })
@@ -180,7 +167,7 @@ fn Journal.checkpoint(edit self, snapshot: [u8], from: BytePosition, in_pieces: 
   claim if fails Problem(problem) { problem is :journal_worn_out }
 
   old_head = @head
-  if not in_pieces and @put_first(snapshot, from, whole_seed) is some(tail) {
+  if not in_pieces and @try_snapshot_frame(snapshot, from, whole_seed) is some(tail) {
     // Surveys go by position, since a controller may restart too often for anything to be counted.
     period = laps_per_survey * @ring.size
     is_survey_due = tail > old_head and @tail / period < tail / period
@@ -189,7 +176,7 @@ fn Journal.checkpoint(edit self, snapshot: [u8], from: BytePosition, in_pieces: 
   }
 
   (head, checksum) = (@head, @checksum)
-  tail = @put_pieces(snapshot, max(from, head)) else {
+  tail = @try_pieces(snapshot, max(from, head)) else {
     (@head, @checksum) = (head, checksum)
     fail Problem.journal_worn_out
   }
@@ -217,20 +204,20 @@ fn Journal.survey_calls_for_pieces(self) -> Bool {
 }
 
 // Returns where the snapshot begins, or none if there was no room for it.
-fn Journal.put_pieces(edit self, snapshot: [u8], from: BytePosition) -> Position? {
+fn Journal.try_pieces(edit self, snapshot: [u8], from: BytePosition) -> Position? {
   require @head <= from
 
   claim @ring == old @ring and @tail == old @tail and @head >= old @head
   claim if succeeds and result is some(tail) { from <= tail < @head and not @is_interrupted }
 
   // The CRC keeps these pieces apart from those of an earlier try at the same position.
-  tail = try @put_first(crc32c(0, snapshot).le_bytes(), from, pieces_seed)
+  tail = try @try_snapshot_frame(crc32c(0, snapshot).le_bytes(), from, pieces_seed)
   for start in 0..=snapshot.size by piece_size {
     invariant @head <= max_position + @ring.size
 
     piece = snapshot[start..].first_items(piece_size)
     var position: BytePosition = @head
-    while (@put_next(piece, position) catch Problem(_) { return none }) is :stuck(index) {
+    while (@write_record_frame(piece, position) catch Problem(_) { return none }) is :stuck(index) {
       invariant tail < @head <= position
       decreases max_byte_position - position
 
@@ -242,7 +229,12 @@ fn Journal.put_pieces(edit self, snapshot: [u8], from: BytePosition) -> Position
 }
 
 // Writes a snapshot's first frame at the first position that takes it, and returns that.
-fn Journal.put_first(edit self, payload: [u8], from: BytePosition, seed: u32) -> Position? {
+fn Journal.try_snapshot_frame(
+  edit self,
+  payload: [u8],
+  from: BytePosition,
+  seed: u32,
+) -> Position? {
   require @head <= from
 
   claim @ring == old @ring and @tail == old @tail and @head >= old @head
@@ -254,107 +246,9 @@ fn Journal.put_first(edit self, payload: [u8], from: BytePosition, seed: u32) ->
     invariant old @head == @head <= from <= position
     decreases max_byte_position - position
 
-    @frame.clear()
-    @frame.put_le64(u64(position))
-    leb128.put(edit @frame, u64(payload.size))
-    @frame.extend(payload)
-    match @put_frame(position, seed) catch Problem(_) { return none } {
+    match @write_snapshot_frame(payload, position, seed) catch Problem(_) { return none } {
       :stored => return position
       :stuck(index) => position += index + 1
     }
   }
-}
-
-// Writes a record or a piece. If it's resumed past the head, it has to say where it is.
-fn Journal.put_next(edit self, payload: [u8], position: BytePosition) -> Outcome {
-  require payload.size <= max_record_size, @head <= position
-
-  claim @ring == old @ring and @tail == old @tail
-  claim if succeeds and result is :stored { @head > position } else { @head == old @head }
-  claim if succeeds { position <= max_position and not @is_interrupted }
-  claim if succeeds and result is :stuck(index) { index < @ring.size }
-  claim if fails Problem(problem) { problem is :journal_worn_out }
-
-  @frame.clear()
-  if position > @head { @frame.put_le64(u64(position)) }
-  @frame.push(u8(payload.size))
-  @frame.extend(payload)
-  @put_frame(position, seed: @checksum)
-}
-
-// Ends `frame` with its checksum, and writes it.
-fn Journal.put_frame(edit self, position: BytePosition, seed: u32) -> Outcome {
-  require @head <= position
-
-  // It never writes over a live frame, which a power cut would leave with nothing in its place.
-  claim before Ring.store(_, at, bytes) { (old self).are_spare(at, bytes) }
-
-  claim @ring == old @ring and @tail == old @tail
-  claim if succeeds and result is :stored { @head > position } else { @head == old @head }
-  claim if succeeds { position <= max_position and not @is_interrupted }
-  claim if succeeds and result is :stuck(index) { index < @ring.size }
-  claim if fails Problem(problem) { problem is :journal_worn_out }
-
-  checksum = crc32c(seed, @frame)
-  @frame.put_le32(checksum)
-  end = position + @frame.size
-  if end - @tail > @ring.size
-      or end.ceil_div(@ring.size) > @ring.max_laps
-      or position > max_position {
-    fail Problem.journal_worn_out
-  }
-
-  @is_interrupted = true
-  outcome = @store_frame(position)
-  @is_interrupted = false
-  if outcome is :stored { (@head, @checksum) = (end, checksum) }
-  outcome
-}
-
-// Writes `frame` so that it's far from whole until the last write. A frame that's given up can't be
-// spoiled afterward, since its bytes may just have worn out. So one byte of its checksum, the seal,
-// is kept for last. After `stuck`, the next try may begin past that index.
-fn Journal.store_frame(self, position: Position) -> Outcome {
-  require @frame.size >= checksum_size
-
-  claim if succeeds and result is :stuck(index) { index < @frame.size }
-
-  size = @frame.size
-  (seal, is_far) = @choose_seal(position)
-  if not is_far {
-    if @ring.wrong_bits(position, @frame) == 0 { return :stored }
-    if @store(position + seal, [~@frame[seal]]) is :stuck(_) { return :stuck(seal) }
-  }
-
-  if @store(position, @frame[..seal]) is :stuck(index) {
-    // The next try writes over the rest of the frame, and may get the end of a checksum right.
-    rest = @frame[index..if index < size - checksum_size { seal } else { index + 1 }]
-    return :stuck(
-      if @ring.wrong_bits(position + index, rest) > nearly_whole { index } else { seal }
-    )
-  }
-
-  for index in seal + 1..size {
-    if @store(position + index, [@frame[index]]) is :stuck(_) { return :stuck(index) }
-  }
-
-  if @store(position + seal, [@frame[seal]], seals: position) is :stuck(_) { return :stuck(seal) }
-  :stored
-}
-
-// Returns the checksum's last byte that the ring is far from, and true. If there's none, it's the
-// nearest one, which can be inverted with no risk that a power cut there completes the frame.
-fn Journal.choose_seal(self, position: Position) -> (Size, Bool) {
-  require @frame.size >= checksum_size
-
-  claim @frame.size - checksum_size <= result.0 < @frame.size
-
-  var nearest = @frame.size - 1, fewest = nearly_whole
-  for index in reverse @frame.size - checksum_size..@frame.size {
-    wrong_bits = @ring.wrong_bits(position + index, [@frame[index]])
-    if wrong_bits > nearly_whole { return (index, true) }
-    if wrong_bits < fewest { (nearest, fewest) = (index, wrong_bits) }
-  }
-
-  (nearest, false)
 }

@@ -262,7 +262,7 @@ test "a torn snapshot doesn't undo a record that was stored in front of it" {
   Memory.restore_power()
   is_first_version = each(false, true)  // That one mended nothing, and left torn frames alone.
   (journal, count) = recover_count(mends: not is_first_version)
-  if is_first_version { journal.strays.clear() }
+  if is_first_version { journal.torn_starts.clear() }
   journal.append([u8(count + 1)], () => snapshot_of(count))
   expect recover_count().1 == count + 1
   if not is_first_version { check_flips([torn], count + 1, count + 1) }

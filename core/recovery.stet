@@ -117,7 +117,7 @@ fn Reader.journal_at(self, tail: Position) -> Recovered? {
   if is_in_pieces { snapshot = payloads.flat_map(piece => piece) }
 
   head = tail + used
-  strays = copy after(@begun, head)
+  torn_starts = copy after(@begun, head)
   loose_ends.push(End { position: head, checksum })
   journal = Journal {
     ring: @ring,
@@ -126,7 +126,7 @@ fn Reader.journal_at(self, tail: Position) -> Recovered? {
     checksum,
     is_mended,
     is_in_pieces,
-    strays,
+    torn_starts,
     loose_ends,
   }
 

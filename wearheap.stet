@@ -552,7 +552,7 @@ fn WearHeap.try_hole(edit self, id: BlockId, block: Block, contents: [u8]) -> Bo
 }
 
 // Writes a block's first contents to its hole.
-fn WearHeap.fill(edit self, block: Block, contents: [u8]) -> meter.Outcome {
+fn WearHeap.fill(edit self, block: Block, contents: [u8]) -> meter.WriteOutcome {
   proved require @books.ledger.could_hold(block), contents.size == block.size
   proved require not @books.journal.is_interrupted
 

@@ -4,7 +4,8 @@ import ./ledger { Line, Rewrites }
 // Where a block on the first two lines should go. The gap is 10.
 fn destination(rewrites: Rewrites, wear: [u32]) -> Int? {
   settings = Options { endurance: 160, line_size: 1, wear_step: 4 }
-  var ledger = Ledger.of(settings, wear.map(writes => Line { wear: writes }), Map(), cursor: 0)
+  var ledger =
+    Ledger.of(settings, wear.map(writes => Line { wear: writes }), Map(), next_rare_line: 0)
   block = Block { first_line: 0, size: 2, rewrites }
   ledger.apply(:place(1, block))
   advise(ledger, ledger.space, block)?.first_line
@@ -24,7 +25,7 @@ test destination {
 test "a hole is planned for the block that gains most from it" {
   settings = Options { endurance: 160, line_size: 1, wear_step: 4 }
   lines = [u32(5), 2, 40, 50, 0, 99].map(wear => Line { wear })
-  var ledger = Ledger.of(settings, lines, Map(), cursor: 0)
+  var ledger = Ledger.of(settings, lines, Map(), next_rare_line: 0)
   for line, rewrites in [Rewrites.rarely, :rarely, :often, :often] {
     ledger.apply(:place(u16(line), Block { first_line: line, size: 1, rewrites }))
   }
@@ -48,7 +49,7 @@ test "a plan is quick when many blocks would move, but are too long for many hol
     lines.push(Line { wear: u32(free_wear + rng.below(50)) })
   }
 
-  var ledger = Ledger.of(settings, lines, Map(), cursor: 0)
+  var ledger = Ledger.of(settings, lines, Map(), next_rare_line: 0)
   for id, block in blocks { ledger.apply(:place(u16(id), block)) }
   expect plan(ledger).is_empty()
 }

@@ -54,10 +54,10 @@ pub fn find_nonzero(address: Size, size: Size) -> List<Size> {
 }
 
 // `stuck` has the index of a byte that didn't take its value. The bytes after it weren't written.
-pub type Outcome = stored | stuck(Size)
+pub type StoreOutcome = stored | stuck(Size)
 
 // Writes the bytes that differ from what's there, and reads each one back.
-pub fn store(address: Size, bytes: [u8]) -> Outcome {
+pub fn store(address: Size, bytes: [u8]) -> StoreOutcome {
   // No byte is ever given the value that it already has.
   claim before Memory.write(at, value) { last Memory.read(at) returned found and found != value }
   claim if succeeds and result is :stuck(index) { index < bytes.size }

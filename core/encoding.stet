@@ -1,13 +1,14 @@
 // The bytes of a change and of a snapshot, as they go in the journal.
 //
-// A change is a tag byte and its fields, as varints. A snapshot is the cursor, and then a varint
-// for each line: its wear, a bit for being retired, and two bits of kind. A resting line goes on
-// with the rest that it has left (le16), and a block's first line with its id (le16) and size
-// (varint).
+// A change is a tag byte and its fields, as varints. A snapshot's first word is `next_rare_line`.
+// Then comes a varint for each line: its wear, a bit for being retired, and two bits of kind. A
+// resting line goes on with the rest that it has left (le16), and a block's first line with its id
+// (le16) and size (varint).
 //
 // A rolling block has to share the resting kind, since the ring was sized with no bit to spare. A
-// snapshot that has one says so by a cursor that's past the last line. That kind then goes on with
-// a varint: twice the rest that's left, or else twice the block's size plus one, and its id (le16).
+// snapshot that has one says so by a first word that's past the last line. That kind then goes on
+// with a varint: twice the rest that's left, or else twice the block's size plus one, and its id
+// (le16).
 
 part proofs/encoding
 
@@ -16,7 +17,7 @@ import leb128
 import ./ledger { Block, BlockId, Change, Charge, Ledger, Line, Rewrites, are_in_range }
 import ./options { Options }
 import ./problem { Problem }
-import ./state { LineState, State, line_state, state_of }
+import ./state { AbstractLine, State, abstract_line, state_of }
 
 // The cases' positions are stored, so keep their order. A block's later lines are `plain`.
 type Tag = place_often | place_rarely | free | charge | retire | release | place_rolling
@@ -157,7 +158,7 @@ pub fn encode_snapshot(ledger: Ledger) -> List<u8> {
 
   var out = List<u8>()
   has_rolling = has_rolling_block(ledger)
-  put_size(edit out, ledger.cursor + if has_rolling { ledger.lines.size + 1 } else { 0 })
+  put_size(edit out, ledger.next_rare_line + if has_rolling { ledger.lines.size + 1 } else { 0 })
   for index in 0..ledger.lines.size {
     invariant out == varint(first_word(ledger)) + bytes_of(entries_of(ledger)[..index], has_rolling)
 
@@ -237,7 +238,8 @@ pub fn decode_snapshot(bytes: [u8], options: Options, line_count: Size) -> Ledge
     fail :damaged
   }
 
-  rebuild(entries, options, next_line: if has_rolling { word - line_count - 1 } else { word })
+  next_rare_line = if has_rolling { word - line_count - 1 } else { word }
+  rebuild(entries, options, next_rare_line)
 }
 
 fn read_entries(edit input: Cursor, count: Size, has_rolling: Bool) -> List<Entry> {
@@ -316,9 +318,11 @@ fn read_le16(edit input: Cursor) -> u16 {
 }
 
 // Refuses entries that no ledger could have left.
-fn rebuild(entries: [Entry], options: Options, next_line: Size) -> Ledger {
+fn rebuild(entries: [Entry], options: Options, next_rare_line: Size) -> Ledger {
   claim every saved: Ledger {
-    if are_of(entries, saved) and saved.options == options and saved.cursor == next_line {
+    if are_of(entries, saved)
+        and saved.options == options
+        and saved.next_rare_line == next_rare_line {
       succeeds and state_of(result) == state_of(saved)
     }
   }
@@ -357,6 +361,6 @@ fn rebuild(entries: [Entry], options: Options, next_line: Size) -> Ledger {
     lines.push(line)
   }
 
-  if held_until > lines.size or next_line > lines.size { fail Problem.damaged }
-  Ledger.of(options, lines, blocks, cursor: next_line)
+  if held_until > lines.size or next_rare_line > lines.size { fail Problem.damaged }
+  Ledger.of(options, lines, blocks, next_rare_line)
 }

@@ -48,7 +48,7 @@ test "a snapshot tells a rolling block from a resting line" {
   expect bytes == [10, 1, 5, 7, 0, 0, 1, 6, 3, 8, 0, 1, 0]
 
   after = decode_snapshot(bytes, small, 5)
-  expect after.blocks == before.blocks and after.cursor == 4
+  expect after.blocks == before.blocks and after.next_rare_line == 4
   expect after.lines.map(line => line.usage) == [:held(7), :held(7), :resting(3), :held(8), :free]
 }
 
@@ -56,8 +56,8 @@ test "a snapshot that makes no sense is refused" {
   samples: List<List<u8>> = [
     [0, 0],                       // A line is missing.
     [0, 0, 0, 0],                 // There's a line too many.
-    [3, 0, 0],                    // The cursor is past the end.
-    [6, 0, 1, 3, 7, 0],           // The cursor is past the end, even with a rolling block.
+    [3, 0, 0],                    // The first word is past the end.
+    [6, 0, 1, 3, 7, 0],           // The first word is past the end, even with a rolling block.
     [3, 0, 1, 1, 7, 0],           // A rolling block is empty.
     [3, 0, 1, 5, 7, 0],           // A rolling block's copies run past the end.
     [0, 0, 0xc8, 0x3e],           // The wear is past the endurance.
@@ -84,7 +84,7 @@ test "the fullest snapshot is within its limit" (settings: Options) {
     usage: :held(u16(index / settings.lines_for(size))),
   })
 
-  bytes = encode_snapshot(Ledger.of(settings, lines, blocks, cursor: 40))
+  bytes = encode_snapshot(Ledger.of(settings, lines, blocks, next_rare_line: 40))
   expect bytes.size <= max_snapshot_size(settings, 40)
   expect decode_snapshot(bytes, settings, 40).lines == lines
 }
@@ -103,7 +103,7 @@ test "a rolling block or a rest beside one takes no more of a snapshot than a li
     usage: if index < count { :held(u16(index)) } else { :resting(0xffff) },
   })
 
-  bytes = encode_snapshot(Ledger.of(settings, lines, blocks, cursor: 40))
+  bytes = encode_snapshot(Ledger.of(settings, lines, blocks, next_rare_line: 40))
   expect bytes.size <= max_snapshot_size(settings, 40)
   expect decode_snapshot(bytes, settings, 40).lines == lines
 }

@@ -11,7 +11,7 @@ fn Journal.write_snapshot_frame(
   payload: [u8],
   position: BytePosition,
   seed: u32,
-) -> Outcome {
+) -> StoreOutcome {
   require @head <= position
 
   @frame.clear()
@@ -22,7 +22,7 @@ fn Journal.write_snapshot_frame(
 }
 
 // Writes a record or a piece. If it's resumed past the head, it has to say where it is.
-fn Journal.write_record_frame(edit self, payload: [u8], position: BytePosition) -> Outcome {
+fn Journal.write_record_frame(edit self, payload: [u8], position: BytePosition) -> StoreOutcome {
   require payload.size <= max_record_size, @head <= position
 
   claim @ring == old @ring and @tail == old @tail
@@ -39,7 +39,7 @@ fn Journal.write_record_frame(edit self, payload: [u8], position: BytePosition) 
 }
 
 // Ends `frame` with its checksum, and writes it.
-fn Journal.write_frame(edit self, position: BytePosition, seed: u32) -> Outcome {
+fn Journal.write_frame(edit self, position: BytePosition, seed: u32) -> StoreOutcome {
   require @head <= position
 
   // It never writes over a live frame, which a power cut would leave with nothing in its place.
@@ -70,7 +70,7 @@ fn Journal.write_frame(edit self, position: BytePosition, seed: u32) -> Outcome 
 // Stores `frame` so that it's far from whole until the last write. A frame that's given up can't be
 // spoiled afterward, since its bytes may just have worn out. So one byte of its checksum, the seal,
 // is kept for last.
-fn Journal.store_seal_last(self, position: Position) -> Outcome {
+fn Journal.store_seal_last(self, position: Position) -> StoreOutcome {
   require @frame.size >= checksum_size
 
   claim if succeeds and result is :stuck(index) { index < @frame.size }
@@ -133,7 +133,7 @@ fn Journal.store_bytes(
   position: BytePosition,
   bytes: [u8],
   seals: Position? = none,
-) -> Outcome {
+) -> StoreOutcome {
   require bytes.size <= max_byte_position - position
 
   claim if succeeds and result is :stuck(index) { index < bytes.size }

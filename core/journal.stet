@@ -31,7 +31,7 @@ import crc { crc32c }
 import leb128
 import ../memory { Memory }
 import ./checksum { checksum_size }
-import ./device { Outcome }
+import ./device { StoreOutcome }
 import ./problem { Problem }
 
 const position_size = 8
@@ -146,7 +146,7 @@ spec fn Journal.are_spare(self, position: Int, bytes: [u8]) -> Bool {
 }
 
 // If it meets a stuck byte, what it has written of the record stays there.
-fn Journal.try_record(edit self, record: [u8], position: BytePosition) -> Outcome {
+fn Journal.try_record(edit self, record: [u8], position: BytePosition) -> StoreOutcome {
   require record.size <= max_record_size, @head <= position
 
   outcome = @write_record_frame(record, position)

@@ -1,5 +1,5 @@
-// Everything that a heap remembers across a restart. It changes only through `apply`, so replaying
-// the same changes rebuilds it exactly.
+// Everything that a heap remembers across a restart. It changes only through `apply`, so a snapshot
+// and the changes since are enough to rebuild it exactly.
 
 part proofs/ledger
 
@@ -7,7 +7,7 @@ import ./holes { closed, fits }
 import ./options { Options }
 import ./rules { is_freshest_hole, is_hole, is_next_hole, only_aged, peak }
 import ./space { Space }
-import ./state { follows_line_by_line, line_state, state_of }
+import ./state { abstract_line, follows_line_by_line, state_of }
 
 // The caller's own name for a block. It stays the same when the block moves.
 pub type BlockId = u16
@@ -37,14 +37,15 @@ pub type Ledger {
   pub readonly options: Options,
   pub readonly lines: List<Line>,
   pub readonly blocks: Map<BlockId, Block>,
-  pub readonly cursor: Size,    // The line after the rarely rewritten block that was placed last.
+  // The one after the rarely rewritten block that was placed last.
+  pub readonly next_rare_line: Size,
   pub readonly clock: Int = 0,  // Counts the changes.
 
   // The rest are indexes of `lines`.
   pub readonly space: Space,
   resting: Deque<Size>,  // The one that's due soonest comes first.
 }
-  claim @cursor <= @lines.size and 0 <= @clock <= max_clock
+  claim @next_rare_line <= @lines.size and 0 <= @clock <= max_clock
   claim are_in_range(@lines, @options, @clock)
   claim hold_just(@lines, @blocks, @options)
   claim @space.endurance == @options.endurance and is_index_of(@space, @lines)
@@ -75,7 +76,7 @@ pub spec fn hold_just(lines: [Line], blocks: Map<BlockId, Block>, options: Optio
 pub fn Ledger.new(options: Options, line_count: Size) -> Ledger {
   claim result.options == options and result.lines.size == line_count and result.clock == 0
 
-  Ledger.of(options, List.filled(line_count, Line {}), Map(), cursor: 0)
+  Ledger.of(options, List.filled(line_count, Line {}), Map(), next_rare_line: 0)
 }
 
 // The clock starts at 0.
@@ -83,19 +84,19 @@ pub fn Ledger.of(
   options: Options,
   take lines: List<Line>,
   take blocks: Map<BlockId, Block>,
-  cursor: Size,
+  next_rare_line: Size,
 ) -> Ledger {
-  proved require cursor <= lines.size
+  proved require next_rare_line <= lines.size
   proved require are_in_range(lines, options, clock: 0), hold_just(lines, blocks, options)
 
-  claim result.options == options and result.cursor == cursor and result.clock == 0
+  claim result.options == options and result.next_rare_line == next_rare_line and result.clock == 0
   claim result.lines == old lines and identical(result.blocks, old blocks)
 
   var space = Space.new(lines.size, options.endurance)
   for index, line in lines { reindex(edit space, index, line) }
 
   resting = Deque.of(resting_lines(lines))
-  Ledger { options, lines, blocks, cursor, space, resting }
+  Ledger { options, lines, blocks, next_rare_line, space, resting }
 }
 
 fn resting_lines(lines: [Line]) -> List<Size> {
@@ -196,7 +197,7 @@ pub fn Ledger.hole_for(self, size: Size, rewrites: Rewrites) -> Size? {
 
   claim match (result, rewrites) {
     (some(first), :often | :rolling) => is_freshest_hole(@lines, first, needed)
-    (some(first), :rarely) => is_next_hole(@lines, @cursor, first, needed)
+    (some(first), :rarely) => is_next_hole(@lines, @next_rare_line, first, needed)
     (none, _) => every first in 0..@lines.size { not is_hole(@lines, first, needed) }
   }
 
@@ -206,11 +207,12 @@ pub fn Ledger.hole_for(self, size: Size, rewrites: Rewrites) -> Size? {
   proof index_shows_holes(@space, @lines, count)
   match rewrites {
     :often | :rolling => @space.freshest(count, max_wear: @options.endurance)
-    :rarely => @space.next(@cursor, count)
+    :rarely => @space.next(@next_rare_line, count)
   }
 }
 
-// Whether a change makes sense now. Both new changes and those that are read back have to pass.
+// Whether a change makes sense now. Each new change has to pass. Of those that are read back only
+// the last does, and the others get the lighter checks of a `Summary`.
 pub fn Ledger.allows(self, change: Change) -> Bool {
   claim if result and change is :place(_, block) {
     every line in @lines_of(block) { not line.is_retired and line.usage is :free }
@@ -264,7 +266,7 @@ pub fn Ledger.apply(edit self, change: Change) {
   }
 
   prove @lines.size == old @lines.size and every index in 0..@lines.size {
-    line_state(self, index) == line_state(old self, index).after(change, index, @options)
+    abstract_line(self, index) == abstract_line(old self, index).after(change, index, @options)
   } by {
     cases change
   }
@@ -326,7 +328,7 @@ fn Ledger.occupy(edit self, id: BlockId, block: Block) {
     @space.close(done)
   }
 
-  if block.rewrites is :rarely { @cursor = block.end(@options) }
+  if block.rewrites is :rarely { @next_rare_line = block.end(@options) }
 }
 
 fn Ledger.vacate(edit self, id: BlockId) {

@@ -1,7 +1,7 @@
 const small = Options { endurance: 100, line_size: 4, rest: 2 }
 
 fn with_wear(wear: [u32]) -> Ledger {
-  Ledger.of(small, wear.map(writes => Line { wear: writes }), Map(), cursor: 0)
+  Ledger.of(small, wear.map(writes => Line { wear: writes }), Map(), next_rare_line: 0)
 }
 
 fn place(id: BlockId, first_line: Size, size: Size = 4) -> Change {

@@ -33,7 +33,7 @@ pub type Meter {
 }
 
 // Each has the line at fault. After `spent` nothing was written, and after `stuck` a part was.
-pub type Outcome = written | spent(Size) | stuck(Size)
+pub type WriteOutcome = written | spent(Size) | stuck(Size)
 
 pub spec fn Meter.line_count(self) -> Int { @accounts.size }
 
@@ -53,7 +53,7 @@ pub fn Meter.write(
   address: Size,
   bytes: [u8],
   is_rolling: Bool = false,
-) -> Outcome {
+) -> WriteOutcome {
   require address + bytes.size <= @accounts.size * books.ledger.options.line_size
   proved require @line_count() == books.ledger.lines.size, not books.journal.is_interrupted
 

@@ -22,13 +22,13 @@ pub data Report {
 
 pub fn of(books: Books) -> Report {
   ledger = books.ledger
-  lines = ledger.lines.map(line => LineReport { wear: line.wear, state: state_of(line) })
+  lines = ledger.lines.map(line => LineReport { wear: line.wear, state: shown_state(line) })
   moves = advice.plan(ledger)
   journal_laps = books.journal.laps()
   Report { options: ledger.options, lines, blocks: ledger.blocks, journal_laps, moves }
 }
 
-fn state_of(line: Line) -> LineState {
+fn shown_state(line: Line) -> LineState {
   if line.is_retired { return :retired }
   match line.usage {
     :free => :free

@@ -19,7 +19,7 @@ pub data Ring { start: Size, size: Size, max_laps: Int }
   where size > 0 and start + size <= max_ring_size
 
 // Like `device.store`, but it wraps round.
-fn Ring.store(self, position: Int, bytes: [u8]) -> Outcome {
+fn Ring.store(self, position: Int, bytes: [u8]) -> StoreOutcome {
   require position >= 0
 
   claim if succeeds and result is :stuck(index) { index < bytes.size }

@@ -33,11 +33,11 @@ pub spec fn is_freshest_hole(lines: [Line], first: Int, count: Int) -> Bool {
   }
 }
 
-// No hole comes sooner, going round the memory from `cursor`.
-pub spec fn is_next_hole(lines: [Line], cursor: Int, first: Int, count: Int) -> Bool {
+// No hole comes sooner, going round the memory from the line `from`.
+pub spec fn is_next_hole(lines: [Line], from: Int, first: Int, count: Int) -> Bool {
   is_hole(lines, first, count) and every other in 0..lines.size {
     if is_hole(lines, other, count) {
-      if (other < cursor) == (first < cursor) { first <= other } else { other < cursor }
+      if (other < from) == (first < from) { first <= other } else { other < from }
     }
   }
 }

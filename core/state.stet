@@ -4,7 +4,8 @@
 import ./ledger { Block, BlockId, Change, Charge, Ledger }
 import ./options { Options }
 
-pub spec data LineState {
+// A line as the claims see it.
+pub spec data AbstractLine {
   wear: Int,
   is_retired: Bool,
   holder: BlockId?,
@@ -12,21 +13,21 @@ pub spec data LineState {
   rest_left: Int,  // How many more changes it rests for.
 }
 
-pub spec data State { options: Options, lines: List<LineState>, cursor: Int }
+pub spec data State { options: Options, lines: List<AbstractLine>, next_rare_line: Int }
 
 pub spec fn state_of(ledger: Ledger) -> State {
   State {
     options: ledger.options,
-    lines: range_list(0, ledger.lines.size).map(index => line_state(ledger, index)),
-    cursor: ledger.cursor,
+    lines: range_list(0, ledger.lines.size).map(index => abstract_line(ledger, index)),
+    next_rare_line: ledger.next_rare_line,
   }
 }
 
-pub spec fn line_state(ledger: Ledger, index: Int) -> LineState {
+pub spec fn abstract_line(ledger: Ledger, index: Int) -> AbstractLine {
   require 0 <= index < ledger.lines.size
 
   line = ledger.lines[index]
-  LineState {
+  AbstractLine {
     wear: line.wear,
     is_retired: line.is_retired,
     holder: if line.usage is :held(id) { id } else { none },
@@ -72,19 +73,19 @@ pub spec fn State.after(self, change: Change) -> State {
   State {
     options: @options,
     lines: range_list(0, @lines.size).map(index => @lines[index].after(change, index, @options)),
-    cursor: if change is :place(_, block) and block.rewrites is :rarely {
+    next_rare_line: if change is :place(_, block) and block.rewrites is :rarely {
       block.end(@options)
     } else {
-      @cursor
+      @next_rare_line
     },
   }
 }
 
 // A rest begins when a block leaves the line. It lasts for `options.rest` more changes, and only a
 // release ends it sooner.
-pub spec fn LineState.after(self, change: Change, index: Int, options: Options) -> LineState {
+pub spec fn AbstractLine.after(self, change: Change, index: Int, options: Options) -> AbstractLine {
   is_vacated = change is :place(id, _) | :free(id) and @holder == id
-  LineState {
+  AbstractLine {
     wear: if change is :charge(charge) and 0 <= index - charge.first_line < charge.count {
       @wear + charge.writes
     } else {
@@ -121,14 +122,15 @@ pub proof fn each_line_follows(before: Ledger, after: Ledger, change: Change) {
   require state_of(after) == state_of(before).after(change)
 
   claim after.lines.size == before.lines.size and every index in 0..before.lines.size {
-    line_state(after, index) == line_state(before, index).after(change, index, before.options)
+    abstract_line(after, index) == abstract_line(before, index).after(change, index, before.options)
   }
 }
 
 pub proof fn follows_line_by_line(before: Ledger, after: Ledger, change: Change) {
-  require after.options == before.options and after.cursor == state_of(before).after(change).cursor
+  require after.options == before.options
+    and after.next_rare_line == state_of(before).after(change).next_rare_line
   require after.lines.size == before.lines.size and every index in 0..before.lines.size {
-    line_state(after, index) == line_state(before, index).after(change, index, before.options)
+    abstract_line(after, index) == abstract_line(before, index).after(change, index, before.options)
   }
 
   claim state_of(after) == state_of(before).after(change)
@@ -144,12 +146,12 @@ pub proof fn state_says_all(a: Ledger, b: Ledger) {
 
   claim every id: BlockId { a.blocks.get(id) == b.blocks.get(id) }
 
-  prove every index in 0..a.lines.size { line_state(a, index) == line_state(b, index) }
+  prove every index in 0..a.lines.size { abstract_line(a, index) == abstract_line(b, index) }
   prove every id, block in a.blocks { b.blocks.get(id) == block } by {
-    prove line_state(b, block.first_line).begins == block
+    prove abstract_line(b, block.first_line).begins == block
   }
 
   prove every id, block in b.blocks { a.blocks.get(id) == block } by {
-    prove line_state(a, block.first_line).begins == block
+    prove abstract_line(a, block.first_line).begins == block
   }
 }

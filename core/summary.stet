@@ -7,7 +7,7 @@ part proofs/summary
 import ./ledger { Block, BlockId, Change, Charge, Ledger, Line, are_in_range }
 import ./options { Options }
 import ./problem { Problem }
-import ./state { LineState, State, line_state, state_of }
+import ./state { AbstractLine, State, abstract_line, state_of }
 
 // A change then takes about a thousand steps at most, on 8 MiB.
 const group_size = 256
@@ -67,12 +67,12 @@ fn Effects.add(edit self, from: Size, to: Size, effect: Effect) {
 pub type Summary {
   pub readonly options: Options,
   blocks: Map<BlockId, Block>,
-  cursor: Size,
+  next_rare_line: Size,
   effects: Effects,
   pub readonly clock: Int = 0,
   released_at: Int = long_ago,
 }
-  claim @cursor <= @effects.lines.size and 0 <= @clock and @released_at <= @clock
+  claim @next_rare_line <= @effects.lines.size and 0 <= @clock and @released_at <= @clock
   claim every _, block in @blocks {
     block.size > 0 and block.end(@options) <= @effects.lines.size
   }
@@ -97,7 +97,12 @@ pub fn Summary.of(ledger: Ledger) -> Summary {
   })
 
   effects = Effects { lines, groups: List.filled(lines.size / group_size + 1, Effect {}) }
-  Summary { options: ledger.options, blocks: ledger.blocks, cursor: ledger.cursor, effects }
+  Summary {
+    options: ledger.options,
+    blocks: ledger.blocks,
+    next_rare_line: ledger.next_rare_line,
+    effects,
+  }
 }
 
 // It refuses a change that's outside the heap, but doesn't look at the lines that it covers.
@@ -118,7 +123,7 @@ pub fn Summary.add(edit self, change: Change) fails Problem {
       if block.size == 0 or block.end(@options) > line_count { fail :damaged }
       @vacate(id)
       @blocks[id] = block
-      if block.rewrites is :rarely { @cursor = block.end(@options) }
+      if block.rewrites is :rarely { @next_rare_line = block.end(@options) }
     }
     :free(id) => {
       if not @blocks.has(id) { fail :damaged }
@@ -189,10 +194,10 @@ pub fn Summary.ledger(self) -> Ledger fails Problem {
     if not hold(edit lines, id, block.first_line, block.end(@options)) { fail :damaged }
   }
 
-  found = Ledger.of(@options, lines, @blocks, @cursor)
+  found = Ledger.of(@options, lines, @blocks, @next_rare_line)
   prove every state: State {
     if @shows(state) {
-      every index in 0..state.lines.size { line_state(found, index) == state.lines[index] }
+      every index in 0..state.lines.size { abstract_line(found, index) == state.lines[index] }
     }
   }
 

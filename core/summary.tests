@@ -44,7 +44,7 @@ test "a summary gives the ledger that the changes do one at a time" (seed: u32) 
 
     found = summary.ledger()
     expect found.lines == lines_from_now(ledger)
-    expect found.blocks == ledger.blocks and found.cursor == ledger.cursor
+    expect found.blocks == ledger.blocks and found.next_rare_line == ledger.next_rare_line
   }
 }
 

@@ -19,7 +19,11 @@ spec fn place_byte(rewrites: Rewrites) -> u8 {
 }
 
 spec fn first_word(ledger: Ledger) -> Int {
-  if has_rolling_block(ledger) { ledger.lines.size + 1 + ledger.cursor } else { ledger.cursor }
+  if has_rolling_block(ledger) {
+    ledger.lines.size + 1 + ledger.next_rare_line
+  } else {
+    ledger.next_rare_line
+  }
 }
 
 spec fn bytes_of(entries: [Entry], has_rolling: Bool) -> List<u8> {

@@ -6,7 +6,7 @@ pub spec fn Summary.line_count(self) -> Int { @effects.lines.size }
 
 pub spec fn Summary.shows(self, state: State) -> Bool {
   state.options == @options
-    and state.cursor == @cursor
+    and state.next_rare_line == @next_rare_line
     and state.lines.size == @effects.lines.size
     and (every index, line in state.lines { @shows_line(index, line) })
     and every id, block in @blocks {
@@ -14,7 +14,7 @@ pub spec fn Summary.shows(self, state: State) -> Bool {
     }
 }
 
-spec fn Summary.shows_line(self, index: Size, line: LineState) -> Bool {
+spec fn Summary.shows_line(self, index: Size, line: AbstractLine) -> Bool {
   require index < @effects.lines.size
 
   shown = @line(index)

@@ -226,19 +226,19 @@ pub fn WearHeap.move(edit self, id: BlockId) -> ignorable Bool fails PowerLost |
     invariant @is_unmoved_since(old self) and not @books.journal.is_interrupted
     decreases (unretired(@books.ledger.lines), Int(@books.ledger.has_resting_lines()))
 
-    advised = advice.advise(@books.ledger, @books.ledger.space, block) else {
-      if not advice.gains_from_release(@books.ledger, block) { return false }
-      @release()
-      continue
+    match advice.advise(@books.ledger, @books.ledger.space, block) {
+      :stay => {
+        if not advice.gains_from_release(@books.ledger, block) { return false }
+        @release()
+      }
+      :go_anywhere => {
+        @place(id, @read(id), block.rewrites) catch Problem.no_space { return false }
+        return true
+      }
+      :go_to(first_line) => {
+        if @try_hole(id, Block { ..block, first_line }, @read(id)) { return true }
+      }
     }
-
-    contents = @read(id)
-    first_line = advised.first_line else {
-      @place(id, contents, block.rewrites) catch Problem.no_space { return false }
-      return true
-    }
-
-    if @try_hole(id, Block { ..block, first_line }, contents) { return true }
   }
 }
 

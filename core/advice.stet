@@ -12,96 +12,137 @@ pub table Reason      | explanation: Str {
   holding_fresh_lines | "it's rarely rewritten, and holds fresh lines"
 }
 
-// With no `first_line`, the block should go wherever a new one would.
-pub data Advice { first_line: Size? }
+// Going anywhere is going wherever a new block would. `go_to` has a hole's first line.
+pub type Advice = stay | go_anywhere | go_to(Size)
 
 pub data Move { id: BlockId, reason: Reason }
 
 // Lists the moves that are worthwhile, most urgent first. Each takes its hole out of the running,
 // or one worn hole would put every idle block on the list.
 pub fn plan(ledger: Ledger) -> List<Move> {
-  var candidates = List<(Move, Block, u32)>()
-  for id, block in ledger.blocks {
-    move = Move { id, reason: reason_for(ledger, block) }
-    candidates.push((move, block, peak_wear(ledger, block)))
-  }
-
-  candidates.sort_by(((move, _, peak)) => {
-    (
-      Int(move.reason),
-      if move.reason is :holding_fresh_lines { Int(peak) } else { -Int(peak) },
-      move.id,
-    )
-  })
-
-  var space = copy ledger.space, moves = List<Move>()
-
-  // This takes the place of `space` at the first move that needs it, as that move's release will.
-  var released: Space? = if ledger.has_resting_lines() {
-    ledger.space_once_released()
-  } else {
-    none
-  }
+  var vacancies = Vacancies.of(ledger), moves = List<Move>()
 
   // A block gains no more from a hole than those before it with the same reason. So once one finds
   // no hole, only shorter ones are worth a search.
   var last_miss: (Reason, Size)? = none
-  for (move, block, _) in candidates {
+  for Candidate { move, block, .. } in by_urgency(ledger) {
+    invariant vacancies.are_for(ledger)
+
     count = block.line_count(ledger.options)
     if last_miss is some((reason, missed)) and reason == move.reason and count >= missed {
       continue
     }
 
-    var found = advise(ledger, space, block)
-    if found is none and released is some(wider) {
-      found = advise(ledger, wider, block)
-      if found is not none { space = released.take() else never }
-    }
-
-    advised = found else {
+    if vacancies.reserve(ledger, block) {
+      moves.push(move)
+    } else {
       last_miss = (move.reason, count)
-      continue
-    }
-
-    moves.push(move)
-    first = advised.first_line else continue
-    for line in first..first + count {
-      space.close(line)
-      if edit released is some(wider) { wider.close(line) }
     }
   }
 
   moves
 }
 
-// Says whether a block should move to a hole in `space`.
-pub fn advise(ledger: Ledger, space: Space, block: Block) -> Advice? {
-  proved require ledger.could_hold(block)
-  proved require space.endurance == ledger.options.endurance
-    and space.wear().size == ledger.lines.size
+data Candidate { move: Move, block: Block, peak_wear: u32 }
 
-  claim if result is none {
+// Lists every block, with the move that it would make if there were a good enough hole.
+fn by_urgency(ledger: Ledger) -> List<Candidate> {
+  claim every candidate in result { ledger.could_hold(candidate.block) }
+
+  var candidates = ledger.blocks.map((id, block) => Candidate {
+    move: Move { id, reason: reason_for(ledger, block) },
+    block,
+    peak_wear: peak_wear(ledger, block),
+  })
+
+  candidates.sort_by(candidate => {
+    Move { id, reason } = candidate.move
+    peak = Int(candidate.peak_wear)
+    (Int(reason), if reason is :holding_fresh_lines { peak } else { -peak }, id)
+  })
+
+  candidates
+}
+
+// The holes that a plan has yet to give out.
+type Vacancies {
+  free: Space,
+  once_released: Space?,  // It's none if nothing rests, or a planned move releases it all.
+}
+
+fn Vacancies.of(ledger: Ledger) -> Vacancies {
+  claim result.are_for(ledger)
+
+  Vacancies {
+    free: ledger.space,
+    once_released: if ledger.has_resting_lines() { ledger.space_once_released() } else { none },
+  }
+}
+
+// Sets aside the hole that a block's move would take. Returns false if the block should stay.
+fn Vacancies.reserve(edit self, ledger: Ledger, block: Block) -> Bool {
+  proved require ledger.could_hold(block), @are_for(ledger)
+
+  claim @are_for(ledger)
+
+  var advice = advise(ledger, @free, block)
+  if advice is :stay and @once_released is some(wider) {
+    advice = advise(ledger, wider, block)
+
+    // This move will release resting space, so the later ones find it free.
+    if advice is not :stay { @free = @once_released.take() else never }
+  }
+
+  if advice is :go_to(first) {
+    for line in first..first + block.line_count(ledger.options) {
+      invariant @are_for(ledger)
+
+      @free.close(line)
+      if edit @once_released is some(wider) { wider.close(line) }
+    }
+  }
+
+  advice is not :stay
+}
+
+spec fn Vacancies.are_for(self, ledger: Ledger) -> Bool {
+  is_for(@free, ledger) and if @once_released is some(wider) { is_for(wider, ledger) }
+}
+
+spec fn is_for(space: Space, ledger: Ledger) -> Bool {
+  space.endurance == ledger.options.endurance and space.wear().size == ledger.lines.size
+}
+
+// Says whether a block should move to a hole in `space`.
+pub fn advise(ledger: Ledger, space: Space, block: Block) -> Advice {
+  proved require ledger.could_hold(block), is_for(space, ledger)
+
+  claim if result is :stay {
     every line in ledger.lines_of(block) { not line.is_retired }
   }
 
-  claim if result?.first_line is some(first) {
+  claim if result is :go_to(first) {
     first + block.line_count(ledger.options) <= ledger.lines.size
   }
 
-  claim if is_index_of(space, ledger.lines) and result?.first_line is some(first_line) {
+  claim if is_index_of(space, ledger.lines) and result is :go_to(first_line) {
     is_well_placed(ledger.lines, ledger.options, Block { ..block, first_line })
   }
 
   count = block.line_count(ledger.options)
   (min_wear, max_wear) = worthwhile_wear(ledger, block)
-  match reason_for(ledger, block) {
-    :on_retired_line => Advice { first_line: none }
-    :wearing_its_lines => Advice { first_line: try space.freshest(count, max_wear) }
-    :holding_fresh_lines => Advice { first_line: try space.most_worn(count, min_wear) }
+  hole = match reason_for(ledger, block) {
+    :on_retired_line => return :go_anywhere
+    :wearing_its_lines => space.freshest(count, max_wear)
+    :holding_fresh_lines => space.most_worn(count, min_wear)
   }
+
+  if hole is some(first_line) { :go_to(first_line) } else { :stay }
 }
 
-// Whether resting space would give a block a hole that's worth moving to.
+// Whether resting space would give a block a hole that's worth moving to. `plan` finds that out by
+// searching `space_once_released`, but making that copy would be too slow for a single move. The
+// two have to agree, or the report would list a move that isn't made. advice.tests compares them.
 pub fn gains_from_release(ledger: Ledger, block: Block) -> Bool {
   proved require ledger.could_hold(block)
 

@@ -164,7 +164,8 @@ pub fn Ledger.space_once_released(self) -> Space {
 }
 
 // Whether a release would open a hole in which each line's wear is in a range. It only looks around
-// the resting lines, so it's much quicker than a search of `space_once_released`.
+// the resting lines, so it's much quicker than a search of `space_once_released`. It has to give
+// the same answer as that search (see `advice.gains_from_release`).
 pub fn Ledger.release_opens_hole(self, count: Size, min_wear: Int, max_wear: Int) -> Bool {
   claim if result { @has_resting_lines() }
 

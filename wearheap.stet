@@ -7,6 +7,8 @@ pub module
 
 must only panic explicitly
 
+part core/placement, core/proofs/wearheap, core/rewriting
+
 import ./core/advice
 import ./core/books { Books }
 import ./core/copies { Copies, Patch }
@@ -348,74 +350,6 @@ fn WearHeap.clear(self, line: Size) {
   for address in @leftovers(line) { _ = device.store(address, [0]) }
 }
 
-fn WearHeap.write_elsewhere(edit self, id: BlockId, bytes: [u8], offset: Int, bad_line: Int) {
-  proved require 0 <= bad_line < @books.ledger.lines.size
-  proved require @books.ledger.blocks.get(id) is some(block)
-    and 0 <= offset <= block.size - bytes.size
-  proved require not @books.journal.is_interrupted
-
-  claim keeps_rewrites(old @books.ledger, @books.ledger)
-  claim if fails Problem.no_space { @is_full_for_block(id) }
-  claim if fails Problem(problem) { problem is :no_space or Books.commit failed _ }
-
-  @retire(bad_line)
-  @place(id, @changed_contents(id, bytes, offset), @block(id).rewrites)
-}
-
-// What a block should hold after a write.
-fn WearHeap.changed_contents(self, id: BlockId, bytes: [u8], offset: Int) -> List<u8> {
-  proved require @books.ledger.blocks.get(id) is some(block)
-    and 0 <= offset <= block.size - bytes.size
-
-  var contents = @read(id)
-  contents[offset..offset + bytes.size].copy_from(bytes)
-  contents
-}
-
-// Puts a rolling block's new contents in its next copy, or in a new hole if one of its lines is
-// bad.
-fn WearHeap.save(edit self, id: BlockId, contents: [u8]) {
-  proved require @books.ledger.blocks.get(id) is some(block)
-    and block.rewrites is :rolling
-    and block.size == contents.size
-  proved require not @books.journal.is_interrupted
-
-  claim keeps_rewrites(old @books.ledger, @books.ledger)
-  claim if fails Problem.no_space { @is_full_for_block(id) }
-  claim if fails Problem(problem) { problem is :no_space | :journal_worn_out }
-
-  block = @block(id)
-  if not @books.ledger.lines_of(block).any(line => line.is_retired) {
-    bad_line = @write_patches(@copies_of(block).patches_for(contents)) else return
-    @retire(bad_line)
-  }
-
-  @place(id, contents, :rolling)
-}
-
-// Returns the line that stopped them, if any did.
-fn WearHeap.write_patches(edit self, patches: [Patch]) -> Size? {
-  proved require not @books.journal.is_interrupted
-  proved require every patch in patches {
-    patch.address + patch.bytes.size <= @books.journal.ring.start
-  }
-
-  claim only_charged(old @books.ledger, @books.ledger)
-  claim if succeeds { not @books.journal.is_interrupted }
-  claim if succeeds and result is some(line) { line < @books.ledger.lines.size }
-  claim if fails Problem(problem) { problem is :journal_worn_out }
-
-  for patch in patches {
-    invariant only_charged(old @books.ledger, @books.ledger) and not @books.journal.is_interrupted
-    invariant @meter.line_count() == @books.ledger.lines.size
-
-    outcome = @meter.write(edit @books, patch.address, patch.bytes, is_rolling: true)
-    if outcome is :spent(line) | :stuck(line) { return line }
-  }
-
-  none
-}
-
 fn WearHeap.block(self, id: BlockId) -> Block {
   @books.check_current()
   @books.ledger.blocks.get(id) else fail Problem.unknown_block
@@ -456,199 +390,4 @@ fn WearHeap.address_in(self, block: Block, offset: Int, size: Size) -> Size {
 
   if not 0 <= offset <= block.size - size { fail Problem.out_of_range }
   @value_address(block) + offset
-}
-
-// Puts a block in a new hole. If the id is in use, its old lines are kept until that has worked.
-fn WearHeap.place(edit self, id: BlockId, contents: [u8], rewrites: Rewrites) {
-  proved require not @books.journal.is_interrupted
-
-  claim if fails Problem.no_space { @is_full_for(contents.size, rewrites) }
-  claim if fails { identical(@books.ledger.blocks, old @books.ledger.blocks) }
-  claim if succeeds { @has_block(id, contents.size, rewrites) }
-  claim every other: BlockId {
-    other == id or @books.ledger.blocks.get(other) == (old @books.ledger.blocks).get(other)
-  }
-
-  claim if fails Problem(problem) {
-    problem is :no_space or contents.is_empty() or Books.commit failed _
-  }
-
-  claim if succeeds {
-    last WearHeap.try_hole(_, id, block, _) returned true and @books.ledger.blocks.get(id) == block
-  }
-
-  if contents.is_empty() { fail Problem.empty_block }
-  loop {
-    invariant @is_unmoved_since(old self) and not @books.journal.is_interrupted
-    decreases (unretired(@books.ledger.lines), Int(@books.ledger.has_resting_lines()))
-
-    if @books.ledger.hole_for(contents.size, rewrites) is some(first_line) {
-      if @try_hole(id, Block { first_line, size: contents.size, rewrites }, contents) { return }
-    } else if @books.ledger.has_resting_lines() {
-      @release()
-    } else {
-      fail Problem.no_space
-    }
-  }
-}
-
-// Ends every rest.
-fn WearHeap.release(edit self) {
-  proved require not @books.journal.is_interrupted
-
-  claim @is_unmoved_since(old self)
-  claim unretired(@books.ledger.lines) <= unretired(old @books.ledger.lines)
-  claim if succeeds {
-    not @books.ledger.has_resting_lines() and not @books.journal.is_interrupted
-  }
-
-  claim if fails Problem(problem) { problem is :journal_worn_out and Books.commit failed _ }
-
-  @books.commit(:release)
-  proof each_line_follows(old @books.ledger, @books.ledger, :release)
-  proof retiring_uses_up_lines(old @books.ledger.lines, @books.ledger.lines)
-  prove every line in @books.ledger.lines { line.usage is not :resting(_) }
-}
-
-// Returns false if one of the hole's lines turned out to be bad, and has been retired.
-fn WearHeap.try_hole(edit self, id: BlockId, block: Block, contents: [u8]) -> Bool {
-  // This holds before any byte is written to the hole.
-  proved require is_well_placed(@books.ledger.lines, @books.ledger.options, block)
-  proved require contents.size == block.size, not @books.journal.is_interrupted
-
-  claim if succeeds { not @books.journal.is_interrupted }
-  claim if succeeds and not result {
-    unretired(@books.ledger.lines) < unretired(old @books.ledger.lines)
-  }
-
-  claim if succeeds and result {
-    are_blocks_after(:place(id, block), old @books.ledger.blocks, @books.ledger.blocks)
-  } else {
-    identical(@books.ledger.blocks, old @books.ledger.blocks)
-  }
-
-  claim if fails Problem(problem) { problem is :journal_worn_out }
-  claim if fails Problem(_) { Books.commit failed _ }
-
-  outcome = @fill(block, contents)
-
-  change: Change = match outcome {
-    :written => :place(id, block)
-    :spent(line) | :stuck(line) => :retire(line)
-  }
-
-  spec charged = @books.ledger
-  prove if change is :retire(line) { block.first_line <= line < block.end(charged.options) }
-
-  // allow(slow-guard): The check only reads the block's own lines.
-  @books.commit(change)
-  proof each_line_follows(charged, @books.ledger, change)
-  prove if change is :retire(line) {
-    @books.ledger.lines[line].is_retired and not (old @books.ledger.lines)[line].is_retired
-  }
-
-  proof retiring_uses_up_lines(old @books.ledger.lines, @books.ledger.lines)
-  outcome is :written
-}
-
-// Writes a block's first contents to its hole.
-fn WearHeap.fill(edit self, block: Block, contents: [u8]) -> meter.WriteOutcome {
-  proved require @books.ledger.could_hold(block), contents.size == block.size
-  proved require not @books.journal.is_interrupted
-
-  claim only_charged(old @books.ledger, @books.ledger)
-  claim if succeeds { not @books.journal.is_interrupted }
-  claim if succeeds and result is :spent(line) | :stuck(line) {
-    block.first_line <= line < block.end(@books.ledger.options)
-  }
-
-  claim if fails Problem(problem) { problem is :journal_worn_out }
-  claim if fails Problem(_) { Books.commit failed _ }
-
-  address = @address_of(block)
-  if block.rewrites is not :rolling { return @meter.write(edit @books, address, contents) }
-  @meter.write(edit @books, address, @copies_of(block).first_bytes(contents))
-}
-
-// The rest of this file is only for claims.
-
-spec fn WearHeap.has_block(self, id: BlockId, size: Size, rewrites: Rewrites) -> Bool {
-  @books.ledger.blocks.get(id) is some(block) and block.size == size and block.rewrites == rewrites
-}
-
-spec fn WearHeap.is_full_for(self, size: Size, rewrites: Rewrites) -> Bool {
-  is_full(@books.ledger.lines, @books.ledger.options.lines_for(room_for(size, rewrites)))
-}
-
-spec fn WearHeap.is_full_for_block(self, id: BlockId) -> Bool {
-  @books.ledger.blocks.get(id) is some(block) and @is_full_for(block.size, block.rewrites)
-}
-
-spec fn WearHeap.is_on_retired_line(self, id: BlockId) -> Bool {
-  @books.ledger.blocks.get(id) is some(block)
-    and any line in @books.ledger.lines_of(block) { line.is_retired }
-}
-
-spec fn WearHeap.start_of(self, id: BlockId) -> Int {
-  (@books.ledger.blocks.get(id)?.first_line else 0) * @books.ledger.options.line_size
-}
-
-spec fn WearHeap.found_change(self, id: BlockId, offset: Int, bytes: [u8]) -> Bool {
-  @books.ledger.blocks.get(id) is some(block)
-    and if block.rewrites is :rolling {
-      any Copies.current_address(copies) returned address {
-        copies == @copies_of(block) and device.found_a_difference(address + offset, bytes)
-      }
-    } else {
-      device.found_a_difference(@start_of(id) + offset, bytes)
-    }
-}
-
-spec fn WearHeap.is_replaced_by(self, id: BlockId, contents: [u8]) -> Bool {
-  @books.ledger.blocks.get(id)?.size != contents.size or @found_change(id, 0, contents)
-}
-
-// No block's contents or tags are at this address. A rolling block's contents are in the copy that
-// its tags were last found to pick.
-spec fn WearHeap.is_leftover(self, address: Int) -> Bool {
-  every id, block in @books.ledger.blocks {
-    if block.rewrites is :rolling {
-      copies = @copies_of(block)
-      if copies.start <= address < copies.end() {
-        not copies.has_tag_at(address)
-          and last Copies.current_address(copies) returned start
-          and not start <= address < start + block.size
-      }
-    } else {
-      not @start_of(id) <= address < @start_of(id) + block.size
-    }
-  }
-}
-
-spec fn WearHeap.is_untouched_since(self, before: WearHeap) -> Bool {
-  identical(@books, before.books) and @meter.has_credit_of(before.meter)
-}
-
-spec fn WearHeap.is_unmoved_since(self, before: WearHeap) -> Bool {
-  @books.ledger.options == before.books.ledger.options
-    and identical(@books.ledger.blocks, before.books.ledger.blocks)
-    and only_aged(before.books.ledger.lines, @books.ledger.lines)
-}
-
-spec fn avoids_retired(before: ledger.Ledger, after: ledger.Ledger) -> Bool {
-  every id, block in after.blocks {
-    before.blocks.get(id) == block or every index in block.first_line..block.end(after.options) {
-      not after.lines[index].is_retired
-    }
-  }
-}
-
-spec fn keeps_rewrites(before: ledger.Ledger, after: ledger.Ledger) -> Bool {
-  every id, block in after.blocks {
-    if before.blocks.get(id) is some(earlier) { block.rewrites == earlier.rewrites }
-  }
-}
-
-spec fn places_nothing(before: ledger.Ledger, after: ledger.Ledger) -> Bool {
-  every id, block in after.blocks { before.blocks.get(id) == block }
 }

@@ -11,7 +11,7 @@ part core/placement, core/proofs/wearheap, core/rewriting
 
 import ./core/advice
 import ./core/books { Books }
-import ./core/copies { Copies, Patch }
+import ./core/copies { Copies }
 import ./core/device
 import ./core/ledger { Change, are_blocks_after, room_for }
 import ./core/meter { Meter, are_rising_below, only_charged }
@@ -20,6 +20,7 @@ import ./core/problem
 import ./core/report
 import ./core/rules { is_full, is_well_placed, only_aged, retiring_uses_up_lines, unretired }
 import ./core/state { each_line_follows }
+import ./core/storage { Storage, copies_of }
 import ./memory { Memory, PowerLost }
 
 pub type Block = ledger.Block
@@ -108,7 +109,7 @@ pub fn WearHeap.read(self, id: BlockId) -> List<u8> fails Problem uses Memory {
   claim Memory.write never called
 
   block = @block(id)
-  device.load(@value_address(block), block.size)
+  device.load(Storage.of(@books, block).value_address(), block.size)
 }
 
 // Fills `out` from a part of a block.
@@ -116,7 +117,7 @@ pub fn WearHeap.read_into(self, id: BlockId, edit out: [u8], offset: Int = 0) fa
     uses Memory {
   claim Memory.write never called
 
-  device.load_into(@address_in(@block(id), offset, out.size), edit out)
+  device.load_into(Storage.of(@books, @block(id)).address_in(offset, out.size), edit out)
 }
 
 // Changes a block, or a part of it, in place. Only the bytes that differ are written, and a power
@@ -133,21 +134,25 @@ pub fn WearHeap.write(edit self, id: BlockId, bytes: [u8], offset: Int = 0)
 
   // Unless it finds a byte to change, it writes nothing and records no wear. `Meter.write` claims
   // the first of those for the bytes that it's given.
-  claim never uses Memory.write except [Meter.write, WearHeap.write_elsewhere, WearHeap.save]
+  claim never uses Memory.write except [
+    Meter.write,
+    WearHeap.write_elsewhere,
+    WearHeap.write_atomically,
+  ]
   claim before Meter.write(_, _, at, given, _) {
     (old self).found_change(id, offset, bytes)
       or ((old self).start_of(id) == at - offset and given == bytes)
   }
 
   claim before WearHeap.write_elsewhere { (old self).found_change(id, offset, bytes) }
-  claim before WearHeap.save { (old self).found_change(id, offset, bytes) }
+  claim before WearHeap.write_atomically { (old self).found_change(id, offset, bytes) }
   claim (old self).found_change(id, offset, bytes) or @is_untouched_since(old self)
 
   block = @block(id)
-  address = @address_in(block, offset, bytes.size)
+  address = Storage.of(@books, block).address_in(offset, bytes.size)
   if block.rewrites is :rolling {
-    if not device.holds(address, bytes) { @save(id, @changed_contents(id, bytes, offset)) }
-    return
+    if device.holds(address, bytes) { return }
+    return @write_atomically(id, block, @changed_contents(id, bytes, offset))
   }
 
   match @meter.write(edit @books, address, bytes) {
@@ -171,18 +176,14 @@ pub fn WearHeap.replace(edit self, id: BlockId, contents: [u8]) fails PowerLost 
   }
 
   // Given the contents that the block has, it writes nothing and records no wear.
-  claim never uses Memory.write except [WearHeap.place, WearHeap.save]
-  claim never uses Books.commit except [WearHeap.place, WearHeap.save]
-  claim before WearHeap.place { (old self).is_replaced_by(id, contents) }
-  claim before WearHeap.save { (old self).is_replaced_by(id, contents) }
+  claim never uses Memory.write except [WearHeap.write_atomically]
+  claim never uses Books.commit except [WearHeap.write_atomically]
+  claim before WearHeap.write_atomically { (old self).is_replaced_by(id, contents) }
 
   block = @block(id)
-  if contents.size == block.size and device.holds(@value_address(block), contents) { return }
-  if contents.size == block.size and block.rewrites is :rolling {
-    @save(id, contents)
-  } else {
-    @place(id, contents, block.rewrites)
-  }
+  is_unchanged = contents.size == block.size
+    and device.holds(Storage.of(@books, block).value_address(), contents)
+  if not is_unchanged { @write_atomically(id, block, contents) }
 }
 
 // Stops a line from ever being allocated again, or written by anything but `wipe`. A block that's
@@ -316,7 +317,7 @@ fn WearHeap.leftovers(self, line: Size) -> List<Size> {
   claim if @books.ledger.lines[line].usage is :held(id)
       and @books.ledger.blocks.get(id) is some(block)
       and block.rewrites is :rolling {
-    any Copies.current_address(copies) returned _ { copies == @copies_of(block) }
+    any Copies.current_address(copies) returned _ { copies == copies_of(@books, block) }
   }
 
   line_size = @books.ledger.options.line_size
@@ -330,14 +331,9 @@ fn WearHeap.leftovers(self, line: Size) -> List<Size> {
   }
 
   :held(id) = @books.ledger.lines[line].usage else return found
-  block = @books.ledger.blocks[id]
-  start = @value_address(block)
-  found.retain(address => not start <= address < start + block.size)
-  if block.rewrites is :rolling {
-    copies = @copies_of(block)
-    found.retain(address => not copies.has_tag_at(address))
-  }
-
+  kept = Storage.of(@books, @books.ledger.blocks[id])
+  start = kept.value_address()
+  found.retain(address => not start <= address < start + kept.size and not kept.has_tag_at(address))
   found
 }
 
@@ -353,41 +349,4 @@ fn WearHeap.clear(self, line: Size) {
 fn WearHeap.block(self, id: BlockId) -> Block {
   @books.check_current()
   @books.ledger.blocks.get(id) else fail Problem.unknown_block
-}
-
-fn WearHeap.address_of(self, block: Block) -> Size {
-  proved require @books.ledger.could_hold(block)
-
-  claim result == block.first_line * @books.ledger.options.line_size
-  claim result + block.size <= @books.journal.ring.start
-
-  block.first_line * @books.ledger.options.line_size
-}
-
-fn WearHeap.copies_of(self, block: Block) -> Copies {
-  proved require @books.ledger.could_hold(block), block.rewrites is :rolling
-
-  claim result.start == @address_of(block) and result.size == block.size
-  claim result.end()
-    <= block.end(@books.ledger.options) * @books.ledger.options.line_size
-    <= @books.journal.ring.start
-
-  options = @books.ledger.options
-  Copies.new(@address_of(block), block.size, room: block.line_count(options) * options.line_size)
-}
-
-// Where a block's bytes are now.
-fn WearHeap.value_address(self, block: Block) -> Size {
-  proved require @books.ledger.could_hold(block)
-
-  claim result + block.size <= @books.journal.ring.start
-
-  if block.rewrites is :rolling { @copies_of(block).current_address() } else { @address_of(block) }
-}
-
-fn WearHeap.address_in(self, block: Block, offset: Int, size: Size) -> Size {
-  proved require @books.ledger.could_hold(block)
-
-  if not 0 <= offset <= block.size - size { fail Problem.out_of_range }
-  @value_address(block) + offset
 }

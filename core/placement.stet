@@ -74,7 +74,7 @@ fn WearHeap.try_hole(edit self, id: BlockId, block: Block, contents: [u8]) -> Bo
   claim if fails Problem(problem) { problem is :journal_worn_out }
   claim if fails Problem(_) { Books.commit failed _ }
 
-  outcome = @fill(block, contents)
+  outcome = storage.fill(edit @meter, edit @books, block, contents)
 
   change: Change = match outcome {
     :written => :place(id, block)
@@ -93,23 +93,4 @@ fn WearHeap.try_hole(edit self, id: BlockId, block: Block, contents: [u8]) -> Bo
 
   proof retiring_uses_up_lines(old @books.ledger.lines, @books.ledger.lines)
   outcome is :written
-}
-
-// Writes a block's first contents to its hole.
-fn WearHeap.fill(edit self, block: Block, contents: [u8]) -> meter.WriteOutcome {
-  proved require @books.ledger.could_hold(block), contents.size == block.size
-  proved require not @books.journal.is_interrupted
-
-  claim only_charged(old @books.ledger, @books.ledger)
-  claim if succeeds { not @books.journal.is_interrupted }
-  claim if succeeds and result is :spent(line) | :stuck(line) {
-    block.first_line <= line < block.end(@books.ledger.options)
-  }
-
-  claim if fails Problem(problem) { problem is :journal_worn_out }
-  claim if fails Problem(_) { Books.commit failed _ }
-
-  address = @address_of(block)
-  if block.rewrites is not :rolling { return @meter.write(edit @books, address, contents) }
-  @meter.write(edit @books, address, @copies_of(block).first_bytes(contents))
 }

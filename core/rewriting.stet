@@ -2,6 +2,7 @@
 
 part of wearheap
 
+// Retires the line that stopped a write in place, and moves the block with that write made.
 fn WearHeap.write_elsewhere(edit self, id: BlockId, bytes: [u8], offset: Int, bad_line: Int) {
   proved require 0 <= bad_line < @books.ledger.lines.size
   proved require @books.ledger.blocks.get(id) is some(block)
@@ -26,46 +27,26 @@ fn WearHeap.changed_contents(self, id: BlockId, bytes: [u8], offset: Int) -> Lis
   contents
 }
 
-// Puts a rolling block's new contents in its next copy, or in a new hole if one of its lines is
-// bad.
-fn WearHeap.save(edit self, id: BlockId, contents: [u8]) {
-  proved require @books.ledger.blocks.get(id) is some(block)
-    and block.rewrites is :rolling
-    and block.size == contents.size
-  proved require not @books.journal.is_interrupted
+// Gives a block new contents that a power cut can't tear. They go in its next copy if it has one of
+// their size and none of its lines is bad, and otherwise in a new hole.
+fn WearHeap.write_atomically(edit self, id: BlockId, block: Block, contents: [u8]) {
+  proved require @books.ledger.blocks.get(id) == block, not @books.journal.is_interrupted
 
   claim keeps_rewrites(old @books.ledger, @books.ledger)
-  claim if fails Problem.no_space { @is_full_for_block(id) }
-  claim if fails Problem(problem) { problem is :no_space | :journal_worn_out }
+  claim if fails Problem.no_space {
+    @books.ledger.blocks.get(id) == block and @is_full_for(contents.size, block.rewrites)
+  }
 
-  block = @block(id)
-  if not @books.ledger.lines_of(block).any(line => line.is_retired) {
-    bad_line = @write_patches(@copies_of(block).patches_for(contents)) else return
+  claim if fails Problem(problem) {
+    problem is :no_space | :journal_worn_out or contents.is_empty()
+  }
+
+  if Storage.of(@books, block).copies is some(copies)
+      and copies.size == contents.size
+      and not @books.ledger.lines_of(block).any(line => line.is_retired) {
+    bad_line = storage.save(edit @meter, edit @books, copies, contents) else return
     @retire(bad_line)
   }
 
-  @place(id, contents, :rolling)
-}
-
-// Returns the line that stopped them, if any did.
-fn WearHeap.write_patches(edit self, patches: [Patch]) -> Size? {
-  proved require not @books.journal.is_interrupted
-  proved require every patch in patches {
-    patch.address + patch.bytes.size <= @books.journal.ring.start
-  }
-
-  claim only_charged(old @books.ledger, @books.ledger)
-  claim if succeeds { not @books.journal.is_interrupted }
-  claim if succeeds and result is some(line) { line < @books.ledger.lines.size }
-  claim if fails Problem(problem) { problem is :journal_worn_out }
-
-  for patch in patches {
-    invariant only_charged(old @books.ledger, @books.ledger) and not @books.journal.is_interrupted
-    invariant @meter.line_count() == @books.ledger.lines.size
-
-    outcome = @meter.write(edit @books, patch.address, patch.bytes, is_rolling: true)
-    if outcome is :spent(line) | :stuck(line) { return line }
-  }
-
-  none
+  @place(id, contents, block.rewrites)
 }

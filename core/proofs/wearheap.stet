@@ -27,7 +27,7 @@ spec fn WearHeap.found_change(self, id: BlockId, offset: Int, bytes: [u8]) -> Bo
   @books.ledger.blocks.get(id) is some(block)
     and if block.rewrites is :rolling {
       any Copies.current_address(copies) returned address {
-        copies == @copies_of(block) and device.found_a_difference(address + offset, bytes)
+        copies == copies_of(@books, block) and device.found_a_difference(address + offset, bytes)
       }
     } else {
       device.found_a_difference(@start_of(id) + offset, bytes)
@@ -43,7 +43,7 @@ spec fn WearHeap.is_replaced_by(self, id: BlockId, contents: [u8]) -> Bool {
 spec fn WearHeap.is_leftover(self, address: Int) -> Bool {
   every id, block in @books.ledger.blocks {
     if block.rewrites is :rolling {
-      copies = @copies_of(block)
+      copies = copies_of(@books, block)
       if copies.start <= address < copies.end() {
         not copies.has_tag_at(address)
           and last Copies.current_address(copies) returned start

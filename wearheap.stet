@@ -14,7 +14,8 @@ import ./core/books { Books }
 import ./core/copies { Copies }
 import ./core/device
 import ./core/ledger { Change, are_blocks_after, room_for }
-import ./core/meter { Meter, are_rising_below, only_charged }
+import ./core/leftovers
+import ./core/meter { Meter }
 import ./core/options
 import ./core/problem
 import ./core/report
@@ -255,95 +256,29 @@ pub fn WearHeap.wipe(edit self) -> List<Size> fails PowerLost | Problem uses Mem
   claim if fails Problem(problem) { problem is :needs_reopening | :journal_worn_out }
 
   // Apart from its bookkeeping, it only writes zeros over leftovers.
-  claim never uses Memory.write except [WearHeap.clear, Books.commit]
+  claim never uses Memory.write except [leftovers.clear, Books.commit]
 
   // The answer is what's read back once all of the clearing is done.
-  claim before WearHeap.clear { WearHeap.lines_with_leftovers.calls.size == 1 }
-  claim if succeeds { WearHeap.lines_with_leftovers.calls.size == 2 }
-  claim if succeeds {
-    last WearHeap.lines_with_leftovers returned lines and lines == result
-  }
+  claim before leftovers.clear { leftovers.find_lines.calls.size == 1 }
+  claim if succeeds { leftovers.find_lines.calls.size == 2 }
+  claim if succeeds { last leftovers.find_lines returned lines and lines == result }
 
   claim if succeeds {
     every line in result { @books.ledger.lines.get(line)?.is_retired == true }
   }
 
   @books.check_current()
-  paid = @meter.pay_for_wipe(edit @books, @lines_with_leftovers())
+  paid = @meter.pay_for_wipe(edit @books, leftovers.find_lines(@books))
   for done, line in paid {
     invariant every later in done..paid.size { @meter.has_credit(paid[later]) }
 
     @meter.spend(line)
-    @clear(line)
+    leftovers.clear(@books, line)
   }
 
-  uncleared = @lines_with_leftovers()
+  uncleared = leftovers.find_lines(@books)
   for line in uncleared { @retire(line) }
   uncleared
-}
-
-fn WearHeap.lines_with_leftovers(self) -> List<Size> {
-  claim are_rising_below(result, @books.ledger.lines.size)
-  claim every line in 0..@books.ledger.lines.size {
-    any WearHeap.leftovers(_, searched) returned found {
-      searched == line and result.has(line) == not found.is_empty()
-    }
-  }
-
-  var lines = List<Size>()
-  for line in 0..@books.ledger.lines.size {
-    if not @leftovers(line).is_empty() { lines.push(line) }
-  }
-
-  lines
-}
-
-// The addresses of a line's leftovers that aren't zero.
-fn WearHeap.leftovers(self, line: Size) -> List<Size> {
-  proved require line < @books.ledger.lines.size
-
-  spec from = line * @books.ledger.options.line_size
-  spec to = from + @books.ledger.options.line_size
-
-  claim every address in result {
-    from <= address < to and @is_leftover(address) and device.found_a_difference(address, [0])
-  }
-
-  claim every address in from..to {
-    not @is_leftover(address) or result.has(address) or Memory.read(address) returned 0
-  }
-
-  // Without this, `is_leftover` would let off all of a rolling block's copies.
-  claim if @books.ledger.lines[line].usage is :held(id)
-      and @books.ledger.blocks.get(id) is some(block)
-      and block.rewrites is :rolling {
-    any Copies.current_address(copies) returned _ { copies == copies_of(@books, block) }
-  }
-
-  line_size = @books.ledger.options.line_size
-  var found = device.find_nonzero(line * line_size, line_size)
-
-  // Only the block that holds the line reaches into it.
-  prove every other, block in @books.ledger.blocks {
-    @books.ledger.lines[line].usage == :held(other)
-      or to <= @start_of(other)
-      or block.end(@books.ledger.options) * line_size <= from
-  }
-
-  :held(id) = @books.ledger.lines[line].usage else return found
-  kept = Storage.of(@books, @books.ledger.blocks[id])
-  start = kept.value_address()
-  found.retain(address => not start <= address < start + kept.size and not kept.has_tag_at(address))
-  found
-}
-
-// It goes on past a stuck byte, so that as little as possible is left of a secret.
-fn WearHeap.clear(self, line: Size) {
-  proved require line < @books.ledger.lines.size
-
-  claim before Memory.write(at, value) { value == 0 and @is_leftover(at) }
-
-  for address in @leftovers(line) { _ = device.store(address, [0]) }
 }
 
 fn WearHeap.block(self, id: BlockId) -> Block {

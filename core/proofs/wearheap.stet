@@ -38,23 +38,6 @@ spec fn WearHeap.is_replaced_by(self, id: BlockId, contents: [u8]) -> Bool {
   @books.ledger.blocks.get(id)?.size != contents.size or @found_change(id, 0, contents)
 }
 
-// No block's contents or tags are at this address. A rolling block's contents are in the copy that
-// its tags were last found to pick.
-spec fn WearHeap.is_leftover(self, address: Int) -> Bool {
-  every id, block in @books.ledger.blocks {
-    if block.rewrites is :rolling {
-      copies = copies_of(@books, block)
-      if copies.start <= address < copies.end() {
-        not copies.has_tag_at(address)
-          and last Copies.current_address(copies) returned start
-          and not start <= address < start + block.size
-      }
-    } else {
-      not @start_of(id) <= address < @start_of(id) + block.size
-    }
-  }
-}
-
 spec fn WearHeap.is_untouched_since(self, before: WearHeap) -> Bool {
   identical(@books, before.books) and @meter.has_credit_of(before.meter)
 }

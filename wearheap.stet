@@ -268,14 +268,7 @@ pub fn WearHeap.wipe(edit self) -> List<Size> fails PowerLost | Problem uses Mem
   }
 
   @books.check_current()
-  paid = @meter.pay_for_wipe(edit @books, leftovers.find_lines(@books))
-  for done, line in paid {
-    invariant every later in done..paid.size { @meter.has_credit(paid[later]) }
-
-    @meter.spend(line)
-    leftovers.clear(@books, line)
-  }
-
+  @meter.wipe(edit @books, leftovers.find_lines(@books))
   uncleared = leftovers.find_lines(@books)
   for line in uncleared { @retire(line) }
   uncleared

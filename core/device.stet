@@ -28,11 +28,22 @@ pub fn holds(address: Size, bytes: [u8]) -> Bool {
   claim result or found_a_difference(address, bytes)
   claim if result { found_all(address, bytes) }
 
-  for index, byte in bytes {
-    if Memory.read(address + index) != byte { return false }
+  first_difference(address, bytes) is none
+}
+
+// The index of the first of `bytes` that the memory doesn't hold.
+pub fn first_difference(address: Size, bytes: [u8]) -> Size? {
+  claim if result is some(index) {
+    index < bytes.size and found_a_difference(address, bytes)
+  } else {
+    found_all(address, bytes)
   }
 
-  true
+  for index, byte in bytes {
+    if Memory.read(address + index) != byte { return index }
+  }
+
+  none
 }
 
 // Returns the addresses of the bytes in a run that aren't zero.

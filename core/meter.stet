@@ -16,6 +16,7 @@ import ../memory { Memory }
 import ./books { Books }
 import ./device { found_a_difference }
 import ./ledger { Charge, Ledger }
+import ./leftovers
 import ./options { LineSize, WearStep }
 import ./problem { Problem }
 import ./rules { only_aged }
@@ -24,22 +25,20 @@ import ./state { each_line_follows }
 type Account {
   credit: u16 = 0,
   next_advance: WearStep = 1,
-  unused: u16 = 0,  // The bytes at the line's end that a paid round has yet to reach.
+  left_in_round: u16 = 0,  // The bytes at the line's end that a paid round has yet to reach.
 }
 
 pub type Meter {
   accounts: List<Account>,
-  changed: List<Size> = [],  // The lines that the write in hand changes, and has to pay for.
+  changed: List<Size> = [],  // Kept to save an allocation for each write.
 }
+
+data Write { address: Size, bytes: [u8], line_size: LineSize, is_rolling: Bool }
 
 // Each has the line at fault. After `spent` nothing was written, and after `stuck` a part was.
 pub type WriteOutcome = written | spent(Size) | stuck(Size)
 
 pub spec fn Meter.line_count(self) -> Int { @accounts.size }
-
-pub spec fn Meter.has_credit(self, line: Size) -> Bool {
-  line < @accounts.size and @accounts[line].credit > 0
-}
 
 pub spec fn Meter.has_credit_of(self, other: Meter) -> Bool { @accounts == other.accounts }
 
@@ -47,6 +46,7 @@ pub fn Meter.new(line_count: Size) -> Meter {
   Meter { accounts: List.filled(line_count, Account {}) }
 }
 
+// Writes the bytes that differ, once each line that they change has been paid for.
 pub fn Meter.write(
   edit self,
   edit books: Books,
@@ -73,128 +73,119 @@ pub fn Meter.write(
   claim if succeeds { not books.journal.is_interrupted }
   claim @accounts.size == old @accounts.size
 
-  line_size = books.ledger.options.line_size
-  @find_changed_lines(line_size, address, bytes)
-  first = @changed.first() else return :written
-
-  // The later lines are written from their start, so only this one can be partway through a round.
-  is_paid = is_rolling
-    and not books.ledger.lines[first].is_retired
-    and (first + 1) * line_size - address <= @accounts[first].unused
-  if is_paid { _ = @changed.remove(0) }
-  for done, line in @changed {
-    invariant every earlier in 0..done { can_pay(@accounts, books.ledger, @changed[earlier]) }
-
-    if is_spent(@accounts[line], books.ledger, line) { return :spent(line) }
-  }
-
-  @pay_for_changed_lines(edit books)
-  if is_paid and not @store_in(first, line_size, address, bytes, is_rolling) {
-    return :stuck(first)
-  }
-
-  for done in 0..@changed.size {
-    invariant @accounts.size == old @accounts.size
-    invariant every later in done..@changed.size { @has_credit(@changed[later]) }
-
-    line = @changed[done]
-    @spend(line)
-    if not @store_in(line, line_size, address, bytes, is_rolling) { return :stuck(line) }
-  }
-
-  :written
+  write = Write { address, bytes, line_size: books.ledger.options.line_size, is_rolling }
+  write.find_changed_lines(edit @changed)
+  if @changed.is_empty() { return :written }
+  if write.first_spent(@changed, @accounts, books.ledger) is some(line) { return :spent(line) }
+  unpaid = @changed.filter(line => not write.is_paid_on(line, @accounts[line]))
+  if not unpaid.is_empty() { pay_for(unpaid, edit @accounts, edit books) }
+  write.store_lines(@changed, edit @accounts)
 }
 
-// Writes the part of `bytes` that lies in a line, and returns false if a byte was stuck.
-inline fn Meter.store_in(
-  edit self,
-  line: Size,
-  line_size: LineSize,
-  address: Size,
-  bytes: [u8],
-  is_rolling: Bool,
-) -> Bool {
-  proved require line < @accounts.size
-  proved require address + bytes.size <= @accounts.size * line_size <= 1 << 56
-  proved require touches(line, line_size, address, bytes.size)
-
-  claim @accounts.size == old @accounts.size
-  claim every other in 0..@accounts.size {
-    @accounts[other].credit == (old @accounts)[other].credit
-  }
-
-  if is_rolling {
-    @accounts[line].unused = bytes_after(address + bytes.size, line, line_size)
-  }
-
-  from = max(line * line_size - address, 0)
-  to = min((line + 1) * line_size - address, bytes.size)
-  device.store(address + from, bytes[from..to]) is :stored
-}
-
-// Uses up one write's credit. The caller may then write each of the line's bytes once.
-pub fn Meter.spend(edit self, line: Size) {
-  proved require @has_credit(line)
-
-  claim @accounts.size == old @accounts.size
-  claim every other: Size {
-    other == line or @has_credit(other) == (old self).has_credit(other)
-  }
-
-  @accounts[line].credit -= 1
-  @accounts[line].unused = 0
-}
-
-// Pays for one write to each of these lines, even a retired one, and returns those that had a write
-// left. Each of those has credit to spend.
-pub fn Meter.pay_for_wipe(edit self, edit books: Books, lines: [Size]) -> List<Size> {
+// Pays for one write to each of these lines, even a retired one, and then clears their leftovers. A
+// line that has no write left is passed over.
+pub fn Meter.wipe(edit self, edit books: Books, lines: [Size]) {
   proved require @line_count() == books.ledger.lines.size, not books.journal.is_interrupted
   proved require are_rising_below(lines, @line_count())
 
   claim only_charged(old books.ledger, books.ledger) and @accounts.size == old @accounts.size
   claim if succeeds { not books.journal.is_interrupted }
-  claim if succeeds { are_rising_below(result, @line_count()) }
-  claim if succeeds {
-    every line in result { @has_credit(line) }
-  }
-
   claim if fails Problem(problem) { problem is :journal_worn_out }
 
-  @changed = lines.filter(line => has_write_left(@accounts[line], books.ledger, line))
-  @pay_for_changed_lines(edit books)
-  @changed
-}
+  writable = lines.filter(line => has_write_left(@accounts[line], books.ledger, line))
+  pay_for(writable, edit @accounts, edit books)
+  for done, line in writable {
+    invariant @accounts.size == old @accounts.size
+    invariant every later in done..writable.size { @accounts[writable[later]].credit > 0 }
 
-fn Meter.find_changed_lines(edit self, line_size: LineSize, address: Size, bytes: [u8]) {
-  proved require address + bytes.size <= @accounts.size * line_size <= 1 << 56
-
-  claim are_rising_below(@changed, @accounts.size)
-  claim every line in @changed { touches(line, line_size, address, bytes.size) }
-  claim @changed.is_empty() or found_a_difference(address, bytes)
-
-  @changed.clear()
-  var line = address / line_size, from = 0
-  while from < bytes.size {
-    decreases bytes.size - from
-
-    to = min(bytes.size, (line + 1) * line_size - address)
-    if not device.holds(address + from, bytes[from..to]) { @changed.push(line) }
-    from = to
-    line += 1
+    @accounts[line].spend()
+    leftovers.clear(books, line)
   }
 }
 
-// How many of a line's bytes lie past a write that ends in it or after it.
-fn bytes_after(end: Size, line: Size, line_size: LineSize) -> u16 {
-  proved require line * line_size < end
+inline fn Write.find_changed_lines(self, edit lines: List<Size>) {
+  proved require @address + @bytes.size <= 1 << 56
 
-  u16(max((line + 1) * line_size - end, 0))
+  claim are_rising(lines) and every line in lines { @touches(line) }
+  claim lines.is_empty() or found_a_difference(@address, @bytes)
+
+  lines.clear()
+  var from = 0
+  while from < @bytes.size {
+    invariant are_rising(lines)
+    invariant every line in lines {
+      @touches(line) and (line + 1) * @line_size <= @address + from
+    }
+
+    decreases @bytes.size - from
+
+    index = device.first_difference(@address + from, @bytes[from..]) else return
+    line = (@address + from + index) / @line_size
+    lines.push(line)
+    from = @end_of(line)
+  }
 }
 
-fn is_spent(account: Account, ledger: Ledger, line: Size) -> Bool {
-  require line < ledger.lines.size
+// The first of these lines that can't take the write.
+inline fn Write.first_spent(self, lines: [Size], accounts: [Account], ledger: Ledger) -> Size? {
+  proved require accounts.size == ledger.lines.size, are_rising_below(lines, accounts.size)
+  proved require @address + @bytes.size <= 1 << 56, every line in lines { @touches(line) }
 
-  ledger.lines[line].is_retired or not has_write_left(account, ledger, line)
+  claim if result is some(line) { lines.has(line) }
+  claim if result is none {
+    every line in lines {
+      can_pay(accounts, ledger, line) or @is_paid_on(line, accounts[line])
+    }
+  }
+
+  for line in lines {
+    if ledger.lines[line].is_retired { return line }
+    if not @is_paid_on(line, accounts[line]) and ledger.writes_left(line) == 0 { return line }
+  }
+
+  none
+}
+
+// Makes the write, a line at a time.
+inline fn Write.store_lines(self, lines: [Size], edit accounts: [Account]) -> WriteOutcome {
+  proved require @address + @bytes.size <= 1 << 56, are_rising_below(lines, accounts.size)
+  proved require every line in lines { @touches(line) and @is_paid_on(line, accounts[line]) }
+
+  claim if succeeds and result is :spent(line) | :stuck(line) { lines.has(line) }
+
+  for done, line in lines {
+    invariant every later in done..lines.size { @is_paid_on(lines[later], accounts[lines[later]]) }
+
+    edit account = accounts[line]
+    if not @continues_round(line, account) { account.spend() }
+
+    end = @end_of(line)
+    if @is_rolling { account.left_in_round = u16(max(end - @bytes.size, 0)) }
+    (from, to) = (max(end - @line_size, 0), min(end, @bytes.size))
+    if device.store(@address + from, @bytes[from..to]) is :stuck(_) { return :stuck(line) }
+  }
+
+  :written
+}
+
+inline fn Write.is_paid_on(self, line: Size, account: Account) -> Bool {
+  account.credit > 0 or @continues_round(line, account)
+}
+
+// Whether it's a save that begins in the part of a line that a paid round has yet to reach.
+inline fn Write.continues_round(self, line: Size, account: Account) -> Bool {
+  @is_rolling and @end_of(line) <= account.left_in_round
+}
+
+// Where a line ends, as an index into `bytes`. It may be past the last of them.
+inline fn Write.end_of(self, line: Size) -> Int { (line + 1) * @line_size - @address }
+
+// Uses up one write's credit, which ends any round that the line was in.
+fn Account.spend(edit self) {
+  proved require @credit > 0
+
+  @credit -= 1
+  @left_in_round = 0
 }
 
 fn has_write_left(account: Account, ledger: Ledger, line: Size) -> Bool {
@@ -203,51 +194,49 @@ fn has_write_left(account: Account, ledger: Ledger, line: Size) -> Bool {
   account.credit > 0 or ledger.writes_left(line) > 0
 }
 
-// Gives credit to those that have none. Neighbors that need the same advance share a record.
-fn Meter.pay_for_changed_lines(edit self, edit books: Books) {
-  proved require @accounts.size == books.ledger.lines.size, not books.journal.is_interrupted
-  proved require are_rising_below(@changed, @accounts.size)
-  proved require every line in @changed { can_pay(@accounts, books.ledger, line) }
+// Gives credit to the lines that have none. Neighbors that need the same advance share a record.
+fn pay_for(lines: [Size], edit accounts: [Account], edit books: Books) {
+  proved require accounts.size == books.ledger.lines.size, not books.journal.is_interrupted
+  proved require are_rising_below(lines, accounts.size)
+  proved require every line in lines { can_pay(accounts, books.ledger, line) }
 
-  claim only_charged(old books.ledger, books.ledger) and @accounts.size == old @accounts.size
+  claim only_charged(old books.ledger, books.ledger)
   claim if succeeds { not books.journal.is_interrupted }
   claim if succeeds {
-    every line in @changed { @has_credit(line) }
+    every line in lines { accounts[line].credit > 0 }
   }
 
+  claim if succeeds { only_credited(old accounts, accounts) }
   claim if fails Problem(problem) { problem is :journal_worn_out }
 
   var pending: Charge? = none
-  for done, line in @changed {
+  for done, line in lines {
     invariant only_charged(old books.ledger, books.ledger) and not books.journal.is_interrupted
-    invariant @accounts.size == old @accounts.size
+    invariant only_credited(old accounts, accounts)
     invariant if pending is some(run) {
       run.writes > 0
         and can_charge(books.ledger, run)
-        and every later in done..@changed.size { run.first_line + run.count <= @changed[later] }
+        and every later in done..lines.size { run.first_line + run.count <= lines[later] }
     }
 
     invariant every earlier in 0..done {
-      @accounts[@changed[earlier]].credit > 0
-        or (pending is some(run) and covers(run, @changed[earlier]))
+      accounts[lines[earlier]].credit > 0 or (pending is some(run) and covers(run, lines[earlier]))
     }
 
-    invariant every later in done..@changed.size {
-      can_pay(@accounts, books.ledger, @changed[later])
-    }
+    invariant every later in done..lines.size { can_pay(accounts, books.ledger, lines[later]) }
 
-    if @accounts[line].credit > 0 { continue }
-    writes = u16(min(u32(@accounts[line].next_advance), books.ledger.writes_left(line)))
+    if accounts[line].credit > 0 { continue }
+    writes = u16(min(u32(accounts[line].next_advance), books.ledger.writes_left(line)))
     if edit pending is some(run) and run.first_line + run.count == line and run.writes == writes {
       run.count += 1
       continue
     }
 
-    if pending is some(charge) { advance(edit @accounts, edit books, charge) }
+    if pending is some(charge) { advance(edit accounts, edit books, charge) }
     pending = Charge { first_line: line, count: 1, writes }
   }
 
-  if pending is some(charge) { advance(edit @accounts, edit books, charge) }
+  if pending is some(charge) { advance(edit accounts, edit books, charge) }
 }
 
 fn advance(edit accounts: [Account], edit books: Books, charge: Charge) {

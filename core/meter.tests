@@ -73,15 +73,17 @@ test "a wipe pays for each line that has a write left, even a retired one" {
   for value in 1..=30 { expect meter.write(edit books, 0, [u8(value)]) == :written }
   books.commit(:retire(2))
   records = books.ledger.clock
-  expect meter.pay_for_wipe(edit books, [0, 1, 2, 4]) == [1, 2, 4]
+  for address in 2..10 { Memory.write(address, 7) }
+  meter.wipe(edit books, [0, 1, 2, 4])
+  expect Memory.bytes[..10] == [30, 0, 0, 0, 0, 0, 7, 7, 0, 0]
   expect first_wear(books) == [30, 1, 1, 0, 1] and books.ledger.clock == records + 2
 }
 
 test "a rolling write pays again after a wipe" {
   var books = Books.format(Options { ..small, line_size: 4, wear_step: 1 }), meter = Meter.new(5)
   expect meter.write(edit books, 0, [1], is_rolling: true) == :written
-  expect meter.pay_for_wipe(edit books, [0]) == [0]
-  meter.spend(0)
+  meter.wipe(edit books, [0])
+  expect Memory.bytes[0] == 0
   expect meter.write(edit books, 1, [1], is_rolling: true) == :written
   expect first_wear(books)[0] == 3
 }

@@ -7,10 +7,16 @@ import ./meter { Meter, WriteOutcome, only_charged }
 import ./problem { Problem }
 
 // Only a rolling block has `copies`.
-pub data Storage { start: Size, size: Size, copies: Copies? }
+pub type Storage { start: Size, pub readonly size: Size, pub readonly copies: Copies? }
+  claim @start + @size <= 1 << 56 and if @copies is some(copies) { copies.size == @size }
+
+// The address after the last byte that the block uses.
+spec fn Storage.end(self) -> Int { @copies?.end() else @start + @size }
 
 pub fn Storage.of(books: Books, block: Block) -> Storage {
   proved require books.ledger.could_hold(block)
+
+  claim result.end() <= books.journal.ring.start
 
   Storage {
     start: address_of(books, block),
@@ -20,7 +26,11 @@ pub fn Storage.of(books: Books, block: Block) -> Storage {
 }
 
 // Where the block's bytes are now.
-pub fn Storage.value_address(self) -> Size { @copies?.current_address() else @start }
+pub fn Storage.value_address(self) -> Size {
+  claim result + @size <= @end()
+
+  @copies?.current_address() else @start
+}
 
 // Where a part of them is.
 pub fn Storage.address_in(self, offset: Int, size: Size) -> Size {

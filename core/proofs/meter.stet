@@ -8,6 +8,18 @@ pub spec fn are_rising_below(lines: [Size], limit: Int) -> Bool {
   }
 }
 
+spec fn are_rising(lines: [Size]) -> Bool {
+  every later in 0..lines.size {
+    every earlier in 0..later { lines[earlier] < lines[later] }
+  }
+}
+
+// An account that has changed has credit.
+spec fn only_credited(before: [Account], after: [Account]) -> Bool {
+  after.size == before.size
+    and every line, account in after { account.credit > 0 or account == before[line] }
+}
+
 spec fn can_pay(accounts: [Account], ledger: Ledger, line: Size) -> Bool {
   line < accounts.size
     and line < ledger.lines.size
@@ -26,3 +38,5 @@ spec fn can_charge(ledger: Ledger, charge: Charge) -> Bool {
 pub spec fn touches(line: Int, line_size: Int, address: Int, size: Int) -> Bool {
   address < (line + 1) * line_size and line * line_size < address + size
 }
+
+spec fn Write.touches(self, line: Int) -> Bool { touches(line, @line_size, @address, @bytes.size) }

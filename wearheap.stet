@@ -156,6 +156,8 @@ pub fn WearHeap.write(edit self, id: BlockId, bytes: [u8], offset: Int = 0)
     return @write_atomically(id, block, @changed_contents(id, bytes, offset))
   }
 
+  // Without this step the proof is very slow in a program that adds the package.
+  prove address == @start_of(id) + offset
   match @meter.write(edit @books, address, bytes) {
     :written => {}
     :spent(line) => @write_elsewhere(id, bytes, offset, bad_line: line)

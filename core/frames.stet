@@ -14,6 +14,11 @@ fn Journal.write_snapshot_frame(
 ) -> StoreOutcome {
   require @head <= position
 
+  claim @ring == old @ring and @tail == old @tail
+  claim if succeeds and result is :stored { @head > position } else { @head == old @head }
+  claim if succeeds { position <= max_position and not @is_interrupted }
+  claim if succeeds and result is :stuck(index) { index < @ring.size }
+
   @frame.clear()
   @frame.put_le64(u64(position))
   leb128.put(edit @frame, u64(payload.size))

@@ -129,7 +129,6 @@ inline fn Write.find_changed_lines(self, edit lines: List<Size>) {
 // The first of these lines that can't take the write.
 inline fn Write.first_spent(self, lines: [Size], accounts: [Account], ledger: Ledger) -> Size? {
   proved require accounts.size == ledger.lines.size, are_rising_below(lines, accounts.size)
-  proved require @address + @bytes.size <= 1 << 56, every line in lines { @touches(line) }
 
   claim if result is some(line) { lines.has(line) }
   claim if result is none {
@@ -174,11 +173,17 @@ inline fn Write.is_paid_on(self, line: Size, account: Account) -> Bool {
 
 // Whether it's a save that begins in the part of a line that a paid round has yet to reach.
 inline fn Write.continues_round(self, line: Size, account: Account) -> Bool {
-  @is_rolling and @end_of(line) <= account.left_in_round
+  @is_rolling
+    and @address / @line_size == line
+    and @line_size - @address % @line_size <= account.left_in_round
 }
 
 // Where a line ends, as an index into `bytes`. It may be past the last of them.
-inline fn Write.end_of(self, line: Size) -> Int { (line + 1) * @line_size - @address }
+inline fn Write.end_of(self, line: Size) -> Int {
+  proved require line * @line_size <= 1 << 56
+
+  (line + 1) * @line_size - @address
+}
 
 // Uses up one write's credit, which ends any round that the line was in.
 fn Account.spend(edit self) {

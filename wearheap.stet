@@ -2,6 +2,7 @@
 // freshest lines, rests freed space, and appends its own bookkeeping through a rotating area.
 //
 // A heap lives in whatever provides the Memory port, so make all of its calls with the same one.
+// This file has just those calls. README.md explains their terms, and core/ has the rest.
 
 pub module
 
@@ -94,6 +95,7 @@ pub fn WearHeap.allocate(edit self, id: BlockId, contents: [u8], rewrites: Rewri
   @place(id, contents, rewrites)
 }
 
+// Frees a block, whose lines then rest. Its bytes stay in the memory until a `wipe`.
 pub fn WearHeap.free(edit self, id: BlockId) fails PowerLost | Problem uses Memory {
   claim never uses Memory.write except [device.store]
   claim if succeeds {

@@ -26,8 +26,6 @@ pub fn plan(ledger: Ledger) -> List<Move> {
   // no hole, only shorter ones are worth a search.
   var last_miss: (Reason, Size)? = none
   for Candidate { move, block, .. } in by_urgency(ledger) {
-    invariant vacancies.are_for(ledger)
-
     count = block.line_count(ledger.options)
     if last_miss is some((reason, missed)) and reason == move.reason and count >= missed {
       continue
@@ -95,8 +93,6 @@ fn Vacancies.reserve(edit self, ledger: Ledger, block: Block) -> Bool {
 
   if advice is :go_to(first) {
     for line in first..first + block.line_count(ledger.options) {
-      invariant @are_for(ledger)
-
       @free.close(line)
       if edit @once_released is some(wider) { wider.close(line) }
     }

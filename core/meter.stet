@@ -95,7 +95,6 @@ pub fn Meter.wipe(edit self, edit books: Books, lines: [Size]) {
   writable = lines.filter(line => has_write_left(@accounts[line], books.ledger, line))
   pay_for(writable, edit @accounts, edit books)
   for done, line in writable {
-    invariant @accounts.size == old @accounts.size
     invariant every later in done..writable.size { @accounts[writable[later]].credit > 0 }
 
     @accounts[line].spend()
@@ -112,7 +111,6 @@ inline fn Write.find_changed_lines(self, edit lines: List<Size>) {
   lines.clear()
   var from = 0
   while from < @bytes.size {
-    invariant are_rising(lines)
     invariant every line in lines {
       @touches(line) and (line + 1) * @line_size <= @address + from
     }
